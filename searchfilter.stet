@@ -1,0 +1,24 @@
+// Renders a typed filter in the query syntax of a limited search service, and returns the remainder
+// that has to be checked locally. README.md has an example.
+
+pub module
+
+import ./src/attribute
+import ./src/condition
+import ./src/field
+import ./src/filter
+import ./src/record
+
+// Building a filter, and checking a record against it.
+pub type Field<T: field.Scalar> = field.Field<T>
+pub type Presence = attribute.Presence
+pub type Filter = filter.Filter
+pub type Record = record.Record
+
+// Looking inside a filter, such as to turn a leftover into SQL.
+pub type Condition = condition.Condition
+pub type Test = condition.Test
+pub type Attribute = attribute.Attribute
+pub type Kind = attribute.Kind
+pub type Domain = attribute.Domain
+pub type Value = attribute.Value
