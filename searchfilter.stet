@@ -7,6 +7,7 @@ import ./src/attribute
 import ./src/condition
 import ./src/field
 import ./src/filter
+import ./src/quoting
 import ./src/record
 
 // Building a filter, and checking a record against it.
@@ -22,3 +23,7 @@ pub type Attribute = attribute.Attribute
 pub type Kind = attribute.Kind
 pub type Domain = attribute.Domain
 pub type Value = attribute.Value
+
+// Describing a service.
+pub type Quoting = quoting.Quoting
+pub type Escape = quoting.Escape

@@ -1,0 +1,65 @@
+// Writes a value so that nothing in it can be read as the service's syntax.
+
+// How a special character is written inside a value.
+pub type Escape =
+  | prefixed(Char)  // With a backslash, " becomes \".
+  | hex(Char)  // With a backslash, * becomes \2a, as in LDAP.
+  | doubled  // The closing quote is written twice. No other special character can be written.
+  | unavailable
+
+// The characters of `close` and the escape character are always special. If `close` is empty, then
+// so are all spaces and ASCII punctuation, apart from those that are declared safe.
+pub data Quoting {
+  open: Text = "\"",
+  close: Text = "\"",
+  escape: Escape = :prefixed('\\'),
+  special: Text = "",    // Other characters that have to be escaped, such as wildcards.
+  forbidden: Text = "",  // Characters that the service can't be sent, even escaped.
+  safe: Text = "",
+}
+
+// Values with no quotes around them.
+pub fn Quoting.bare(escape: Escape, safe: Str = "") -> Quoting {
+  Quoting { open: "", close: "", escape, safe }
+}
+
+// Returns none if the value can't be written. The keywords are words such as "or", in lower case.
+internal fn Quoting.write(self, value: Str, keywords: [Text]) -> Text? {
+  // With no quotes, an empty value would leave its operator to take whatever comes next, and the
+  // state of Oregon would be an OR.
+  if @is_bare() and (value.is_empty() or keywords.has(value.lower_ascii())) { return none }
+
+  var written = copy @open
+  for char in value.chars {
+    if includes(@forbidden, char) { return none }
+    if @is_special(char) { written.add(try @escaped(char)) } else { written.push_char(char) }
+  }
+
+  written + @close
+}
+
+fn Quoting.is_bare(self) -> Bool { @close.is_empty() }
+
+fn Quoting.is_special(self, char: Char) -> Bool {
+  if is_control(char) or includes(@close, char) or includes(@special, char) { return true }
+  if @escape is :prefixed(mark) | :hex(mark) and char == mark { return true }
+  @is_bare() and may_be_syntax(char) and not includes(@safe, char)
+}
+
+fn Quoting.escaped(self, char: Char) -> Text? {
+  match @escape {
+    :hex(mark) => "{char}".bytes.map(byte => "{mark}{Int(byte).hex(2)}").join("")
+    // A line break or a NUL can end a request, whatever stands before it.
+    :prefixed(mark) => if is_control(char) { none } else { "{mark}{char}" }
+    :doubled => if @close.ends_with("{char}") { "{char}{char}" } else { none }
+    :unavailable => none
+  }
+}
+
+fn is_control(char: Char) -> Bool { Int(char) is 0..=0x1f | 0x7f..=0x9f }
+
+fn may_be_syntax(char: Char) -> Bool {
+  char.is_space() or char is '!'..='/' | ':'..='@' | '['..='`' | '{'..='~'
+}
+
+fn includes(characters: Str, char: Char) -> Bool { characters.chars.any(each => each == char) }

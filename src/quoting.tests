@@ -1,0 +1,42 @@
+const ldap = Quoting.bare(:hex('\\'), safe: " .@")
+const sql = Quoting { open: "'", close: "'", escape: :doubled }
+
+expect Quoting {}.write(`say "hi" \ *`, []) == `"say \"hi\" \\ *"`
+expect Quoting { special: "*?" }.write("a*", []) == `"a\*"`
+expect Quoting { escape: :unavailable }.write(`a"b`, []) is none
+expect Quoting { forbidden: "<>" }.write("a<b", []) is none
+expect sql.write(`O'Hara \`, []) == `'O''Hara \'`
+expect ldap.write(`*)(uid=a.b\`, []) == `\2a\29\28uid\3da.b\5c`
+
+test "a wildcard in the closing quote isn't doubled" {
+  like = Quoting { open: "'", close: "%'", escape: :doubled, special: "_" }
+  expect like.write("it's", []) == "'it''s%'"
+  expect like.write(each("5%", "a_b"), []) is none
+}
+
+test "a bare value has its punctuation and spaces escaped, and is never empty or a keyword" {
+  bare = Quoting.bare(:prefixed('\\'))
+  expect bare.write("a b:é\u{3000}", []) == "a\\ b\\:é\\\u{3000}"
+  expect bare.write(each("", "OR", "or"), ["or"]) is none
+  expect Quoting {}.write("OR", ["or"]) == `"OR"`
+  expect Quoting {}.write("", []) == `""`
+}
+
+test "a control character is only ever sent as hex" {
+  expect each(Quoting {}, sql).write(each("a\nb", "\u{0}", "\u{85}"), []) is none
+  expect ldap.write("\u{0}\u{85}", []) == `\00\c2\85`
+}
+
+test "a quoted value ends at its own closing quote, and reads back" (value: Text) {
+  written = Quoting {}.write(value, []) else {
+    expect value.has_controls()
+    return
+  }
+
+  var rest = written[1..], read_back = ""
+  while rest.next_char() is some(char) and char != '"' {
+    read_back.push_char(if char == '\\' { rest.next_char() else panic("a lone \\") } else { char })
+  }
+
+  expect read_back == value and rest.is_empty()
+}
