@@ -8,6 +8,9 @@ import ./src/condition
 import ./src/field
 import ./src/filter
 import ./src/quoting
+import ./src/operator
+import ./src/service
+import ./src/syntax
 import ./src/record
 
 // Building a filter, and checking a record against it.
@@ -27,3 +30,13 @@ pub type Value = attribute.Value
 // Describing a service.
 pub type Quoting = quoting.Quoting
 pub type Escape = quoting.Escape
+pub type Service = service.Service
+pub type DescriptionError = service.DescriptionError
+pub type DecimalPlaces = service.DecimalPlaces
+pub type Operator = operator.Operator
+pub type Comparison = operator.Comparison
+pub type Syntax = syntax.Syntax
+pub type Joiner = syntax.Joiner
+pub type Nesting = syntax.Nesting
+pub type Levels = syntax.Levels
+pub type LengthUnit = syntax.LengthUnit

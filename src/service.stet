@@ -1,0 +1,201 @@
+// A service's description: its syntax, and the operators that it has for each field.
+
+import ./attribute { Kind, Value, date_of }
+import ./condition { Condition }
+import ./field { Field, Scalar }
+import ./operator { Operator, comparison_of, fill }
+import ./syntax { Connective, Syntax }
+
+pub type Service {
+  internal readonly syntax: Syntax,
+  keywords: List<Text>,
+  columns: Map<Text, Column>,
+}
+
+// An Int has at most 19 digits.
+pub type DecimalPlaces = Int where 0 <= it <= 19
+
+data Column { name: Text, operators: List<Operator>, decimal_places: DecimalPlaces }
+
+pub type DescriptionError =
+  | missing_placeholder(Text, Text)     // A pattern, and what it lacks.
+  | unexpected_placeholder(Text, Text)  // A pattern, and what its comparison has no value for.
+  | ambiguous_groups
+  | declared_twice(Text)
+
+DescriptionError is Shown {
+  fn text(self) -> Text {
+    match self {
+      :missing_placeholder(pattern, name) => "the pattern `{pattern}` needs {name}"
+      :unexpected_placeholder(pattern, name) => "the pattern `{pattern}` can't have {name}"
+      :ambiguous_groups => "with this nesting, AND and OR both need brackets around their groups"
+      :declared_twice(name) => "the field {name} is already declared"
+    }
+  }
+}
+
+// One condition or its negation, as the service spells it.
+internal data Term {
+  text: Text,
+  condition: Condition,
+  is_negated: Bool,
+  skips_missing: Bool,  // Though it's negated, it doesn't find the records that lack the field.
+  is_loose: Bool,
+}
+
+// Returns a service that can't search any field yet.
+pub fn Service.new(take syntax: Syntax) -> Service fails DescriptionError {
+  if syntax.negation is some(pattern) { check_has(pattern, ["$term"]) }
+  check_has(syntax.date_pattern, ["$year", "$month", "$day"])
+
+  // If the groups alternate freely, precedence can't tell the service where each one ends.
+  if Connective.all.all(connective => syntax.allows_group(connective, 2)) {
+    for connective in Connective.all {
+      if syntax.joiner(connective) is some(joiner) and joiner.close.is_empty() {
+        fail :ambiguous_groups
+      }
+    }
+  }
+
+  Service { keywords: syntax.keywords(), syntax, columns: Map() }
+}
+
+// Says that the service can search a field with these operators. If several fit, the first wins.
+// `name` is what the service calls the field, if that differs. With two `decimal_places`, the
+// number 999 is written as 9.99.
+pub fn Service.declare<T: Scalar>(
+  edit self,
+  field: Field<T>,
+  operators: [Operator],
+  name: Str? = none,
+  decimal_places: DecimalPlaces = 0,
+) fails DescriptionError {
+  field_name = field.attribute.name
+  if @columns.has(field_name) { fail :declared_twice(field_name) }
+  for operator in operators {
+    needed = operator.comparison.placeholders()
+    check_has(operator.pattern, needed)
+    for placeholder in ["$value", "$low", "$high"] {
+      if operator.pattern.contains(placeholder) and not needed.has(placeholder) {
+        fail :unexpected_placeholder(operator.pattern, placeholder)
+      }
+    }
+  }
+
+  @columns[field_name] = Column { name: name else field_name, operators, decimal_places }
+}
+
+fn check_has(pattern: Str, placeholders: [Text]) fails DescriptionError {
+  for placeholder in placeholders {
+    if not pattern.contains(placeholder) { fail :missing_placeholder(pattern, placeholder) }
+  }
+}
+
+internal fn Service.operators(self, field_name: Str) -> [Operator] {
+  if @columns.get(field_name) is some(column) { column.operators } else { [] }
+}
+
+// Whether an operator that's declared for the term's field gives the term its meaning.
+internal fn Service.declares(self, term: Term) -> Bool {
+  @operators(term.condition.field.name).any(operator => {
+    operator.is_loose == term.is_loose and @can_use(operator, term.condition, term.is_negated)
+  })
+}
+
+// Negating a loose operator would lose the extra records that it finds, so that's never done.
+internal fn Service.can_use(
+  self,
+  operator: Operator,
+  condition: Condition,
+  is_negated: Bool,
+) -> Bool {
+  can_negate = is_negated and @syntax.negation is not none and not operator.is_loose
+  operator.comparison == comparison_of(condition.test)
+    and (operator.is_negated == is_negated or can_negate)
+}
+
+// Spells a condition or its negation with one operator, if there is one that can take its values.
+internal fn Service.spell(self, condition: Condition, is_negated: Bool, is_loose: Bool) -> Term? {
+  claim if result is some(term) {
+    @declares(term)
+      and term.condition == condition
+      and term.is_negated == is_negated
+      and term.is_loose == is_loose
+      and term.skips_missing
+        == (is_negated and @syntax.negation_skips_missing and condition.test is not :exists)
+  }
+
+  column = try @columns.get(condition.field.name)
+  skips_missing = is_negated and @syntax.negation_skips_missing and condition.test is not :exists
+
+  // An operator of its own, such as !=, is preferred to negating another.
+  for needs_negation in [false, true] {
+    for operator in column.operators {
+      if (operator.is_negated != is_negated) != needs_negation { continue }
+      if operator.is_loose != is_loose or not @can_use(operator, condition, is_negated) { continue }
+      var text = @apply(column, operator, condition) else continue
+      if needs_negation { text = fill(try @syntax.negation, [("$term", text)]) }
+      return Term { text, condition, is_negated, skips_missing, is_loose }
+    }
+  }
+
+  none
+}
+
+fn Service.apply(self, column: Column, operator: Operator, condition: Condition) -> Text? {
+  values: List<Value> = match condition.test {
+    :exists => []
+    :equals(value) => [value]
+    // Services disagree on what these mean, or reject them.
+    :one_of([]) | :starts_with("") | :ends_with("") | :contains("") => return none
+    :between(low, high) if low > high => return none
+    :one_of(listed) => listed
+    :below(limit) | :at_most(limit) | :above(limit) | :at_least(limit) => [:number(limit)]
+    :between(low, high) => [:number(low), :number(high)]
+    :starts_with(part) | :ends_with(part) | :contains(part) => [:text(part)]
+  }
+
+  var written = List<Text>()
+  for value in values {
+    written.push(try @write(column, operator, condition.field.kind, value))
+  }
+
+  var holes: List<(Text, Text)> = [("$field", column.name)]
+  if condition.test is :between(_, _) {
+    holes.extend([("$low", written[0]), ("$high", written[1])])
+  } else {
+    holes.push(("$value", written.join(operator.list_separator)))
+  }
+
+  fill(operator.pattern, holes)
+}
+
+fn Service.write(self, column: Column, operator: Operator, kind: Kind, value: Value) -> Text? {
+  plain: Text = match value {
+    :text(text) => return (operator.quoting else @syntax.quoting).write(text, @keywords)
+    :number(number) => match kind {
+      :flag => if number != 0 { @syntax.true_text } else { @syntax.false_text }
+      :date => try write_date(number, @syntax.date_pattern)
+      :number | :text => write_number(number, column.decimal_places)
+    }
+  }
+
+  if operator.quoting is some(quoting) { quoting.write(plain, @keywords) } else { plain }
+}
+
+// A rewrite can step past the first or last date, and then this returns none.
+fn write_date(day_number: Int, pattern: Str) -> Text? {
+  date = try date_of(day_number)
+  fill(pattern, [
+    ("$year", Int(date.year).zero_pad(4)),
+    ("$month", Int(date.month).zero_pad(2)),
+    ("$day", Int(date.day).zero_pad(2)),
+  ])
+}
+
+fn write_number(number: Int, places: DecimalPlaces) -> Text {
+  if places == 0 { return "{number}" }
+  digits = "{number}".trim_prefix("-").pad_start(places + 1, '0')
+  sign = if number < 0 { "-" } else { "" }
+  "{sign}{digits.first_bytes(digits.size - places)}.{digits.last_bytes(places)}"
+}

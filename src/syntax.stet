@@ -1,0 +1,61 @@
+// The parts of a service's query language that don't depend on the field.
+
+import ./quoting { Quoting }
+
+// How the service writes an AND or an OR: its parts, with `separator` between them. A group inside
+// another goes between `open` and `close`.
+pub data Joiner {
+  separator: Text,
+  open: Text = "(",
+  close: Text = ")",
+  is_always_bracketed: Bool = false,  // The outermost group has them too, as in LDAP.
+}
+
+pub type Levels = Int where it >= 1
+
+// Which groups may be inside which. With `levels(1)`, a query is one AND or one OR.
+pub type Nesting = unlimited | levels(Levels) | and_of_ors | or_of_ands
+
+pub type LengthUnit = bytes | characters | utf16_units | url_encoded_bytes
+
+pub data Syntax {
+  max_length: Size,
+  length_unit: LengthUnit = :bytes,
+  conjunction: Joiner? = none,
+  disjunction: Joiner? = none,
+  nesting: Nesting = :unlimited,
+  // A pattern that negates any one term, such as "NOT $term".
+  negation: Text? = none,
+  // Whether negating a comparison also leaves out the records that lack the field, as in SQL.
+  negation_skips_missing: Bool = false,
+  quoting: Quoting = Quoting {},
+  true_text: Text = "true",
+  false_text: Text = "false",
+  date_pattern: Text = "$year-$month-$day",
+}
+
+internal type Connective = conjunction | disjunction
+
+internal fn Syntax.joiner(self, connective: Connective) -> Joiner? {
+  match connective {
+    :conjunction => @conjunction
+    :disjunction => @disjunction
+  }
+}
+
+// Whether a group may stand at this level, where the outermost is at level 1.
+internal fn Syntax.allows_group(self, connective: Connective, level: Int) -> Bool {
+  @joiner(connective) is not none and match @nesting {
+    :unlimited => true
+    :levels(most) => level <= most
+    :and_of_ors => level <= if connective is :disjunction { 2 } else { 1 }
+    :or_of_ands => level <= if connective is :conjunction { 2 } else { 1 }
+  }
+}
+
+// The words that the syntax gives a meaning of its own, in lower case.
+internal fn Syntax.keywords(self) -> List<Text> {
+  spellings: List<Text?> = [@conjunction?.separator, @disjunction?.separator, @negation]
+  all_words = spellings.filter_map(spelling => spelling).join(" ").replace("(", " ").lower_ascii()
+  all_words.words().map(word => "{word}")
+}
