@@ -49,7 +49,7 @@ pub fn Service.new(take syntax: Syntax) -> Service fails DescriptionError {
   check_has(syntax.date_pattern, ["$year", "$month", "$day"])
 
   // If the groups alternate freely, precedence can't tell the service where each one ends.
-  if Connective.all.all(connective => syntax.allows_group(connective, 2)) {
+  if Connective.all.all(connective => syntax.deepest_level(connective) >= 2) {
     for connective in Connective.all {
       if syntax.joiner(connective) is some(joiner) and joiner.close.is_empty() {
         fail :ambiguous_groups

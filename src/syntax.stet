@@ -43,13 +43,14 @@ internal fn Syntax.joiner(self, connective: Connective) -> Joiner? {
   }
 }
 
-// Whether a group may stand at this level, where the outermost is at level 1.
-internal fn Syntax.allows_group(self, connective: Connective, level: Int) -> Bool {
-  @joiner(connective) is not none and match @nesting {
-    :unlimited => true
-    :levels(most) => level <= most
-    :and_of_ors => level <= if connective is :disjunction { 2 } else { 1 }
-    :or_of_ands => level <= if connective is :conjunction { 2 } else { 1 }
+// The deepest level at which a group may stand. The outermost is at level 1, so 0 means nowhere.
+internal fn Syntax.deepest_level(self, connective: Connective) -> Int {
+  if @joiner(connective) is none { return 0 }
+  match @nesting {
+    :unlimited => Int.max_value()
+    :levels(most) => most
+    :and_of_ors => if connective is :disjunction { 2 } else { 1 }
+    :or_of_ands => if connective is :conjunction { 2 } else { 1 }
   }
 }
 

@@ -1,0 +1,57 @@
+// A query before it's written out: terms that the service can spell, in ANDs and ORs. Negation is
+// always inside a term, so widening any part of a query can only widen the whole.
+
+import ./record { Record }
+import ./service { Term }
+import ./syntax { Connective }
+
+internal type Query = term(Frozen<Term>) | group(Connective, List<Query>)
+
+// A record, as the service sees it. `strays` has the text of each loose term that finds the record
+// without cause. The claims hold whichever those are.
+pub data Candidate { record: Record, strays: List<Text> }
+
+// Whether the service returns this record for the query.
+internal spec fn Query.finds(self, candidate: Candidate) -> Bool {
+  match self {
+    :term(term) => term_finds(term.value, candidate)
+    :group(:conjunction, parts) => every part in parts { part.finds(candidate) }
+    :group(:disjunction, parts) => any part in parts { part.finds(candidate) }
+  }
+}
+
+internal spec fn term_finds(term: Term, candidate: Candidate) -> Bool {
+  is_missing = candidate.record.values(term.condition.field.name).size == 0
+  (term.is_loose and candidate.strays.has(term.text))
+    or (term.condition.accepts(candidate.record) != term.is_negated
+      and not (term.skips_missing and is_missing))
+}
+
+internal fn Query.everything() -> Query { :group(:conjunction, []) }
+internal fn Query.is_everything(self) -> Bool { self is :group(:conjunction, []) }
+internal fn Query.is_nothing(self) -> Bool { self is :group(:disjunction, []) }
+
+// Joins the parts with no more groups than they need. An empty group is either the whole result or
+// gone, since no service can write one.
+internal fn Query.join(connective: Connective, take parts: List<Query>) -> Query {
+  claim every candidate: Candidate {
+    result.finds(candidate) == Query.group(connective, old parts).finds(candidate)
+  }
+
+  // An AND that includes nothing is nothing, and an OR that includes everything is everything.
+  for part in parts {
+    if part is :group(inner, []) and inner != connective { return part }
+  }
+
+  members = parts.flat_map(part => part.members(connective))
+  if members is [only] { only } else { :group(connective, members) }
+}
+
+// The parts that give this query when they're joined.
+internal fn Query.members(self, connective: Connective) -> List<Query> {
+  claim every candidate: Candidate {
+    Query.group(connective, result).finds(candidate) == @finds(candidate)
+  }
+
+  if self is :group(own, parts) and own == connective { parts } else { [self] }
+}
