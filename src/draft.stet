@@ -1,0 +1,81 @@
+// The query as it's put together. It starts by finding everything, and only takes an addition if
+// the service would take the result.
+
+import ./query { Candidate, Query }
+import ./service { Service }
+import ./writing { fits, is_allowed, is_sendable, length_of, punctuation_length, written_length }
+
+// The query is the AND of the members. Their total length is kept, so that trying an addition
+// doesn't cost more as the query grows.
+internal type Draft { members: List<Query>, members_length: Int }
+
+internal fn Draft.new() -> Draft {
+  claim every service: Service { result.is_valid(service) }
+  claim every candidate: Candidate { result.finds(candidate) }
+
+  Draft { members: [], members_length: 0 }
+}
+
+// Adds the query to the outermost AND, or returns false if it can't go there.
+internal fn Draft.append(edit self, service: Service, query: Query) -> Bool {
+  proved require @is_valid(service)
+  claim @is_valid(service)
+  claim every candidate: Candidate {
+    @finds(candidate) == ((old self).finds(candidate) and (not result or query.finds(candidate)))
+  }
+
+  added = query.members(:conjunction)
+  if added.is_empty() { return true }
+  if not added.all(member => is_allowed(service, member, 2)) { return false }
+
+  syntax = service.syntax
+  count = @members.size + added.size
+  members_length = @members_length + added.sum(member => length_of(syntax, member, true))
+  has_room = if count == 1 {
+    fits(service, added[0])
+  } else {
+    syntax.conjunction is not none
+      and members_length + punctuation_length(syntax, :conjunction, count, false)
+        <= syntax.max_length
+      // A lone member was the outermost group, and now moves down a level.
+      and (@members.size != 1 or is_allowed(service, @members[0], 2))
+  }
+
+  if not has_room { return false }
+  @members.extend(added)
+  @members_length = members_length
+  true
+}
+
+// Makes `whole` the query, or returns false if the service wouldn't take it.
+internal fn Draft.replace(edit self, service: Service, whole: Query) -> Bool {
+  proved require @is_valid(service)
+  claim @is_valid(service)
+  claim every candidate: Candidate {
+    @finds(candidate) == if result { whole.finds(candidate) } else { (old self).finds(candidate) }
+  }
+
+  if not fits(service, whole) { return false }
+  @members = whole.members(:conjunction)
+  @members_length = @members.sum(member => length_of(service.syntax, member, true))
+  true
+}
+
+internal fn Draft.query(self) -> Query {
+  claim every candidate: Candidate { result.finds(candidate) == @finds(candidate) }
+
+  if @members is [only] { only } else { :group(:conjunction, @members) }
+}
+
+internal spec fn Draft.finds(self, candidate: Candidate) -> Bool {
+  every member in @members { member.finds(candidate) }
+}
+
+internal spec fn Draft.is_valid(self, service: Service) -> Bool {
+  @members_length == @members.sum(member => written_length(service.syntax, member, true))
+    and (@members.size == 0
+      or is_sendable(
+        service,
+        if @members.size == 1 { @members[0] } else { :group(:conjunction, @members) },
+      ))
+}
