@@ -4,14 +4,16 @@
 pub module
 
 import ./src/attribute
+import ./src/compromise
 import ./src/condition
 import ./src/field
 import ./src/filter
-import ./src/quoting
 import ./src/operator
+import ./src/quoting
+import ./src/record
 import ./src/service
 import ./src/syntax
-import ./src/record
+import ./src/translation
 
 // Building a filter, and checking a record against it.
 pub type Field<T: field.Scalar> = field.Field<T>
@@ -40,3 +42,13 @@ pub type Joiner = syntax.Joiner
 pub type Nesting = syntax.Nesting
 pub type Levels = syntax.Levels
 pub type LengthUnit = syntax.LengthUnit
+
+// Reading a translation.
+pub type Translation = translation.Translation
+pub type Search = translation.Search
+pub type Compromise = compromise.Compromise
+pub type Outcome = compromise.Outcome
+pub type Obstacle = compromise.Obstacle
+
+// Splits a filter into a query for the service and a leftover to check its results with.
+pub fn translate(wanted: Filter, target: Service) -> Translation { Translation.new(wanted, target) }

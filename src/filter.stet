@@ -46,6 +46,23 @@ pub fn Filter.field_names(self) -> List<Text> {
   }
 }
 
+// Splits the filter, or its negation, into parts that all have to hold.
+internal fn Filter.parts(self, is_negated: Bool) -> List<Filter> {
+  claim every record: Record {
+    Filter.all(result).matches(record) == (@matches(record) != is_negated)
+  }
+
+  claim every record: Record { Filter.all(result).admits(record) == @admits(record) }
+
+  match self {
+    :negation(inner) => inner.parts(not is_negated)
+    :all([only]) | :any([only]) => only.parts(is_negated)
+    :all(parts) if not is_negated => parts.flat_map(part => part.parts(false))
+    :any(parts) if is_negated => parts.flat_map(part => part.parts(true))
+    else => [if is_negated { :negation(self) } else { self }]
+  }
+}
+
 Filter is Shown {
   fn text(self) -> Text { describe(self, is_nested: false) }
 }

@@ -1,6 +1,8 @@
 // A query before it's written out: terms that the service can spell, in ANDs and ORs. Negation is
 // always inside a term, so widening any part of a query can only widen the whole.
 
+import ./condition { Condition }
+import ./filter { Filter }
 import ./record { Record }
 import ./service { Term }
 import ./syntax { Connective }
@@ -54,4 +56,54 @@ internal fn Query.members(self, connective: Connective) -> List<Query> {
   }
 
   if self is :group(own, parts) and own == connective { parts } else { [self] }
+}
+
+// How a group's parts are joined once a negation has moved inside it, by De Morgan's laws.
+internal fn connective_of(group: Filter, is_negated: Bool) -> Connective {
+  if (group is :all(_)) != is_negated { :conjunction } else { :disjunction }
+}
+
+// Says what the query asks for, in a filter's terms.
+internal fn Query.to_filter(self) -> Filter {
+  match self {
+    :term(term) => {
+      plain = Filter.condition(term.condition)
+      if not term.is_negated { return plain }
+      if not term.skips_missing or term.condition.field.presence is :required {
+        return :negation(plain)
+      }
+
+      :all([:condition(Condition { ..term.condition, test: :exists }), :negation(plain)])
+    }
+    :group(:conjunction, parts) => :all(parts.map(part => part.to_filter()))
+    :group(:disjunction, parts) => :any(parts.map(part => part.to_filter()))
+  }
+}
+
+// The query finds every record that the filter accepts, or with `is_negated`, that it rejects. If
+// `is_exact`, it finds no others.
+internal spec fn Query.covers(self, filter: Filter, is_negated: Bool, is_exact: Bool) -> Bool {
+  every candidate: Candidate {
+    if filter.admits(candidate.record) {
+      if filter.matches(candidate.record) != is_negated {
+        @finds(candidate)
+      } else {
+        not (is_exact and @finds(candidate))
+      }
+    }
+  }
+}
+
+// A group is covered by joining queries that cover its parts.
+internal proof fn group_covers(
+  group: Filter,
+  parts: [Filter],
+  queries: [Query],
+  is_negated: Bool,
+  is_exact: Bool,
+) {
+  require group is :all(own) | :any(own) and own == parts
+  require queries.size == parts.size
+  require every at in 0..parts.size { queries[at].covers(parts[at], is_negated, is_exact) }
+  claim Query.group(connective_of(group, is_negated), queries).covers(group, is_negated, is_exact)
 }

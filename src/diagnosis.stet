@@ -1,0 +1,62 @@
+// Works out why something couldn't be sent. This only feeds the explanations, and never decides
+// what's sent or checked.
+
+import ./compromise { Obstacle }
+import ./condition { Condition }
+import ./operator { comparison_of }
+import ./query { Query }
+import ./service { Service }
+import ./syntax { Connective }
+import ./writing { fits, is_allowed }
+
+// Why a condition or its negation can't be sent as one exact term.
+internal fn condition_obstacle(
+  service: Service,
+  condition: Condition,
+  is_negated: Bool,
+) -> Obstacle {
+  name = condition.field.name
+  comparison = comparison_of(condition.test)
+  operators = service.operators(name)
+  if operators.is_empty() { return :unsearchable(name) }
+  if service.spell(condition, is_negated, is_loose: false) is some(term) {
+    is_incomplete = term.skips_missing and condition.field.presence is not :required
+    return if is_incomplete { :negation_skips_missing(name) } else { :too_long }
+  }
+
+  if service.spell(condition, is_negated, is_loose: true) is not none {
+    return :loose_operator(name, comparison)
+  }
+
+  if operators.any(operator => service.can_use(operator, condition, is_negated)) {
+    return :unwritable(condition)
+  }
+
+  can_negate = service.syntax.negation is not none
+  if is_negated and (not can_negate or operators.any(each => each.comparison == comparison)) {
+    return :no_negation(name, comparison)
+  }
+
+  :no_operator(name, comparison)
+}
+
+// Why this query couldn't be sent as it is, beside the rest of the filter.
+internal fn placing_obstacle(service: Service, query: Query) -> Obstacle {
+  syntax = service.syntax
+  if syntax.disjunction is none and has_group(query, :disjunction) { return :no_disjunction }
+  if syntax.conjunction is none {
+    return if has_group(query, :conjunction) or fits(service, query) {
+      :no_conjunction
+    } else {
+      :too_long
+    }
+  }
+
+  can_nest = query.members(:conjunction).all(member => is_allowed(service, member, 2))
+  if can_nest { :too_long } else { :too_deep }
+}
+
+fn has_group(query: Query, connective: Connective) -> Bool {
+  query is :group(own, parts)
+    and (own == connective or parts.any(part => has_group(part, connective)))
+}

@@ -1,0 +1,59 @@
+// Services for the tests to translate for.
+
+import searchfilter { Comparison, Filter, Joiner, Operator, Service, Syntax, translate }
+
+import ./books { added, author, edition, format, in_stock, pages, stars, tag, title, year }
+
+// AND, OR and NOT, nested freely.
+pub const boolean = Syntax {
+  max_length: 200,
+  conjunction: Joiner { separator: " AND " },
+  disjunction: Joiner { separator: " OR " },
+  negation: "NOT $term",
+}
+
+pub fn operator(comparison: Comparison) -> Operator {
+  Operator(comparison, match comparison {
+    :exists => "$field?"
+    :equals => "$field=$value"
+    :one_of => "$field:[$value]"
+    :below => "$field<$value"
+    :at_most => "$field<=$value"
+    :above => "$field>$value"
+    :at_least => "$field>=$value"
+    :between => "$field:$low..$high"
+    :starts_with => "$field^$value"
+    :ends_with => "$field!$value"
+    :contains => "$field~$value"
+  })
+}
+
+// A service that has the same operators for each of the books' fields.
+pub fn catalog_with(syntax: Syntax, operators: [Operator]) -> Service {
+  var service = Service(syntax)
+  for field in [title, author, tag, format] { service.declare(field, operators) }
+  for field in [year, pages, edition, stars] { service.declare(field, operators) }
+  service.declare(added, operators)
+  service.declare(in_stock, operators)
+  service
+}
+
+pub fn catalog(syntax: Syntax, comparisons: [Comparison]) -> Service {
+  catalog_with(syntax, comparisons.map(operator))
+}
+
+// The query and the leftover on one line, such as `year=1 | title exists`.
+pub fn split(filter: Filter, service: Service) -> Text {
+  translation = translate(filter, service)
+  query: Text = match translation.search {
+    :send(text) => text
+    :fetch_all => "FETCH ALL"
+    :skip => "SKIP"
+  }
+
+  if translation.is_exact() { query } else { "{query} | {translation.leftover}" }
+}
+
+pub fn explain(filter: Filter, service: Service) -> Text {
+  translate(filter, service).compromises.map(compromise => "{compromise}").join("\n")
+}
