@@ -22,11 +22,11 @@ internal fn Attribute.admits(self, values: [Value]) -> Bool {
     :repeated => true
   }
 
-  has_right_count and values.all(value => @domain.has(value))
+  has_right_count and values.all(value => @can_hold(value))
 }
 
-internal fn Domain.has(self, value: Value) -> Bool {
-  match self {
+internal fn Attribute.can_hold(self, value: Value) -> Bool {
+  (value is :text(_)) == (@kind is :text) and match @domain {
     :unlimited => true
     :range(low, high) => value is :number(number) and low <= number <= high
     :choices(choices) => choices.has(value)

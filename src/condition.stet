@@ -1,6 +1,7 @@
 // One test of one field, which is the smallest part of a filter.
 
 import ./attribute { Attribute, Value }
+import ./filter { Filter }
 import ./record { Record }
 
 pub type Test =
@@ -38,6 +39,11 @@ internal fn Test.passes(self, value: Value) -> Bool {
 // One value that passes is enough, so a record that lacks the field fails every test.
 internal fn Condition.accepts(self, record: Record) -> Bool {
   record.values(@field.name).any(value => @test.passes(value))
+}
+
+// Another test of the same field.
+internal fn Condition.with_test(self, take test: Test) -> Filter {
+  :condition(Condition { field: @field, test })
 }
 
 Condition is Shown {

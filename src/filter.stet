@@ -100,3 +100,13 @@ pub spec fn Filter.admits(self, record: Record) -> Bool {
     :all(parts) | :any(parts) => every part in parts { part.admits(record) }
   }
 }
+
+internal spec fn Filter.node_count(self) -> Int {
+  claim result >= 1
+
+  match self {
+    :condition(_) => 1
+    :negation(inner) => 1 + inner.node_count()
+    :all(parts) | :any(parts) => 1 + parts.sum(part => part.node_count())
+  }
+}

@@ -6,6 +6,7 @@ import ./condition { Condition }
 import ./diagnosis { condition_obstacle }
 import ./filter { Filter }
 import ./query { Query, connective_of, group_covers }
+import ./rewriting { Goal, rewrite }
 import ./service { Service }
 
 internal data Lowered { query: Query, is_exact: Bool, obstacles: List<Obstacle> }
@@ -39,24 +40,20 @@ fn lower_condition(service: Service, condition: Condition, is_negated: Bool) -> 
   claim result.query.covers(:condition(condition), is_negated, result.is_exact)
   claim result.is_exact or result.obstacles.size > 0
 
-  if single_term(service, condition, is_negated, is_loose: false) is some(query) {
+  goal = Goal { service, room: service.syntax.max_length, may_be_loose: false }
+  exact = rewrite(goal, condition, is_negated)
+  if exact is some(query)
+      and query is :term(term)
+      and term.condition == condition
+      and term.is_negated == is_negated {
     return Lowered { query, is_exact: true, obstacles: [] }
   }
 
-  query = single_term(service, condition, is_negated, is_loose: true) else Query.everything()
   Lowered {
-    query,
-    is_exact: false,
+    is_exact: exact is not none,
+    query: exact
+      else rewrite(Goal { ..goal, may_be_loose: true }, condition, is_negated)
+      else Query.everything(),
     obstacles: [condition_obstacle(service, condition, is_negated)],
   }
-}
-
-fn single_term(service: Service, condition: Condition, is_negated: Bool, is_loose: Bool) -> Query? {
-  claim if result is some(query) {
-    query.covers(:condition(condition), is_negated, not is_loose)
-  }
-
-  term = try service.spell(condition, is_negated, is_loose)
-  if term.skips_missing and condition.field.presence is not :required { return none }
-  :term(Frozen.of(term))
 }

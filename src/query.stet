@@ -1,7 +1,6 @@
 // A query before it's written out: terms that the service can spell, in ANDs and ORs. Negation is
 // always inside a term, so widening any part of a query can only widen the whole.
 
-import ./condition { Condition }
 import ./filter { Filter }
 import ./record { Record }
 import ./service { Term }
@@ -73,7 +72,7 @@ internal fn Query.to_filter(self) -> Filter {
         return :negation(plain)
       }
 
-      :all([:condition(Condition { ..term.condition, test: :exists }), :negation(plain)])
+      :all([term.condition.with_test(:exists), :negation(plain)])
     }
     :group(:conjunction, parts) => :all(parts.map(part => part.to_filter()))
     :group(:disjunction, parts) => :any(parts.map(part => part.to_filter()))

@@ -32,6 +32,8 @@ pub data Syntax {
   true_text: Text = "true",
   false_text: Text = "false",
   date_pattern: Text = "$year-$month-$day",
+  // The most values that a range is spelled out as.
+  max_expansion: Size = 256,
 }
 
 internal type Connective = conjunction | disjunction

@@ -45,6 +45,9 @@ test "a negation that skips missing fields is only used alone on a required one"
   service = catalog(Syntax { ..boolean, negation_skips_missing: true }, [:equals])
   expect split(title.equals("a").negated(), service) == `NOT title="a"`
   expect split(author.equals("a").negated(), service) == `FETCH ALL | not (author = "a")`
+
+  with_exists = catalog(Syntax { ..boolean, negation_skips_missing: true }, [:equals, :exists])
+  expect split(author.equals("a").negated(), with_exists) == `NOT author="a" OR NOT author?`
 }
 
 test "earlier parts get the room first" {

@@ -1,0 +1,106 @@
+// Searches for terms of the service's that mean what a condition means.
+
+import ./condition { Condition }
+import ./filter { Filter }
+import ./laws { equivalents }
+import ./query { Query, connective_of, group_covers }
+import ./service { Service, Term }
+import ./writing { is_allowed, length_of }
+
+// The longest chain of laws that's tried. Three take "not below 3" to "at least 3", to "one of 3, 4
+// and 5", and to "3 or 4 or 5".
+const max_steps = 3
+
+// What a search will accept. `room` is the most of the length limit that its answer may take.
+internal data Goal { service: read Service, room: Int, may_be_loose: Bool }
+
+// Returns the rewrite that needs the fewest laws.
+internal fn rewrite(goal: Goal, condition: Condition, is_negated: Bool) -> Query? {
+  claim if result is some(query) {
+    query.covers(:condition(condition), is_negated, is_exact: not goal.may_be_loose)
+  }
+
+  for steps in 0..=max_steps {
+    if rewrite_condition(goal, condition, is_negated, steps) is some(query) { return query }
+  }
+
+  none
+}
+
+// allow(deep-input): it goes through at most `max_steps` laws, and each law is a shallow filter.
+fn rewrite_condition(goal: Goal, condition: Condition, is_negated: Bool, steps: Size) -> Query? {
+  decreases (steps, 0)
+  claim terminates
+  claim if result is some(query) {
+    query.covers(:condition(condition), is_negated, is_exact: not goal.may_be_loose)
+  }
+
+  if own_operator(goal, condition, is_negated) is some(query) and goal.accepts(query) {
+    return query
+  }
+
+  if steps == 0 { return none }
+  for law in equivalents(condition, goal.service.syntax.max_expansion) {
+    if rewrite_filter(goal, law, is_negated, steps - 1) is some(query) and goal.accepts(query) {
+      return query
+    }
+  }
+
+  none
+}
+
+fn rewrite_filter(goal: Goal, filter: Filter, is_negated: Bool, steps: Size) -> Query? {
+  decreases (steps, filter.node_count())
+  claim if result is some(query) {
+    query.covers(filter, is_negated, is_exact: not goal.may_be_loose)
+  }
+
+  match filter {
+    :condition(condition) => rewrite_condition(goal, condition, is_negated, steps)
+    :negation(inner) => rewrite_filter(goal, inner, not is_negated, steps)
+    :all(parts) | :any(parts) => {
+      var queries = List<Query>(), length = 0
+      for at, part in parts {
+        invariant queries.size == at
+        invariant every done in 0..at {
+          queries[done].covers(parts[done], is_negated, not goal.may_be_loose)
+        }
+
+        query = try rewrite_filter(goal, part, is_negated, steps)
+        length += length_of(goal.service.syntax, query, false)
+        if length > goal.room { return none }  // A long list isn't worth finishing.
+        queries.push(query)
+      }
+
+      proof group_covers(filter, parts, queries, is_negated, not goal.may_be_loose)
+      Query.join(connective_of(filter, is_negated), queries)
+    }
+  }
+}
+
+// Sends the condition with the operator that the service has for it.
+fn own_operator(goal: Goal, condition: Condition, is_negated: Bool) -> Query? {
+  claim if result is some(query) {
+    query.covers(:condition(condition), is_negated, is_exact: not goal.may_be_loose)
+  }
+
+  term = try goal.spell(condition, is_negated)
+  if not term.skips_missing or condition.field.presence is :required {
+    return :term(Frozen.of(term))
+  }
+
+  missing = try goal.spell(Condition { ..condition, test: :exists }, is_negated: true)
+  :group(:disjunction, [:term(Frozen.of(term)), :term(Frozen.of(missing))])
+}
+
+fn Goal.spell(self, condition: Condition, is_negated: Bool) -> Term? {
+  @service.spell(condition, is_negated, is_loose: false) else {
+    if @may_be_loose { @service.spell(condition, is_negated, is_loose: true) } else { none }
+  }
+}
+
+// Whether the query could be sent, if it were the only one.
+internal fn Goal.accepts(self, query: Query) -> Bool {
+  query is :group(_, [])
+    or (is_allowed(@service, query, 1) and length_of(@service.syntax, query, false) <= @room)
+}
