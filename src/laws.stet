@@ -57,7 +57,7 @@ internal fn span_of(condition: Condition) -> Span? {
   Span { low: max(span.low, whole.low), high: min(span.high, whole.high) }
 }
 
-fn span_of_field(field: Attribute) -> Span {
+internal fn span_of_field(field: Attribute) -> Span {
   if field.domain is :range(low, high) { return Span { low, high } }
   Span { low: Int.min_value(), high: Int.max_value() }
 }

@@ -5,6 +5,7 @@ import ./compromise { Obstacle }
 import ./condition { Condition }
 import ./diagnosis { condition_obstacle }
 import ./filter { Filter }
+import ./loosening { loosen }
 import ./query { Query, connective_of, group_covers }
 import ./rewriting { Goal, rewrite }
 import ./service { Service }
@@ -52,7 +53,7 @@ fn lower_condition(service: Service, condition: Condition, is_negated: Bool) -> 
   Lowered {
     is_exact: exact is not none,
     query: exact
-      else rewrite(Goal { ..goal, may_be_loose: true }, condition, is_negated)
+      else loosen(Goal { ..goal, may_be_loose: true }, condition, is_negated)
       else Query.everything(),
     obstacles: [condition_obstacle(service, condition, is_negated)],
   }

@@ -1,0 +1,224 @@
+// Finds something wider to send for a condition that has no exact rewrite.
+
+import ./attribute { Value }
+import ./condition { Condition, Test }
+import ./laws { span_of, span_of_field }
+import ./query { Query }
+import ./rewriting { Goal, rewrite }
+
+// Returns a query that finds all of the condition's records and perhaps others, or none if the
+// service can't narrow them at all.
+internal fn loosen(goal: Goal, condition: Condition, is_negated: Bool) -> Query? {
+  claim if result is some(query) { query.covers(:condition(condition), is_negated, false) }
+
+  if rewrite(goal, condition, is_negated) is some(query) { return query }
+  if is_negated { return exclude_some(goal, condition) }
+
+  wider = match condition.test {
+    :one_of(values) if condition.field.kind is :text => widen_texts(goal, condition, values)
+    :one_of(values) => enclose_numbers(goal, condition, values)
+    else => widen(goal, condition)
+  }
+
+  wider else try_wider(goal, condition, :exists)
+}
+
+// Sends a test that every value passes if it passes the condition's own.
+fn try_wider(goal: Goal, condition: Condition, take test: Test) -> Query? {
+  proved require is_wider(test, condition)
+  claim if result is some(query) { query.covers(:condition(condition), false, false) }
+
+  query = try rewrite(goal, Condition { field: condition.field, test }, is_negated: false)
+  if query.is_everything() { none } else { query }
+}
+
+// Sends a piece of a text, or each end of a range by itself.
+fn widen(goal: Goal, condition: Condition) -> Query? {
+  claim if result is some(query) { query.covers(:condition(condition), false, false) }
+
+  if condition.field.kind is :text { return longest_piece(goal, condition) }
+
+  span = try span_of(condition)
+  whole = span_of_field(condition.field.value)
+  var ends = List<Query>()
+  if span.low > whole.low and try_wider(goal, condition, :at_least(span.low)) is some(end) {
+    ends.push(end)
+  }
+
+  if span.high < whole.high and try_wider(goal, condition, :at_most(span.high)) is some(end) {
+    ends.push(end)
+  }
+
+  query = Query.join(:conjunction, ends)
+  if query.is_everything() { none } else { query }
+}
+
+// Sends the range from a list's least number to its greatest.
+fn enclose_numbers(goal: Goal, condition: Condition, values: [Value]) -> Query? {
+  proved require condition.test is :one_of(own) and own == values
+  claim if result is some(query) { query.covers(:condition(condition), false, false) }
+
+  var low = Int.max_value(), high = Int.min_value()
+  for at, value in values {
+    invariant every seen in values[..at] { seen is :number(number) and low <= number <= high }
+
+    :number(number) = value else return none
+    low = min(low, number)
+    high = max(high, number)
+  }
+
+  range = Condition { field: condition.field, test: :between(low, high) }
+  proof wider_accepts(range.test, condition)
+  try_wider(goal, condition, range.test) else widen(goal, range)
+}
+
+// Sends something for each text of a list, or else the start that they all share.
+fn widen_texts(goal: Goal, condition: Condition, values: [Value]) -> Query? {
+  proved require condition.test is :one_of(own) and own == values
+  claim if result is some(query) { query.covers(:condition(condition), false, false) }
+
+  if each_text(goal, condition, values) is some(query) and goal.accepts(query) { return query }
+
+  start = Condition { field: condition.field, test: :starts_with(try shared_start(values)) }
+  proof wider_accepts(start.test, condition)
+  longest_piece(goal, start)
+}
+
+fn each_text(goal: Goal, condition: Condition, values: [Value]) -> Query? {
+  proved require condition.test is :one_of(own) and own == values
+  claim if result is some(query) { query.covers(:condition(condition), false, false) }
+
+  var queries = List<Query>()
+  for at, value in values {
+    invariant queries.size == at
+    invariant every done in 0..at {
+      queries[done].covers(condition.with_test(:equals(values[done])), false, false)
+    }
+
+    single = Condition { field: condition.field, test: :equals(value) }
+    queries.push(try (rewrite(goal, single, is_negated: false) else longest_piece(goal, single)))
+  }
+
+  Query.join(:disjunction, queries)
+}
+
+fn shared_start(values: [Value]) -> Text? {
+  claim if result is some(start) {
+    every value in values { value is :text(text) and text.starts_with(start) }
+  }
+
+  :text(first) = try values.first() else return none
+  var size = first.size
+  for at, value in values {
+    invariant 0 <= size <= first.size and first.is_boundary(size)
+    invariant every seen in values[..at] { seen is :text(text) and text.starts_with(first[..size]) }
+
+    :text(text) = value else return none
+    size = first[..size].common_prefix(text).size
+  }
+
+  first[..size]
+}
+
+// Which end of a text a piece is cut from, and whether it has to be found at that end.
+type Piece = prefix | suffix | early_part | late_part
+
+// Sends the longest piece of the condition's text that the service can take. That gets around a
+// missing operator, a character that can't be written, and a text that's too long.
+fn longest_piece(goal: Goal, condition: Condition) -> Query? {
+  claim if result is some(query) { query.covers(:condition(condition), false, false) }
+
+  (:equals(:text(text)) | :starts_with(text) | :ends_with(text) | :contains(text)) =
+    condition.test else return none
+
+  var best: Query? = none, best_size = 0
+  for piece in Piece.all {
+    invariant if best is some(query) { query.covers(:condition(condition), false, false) }
+
+    if not piece.follows_from(condition.test) { continue }
+    size = largest(text.size, size => {
+      piece.cut(text, size).is_empty()
+        or rewrite(goal, Condition { field: condition.field, test: piece.test(text, size) }, false)
+          is not none
+    })
+
+    if piece.cut(text, size).size <= best_size { continue }
+    proof piece_is_wider(piece, condition, text, size)
+    best = try_wider(goal, condition, piece.test(text, size)) else continue
+    best_size = piece.cut(text, size).size
+  }
+
+  best
+}
+
+table Piece.follows_from(self, test: Test) -> Bool {
+  :prefix                   | :equals(_) or :starts_with(_) => true
+  :suffix                   | :equals(_) or :ends_with(_)   => true
+  :early_part or :late_part | _                             => true
+  _                         | _                             => false
+}
+
+fn Piece.cut(self, text: Str, size: Int) -> Str {
+  if self is :prefix | :early_part { text.first_bytes(size) } else { text.last_bytes(size) }
+}
+
+fn Piece.test(self, text: Str, size: Int) -> Test {
+  match self {
+    :prefix => :starts_with(@cut(text, size))
+    :suffix => :ends_with(@cut(text, size))
+    :early_part | :late_part => :contains(@cut(text, size))
+  }
+}
+
+// For "none of these values", excludes as many of them as can be written and have room.
+fn exclude_some(goal: Goal, condition: Condition) -> Query? {
+  claim if result is some(query) { query.covers(:condition(condition), true, false) }
+
+  :one_of(values) = condition.test else return none
+  writable = values.filter(value => exclude(goal, condition, [value]) is not none)
+  count = largest(writable.size, count => exclude(goal, condition, writable[..count]) is not none)
+  if count == 0 { none } else { exclude(goal, condition, writable[..count]) }
+}
+
+fn exclude(goal: Goal, condition: Condition, values: [Value]) -> Query? {
+  rewrite(goal, Condition { field: condition.field, test: :one_of(values) }, is_negated: true)
+}
+
+// The largest size from 1 to `limit` that works, or else 0. This takes it that smaller sizes work
+// too. Where they don't, it only finds a smaller one than it could have.
+fn largest(limit: Size, works: fn(Size) -> Bool) -> Size {
+  claim result <= limit
+
+  var low = 0, high = limit
+  while low < high {
+    middle = high - (high - low) / 2
+    if works(middle) { low = middle } else { high = middle - 1 }
+  }
+
+  low
+}
+
+spec fn is_wider(test: Test, condition: Condition) -> Bool {
+  every value: Value {
+    if condition.field.can_hold(value) and condition.test.passes(value) { test.passes(value) }
+  }
+}
+
+proof fn wider_accepts(test: Test, condition: Condition) {
+  require is_wider(test, condition)
+  claim every query: Query {
+    if query.covers(condition.with_test(test), false, false) {
+      query.covers(:condition(condition), false, false)
+    }
+  }
+}
+
+proof fn piece_is_wider(piece: Piece, condition: Condition, text: Str, size: Size) {
+  require piece.follows_from(condition.test)
+  require condition.test is :equals(:text(own))
+      | :starts_with(own)
+      | :ends_with(own)
+      | :contains(own)
+    and own == text
+  claim is_wider(piece.test(text, size), condition)
+}

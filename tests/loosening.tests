@@ -1,0 +1,59 @@
+import searchfilter { Filter, Quoting, Service, Syntax, translate }
+
+import ./books { author, edition, tag, title, year }
+import ./services { boolean, catalog, explain }
+
+// The query for a filter that's left over whole.
+fn loosened(filter: Filter, service: Service) -> Text {
+  translation = translate(filter, service)
+  expect translation.leftover == Filter.all_of([filter])
+  if translation.search is :send(text) { text } else { "" }
+}
+
+const positive = Syntax { ..boolean, negation: none }
+const no_escapes = Syntax { ..boolean, quoting: Quoting { escape: :unavailable } }
+
+test "each end of a range is sent if it can be" {
+  expect loosened(year.between(3, 5), catalog(positive, [:at_least])) == "year>=3"
+  expect loosened(edition.between(3, 5), catalog(positive, [:at_least, :below]))
+    == "edition>=3 AND edition<6"
+  expect explain(year.between(3, 5), catalog(positive, [:at_least]))
+    == "`year from 3 to 5` is loosened to `year >= 3`, and checked locally: "
+      + "the service has no between for year."
+}
+
+test "a list that's too long becomes the range around it, or the start that it shares" {
+  service = catalog(Syntax { ..boolean, max_length: 15 }, [:one_of, :between, :starts_with])
+  expect loosened(year.one_of([1990, 1970, 1980]), service) == "year:1970..1990"
+  expect loosened(tag.one_of(["sci-fé", "sci-fè", "sci-fi"]), service) == `tag^"sci-f"`
+  expect loosened(tag.one_of(["science", "fantasy"]), service) == ""
+}
+
+test "a weaker text operator stands in for a stronger one" {
+  expect loosened(title.equals("Dune"), catalog(boolean, [:starts_with, :contains]))
+    == `title^"Dune"`
+  expect loosened(title.ends_with("une"), catalog(boolean, [:starts_with, :contains]))
+    == `title~"une"`
+  expect loosened(tag.one_of(["a", "b"]), catalog(boolean, [:contains])) == `tag~"a" OR tag~"b"`
+  expect loosened(title.contains("un"), catalog(boolean, [:starts_with, :equals])) == ""
+  expect loosened(title.equals("Dune").negated(), catalog(boolean, [:contains])) == ""
+}
+
+test "a text is cut before a character that can't be written, or where the room ends" {
+  service = catalog(no_escapes, [:equals, :starts_with, :ends_with])
+  expect loosened(title.equals(`😀"`), service) == `title^"😀"`
+  expect loosened(title.equals(`12" records`), service) == `title!" records"`
+  expect explain(title.equals(`"`), service).contains("can't express the value")
+
+  short = catalog(Syntax { ..boolean, max_length: 13 }, [:equals, :starts_with])
+  expect loosened(title.equals("éééééé"), short) == `title^"éé"`
+}
+
+test "as many values are excluded as can be written and have room" {
+  service = catalog(Syntax { ..no_escapes, max_length: 20 }, [:one_of])
+  expect loosened(tag.one_of(["a", `"`, "b", "c"]).negated(), service) == `NOT tag:["a", "b"]`
+}
+
+test "the last resort is that the field exists" {
+  expect loosened(author.contains("x"), catalog(boolean, [:exists])) == "author?"
+}
