@@ -28,9 +28,17 @@ internal spec fn term_finds(term: Term, candidate: Candidate) -> Bool {
       and not (term.skips_missing and is_missing))
 }
 
+internal spec fn Query.is_same_as(self, other: Query) -> Bool {
+  every candidate: Candidate { @finds(candidate) == other.finds(candidate) }
+}
+
 internal fn Query.everything() -> Query { :group(:conjunction, []) }
 internal fn Query.is_everything(self) -> Bool { self is :group(:conjunction, []) }
 internal fn Query.is_nothing(self) -> Bool { self is :group(:disjunction, []) }
+
+internal fn Query.is_joined_by(self, connective: Connective) -> Bool {
+  self is :group(own, _) and own == connective
+}
 
 // Joins the parts with no more groups than they need. An empty group is either the whole result or
 // gone, since no service can write one.
@@ -54,7 +62,7 @@ internal fn Query.members(self, connective: Connective) -> List<Query> {
     Query.group(connective, result).finds(candidate) == @finds(candidate)
   }
 
-  if self is :group(own, parts) and own == connective { parts } else { [self] }
+  if self is :group(own, parts) and own == connective { copy parts } else { [copy self] }
 }
 
 // How a group's parts are joined once a negation has moved inside it, by De Morgan's laws.

@@ -32,11 +32,16 @@ pub data Syntax {
   true_text: Text = "true",
   false_text: Text = "false",
   date_pattern: Text = "$year-$month-$day",
-  // The most values that a range is spelled out as.
+  // The most values that a range is spelled out as, and the most groups that one is multiplied
+  // into.
   max_expansion: Size = 256,
 }
 
 internal type Connective = conjunction | disjunction
+
+internal fn Connective.opposite(self) -> Connective {
+  if self is :conjunction { :disjunction } else { :conjunction }
+}
 
 internal fn Syntax.joiner(self, connective: Connective) -> Joiner? {
   match connective {

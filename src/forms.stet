@@ -1,0 +1,94 @@
+// Other shapes for a query, for services that limit how groups may nest.
+
+import ./query { Query }
+import ./syntax { Connective }
+
+// Moves what all the sides of an OR share out in front of it: (a & b) | (a & c) is a & (b | c).
+internal fn factored(query: Query) -> Query {
+  claim result.is_same_as(query)
+
+  :group(connective, own_parts) = query else return query
+  parts = own_parts.map(part => factored(part))
+  proof same_parts(connective, parts, own_parts)
+  if connective is :conjunction { return join_distinct(:conjunction, parts) }
+
+  sides = parts.map(part => part.members(:conjunction))
+  shared = shared_members(sides)
+  lookup = Set.of(shared)
+  rests = sides.map(side => Query.join(:conjunction, side.filter(member => not lookup.has(member))))
+  Query.join(:conjunction, shared + [join_distinct(:disjunction, rests)])
+}
+
+fn shared_members(sides: [List<Query>]) -> List<Query> {
+  claim every side in sides {
+    every member in result { side.has(member) }
+  }
+
+  var shared = sides.first() else return []
+  for at, side in sides {
+    invariant every seen in sides[..at] {
+      every member in shared { seen.has(member) }
+    }
+
+    lookup = Set.of(side)
+    shared.retain(member => lookup.has(member))
+  }
+
+  shared
+}
+
+// Multiplies the query out into two levels, with `outer` on top. Returns none if that would make
+// more than `max_expansion` groups out of one.
+internal fn two_levels(query: Query, outer: Connective, max_expansion: Size) -> Query? {
+  claim if result is some(flat) { flat.is_same_as(query) }
+
+  :group(connective, parts) = query else return query
+  var flat_parts = List<Query>()
+  for at, part in parts {
+    invariant flat_parts.size == at
+      and every done in 0..at { flat_parts[done].is_same_as(parts[done]) }
+
+    flat_parts.push(try two_levels(part, outer, max_expansion))
+  }
+
+  proof same_parts(connective, flat_parts, parts)
+  if connective == outer { return join_distinct(outer, flat_parts) }
+
+  // The parts with nothing to multiply are joined once, and not one by one.
+  plain_parts = flat_parts.filter(part => not part.is_joined_by(outer))
+  factors = flat_parts.filter(part => part.is_joined_by(outer))
+  spec start = plain_parts
+  var product = Query.join(connective, plain_parts)
+  for at, factor in factors {
+    invariant product.is_same_as(:group(connective, start + factors[..at]))
+
+    product = try multiply(product, factor, outer, max_expansion)
+  }
+
+  product
+}
+
+// Joins two queries by the opposite of `outer`, and distributes that over their members.
+fn multiply(left: Query, right: Query, outer: Connective, max_expansion: Size) -> Query? {
+  claim if result is some(product) { product.is_same_as(:group(outer.opposite(), [left, right])) }
+
+  lefts = left.members(outer)
+  rights = right.members(outer)
+  if i128(lefts.size) * rights.size > max_expansion { return none }
+  join_distinct(outer, lefts.flat_map(a => rights.map(b => join_distinct(outer.opposite(), [
+    a,
+    b,
+  ]))))
+}
+
+// Multiplying out repeats terms and groups, so this leaves the repeats out.
+fn join_distinct(connective: Connective, take parts: List<Query>) -> Query {
+  claim result.is_same_as(:group(connective, old parts))
+
+  Query.join(connective, Set.of(Query.join(connective, parts).members(connective)).keys())
+}
+
+proof fn same_parts(connective: Connective, these: [Query], those: [Query]) {
+  require these.size == those.size and every at in 0..these.size { these[at].is_same_as(those[at]) }
+  claim Query.group(connective, these).is_same_as(:group(connective, those))
+}
