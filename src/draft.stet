@@ -16,6 +16,8 @@ internal fn Draft.new() -> Draft {
   Draft { members: [], members_length: 0 }
 }
 
+internal fn Draft.is_empty(self) -> Bool { @members.is_empty() }
+
 // Adds the query to the outermost AND, or returns false if it can't go there.
 internal fn Draft.append(edit self, service: Service, query: Query) -> Bool {
   proved require @is_valid(service)

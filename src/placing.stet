@@ -1,0 +1,158 @@
+// Puts the parts of a filter into the query, in rounds that go from the best result to the worst.
+// In each round, earlier parts get the room first.
+
+import ./compromise { Compromise, Obstacle }
+import ./diagnosis { placing_obstacle }
+import ./draft { Draft }
+import ./filter { Filter }
+import ./forms { factored, two_levels }
+import ./lowering { lower }
+import ./query { Candidate, Query }
+import ./service { Service }
+import ./writing { is_sendable }
+
+// One of the filters that the whole filter ANDs together, and the query that stands for it.
+internal type Part {
+  internal readonly filter: Filter,
+  internal readonly query: Query,
+  internal readonly is_exact: Bool,
+  internal readonly is_placed: Bool = false,
+  obstacles: List<Obstacle>,
+}
+  claim @query.covers(@filter, is_negated: false, is_exact: @is_exact)
+  claim @is_exact or @obstacles.size > 0
+
+type Round = as_written | reshaped | loosened
+
+internal fn Part.new(service: Service, take filter: Filter) -> Part {
+  claim result.filter == old filter and not result.is_placed
+
+  lowered = lower(service, filter, false)
+  Part { filter, query: lowered.query, is_exact: lowered.is_exact, obstacles: lowered.obstacles }
+}
+
+// Returns the whole query, and leaves each part with as much of its own as went in.
+internal fn place_all(service: Service, edit parts: List<Part>) -> Query {
+  proved require every part in parts { not part.is_placed }
+  claim result.is_everything() or is_sendable(service, result)
+  claim parts.size == (old parts).size
+  claim every at, part in parts { part.filter == (old parts)[at].filter }
+  claim every candidate: Candidate {
+    result.finds(candidate) == every part in parts { part.query.finds(candidate) }
+  }
+
+  var draft = Draft.new()
+  place_round(service, edit draft, edit parts, :as_written)
+  place_round(service, edit draft, edit parts, :reshaped)
+  place_round(service, edit draft, edit parts, :loosened)
+  draft.query()
+}
+
+fn place_round(service: Service, edit draft: Draft, edit parts: List<Part>, round: Round) {
+  proved require draft.is_valid(service) and holds_placed(draft, parts)
+  claim draft.is_valid(service) and holds_placed(draft, parts)
+  claim parts.size == (old parts).size
+  claim every at, part in parts { part.filter == (old parts)[at].filter }
+  claim if round is :loosened {
+    every part in parts { part.is_placed }
+  }
+
+  for at in 0..parts.size {
+    invariant draft.is_valid(service) and holds_placed(draft, parts)
+    invariant parts.size == (old parts).size
+    invariant every each, part in parts { part.filter == (old parts)[each].filter }
+    invariant if round is :loosened {
+      every done in 0..at { parts[done].is_placed }
+    }
+
+    if not parts[at].is_placed { parts[at].place(service, edit draft, round) }
+  }
+}
+
+fn Part.place(edit self, service: Service, edit draft: Draft, round: Round) {
+  proved require draft.is_valid(service) and not @is_placed
+  claim draft.is_valid(service)
+    and @filter == old @filter
+    and (@is_placed or round is not :loosened)
+  claim every candidate: Candidate {
+    draft.finds(candidate)
+      == ((old draft).finds(candidate) and (not @is_placed or @query.finds(candidate)))
+  }
+
+  match round {
+    :as_written => @is_placed = draft.append(service, @query)
+    :reshaped => {
+      // An OR that can't be inside an AND may still be the whole query.
+      if draft.is_empty() and draft.replace(service, @query) {
+        @is_placed = true
+        return
+      }
+
+      @obstacles.push(placing_obstacle(service, @query))
+      @query = add_reshaped(service, edit draft, @query) else return
+      @is_placed = true
+    }
+    :loosened => {
+      @obstacles.push(placing_obstacle(service, @query))
+      @is_exact = false
+      @query = Query.everything()
+      @is_placed = true
+    }
+  }
+}
+
+// Adds the query in any shape that the service would take, and returns that shape.
+fn add_reshaped(service: Service, edit draft: Draft, query: Query) -> Query? {
+  proved require draft.is_valid(service)
+  claim draft.is_valid(service)
+  claim if result is some(shape) { shape.is_same_as(query) }
+  claim every candidate: Candidate {
+    draft.finds(candidate)
+      == ((old draft).finds(candidate) and (result is none or query.finds(candidate)))
+  }
+
+  max_expansion = service.syntax.max_expansion
+  compact = factored(query)
+  if draft.append(service, compact) { return compact }
+  if two_levels(compact, :conjunction, max_expansion) is some(flat)
+      and draft.append(service, flat) {
+    return flat
+  }
+
+  // An OR on top has to take in all that's in the draft, and it can't if ANDs don't nest.
+  if not draft.is_empty() and service.syntax.deepest_level(:conjunction) < 2 { return none }
+  flat = try two_levels(compact, :disjunction, max_expansion)
+  whole = try two_levels(:group(:conjunction, [draft.query(), flat]), :disjunction, max_expansion)
+  if draft.replace(service, whole) { flat } else { none }
+}
+
+// Returns none if the part is sent just as it was written.
+internal fn Part.compromise(self) -> Compromise? {
+  claim @is_exact or result is not none
+  claim if result is some(compromise) {
+    compromise.part == @filter
+      and compromise.obstacles.size > 0
+      and compromise.needs_local_check() == not @is_exact
+  }
+
+  if @obstacles.is_empty() { return none }
+  Compromise {
+    part: @filter,
+    outcome: if @is_exact {
+      :rewritten(@query.to_filter())
+    } else if @query.is_everything() {
+      :dropped
+    } else {
+      :loosened(@query.to_filter())
+    },
+    obstacles: Set.of(@obstacles).keys(),
+  }
+}
+
+// The draft is the AND of the parts that have been placed.
+spec fn holds_placed(draft: Draft, parts: [Part]) -> Bool {
+  every candidate: Candidate {
+    draft.finds(candidate)
+      == every part in parts { not part.is_placed or part.query.finds(candidate) }
+  }
+}

@@ -1,0 +1,50 @@
+import searchfilter { Filter, Joiner, Syntax }
+
+import ./books { pages, stars, year }
+import ./services { boolean, catalog, explain, split }
+
+fn both(take first: Filter, take second: Filter) -> Filter { Filter.all_of([first, second]) }
+fn either(take first: Filter, take second: Filter) -> Filter { Filter.any_of([first, second]) }
+
+test "an OR of ANDs is multiplied out for a service that takes an AND of ORs" {
+  filter = either(both(year.equals(1), pages.equals(2)), stars.equals(3))
+  service = catalog(Syntax { ..boolean, nesting: :and_of_ors }, [:equals])
+  expect split(filter, service) == "(stars=3 OR year=1) AND (stars=3 OR pages=2)"
+  expect explain(filter, service).ends_with("the service can't nest groups that way.")
+}
+
+test "and the other way around, even with no brackets" {
+  filter = both(either(year.equals(1), year.equals(2)), stars.equals(3))
+  spaces = Joiner { separator: " ", open: "", close: "" }
+  service = catalog(Syntax { ..boolean, conjunction: spaces, nesting: :or_of_ands }, [:equals])
+  expect split(filter, service) == "stars=3 year=1 OR stars=3 year=2"
+}
+
+test "a filter that's too deep is flattened" {
+  filter = both(pages.equals(1), either(year.equals(2), both(year.equals(3), stars.equals(4))))
+  expect split(filter, catalog(Syntax { ..boolean, nesting: :levels(2) }, [:equals]))
+    == "pages=1 AND (year=2 OR year=3) AND (year=2 OR stars=4)"
+}
+
+test "factoring can make a query short enough" {
+  filter =
+    either(both(pages.equals(1000), year.equals(1)), both(pages.equals(1000), year.equals(2)))
+  expect split(filter, catalog(Syntax { ..boolean, max_length: 33 }, [:equals]))
+    == "pages=1000 AND (year=1 OR year=2)"
+}
+
+test "with no nesting, an OR is sent only if nothing else can be" {
+  choice = either(year.equals(1), year.equals(2))
+  service = catalog(Syntax { ..boolean, nesting: :levels(1) }, [:equals])
+  expect split(choice, service) == "year=1 OR year=2" and explain(choice, service) == ""
+  expect split(both(choice, stars.equals(3)), service) == "stars=3 | year = 1 or year = 2"
+}
+
+test "a missing AND or OR is named" {
+  without_or = catalog(Syntax { ..boolean, disjunction: none }, [:equals])
+  expect explain(either(year.equals(1), stars.equals(2)), without_or).ends_with("has no OR.")
+
+  without_and = catalog(Syntax { ..boolean, conjunction: none }, [:equals])
+  expect explain(both(year.equals(1), stars.equals(2)), without_and)
+    == "`stars = 2` is only checked locally: the service has no AND."
+}
