@@ -68,6 +68,52 @@ internal fn two_levels(query: Query, outer: Connective, max_expansion: Size) -> 
   product
 }
 
+// Returns ORs of terms, each of which finds all that the query does. Any of them can be sent
+// without the rest.
+internal fn implied_clauses(query: Query, max_expansion: Size) -> List<Query> {
+  claim every clause in result { query.implies(clause) }
+
+  :group(connective, parts) = query else return [query]
+  if two_levels(query, :conjunction, max_expansion) is some(flat) {
+    return flat.members(:conjunction)
+  }
+
+  var sides = List<List<Query>>()
+  for at, part in parts {
+    invariant sides.size == at
+    invariant every done in 0..at {
+      every clause in sides[done] { parts[done].implies(clause) }
+    }
+
+    sides.push(implied_clauses(part, max_expansion))
+  }
+
+  if connective is :conjunction { return sides.flat_map(side => side) }
+
+  // There are too many ways to pick a clause from each side, so pick all the first ones, then all
+  // the second ones, and so on. A side that runs out starts again.
+  if sides.any(side => side.is_empty()) { return [] }
+  count = min(sides.map(side => side.size).max() else 0, max(max_expansion, 1))
+  var clauses = List<Query>()
+  for turn in 0..count {
+    invariant every clause in clauses { query.implies(clause) }
+
+    picks = sides.map(side => pick(side, turn))
+    prove every at in 0..parts.size { sides[at].has(picks[at]) }
+    proof weaker_sides(parts, picks)
+    clauses.push(join_distinct(:disjunction, picks))
+  }
+
+  clauses
+}
+
+fn pick(side: [Query], turn: Size) -> Query {
+  require not side.is_empty()
+  claim side.has(result)
+
+  side[turn % side.size]
+}
+
 // Joins two queries by the opposite of `outer`, and distributes that over their members.
 fn multiply(left: Query, right: Query, outer: Connective, max_expansion: Size) -> Query? {
   claim if result is some(product) { product.is_same_as(:group(outer.opposite(), [left, right])) }
@@ -91,4 +137,9 @@ fn join_distinct(connective: Connective, take parts: List<Query>) -> Query {
 proof fn same_parts(connective: Connective, these: [Query], those: [Query]) {
   require these.size == those.size and every at in 0..these.size { these[at].is_same_as(those[at]) }
   claim Query.group(connective, these).is_same_as(:group(connective, those))
+}
+
+proof fn weaker_sides(these: [Query], those: [Query]) {
+  require these.size == those.size and every at in 0..these.size { these[at].implies(those[at]) }
+  claim Query.group(:disjunction, these).implies(:group(:disjunction, those))
 }

@@ -5,7 +5,7 @@ import ./compromise { Compromise, Obstacle }
 import ./diagnosis { placing_obstacle }
 import ./draft { Draft }
 import ./filter { Filter }
-import ./forms { factored, two_levels }
+import ./forms { factored, implied_clauses, two_levels }
 import ./lowering { lower }
 import ./query { Candidate, Query }
 import ./service { Service }
@@ -94,8 +94,9 @@ fn Part.place(edit self, service: Service, edit draft: Draft, round: Round) {
     }
     :loosened => {
       @obstacles.push(placing_obstacle(service, @query))
+      sent = add_loosened(service, edit draft, @query)
       @is_exact = false
-      @query = Query.everything()
+      @query = sent
       @is_placed = true
     }
   }
@@ -124,6 +125,34 @@ fn add_reshaped(service: Service, edit draft: Draft, query: Query) -> Query? {
   flat = try two_levels(compact, :disjunction, max_expansion)
   whole = try two_levels(:group(:conjunction, [draft.query(), flat]), :disjunction, max_expansion)
   if draft.replace(service, whole) { flat } else { none }
+}
+
+// Adds whatever the service would take of the things that the query implies, and returns that.
+fn add_loosened(service: Service, edit draft: Draft, query: Query) -> Query {
+  proved require draft.is_valid(service)
+  claim draft.is_valid(service) and query.implies(result)
+  claim every candidate: Candidate {
+    draft.finds(candidate) == ((old draft).finds(candidate) and result.finds(candidate))
+  }
+
+  clauses = implied_clauses(factored(query), service.syntax.max_expansion)
+
+  // A lone term is worth more than an OR, and a service without nesting can't take both.
+  in_order = clauses.sorted_by(clause => clause is :group(_, _))
+  var added = List<Query>()
+  for clause in in_order {
+    invariant draft.is_valid(service) and every each in added { query.implies(each) }
+    invariant every candidate: Candidate {
+      draft.finds(candidate)
+        == ((old draft).finds(candidate) and every each in added { each.finds(candidate) })
+    }
+
+    if draft.append(service, clause) or add_reshaped(service, edit draft, clause) is not none {
+      added.push(clause)
+    }
+  }
+
+  Query.join(:conjunction, added)
 }
 
 // Returns none if the part is sent just as it was written.

@@ -32,6 +32,10 @@ internal spec fn Query.is_same_as(self, other: Query) -> Bool {
   every candidate: Candidate { @finds(candidate) == other.finds(candidate) }
 }
 
+internal spec fn Query.implies(self, other: Query) -> Bool {
+  every candidate: Candidate { not @finds(candidate) or other.finds(candidate) }
+}
+
 internal fn Query.everything() -> Query { :group(:conjunction, []) }
 internal fn Query.is_everything(self) -> Bool { self is :group(:conjunction, []) }
 internal fn Query.is_nothing(self) -> Bool { self is :group(:disjunction, []) }

@@ -48,3 +48,30 @@ test "a missing AND or OR is named" {
   expect explain(both(year.equals(1), stars.equals(2)), without_and)
     == "`stars = 2` is only checked locally: the service has no AND."
 }
+
+test "without OR, what all its sides share is sent" {
+  filter = either(both(year.equals(1), stars.equals(2)), both(pages.equals(3), year.equals(1)))
+  without_or = Syntax { ..boolean, disjunction: none }
+  flat = Syntax { ..boolean, nesting: :levels(1) }
+  expect split(filter, catalog(each(without_or, flat), [:equals])) == "year=1 | {filter}"
+}
+
+test "with no nesting, an OR keeps one term of each side" {
+  filter = either(both(year.equals(1), stars.equals(2)), both(year.equals(3), stars.equals(4)))
+  expect split(filter, catalog(Syntax { ..boolean, nesting: :levels(1) }, [:equals]))
+    == "year=1 OR year=3 | {filter}"
+}
+
+test "an OR that would multiply out too far is loosened to a few clauses" {
+  filter = Filter.any_of(List.filled_by(3, n => both(year.equals(n), pages.equals(n))))
+  syntax = Syntax { ..boolean, nesting: :and_of_ors, max_expansion: each(2, 7) }
+  expect split(filter, catalog(syntax, [:equals]))
+    == "(year=0 OR year=1 OR year=2) AND (pages=0 OR pages=1 OR pages=2) | {filter}"
+}
+
+test "without AND, one end of a range is sent" {
+  expect split(
+    year.between(3, 5),
+    catalog(Syntax { ..boolean, conjunction: none }, [:above, :below]),
+  ) == "year>2 | year from 3 to 5"
+}
