@@ -1,5 +1,4 @@
-// Works out why something couldn't be sent. This only feeds the explanations, and never decides
-// what's sent or checked.
+// Works out why something couldn't be sent. No guarantee about the query depends on this.
 
 import ./compromise { Obstacle }
 import ./condition { Condition }

@@ -2,6 +2,7 @@
 // the service would take the result.
 
 import ./query { Candidate, Query }
+import ./rewriting { Space }
 import ./service { Service }
 import ./writing { fits, is_allowed, is_sendable, length_of, punctuation_length, written_length }
 
@@ -17,6 +18,14 @@ internal fn Draft.new() -> Draft {
 }
 
 internal fn Draft.is_empty(self) -> Bool { @members.is_empty() }
+
+internal fn Draft.space(self, service: Service) -> Space {
+  syntax = service.syntax
+  if @is_empty() { return Space { length: syntax.max_length, is_shared: false } }
+
+  used = @members_length + punctuation_length(syntax, :conjunction, @members.size + 1, false)
+  Space { length: syntax.max_length - used, is_shared: true }
+}
 
 // Adds the query to the outermost AND, or returns false if it can't go there.
 internal fn Draft.append(edit self, service: Service, query: Query) -> Bool {

@@ -7,25 +7,25 @@ import ./diagnosis { condition_obstacle }
 import ./filter { Filter }
 import ./loosening { loosen }
 import ./query { Query, connective_of, group_covers }
-import ./rewriting { Goal, rewrite }
+import ./rewriting { Goal, Space, rewrite }
 import ./service { Service }
 
 internal data Lowered { query: Query, is_exact: Bool, obstacles: List<Obstacle> }
 
-internal fn lower(service: Service, filter: Filter, is_negated: Bool) -> Lowered {
+internal fn lower(service: Service, space: Space, filter: Filter, is_negated: Bool) -> Lowered {
   claim result.query.covers(filter, is_negated, result.is_exact)
   claim result.is_exact or result.obstacles.size > 0
 
   match filter {
-    :condition(condition) => lower_condition(service, condition, is_negated)
-    :negation(inner) => lower(service, inner, not is_negated)
+    :condition(condition) => lower_condition(service, space, condition, is_negated)
+    :negation(inner) => lower(service, space, inner, not is_negated)
     :all(parts) | :any(parts) => {
       var queries = List<Query>(), obstacles = List<Obstacle>(), is_exact = true
       for at, part in parts {
         invariant queries.size == at and (is_exact or obstacles.size > 0)
         invariant every done in 0..at { queries[done].covers(parts[done], is_negated, is_exact) }
 
-        lowered = lower(service, part, is_negated)
+        lowered = lower(service, space, part, is_negated)
         is_exact = is_exact and lowered.is_exact
         queries.push(lowered.query)
         obstacles.extend(lowered.obstacles)
@@ -37,11 +37,16 @@ internal fn lower(service: Service, filter: Filter, is_negated: Bool) -> Lowered
   }
 }
 
-fn lower_condition(service: Service, condition: Condition, is_negated: Bool) -> Lowered {
+fn lower_condition(
+  service: Service,
+  space: Space,
+  condition: Condition,
+  is_negated: Bool,
+) -> Lowered {
   claim result.query.covers(:condition(condition), is_negated, result.is_exact)
   claim result.is_exact or result.obstacles.size > 0
 
-  goal = Goal { service, room: service.syntax.max_length, may_be_loose: false }
+  goal = Goal { service, space, may_be_loose: false }
   exact = rewrite(goal, condition, is_negated)
   if exact is some(query)
       and query is :term(term)
@@ -50,11 +55,23 @@ fn lower_condition(service: Service, condition: Condition, is_negated: Bool) -> 
     return Lowered { query, is_exact: true, obstacles: [] }
   }
 
+  var obstacles: List<Obstacle> = [condition_obstacle(service, condition, is_negated)]
+  if exact is some(query) { return Lowered { query, is_exact: true, obstacles } }
+
+  unlimited = Goal {
+    service,
+    space: Space { ..space, length: Int.max_value() },
+    may_be_loose: true,
+  }
+
+  loose = Goal { ..goal, may_be_loose: true }
+  if rewrite(unlimited, condition, is_negated) is some(query) and not loose.accepts(query) {
+    obstacles.push(:too_long)
+  }
+
   Lowered {
-    is_exact: exact is not none,
-    query: exact
-      else loosen(Goal { ..goal, may_be_loose: true }, condition, is_negated)
-      else Query.everything(),
-    obstacles: [condition_obstacle(service, condition, is_negated)],
+    query: loosen(loose, condition, is_negated) else Query.everything(),
+    is_exact: false,
+    obstacles,
   }
 }

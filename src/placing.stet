@@ -27,7 +27,7 @@ type Round = as_written | reshaped | loosened
 internal fn Part.new(service: Service, take filter: Filter) -> Part {
   claim result.filter == old filter and not result.is_placed
 
-  lowered = lower(service, filter, false)
+  lowered = lower(service, Draft.new().space(service), filter, is_negated: false)
   Part { filter, query: lowered.query, is_exact: lowered.is_exact, obstacles: lowered.obstacles }
 }
 
@@ -80,13 +80,13 @@ fn Part.place(edit self, service: Service, edit draft: Draft, round: Round) {
   }
 
   match round {
-    :as_written => @is_placed = draft.append(service, @query)
+    // A part that was cut down to the length limit would leave no room for the others, so it waits.
+    :as_written => @is_placed = not @obstacles.has(:too_long) and draft.append(service, @query)
     :reshaped => {
       // An OR that can't be inside an AND may still be the whole query.
-      if draft.is_empty() and draft.replace(service, @query) {
-        @is_placed = true
-        return
-      }
+      @is_placed =
+        draft.append(service, @query) or (draft.is_empty() and draft.replace(service, @query))
+      if @is_placed { return }
 
       @obstacles.push(placing_obstacle(service, @query))
       @query = add_reshaped(service, edit draft, @query) else return
@@ -94,9 +94,17 @@ fn Part.place(edit self, service: Service, edit draft: Draft, round: Round) {
     }
     :loosened => {
       @obstacles.push(placing_obstacle(service, @query))
-      sent = add_loosened(service, edit draft, @query)
-      @is_exact = false
-      @query = sent
+
+      // Now that the space is known, other operators may suit it better.
+      lowered = lower(service, draft.space(service), @filter, is_negated: false)
+      is_whole = draft.append(service, lowered.query)
+      @query = if is_whole {
+        lowered.query
+      } else {
+        add_loosened(service, edit draft, lowered.query)
+      }
+
+      @is_exact = is_whole and lowered.is_exact
       @is_placed = true
     }
   }

@@ -11,8 +11,11 @@ import ./writing { is_allowed, length_of }
 // and 5", and to "3 or 4 or 5".
 const max_steps = 3
 
-// What a search will accept. `room` is the most of the length limit that its answer may take.
-internal data Goal { service: read Service, room: Int, may_be_loose: Bool }
+// What a search will accept.
+internal data Goal { service: read Service, space: Space, may_be_loose: Bool }
+
+// What's free in the query: some of its length, and either all of it or a place in its AND.
+internal data Space { length: Int, is_shared: Bool }
 
 // Returns the rewrite that needs the fewest laws.
 internal fn rewrite(goal: Goal, condition: Condition, is_negated: Bool) -> Query? {
@@ -68,7 +71,7 @@ fn rewrite_filter(goal: Goal, filter: Filter, is_negated: Bool, steps: Size) -> 
 
         query = try rewrite_filter(goal, part, is_negated, steps)
         length += length_of(goal.service.syntax, query, false)
-        if length > goal.room { return none }  // A long list isn't worth finishing.
+        if length > goal.space.length { return none }  // A long list isn't worth finishing.
         queries.push(query)
       }
 
@@ -99,8 +102,14 @@ fn Goal.spell(self, condition: Condition, is_negated: Bool) -> Term? {
   }
 }
 
-// Whether the query could be sent, if it were the only one.
 internal fn Goal.accepts(self, query: Query) -> Bool {
-  query is :group(_, [])
-    or (is_allowed(@service, query, 1) and length_of(@service.syntax, query, false) <= @room)
+  if query.is_everything() or query.is_nothing() { return true }
+  if not @space.is_shared {
+    return is_allowed(@service, query, 1)
+      and length_of(@service.syntax, query, false) <= @space.length
+  }
+
+  query.members(:conjunction).all(member => is_allowed(@service, member, 2))
+    and length_of(@service.syntax, query, is_nested: query.is_joined_by(:disjunction))
+      <= @space.length
 }
