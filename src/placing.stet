@@ -7,6 +7,7 @@ import ./draft { Draft }
 import ./filter { Filter }
 import ./forms { factored, implied_clauses, two_levels }
 import ./lowering { lower }
+import ./merging { with_lists }
 import ./query { Candidate, Query }
 import ./service { Service }
 import ./writing { is_sendable }
@@ -96,7 +97,7 @@ fn Part.place(edit self, service: Service, edit draft: Draft, round: Round) {
       @obstacles.push(placing_obstacle(service, @query))
 
       // Now that the space is known, other operators may suit it better.
-      lowered = lower(service, draft.space(service), @filter, is_negated: false)
+      lowered = lower(service, draft.space(service), with_lists(@filter), is_negated: false)
       is_whole = draft.append(service, lowered.query)
       @query = if is_whole {
         lowered.query

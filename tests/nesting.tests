@@ -75,3 +75,12 @@ test "without AND, one end of a range is sent" {
     catalog(Syntax { ..boolean, conjunction: none }, [:above, :below]),
   ) == "year>2 | year from 3 to 5"
 }
+
+test "an OR of one field's values is sent as a list if it can't be sent as an OR" {
+  filter = both(stars.equals(3), either(year.equals(1), year.one_of([2, 4])))
+  without_or = Syntax { ..boolean, disjunction: none }
+  expect split(filter, catalog(without_or, [:equals, :one_of])) == "stars=3 AND year:[1, 2, 4]"
+  expect split(filter, catalog(without_or, [:between])).starts_with("stars:3..3 AND year:1..4 | ")
+  expect split(either(year.equals(1), stars.equals(2)), catalog(without_or, [:one_of]))
+    == "FETCH ALL | year = 1 or stars = 2"
+}
