@@ -27,6 +27,29 @@ internal fn Draft.space(self, service: Service) -> Space {
   Space { length: syntax.max_length - used, is_shared: true }
 }
 
+// Guesses whether the draft could be multiplied out with this OR of ANDs. Finding out for sure
+// takes as long as writing the whole query, which is too slow to do for each of many parts.
+internal fn Draft.may_multiply(self, service: Service, flat: Query) -> Bool {
+  syntax = service.syntax
+  if @is_empty() { return true }
+  if syntax.deepest_level(:conjunction) < 2 { return false }
+
+  own_sides = if @members is [only] { side_count(only) } else { 1 }
+  new_sides = side_count(flat)
+  if own_sides * new_sides > max(syntax.max_expansion, 1) { return false }
+
+  // Each is repeated once for every side of the other, with an AND between them.
+  space = @space(service).length
+  joints = own_sides * new_sides * punctuation_length(syntax, :conjunction, 2, false)
+  growth =
+    own_sides * length_of(syntax, flat, false) + (new_sides - 1) * (syntax.max_length - space)
+  growth + joints <= space
+}
+
+fn side_count(query: Query) -> i128 {
+  if query is :group(:disjunction, sides) { sides.size } else { 1 }
+}
+
 // Adds the query to the outermost AND, or returns false if it can't go there.
 internal fn Draft.append(edit self, service: Service, query: Query) -> Bool {
   proved require @is_valid(service)

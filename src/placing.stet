@@ -129,9 +129,9 @@ fn add_reshaped(service: Service, edit draft: Draft, query: Query) -> Query? {
     return flat
   }
 
-  // An OR on top has to take in all that's in the draft, and it can't if ANDs don't nest.
-  if not draft.is_empty() and service.syntax.deepest_level(:conjunction) < 2 { return none }
+  // An OR on top has to take in all that's in the draft.
   flat = try two_levels(compact, :disjunction, max_expansion)
+  if not draft.may_multiply(service, flat) { return none }
   whole = try two_levels(:group(:conjunction, [draft.query(), flat]), :disjunction, max_expansion)
   if draft.replace(service, whole) { flat } else { none }
 }
