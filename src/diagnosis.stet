@@ -39,6 +39,17 @@ internal fn condition_obstacle(
   :no_operator(name, comparison)
 }
 
+// The loose operators that the query relies on, which may not be the ones that the filter named.
+internal fn loose_operators(query: Query) -> List<Obstacle> {
+  match query {
+    :term(term) if term.is_loose => {
+      [:loose_operator(term.condition.field.name, comparison_of(term.condition.test))]
+    }
+    :term(_) => []
+    :group(_, parts) => parts.flat_map(part => loose_operators(part))
+  }
+}
+
 // Why this query couldn't be sent as it is, beside the rest of the filter.
 internal fn placing_obstacle(service: Service, query: Query) -> Obstacle {
   syntax = service.syntax

@@ -3,7 +3,7 @@
 
 import ./compromise { Obstacle }
 import ./condition { Condition }
-import ./diagnosis { condition_obstacle }
+import ./diagnosis { condition_obstacle, loose_operators }
 import ./filter { Filter }
 import ./loosening { loosen }
 import ./query { Query, connective_of, group_covers }
@@ -69,9 +69,6 @@ fn lower_condition(
     obstacles.push(:too_long)
   }
 
-  Lowered {
-    query: loosen(loose, condition, is_negated) else Query.everything(),
-    is_exact: false,
-    obstacles,
-  }
+  query = loosen(loose, condition, is_negated) else Query.everything()
+  Lowered { obstacles: obstacles + loose_operators(query), query, is_exact: false }
 }

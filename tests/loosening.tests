@@ -1,7 +1,7 @@
 import searchfilter { Filter, Quoting, Service, Syntax, translate }
 
-import ./books { author, edition, tag, title, year }
-import ./services { boolean, catalog, explain, split }
+import ./books { author, edition, format, tag, title, year }
+import ./services { boolean, catalog, catalog_with, explain, operator, split }
 
 // The query for a filter that's left over whole.
 fn loosened(filter: Filter, service: Service) -> Text {
@@ -69,4 +69,10 @@ test "a rewrite that needs an OR gives way to one that can stand in a flat AND" 
   filter = Filter.all_of([year.one_of([1, 5]), title.equals("a")])
   service = catalog(Syntax { ..positive, nesting: :levels(1) }, [:equals, :at_least, :at_most])
   expect split(filter, service) == `title="a" AND year>=1 AND year<=5 | year in [1, 5]`
+}
+
+test "a rewrite that would be exact but for a loose operator says so" {
+  service = catalog_with(positive, [operator(:equals).loose()])
+  expect explain(format.equals("paper").negated(), service)
+    .ends_with("can't negate equals for format; the service's equals for format is loose.")
 }
