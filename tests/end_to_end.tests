@@ -2,10 +2,13 @@
 
 import random
 
-import searchfilter { Filter, Translation, translate }
+import searchfilter {
+  Comparison, Filter, Nesting, Quoting, Service, Syntax, Translation, translate,
+}
 
-import ./model { random_columns, random_row, random_wish, to_record }
+import ./model { pick, random_columns, random_row, random_wish, to_record }
 import ./server { random_server }
+import ./services { boolean, operator }
 
 fn try_translation(seed: u64) -> Translation {
   var rng = random.new(seed)
@@ -52,6 +55,29 @@ test "many random filters send something, and many of those need no leftover" {
   set_time_limit(120s)
   translations = List.filled_by(3000, seed => try_translation(u64(seed)))
   sent = translations.filter(translation => translation.search is :send(_))
-  expect sent.size >= 1000
-  expect sent.count(translation => translation.is_exact()) >= 400
+  expect sent.size >= 1500
+  expect sent.count(translation => translation.is_exact()) >= 700
+}
+
+test "a service with enough operators and room is left nothing to check" (seed: u64) {
+  var rng = random.new(seed)
+  columns = random_columns(edit rng)
+  var service = Service(Syntax {
+    ..boolean,
+    max_length: 1_000_000,
+    nesting: pick<Nesting>(edit rng, [:unlimited, :levels(2), :and_of_ors, :or_of_ands]),
+    quoting: Quoting { escape: :hex('%') },
+    max_expansion: 100_000,
+  })
+
+  operators = Comparison.all.map(operator)
+  for column in columns {
+    if column.holds_words {
+      service.declare(column.word_field(), operators)
+    } else {
+      service.declare(column.count_field(), operators)
+    }
+  }
+
+  expect translate(random_wish(edit rng, columns, 2).to_filter(), service).is_exact()
 }
