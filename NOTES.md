@@ -17,3 +17,17 @@
 4. The text is never over my length limit.
 5. A value is only ever a value: nothing in it can change what the rest of the query means.
 6. Whatever I have to check locally comes with an explanation.
+
+## Other rules
+- Parts that can be sent as they are get the room before those that need another shape or are cut to
+  the length limit, so the query's order can differ from the filter's.
+- If a service has no nesting, plain terms are sent in preference to an OR.
+- An open range is only sent as `between` if the field declares its other end.
+- A control character is only sent as a hex escape. With no quotes, a value can't be empty or one of
+  the words of the service's AND, OR or NOT. Such a condition is loosened.
+- Numbers, dates and flags aren't quoted or escaped, unless their operator has its own quoting. A
+  service that reads a minus sign as syntax needs that.
+- A field is known by its name, in a service and in a record.
+- A description is refused if a pattern lacks a placeholder or has a wrong one, if a field is
+  declared twice, or if AND and OR nest in each other and one has no brackets.
+- Contradictions between conditions, such as `year < 1 and year > 2`, aren't looked for, and are sent.
