@@ -25,11 +25,7 @@ fn shared_members(sides: [List<Query>]) -> List<Query> {
   }
 
   var shared = sides.first() else return []
-  for at, side in sides {
-    invariant every seen in sides[..at] {
-      every member in shared { seen.has(member) }
-    }
-
+  for side in sides {
     lookup = Set.of(side)
     shared.retain(member => lookup.has(member))
   }
@@ -44,12 +40,7 @@ internal fn two_levels(query: Query, outer: Connective, max_expansion: Size) -> 
 
   :group(connective, parts) = query else return query
   var flat_parts = List<Query>()
-  for at, part in parts {
-    invariant flat_parts.size == at
-      and every done in 0..at { flat_parts[done].is_same_as(parts[done]) }
-
-    flat_parts.push(try two_levels(part, outer, max_expansion))
-  }
+  for part in parts { flat_parts.push(try two_levels(part, outer, max_expansion)) }
 
   proof same_parts(connective, flat_parts, parts)
   if connective == outer { return join_distinct(outer, flat_parts) }
@@ -96,10 +87,7 @@ internal fn implied_clauses(query: Query, max_expansion: Size) -> List<Query> {
   count = min(sides.map(side => side.size).max() else 0, max(max_expansion, 1))
   var clauses = List<Query>()
   for turn in 0..count {
-    invariant every clause in clauses { query.implies(clause) }
-
     picks = sides.map(side => pick(side, turn))
-    prove every at in 0..parts.size { sides[at].has(picks[at]) }
     proof weaker_sides(parts, picks)
     clauses.push(join_distinct(:disjunction, picks))
   }

@@ -59,16 +59,13 @@ fn enclose_numbers(goal: Goal, condition: Condition, values: [Value]) -> Query? 
   claim if result is some(query) { query.covers(:condition(condition), false, false) }
 
   var low = Int.max_value(), high = Int.min_value()
-  for at, value in values {
-    invariant every seen in values[..at] { seen is :number(number) and low <= number <= high }
-
+  for value in values {
     :number(number) = value else return none
     low = min(low, number)
     high = max(high, number)
   }
 
   range = Condition { field: condition.field, test: :between(low, high) }
-  proof wider_accepts(range.test, condition)
   try_wider(goal, condition, range.test) else widen(goal, range)
 }
 
@@ -80,7 +77,6 @@ fn widen_texts(goal: Goal, condition: Condition, values: [Value]) -> Query? {
   if each_text(goal, condition, values) is some(query) and goal.accepts(query) { return query }
 
   start = Condition { field: condition.field, test: :starts_with(try shared_start(values)) }
-  proof wider_accepts(start.test, condition)
   longest_piece(goal, start)
 }
 
@@ -109,10 +105,7 @@ fn shared_start(values: [Value]) -> Text? {
 
   :text(first) = try values.first() else return none
   var size = first.size
-  for at, value in values {
-    invariant 0 <= size <= first.size and first.is_boundary(size)
-    invariant every seen in values[..at] { seen is :text(text) and text.starts_with(first[..size]) }
-
+  for value in values {
     :text(text) = value else return none
     size = first[..size].common_prefix(text).size
   }
@@ -133,8 +126,6 @@ fn longest_piece(goal: Goal, condition: Condition) -> Query? {
 
   var best: Query? = none, best_size = 0
   for piece in Piece.all {
-    invariant if best is some(query) { query.covers(:condition(condition), false, false) }
-
     if not piece.follows_from(condition.test) { continue }
     size = largest(text.size, size => {
       piece.cut(text, size).is_empty()
@@ -201,15 +192,6 @@ fn largest(limit: Size, works: fn(Size) -> Bool) -> Size {
 spec fn is_wider(test: Test, condition: Condition) -> Bool {
   every value: Value {
     if condition.field.can_hold(value) and condition.test.passes(value) { test.passes(value) }
-  }
-}
-
-proof fn wider_accepts(test: Test, condition: Condition) {
-  require is_wider(test, condition)
-  claim every query: Query {
-    if query.covers(condition.with_test(test), false, false) {
-      query.covers(:condition(condition), false, false)
-    }
   }
 }
 

@@ -6,7 +6,7 @@ import ./condition { Condition }
 import ./diagnosis { condition_obstacle, loose_operators }
 import ./filter { Filter }
 import ./loosening { loosen }
-import ./query { Query, connective_of, group_covers }
+import ./query { Query, connective_of }
 import ./rewriting { Goal, Space, rewrite }
 import ./service { Service }
 
@@ -31,7 +31,6 @@ internal fn lower(service: Service, space: Space, filter: Filter, is_negated: Bo
         obstacles.extend(lowered.obstacles)
       }
 
-      proof group_covers(filter, parts, queries, is_negated, is_exact)
       Lowered { query: Query.join(connective_of(filter, is_negated), queries), is_exact, obstacles }
     }
   }

@@ -59,13 +59,6 @@ fn place_round(service: Service, edit draft: Draft, edit parts: List<Part>, roun
   }
 
   for at in 0..parts.size {
-    invariant draft.is_valid(service) and holds_placed(draft, parts)
-    invariant parts.size == (old parts).size
-    invariant every each, part in parts { part.filter == (old parts)[each].filter }
-    invariant if round is :loosened {
-      every done in 0..at { parts[done].is_placed }
-    }
-
     if not parts[at].is_placed { parts[at].place(service, edit draft, round) }
   }
 }

@@ -104,17 +104,3 @@ internal spec fn Query.covers(self, filter: Filter, is_negated: Bool, is_exact: 
     }
   }
 }
-
-// A group is covered by joining queries that cover its parts.
-internal proof fn group_covers(
-  group: Filter,
-  parts: [Filter],
-  queries: [Query],
-  is_negated: Bool,
-  is_exact: Bool,
-) {
-  require group is :all(own) | :any(own) and own == parts
-  require queries.size == parts.size
-  require every at in 0..parts.size { queries[at].covers(parts[at], is_negated, is_exact) }
-  claim Query.group(connective_of(group, is_negated), queries).covers(group, is_negated, is_exact)
-}

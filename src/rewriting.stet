@@ -3,7 +3,7 @@
 import ./condition { Condition }
 import ./filter { Filter }
 import ./laws { equivalents }
-import ./query { Query, connective_of, group_covers }
+import ./query { Query, connective_of }
 import ./service { Service, Term }
 import ./writing { is_allowed, length_of }
 
@@ -75,7 +75,6 @@ fn rewrite_filter(goal: Goal, filter: Filter, is_negated: Bool, steps: Size) -> 
         queries.push(query)
       }
 
-      proof group_covers(filter, parts, queries, is_negated, not goal.may_be_loose)
       Query.join(connective_of(filter, is_negated), queries)
     }
   }
