@@ -52,6 +52,7 @@ fn large_filters() -> List<(Text, Filter)> {
     ("an OR of 10,000 ANDs", Filter.any_of(List.filled_by(10_000, n => Filter.all_of(pair(n))))),
     ("an AND of 10,000 ORs", Filter.all_of(List.filled_by(10_000, n => Filter.any_of(pair(n))))),
     ("500 levels", alternating(500)),
+    ("1,000 levels", alternating(1_000)),
   ]
 }
 

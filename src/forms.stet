@@ -1,7 +1,8 @@
 // Other shapes for a query, for services that limit how groups may nest.
 
 import ./query { Query }
-import ./syntax { Connective }
+import ./syntax { Connective, Syntax }
+import ./writing { length_of }
 
 // Moves what all the sides of an OR share out in front of it: (a & b) | (a & c) is a & (b | c).
 internal fn factored(query: Query) -> Query {
@@ -44,6 +45,14 @@ internal fn two_levels(query: Query, outer: Connective, max_expansion: Size) -> 
 
   proof same_parts(connective, flat_parts, parts)
   if connective == outer { return join_distinct(outer, flat_parts) }
+  multiply_all(flat_parts, outer, max_expansion)
+}
+
+// Joins queries that already have two levels by the opposite of `outer`, and keeps `outer` on top.
+fn multiply_all(flat_parts: [Query], outer: Connective, max_expansion: Size) -> Query? {
+  claim if result is some(flat) { flat.is_same_as(:group(outer.opposite(), flat_parts)) }
+
+  connective = outer.opposite()
 
   // The parts with nothing to multiply are joined once, and not one by one.
   plain_parts = flat_parts.filter(part => not part.is_joined_by(outer))
@@ -60,35 +69,45 @@ internal fn two_levels(query: Query, outer: Connective, max_expansion: Size) -> 
 }
 
 // Returns ORs of terms, each of which finds all that the query does. Any of them can be sent
-// without the rest.
-internal fn implied_clauses(query: Query, max_expansion: Size) -> List<Query> {
+// without the rest. Each group is worked out once, from its parts' clauses, so that a level costs
+// the same however many are below it.
+internal fn implied_clauses(query: Query, syntax: Syntax) -> List<Query> {
   claim every clause in result { query.implies(clause) }
 
   :group(connective, parts) = query else return [query]
-  if two_levels(query, :conjunction, max_expansion) is some(flat) {
-    return flat.members(:conjunction)
-  }
-
-  var sides = List<List<Query>>()
+  var sides = List<Query>()
   for at, part in parts {
-    invariant sides.size == at
-    invariant every done in 0..at {
-      every clause in sides[done] { parts[done].implies(clause) }
-    }
+    invariant sides.size == at and every done in 0..at { parts[done].implies(sides[done]) }
 
-    sides.push(implied_clauses(part, max_expansion))
+    sides.push(Query.join(:conjunction, implied_clauses(part, syntax)))
   }
 
-  if connective is :conjunction { return sides.flat_map(side => side) }
+  proof weaker_parts(connective, parts, sides)
+  if connective is :conjunction {
+    return join_distinct(:conjunction, sides).members(:conjunction)
+  }
 
-  // There are too many ways to pick a clause from each side, so pick all the first ones, then all
-  // the second ones, and so on. A side that runs out starts again.
-  if sides.any(side => side.is_empty()) { return [] }
-  count = min(sides.map(side => side.size).max() else 0, max(max_expansion, 1))
+  clauses = if multiply_all(sides, :conjunction, syntax.max_expansion) is some(flat) {
+    flat.members(:conjunction)
+  } else {
+    some_clauses(sides, max(syntax.max_expansion, 1))
+  }
+
+  // The groups above only add terms to a clause, so one that's too long already is of no use.
+  clauses.filter(clause => length_of(syntax, clause, false) <= syntax.max_length)
+}
+
+// For an OR with too many ways to pick a clause from each side. This picks all the first ones, then
+// all the second ones, and so on. A side that runs out starts again.
+fn some_clauses(sides: [Query], most: Size) -> List<Query> {
+  claim every clause in result { Query.group(:disjunction, sides).implies(clause) }
+
+  choices = sides.map(side => side.members(:conjunction))
+  if choices.any(choice => choice.is_empty()) { return [] }
   var clauses = List<Query>()
-  for turn in 0..count {
-    picks = sides.map(side => pick(side, turn))
-    proof weaker_sides(parts, picks)
+  for turn in 0..min(choices.map(choice => choice.size).max() else 0, most) {
+    picks = choices.map(choice => pick(choice, turn))
+    proof weaker_parts(:disjunction, sides, picks)
     clauses.push(join_distinct(:disjunction, picks))
   }
 
@@ -127,7 +146,7 @@ proof fn same_parts(connective: Connective, these: [Query], those: [Query]) {
   claim Query.group(connective, these).is_same_as(:group(connective, those))
 }
 
-proof fn weaker_sides(these: [Query], those: [Query]) {
+proof fn weaker_parts(connective: Connective, these: [Query], those: [Query]) {
   require these.size == those.size and every at in 0..these.size { these[at].implies(those[at]) }
-  claim Query.group(:disjunction, these).implies(:group(:disjunction, those))
+  claim Query.group(connective, these).implies(:group(connective, those))
 }

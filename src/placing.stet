@@ -137,7 +137,7 @@ fn add_loosened(service: Service, edit draft: Draft, query: Query) -> Query {
     draft.finds(candidate) == ((old draft).finds(candidate) and result.finds(candidate))
   }
 
-  clauses = implied_clauses(factored(query), service.syntax.max_expansion)
+  clauses = implied_clauses(factored(query), service.syntax)
 
   // A lone term is worth more than an OR, and a service without nesting can't take both.
   in_order = clauses.sorted_by(clause => clause is :group(_, _))

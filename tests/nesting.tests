@@ -84,3 +84,11 @@ test "an OR of one field's values is sent as a list if it can't be sent as an OR
   expect split(either(year.equals(1), stars.equals(2)), catalog(without_or, [:one_of]))
     == "FETCH ALL | year = 1 or stars = 2"
 }
+
+test "a clause that's too long to send doesn't crowd out a shorter one" {
+  long = Filter.any_of(List.filled_by(9, n => pages.equals(n)))
+  filter = either(both(long, year.equals(1)), both(stars.equals(2), stars.equals(3)))
+  syntax = Syntax { ..boolean, max_length: 50, nesting: :and_of_ors, max_expansion: 2 }
+  expect split(filter, catalog(syntax, [:equals]))
+    == "(year=1 OR stars=2) AND (year=1 OR stars=3) | {filter}"
+}
