@@ -23,8 +23,10 @@
   the length limit, so the query's order can differ from the filter's.
 - If a service has no nesting, plain terms are sent in preference to an OR.
 - An open range is only sent as `between` if the field declares its other end.
-- A control character is only sent as a hex escape. With no quotes, a value can't be empty or one of
-  the words of the service's AND, OR or NOT. Such a condition is loosened.
+- A control character is only sent as a hex escape. A condition whose value can't be sent is loosened.
+- With no quotes, a value can't be empty. Nor can it have, unescaped, a word from any of the
+  description's patterns, brackets or separators (in any case, and whichever field that's declared
+  for), one of its separators, or a word that starts with its punctuation, even if that's `safe`.
 - Numbers, dates and flags aren't quoted or escaped, unless their operator has its own quoting. A
   service that reads a minus sign as syntax needs that.
 - A field is known by its name, in a service and in a record.

@@ -1,5 +1,7 @@
 // Writes a value so that nothing in it can be read as the service's syntax.
 
+import ./vocabulary { Vocabulary, may_be_syntax }
+
 // How a special character is written inside a value.
 pub type Escape =
   | prefixed(Char)  // With a backslash, " becomes \".
@@ -23,11 +25,11 @@ pub fn Quoting.bare(escape: Escape, safe: Str = "") -> Quoting {
   Quoting { open: "", close: "", escape, safe }
 }
 
-// Returns none if the value can't be written. The keywords are words such as "or", in lower case.
-internal fn Quoting.write(self, value: Str, keywords: [Text]) -> Text? {
+// Returns none if the value can't be written.
+internal fn Quoting.write(self, value: Str, vocabulary: Vocabulary) -> Text? {
   // With no quotes, an empty value would leave its operator to take whatever comes next, and the
   // state of Oregon would be an OR.
-  if @is_bare() and (value.is_empty() or keywords.has(value.lower_ascii())) { return none }
+  if @is_bare() and (value.is_empty() or vocabulary.clashes_with(@exposed(value))) { return none }
 
   var written = copy @open
   for char in value.chars {
@@ -39,6 +41,11 @@ internal fn Quoting.write(self, value: Str, keywords: [Text]) -> Text? {
 }
 
 fn Quoting.is_bare(self) -> Bool { @close.is_empty() }
+
+// The value as the service's syntax sees it, where an escaped character means nothing.
+fn Quoting.exposed(self, value: Str) -> Text {
+  Text.from_chars(value.chars.map(char => if @is_special(char) { '\u{fffd}' } else { char }))
+}
 
 fn Quoting.is_special(self, char: Char) -> Bool {
   if is_control(char) or includes(@close, char) or includes(@special, char) { return true }
@@ -57,9 +64,5 @@ fn Quoting.escaped(self, char: Char) -> Text? {
 }
 
 fn is_control(char: Char) -> Bool { Int(char) is 0..=0x1f | 0x7f..=0x9f }
-
-fn may_be_syntax(char: Char) -> Bool {
-  char.is_space() or char is '!'..='/' | ':'..='@' | '['..='`' | '{'..='~'
-}
 
 fn includes(characters: Str, char: Char) -> Bool { characters.chars.any(each => each == char) }

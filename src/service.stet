@@ -5,10 +5,11 @@ import ./condition { Condition }
 import ./field { Field, Scalar }
 import ./operator { Operator, comparison_of, fill }
 import ./syntax { Connective, Syntax }
+import ./vocabulary { Vocabulary }
 
 pub type Service {
   internal readonly syntax: Syntax,
-  keywords: List<Text>,
+  vocabulary: Vocabulary,
   columns: Map<Text, Column>,
 }
 
@@ -57,7 +58,7 @@ pub fn Service.new(take syntax: Syntax) -> Service fails DescriptionError {
     }
   }
 
-  Service { keywords: syntax.keywords(), syntax, columns: Map() }
+  Service { vocabulary: syntax.vocabulary(), syntax, columns: Map() }
 }
 
 // Says that the service can search a field with these operators. If several fit, the first wins.
@@ -80,6 +81,12 @@ pub fn Service.declare<T: Scalar>(
         fail :unexpected_placeholder(operator.pattern, placeholder)
       }
     }
+  }
+
+  // A service's words are reserved in every field, and not just the one that they're declared for.
+  for operator in operators {
+    @vocabulary.learn(operator.pattern, ["$field"] + operator.comparison.placeholders())
+    if operator.comparison is :one_of { @vocabulary.learn_separator(operator.list_separator) }
   }
 
   @columns[field_name] = Column { name: name else field_name, operators, decimal_places }
@@ -172,7 +179,7 @@ fn Service.apply(self, column: Column, operator: Operator, condition: Condition)
 
 fn Service.write(self, column: Column, operator: Operator, kind: Kind, value: Value) -> Text? {
   plain: Text = match value {
-    :text(text) => return (operator.quoting else @syntax.quoting).write(text, @keywords)
+    :text(text) => return (operator.quoting else @syntax.quoting).write(text, @vocabulary)
     :number(number) => match kind {
       :flag => if number != 0 { @syntax.true_text } else { @syntax.false_text }
       :date => try write_date(number, @syntax.date_pattern)
@@ -180,7 +187,7 @@ fn Service.write(self, column: Column, operator: Operator, kind: Kind, value: Va
     }
   }
 
-  if operator.quoting is some(quoting) { quoting.write(plain, @keywords) } else { plain }
+  if operator.quoting is some(quoting) { quoting.write(plain, @vocabulary) } else { plain }
 }
 
 // A rewrite can step past the first or last date, and then this returns none.

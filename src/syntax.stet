@@ -1,6 +1,7 @@
 // The parts of a service's query language that don't depend on the field.
 
 import ./quoting { Quoting }
+import ./vocabulary { Vocabulary }
 
 // How the service writes an AND or an OR: its parts, with `separator` between them. A group inside
 // another goes between `open` and `close`.
@@ -61,9 +62,15 @@ internal fn Syntax.deepest_level(self, connective: Connective) -> Int {
   }
 }
 
-// The words that the syntax gives a meaning of its own, in lower case.
-internal fn Syntax.keywords(self) -> List<Text> {
-  spellings: List<Text?> = [@conjunction?.separator, @disjunction?.separator, @negation]
-  all_words = spellings.filter_map(spelling => spelling).join(" ").replace("(", " ").lower_ascii()
-  all_words.words().map(word => "{word}")
+// What the syntax spells out for itself. Each operator that's declared adds to this.
+internal fn Syntax.vocabulary(self) -> Vocabulary {
+  var vocabulary = Vocabulary.new()
+  if @negation is some(pattern) { vocabulary.learn(pattern, ["$term"]) }
+  for connective in Connective.all {
+    joiner = @joiner(connective) else continue
+    vocabulary.learn("{joiner.open} {joiner.close}")
+    vocabulary.learn_separator(joiner.separator)
+  }
+
+  vocabulary
 }

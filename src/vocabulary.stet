@@ -1,0 +1,49 @@
+// What a service's description spells out for itself, and so what a value mustn't look like.
+
+import unicode
+
+import ./operator { fill }
+
+internal type Vocabulary {
+  words: Set<Text>,  // These are in lower case, since many services ignore the case of theirs.
+  marks: Set<Char>,  // All of the punctuation.
+  separators: Set<Text>,
+}
+
+internal fn Vocabulary.new() -> Vocabulary {
+  Vocabulary { words: Set(), marks: Set(), separators: Set() }
+}
+
+// Takes in a pattern or a bracket. Its placeholders are never sent, so they don't count.
+internal fn Vocabulary.learn(edit self, spelling: Str, placeholders: [Text] = []) {
+  literal = fill(spelling, placeholders.map(placeholder => (placeholder, " ")))
+  @words.extend(words_of(literal))
+  @marks.extend(literal.chars.filter(char => may_be_syntax(char) and not char.is_space()))
+}
+
+internal fn Vocabulary.learn_separator(edit self, separator: Str) {
+  @learn(separator)
+
+  // A comma separates without the space after it, but the OR in ORE doesn't.
+  needs_spaces = separator.is_blank() or separator.bytes.any(byte => byte.is_letter())
+  if not separator.is_empty() {
+    @separators.add(if needs_spaces { separator } else { separator.trim() })
+  }
+}
+
+// Whether this text, with no quotes or escapes, could be read as part of the syntax. A mark that's
+// been declared safe is taken to be so inside a word, as in "sci-fi", but not in front of one.
+internal fn Vocabulary.clashes_with(self, text: Str) -> Bool {
+  words_of(text).any(word => @words.has(word))
+    or text.words().any(word => word.chars.first() is some(char) and @marks.has(char))
+    or @separators.any(separator => text.contains(separator))
+}
+
+fn words_of(text: Str) -> List<Text> {
+  spaced = Text.from_chars(text.chars.map(char => if may_be_syntax(char) { ' ' } else { char }))
+  spaced.words().map(word => unicode.lower(word))
+}
+
+internal fn may_be_syntax(char: Char) -> Bool {
+  char.is_space() or char is '!'..='/' | ':'..='@' | '['..='`' | '{'..='~'
+}

@@ -1,0 +1,84 @@
+// Values that look like the service's own syntax.
+
+import searchfilter { Filter, Joiner, Operator, Quoting, Service, Syntax }
+
+import ./books { author, tag, title }
+import ./services { boolean, catalog_with, explain, operator, split }
+
+const bare = Syntax { ..boolean, quoting: Quoting.bare(:prefixed('\\')) }
+
+fn is_sent(filter: Filter, service: Service) -> Bool {
+  split(filter, service) != "FETCH ALL | {filter}"
+}
+
+test "a bare value isn't the word that separates a list" {
+  list = Operator { comparison: :one_of, pattern: "$field:($value)", list_separator: " OR " }
+  service = catalog_with(Syntax { ..bare, disjunction: none }, [list])
+  states = author.one_of(["WA", "OR", "CA"])
+  expect split(states, service) == "FETCH ALL | {states}"
+  expect explain(states, service).contains("can't express the value")
+  expect split(states.negated(), service) == "NOT author:(WA OR CA) | {states.negated()}"
+  expect split(author.one_of(["WA", "ORE"]), service) == "author:(WA OR ORE)"
+}
+
+test "a bare value isn't a word of another operator" {
+  operators = [Operator(:equals, "$field is $value"), Operator(:exists, "$field is not null")]
+  service = catalog_with(Syntax { ..bare, negation: none }, operators)
+  null = author.equals(each("null", "NULL", "not"))
+  expect split(null, service) == "author is not null | {null}"
+  expect split(author.equals("nullable"), service) == "author is nullable"
+  expect split(author.equals("not null"), service) == `author is not\ null`
+
+  // The service never sees a placeholder, and takes a quoted word as a value.
+  expect split(author.one_of(["value", "field"]), service) == "author is value OR author is field"
+  expect split(author.equals("null"), catalog_with(boolean, operators)) == `author is "null"`
+}
+
+test "a word is reserved whichever field it's declared for, and whenever" {
+  var service = Service(bare)
+  service.declare(title, [operator(:equals)])
+  expect is_sent(title.equals("vide"), service)
+  service.declare(tag, [Operator(:exists, "($field=VIDE|ÉTÉ)").negated()])
+  expect not is_sent(title.equals(each("vide", "été")), service)
+}
+
+test "a bare value isn't a word of a bracket or a negation" {
+  syntax = Syntax {
+    ..bare,
+    conjunction: Joiner { open: "all(", separator: ",", is_always_bracketed: true },
+    disjunction: Joiner { open: "begin ", separator: "|", close: " end" },
+    negation: "without:$term",
+  }
+
+  service = catalog_with(syntax, [Operator(:equals, "$value")])
+  expect not is_sent(title.equals(each("all", "begin", "end", "without")), service)
+  expect is_sent(title.equals("term"), service)
+}
+
+test "characters that are declared safe don't let the syntax in" {
+  syntax = Syntax {
+    ..boolean,
+    conjunction: Joiner { separator: " && " },
+    negation: "-$term",
+    quoting: Quoting.bare(:unavailable, safe: " -&,"),
+  }
+
+  service = catalog_with(syntax, [Operator(:equals, "$value"), operator(:one_of)])
+  expect not is_sent(
+    title.equals(each("a OR b", "a or", "-a", "a -b", "&&", "a&&b", "a,b")),
+    service,
+  )
+  expect is_sent(title.equals(each("New York", "sci-fi", "R&D", "a ORE")), service)
+}
+
+test "a separator that isn't punctuation is kept out of a bare value too" {
+  syntax = Syntax {
+    ..bare,
+    conjunction: Joiner { separator: "∧" },
+    disjunction: Joiner { separator: " " },
+  }
+
+  service = catalog_with(syntax, [operator(:equals)])
+  expect not is_sent(title.equals("a∧b"), service)
+  expect split(title.equals("a b"), service) == `title=a\ b`
+}
