@@ -27,8 +27,11 @@
 - With no quotes, a value can't be empty. Nor can it have, unescaped, a word from any of the
   description's patterns, brackets or separators (in any case, and whichever field that's declared
   for), one of its separators, or a word that starts with its punctuation, even if that's `safe`.
-- Numbers, dates and flags aren't quoted or escaped, unless their operator has its own quoting. A
-  service that reads a minus sign as syntax needs that.
+- No value, quoted or not, may make its term read like one of the service's `exists` terms, as
+  `author=""` could.
+- Numbers, dates and flags aren't quoted or escaped, unless their operator has its own quoting. If
+  the description uses a minus sign, a negative number can't start a term. A service that reads it
+  as syntax elsewhere needs that quoting.
 - A field is known by its name, in a service and in a record.
 - A description is refused if a pattern lacks a placeholder or has a wrong one, if a field is
   declared twice, or if AND and OR nest in each other and one has no brackets.

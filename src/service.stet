@@ -84,12 +84,16 @@ pub fn Service.declare<T: Scalar>(
   }
 
   // A service's words are reserved in every field, and not just the one that they're declared for.
+  column = Column { name: name else field_name, operators, decimal_places }
   for operator in operators {
     @vocabulary.learn(operator.pattern, ["$field"] + operator.comparison.placeholders())
     if operator.comparison is :one_of { @vocabulary.learn_separator(operator.list_separator) }
+    if operator.comparison is :exists {
+      @vocabulary.learn_fixed_term(fill(operator.pattern, [("$field", column.name)]))
+    }
   }
 
-  @columns[field_name] = Column { name: name else field_name, operators, decimal_places }
+  @columns[field_name] = column
 }
 
 fn check_has(pattern: Str, placeholders: [Text]) fails DescriptionError {
@@ -174,7 +178,9 @@ fn Service.apply(self, column: Column, operator: Operator, condition: Condition)
     holes.push(("$value", written.join(operator.list_separator)))
   }
 
-  fill(operator.pattern, holes)
+  text = fill(operator.pattern, holes)
+  if not values.is_empty() and @vocabulary.misreads(text, operator.pattern) { return none }
+  text
 }
 
 fn Service.write(self, column: Column, operator: Operator, kind: Kind, value: Value) -> Text? {

@@ -8,10 +8,11 @@ internal type Vocabulary {
   words: Set<Text>,  // These are in lower case, since many services ignore the case of theirs.
   marks: Set<Char>,  // All of the punctuation.
   separators: Set<Text>,
+  fixed_terms: Set<Text>,  // The terms that have no value, also in lower case.
 }
 
 internal fn Vocabulary.new() -> Vocabulary {
-  Vocabulary { words: Set(), marks: Set(), separators: Set() }
+  Vocabulary { words: Set(), marks: Set(), separators: Set(), fixed_terms: Set() }
 }
 
 // Takes in a pattern or a bracket. Its placeholders are never sent, so they don't count.
@@ -29,6 +30,17 @@ internal fn Vocabulary.learn_separator(edit self, separator: Str) {
   if not separator.is_empty() {
     @separators.add(if needs_spaces { separator } else { separator.trim() })
   }
+}
+
+internal fn Vocabulary.learn_fixed_term(edit self, term: Str) {
+  @fixed_terms.add(term.lower_ascii())
+}
+
+// Whether a pattern's values make it look like something else, even if they're quoted or numbers.
+// `author=""` may be how the service asks for no author, and `-5` how it leaves out 5.
+internal fn Vocabulary.misreads(self, term: Str, pattern: Str) -> Bool {
+  @fixed_terms.has(term.lower_ascii())
+    or (term.starts_with("-") and not pattern.starts_with("-") and @marks.has('-'))
 }
 
 // Whether this text, with no quotes or escapes, could be read as part of the syntax. A mark that's

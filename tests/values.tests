@@ -2,7 +2,7 @@
 
 import searchfilter { Filter, Joiner, Operator, Quoting, Service, Syntax }
 
-import ./books { author, tag, title }
+import ./books { author, pages, tag, title, year }
 import ./services { boolean, catalog_with, explain, operator, split }
 
 const bare = Syntax { ..boolean, quoting: Quoting.bare(:prefixed('\\')) }
@@ -81,4 +81,27 @@ test "a separator that isn't punctuation is kept out of a bare value too" {
   service = catalog_with(syntax, [operator(:equals)])
   expect not is_sent(title.equals("a∧b"), service)
   expect split(title.equals("a b"), service) == `title=a\ b`
+}
+
+test "a value doesn't turn its term into a test of whether a field exists" {
+  blank = catalog_with(boolean, [operator(:equals), Operator(:exists, `$field=""`).negated()])
+  expect not is_sent(author.equals(""), blank) and not is_sent(author.equals("").negated(), blank)
+  expect split(author.exists().negated(), blank) == `author=""`
+
+  zero = catalog_with(boolean, [operator(:equals), Operator(:exists, "$field=0").negated()])
+  expect not is_sent(pages.equals(0), zero) and is_sent(pages.equals(10), zero)
+
+  var service = Service(bare)
+  service.declare(title, [Operator(:equals, "$value")])
+  service.declare(author, [Operator(:exists, "$field")], name: "Writer")
+  expect not is_sent(title.equals("writer"), service) and is_sent(title.equals("author"), service)
+}
+
+test "a negative number isn't sent where it would be read as a negation" {
+  minus = Syntax { ..boolean, negation: "-$term" }
+  alone = Operator(:equals, "$value")
+  expect not is_sent(year.equals(-5), catalog_with(minus, [alone]))
+  expect split(year.equals(5).negated(), catalog_with(minus, [alone])) == "-5"
+  expect split(year.equals(-5), catalog_with(minus, [alone, operator(:equals)])) == "year=-5"
+  expect split(year.equals(-5), catalog_with(boolean, [alone])) == "-5"
 }
