@@ -9,8 +9,8 @@ pub type Escape =
   | doubled  // The closing quote is written twice. No other special character can be written.
   | unavailable
 
-// The characters of `close` and the escape character are always special. If `close` is empty, then
-// so are all spaces and ASCII punctuation, apart from those that are declared safe.
+// The characters of `close` and the escape character are always special. If `open` or `close` is
+// empty, then so are all spaces and ASCII punctuation, apart from those that are declared safe.
 pub data Quoting {
   open: Text = "\"",
   close: Text = "\"",
@@ -40,7 +40,7 @@ internal fn Quoting.write(self, value: Str, vocabulary: Vocabulary) -> Text? {
   written + @close
 }
 
-fn Quoting.is_bare(self) -> Bool { @close.is_empty() }
+fn Quoting.is_bare(self) -> Bool { @open.is_empty() or @close.is_empty() }
 
 // The value as the service's syntax sees it, where an escaped character means nothing.
 fn Quoting.exposed(self, value: Str) -> Text {
@@ -54,13 +54,29 @@ fn Quoting.is_special(self, char: Char) -> Bool {
 }
 
 fn Quoting.escaped(self, char: Char) -> Text? {
+  // A line break or a NUL can end a request, whatever stands before it.
+  if is_control(char) and @escape is not :hex(_) { return none }
+
   match @escape {
+    // A mark that's also a closing quote would end the value, unless that same quote follows it.
+    :prefixed(mark) if includes(@close, mark) => if char == mark { @doubled(char) } else { none }
+    :hex(mark) if includes(@close, mark) => none
+    :prefixed(mark) => "{mark}{char}"
     :hex(mark) => "{char}".bytes.map(byte => "{mark}{Int(byte).hex(2)}").join("")
-    // A line break or a NUL can end a request, whatever stands before it.
-    :prefixed(mark) => if is_control(char) { none } else { "{mark}{char}" }
-    :doubled => if @close.ends_with("{char}") { "{char}{char}" } else { none }
+    :doubled => @doubled(char)
     :unavailable => none
   }
+}
+
+// Only the quote itself is doubled, and not a wildcard beside it, as in '…%' or "…"*.
+fn Quoting.doubled(self, char: Char) -> Text? {
+  is_quote = match @close.char_list() {
+    [only] => char == only
+    [first, .., last] => char == last and char != first and includes(@open, char)
+    [] => false
+  }
+
+  if is_quote { "{char}{char}" } else { none }
 }
 
 fn is_control(char: Char) -> Bool { Int(char) is 0..=0x1f | 0x7f..=0x9f }

@@ -21,6 +21,25 @@ test "a wildcard in the closing quote isn't doubled" {
   expect like.write(each("5%", "a_b"), plain) is none
 }
 
+test "nor is one after it, or a quote that's already several" {
+  prefix_search = Quoting { close: `"*`, escape: :doubled }
+  expect prefix_search.write(each("a*", `a"`), plain) is none
+  expect Quoting { open: "'''", close: "'''", escape: :doubled }.write("''", plain) is none
+}
+
+test "an escape that's also the closing quote only escapes itself" {
+  like = Quoting { ..sql, escape: :prefixed('\''), special: "%" }
+  expect like.write("it's", plain) == "'it''s'"
+  expect like.write("5% OR 1", plain) is none
+  expect Quoting { ..sql, escape: :hex('\'') }.write("it's", plain) is none
+}
+
+test "a value with no opening quote is bare" {
+  starred = Quoting { open: "", close: "*" }
+  expect starred.write("a OR b", with_or()) == `a\ OR\ b*`
+  expect starred.write(each("", "or"), with_or()) is none
+}
+
 test "a bare value has its punctuation and spaces escaped, and is never empty or a keyword" {
   bare = Quoting.bare(:prefixed('\\'))
   expect bare.write("a b:é\u{3000}", plain) == "a\\ b\\:é\\\u{3000}"
