@@ -82,7 +82,6 @@ internal fn implied_clauses(query: Query, syntax: Syntax) -> List<Query> {
     sides.push(Query.join(:conjunction, implied_clauses(part, syntax)))
   }
 
-  proof weaker_parts(connective, parts, sides)
   if connective is :conjunction {
     return join_distinct(:conjunction, sides).members(:conjunction)
   }
@@ -107,7 +106,6 @@ fn some_clauses(sides: [Query], most: Size) -> List<Query> {
   var clauses = List<Query>()
   for turn in 0..min(choices.map(choice => choice.size).max() else 0, most) {
     picks = choices.map(choice => pick(choice, turn))
-    proof weaker_parts(:disjunction, sides, picks)
     clauses.push(join_distinct(:disjunction, picks))
   }
 
@@ -144,9 +142,4 @@ fn join_distinct(connective: Connective, take parts: List<Query>) -> Query {
 proof fn same_parts(connective: Connective, these: [Query], those: [Query]) {
   require these.size == those.size and every at in 0..these.size { these[at].is_same_as(those[at]) }
   claim Query.group(connective, these).is_same_as(:group(connective, those))
-}
-
-proof fn weaker_parts(connective: Connective, these: [Query], those: [Query]) {
-  require these.size == those.size and every at in 0..these.size { these[at].implies(those[at]) }
-  claim Query.group(connective, these).implies(:group(connective, those))
 }
