@@ -2,6 +2,7 @@
 
 import ./condition { Test }
 import ./quoting { Quoting }
+import ./spelling { filled }
 
 pub type Comparison =
   | exists
@@ -67,16 +68,35 @@ internal fn Comparison.placeholders(self) -> List<Text> {
 // Replaces each placeholder in one pass, so a value that looks like a placeholder stays as it is.
 // Any other $ is part of the service's syntax.
 internal fn fill(pattern: Str, holes: [(Text, Text)]) -> Text {
-  var filled = ""
-  for index, piece in pattern.split('$').list() {
-    marked = if index == 0 { "{piece}" } else { "${piece}" }
-    if holes.first_where(hole => marked.starts_with(hole.0)) is some(hole) {
-      filled.add(hole.1)
-      filled.add(marked.trim_prefix(hole.0))
+  proved require every hole in holes { hole.0.starts_with("$") }
+  claim result == filled(pattern, holes)
+
+  var text = "", rest = pattern
+  while rest.find('$') is some(at) {
+    invariant text + filled(rest, holes) == filled(pattern, holes)
+    decreases rest.size
+
+    proof plain_start(rest, at, holes)
+    text.add(rest[..at])
+    rest = rest[at..]
+    if holes.first_where(hole => rest.starts_with(hole.0)) is some(hole) {
+      text.add(hole.1)
+      rest = rest.trim_prefix(hole.0)
     } else {
-      filled.add(marked)
+      text.add("$")
+      rest = rest[1..]
     }
   }
 
-  filled
+  proof plain_start(rest, rest.size, holes)
+  text + rest
+}
+
+// A pattern is copied as it is, up to its first $.
+proof fn plain_start(pattern: [u8], size: Int, holes: [(Text, Text)]) {
+  require every hole in holes { hole.0.starts_with("$") }
+  require 0 <= size <= pattern.size and every at in 0..size { pattern[at] != '$' }
+  claim filled(pattern, holes) == pattern[..size] + filled(pattern[size..], holes)
+
+  if size > 0 { plain_start(pattern[1..], size - 1, holes) }
 }

@@ -4,6 +4,7 @@ import ./attribute { Kind, Value, date_of }
 import ./condition { Condition }
 import ./field { Field, Scalar }
 import ./operator { Operator, comparison_of, fill }
+import ./spelling { is_date, is_decimal, is_filled_in, is_plain_form, is_use_of, is_written_as }
 import ./syntax { Connective, Syntax }
 import ./vocabulary { Vocabulary }
 
@@ -16,7 +17,7 @@ pub type Service {
 // An Int has at most 19 digits.
 pub type DecimalPlaces = Int where 0 <= it <= 19
 
-data Column { name: Text, operators: List<Operator>, decimal_places: DecimalPlaces }
+internal data Column { name: Text, operators: List<Operator>, decimal_places: DecimalPlaces }
 
 pub type DescriptionError =
   | missing_placeholder(Text, Text)     // A pattern, and what it lacks.
@@ -113,6 +114,12 @@ internal fn Service.declares(self, term: Term) -> Bool {
   })
 }
 
+// Whether the term's text is what one of the operators for its field makes of its condition.
+internal spec fn Service.spells(self, term: Term) -> Bool {
+  column = @columns.get(term.condition.field.name) else return false
+  any operator in column.operators { is_use_of(@syntax, column, operator, term) }
+}
+
 // Negating a loose operator would lose the extra records that it finds, so that's never done.
 internal fn Service.can_use(
   self,
@@ -129,6 +136,7 @@ internal fn Service.can_use(
 internal fn Service.spell(self, condition: Condition, is_negated: Bool, is_loose: Bool) -> Term? {
   claim if result is some(term) {
     @declares(term)
+      and @spells(term)
       and term.condition == condition
       and term.is_negated == is_negated
       and term.is_loose == is_loose
@@ -154,6 +162,9 @@ internal fn Service.spell(self, condition: Condition, is_negated: Bool, is_loose
 }
 
 fn Service.apply(self, column: Column, operator: Operator, condition: Condition) -> Text? {
+  proved require operator.comparison == comparison_of(condition.test)
+  claim if result is some(text) { is_filled_in(@syntax, column, operator, condition, text) }
+
   values: List<Value> = match condition.test {
     :exists => []
     :equals(value) => [value]
@@ -167,7 +178,11 @@ fn Service.apply(self, column: Column, operator: Operator, condition: Condition)
   }
 
   var written = List<Text>()
-  for value in values {
+  for at, value in values {
+    invariant written.size == at and every done in 0..at {
+      is_written_as(@syntax, column, operator, condition.field.kind, values[done], written[done])
+    }
+
     written.push(try @write(column, operator, condition.field.kind, value))
   }
 
@@ -184,20 +199,31 @@ fn Service.apply(self, column: Column, operator: Operator, condition: Condition)
 }
 
 fn Service.write(self, column: Column, operator: Operator, kind: Kind, value: Value) -> Text? {
-  plain: Text = match value {
-    :text(text) => return (operator.quoting else @syntax.quoting).write(text, @vocabulary)
-    :number(number) => match kind {
-      :flag => if number != 0 { @syntax.true_text } else { @syntax.false_text }
-      :date => try write_date(number, @syntax.date_pattern)
-      :number | :text => write_number(number, column.decimal_places)
+  claim if result is some(text) { is_written_as(@syntax, column, operator, kind, value, text) }
+
+  match value {
+    :text(text) => (operator.quoting else @syntax.quoting).write(text, @vocabulary)
+    :number(number) => {
+      plain = try plain_form(@syntax, column, kind, number)
+      if operator.quoting is some(quoting) { quoting.write(plain, @vocabulary) } else { plain }
     }
   }
+}
 
-  if operator.quoting is some(quoting) { quoting.write(plain, @vocabulary) } else { plain }
+fn plain_form(syntax: Syntax, column: Column, kind: Kind, number: Int) -> Text? {
+  claim if result is some(text) { is_plain_form(syntax, column, kind, number, text) }
+
+  match kind {
+    :flag => if number != 0 { syntax.true_text } else { syntax.false_text }
+    :date => write_date(number, syntax.date_pattern)
+    :number | :text => write_number(number, column.decimal_places)
+  }
 }
 
 // A rewrite can step past the first or last date, and then this returns none.
 fn write_date(day_number: Int, pattern: Str) -> Text? {
+  claim if result is some(text) { is_date(text, day_number, pattern) }
+
   date = try date_of(day_number)
   fill(pattern, [
     ("$year", Int(date.year).zero_pad(4)),
@@ -207,8 +233,11 @@ fn write_date(day_number: Int, pattern: Str) -> Text? {
 }
 
 fn write_number(number: Int, places: DecimalPlaces) -> Text {
+  claim is_decimal(result, number, places)
+
   if places == 0 { return "{number}" }
-  digits = "{number}".trim_prefix("-").pad_start(places + 1, '0')
-  sign = if number < 0 { "-" } else { "" }
-  "{sign}{digits.first_bytes(digits.size - places)}.{digits.last_bytes(places)}"
+  width = places + if number < 0 { 2 } else { 1 }
+  digits = number.zero_pad(width)
+  proof int_reads_back(number, width)
+  "{digits[..digits.size - places]}.{digits[digits.size - places..]}"
 }

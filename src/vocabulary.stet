@@ -17,6 +17,8 @@ internal fn Vocabulary.new() -> Vocabulary {
 
 // Takes in a pattern or a bracket. Its placeholders are never sent, so they don't count.
 internal fn Vocabulary.learn(edit self, spelling: Str, placeholders: [Text] = []) {
+  proved require every placeholder in placeholders { placeholder.starts_with("$") }
+
   literal = fill(spelling, placeholders.map(placeholder => (placeholder, " ")))
   @words.extend(words_of(literal))
   @marks.extend(literal.chars.filter(char => may_be_syntax(char) and not char.is_space()))
