@@ -52,7 +52,7 @@ fn side_count(query: Query) -> i128 {
 
 // Adds the query to the outermost AND, or returns false if it can't go there.
 internal fn Draft.append(edit self, service: Service, query: Query) -> Bool {
-  proved require @is_valid(service)
+  proved require @is_valid(service) and query.is_spelled_by(service)
   claim @is_valid(service)
   claim every candidate: Candidate {
     @finds(candidate) == ((old self).finds(candidate) and (not result or query.finds(candidate)))
@@ -83,7 +83,7 @@ internal fn Draft.append(edit self, service: Service, query: Query) -> Bool {
 
 // Makes `whole` the query, or returns false if the service wouldn't take it.
 internal fn Draft.replace(edit self, service: Service, whole: Query) -> Bool {
-  proved require @is_valid(service)
+  proved require @is_valid(service) and whole.is_spelled_by(service)
   claim @is_valid(service)
   claim every candidate: Candidate {
     @finds(candidate) == if result { whole.finds(candidate) } else { (old self).finds(candidate) }
@@ -97,6 +97,7 @@ internal fn Draft.replace(edit self, service: Service, whole: Query) -> Bool {
 
 internal fn Draft.query(self) -> Query {
   claim every candidate: Candidate { result.finds(candidate) == @finds(candidate) }
+  claim result.is_made_from(@members)
 
   if @members is [only] { only } else { :group(:conjunction, @members) }
 }
@@ -107,6 +108,7 @@ internal spec fn Draft.finds(self, candidate: Candidate) -> Bool {
 
 internal spec fn Draft.is_valid(self, service: Service) -> Bool {
   @members_length == @members.sum(member => written_length(service.syntax, member, true))
+    and (every member in @members { member.is_spelled_by(service) })
     and (@members.size == 0
       or is_sendable(
         service,

@@ -1,22 +1,36 @@
 // Other shapes for a query, for services that limit how groups may nest.
 
-import ./query { Query }
+import ./query { Candidate, Query }
 import ./syntax { Connective, Syntax }
 import ./writing { length_of }
 
 // Moves what all the sides of an OR share out in front of it: (a & b) | (a & c) is a & (b | c).
 internal fn factored(query: Query) -> Query {
-  claim result.is_same_as(query)
+  claim result.is_same_as(query) and result.is_made_from([query])
 
   :group(connective, own_parts) = query else return query
   parts = own_parts.map(part => factored(part))
   proof same_parts(connective, parts, own_parts)
-  if connective is :conjunction { return join_distinct(:conjunction, parts) }
+  if connective is :conjunction { join_distinct(:conjunction, parts) } else { factor_sides(parts) }
+}
+
+fn factor_sides(parts: [Query]) -> Query {
+  claim result.is_same_as(:group(:disjunction, parts))
+  claim result.is_made_from(parts)
 
   sides = parts.map(part => part.members(:conjunction))
   shared = shared_members(sides)
   lookup = Set.of(shared)
   rests = sides.map(side => Query.join(:conjunction, side.filter(member => not lookup.has(member))))
+  prove every member in shared { member.is_made_from(parts) }
+  prove every rest in rests { rest.is_made_from(parts) }
+  prove every at in 0..parts.size {
+    every candidate: Candidate {
+      parts[at].finds(candidate)
+        == (Query.group(:conjunction, shared).finds(candidate) and rests[at].finds(candidate))
+    }
+  }
+
   Query.join(:conjunction, shared + [join_distinct(:disjunction, rests)])
 }
 
@@ -24,6 +38,8 @@ fn shared_members(sides: [List<Query>]) -> List<Query> {
   claim every side in sides {
     every member in result { side.has(member) }
   }
+
+  claim sides.size > 0 or result.size == 0
 
   var shared = sides.first() else return []
   for side in sides {
@@ -37,7 +53,7 @@ fn shared_members(sides: [List<Query>]) -> List<Query> {
 // Multiplies the query out into two levels, with `outer` on top. Returns none if that would make
 // more than `max_expansion` groups out of one.
 internal fn two_levels(query: Query, outer: Connective, max_expansion: Size) -> Query? {
-  claim if result is some(flat) { flat.is_same_as(query) }
+  claim if result is some(flat) { flat.is_same_as(query) and flat.is_made_from([query]) }
 
   :group(connective, parts) = query else return query
   var flat_parts = List<Query>()
@@ -51,6 +67,7 @@ internal fn two_levels(query: Query, outer: Connective, max_expansion: Size) -> 
 // Joins queries that already have two levels by the opposite of `outer`, and keeps `outer` on top.
 fn multiply_all(flat_parts: [Query], outer: Connective, max_expansion: Size) -> Query? {
   claim if result is some(flat) { flat.is_same_as(:group(outer.opposite(), flat_parts)) }
+  claim if result is some(flat) { flat.is_made_from(flat_parts) }
 
   connective = outer.opposite()
 
@@ -61,6 +78,7 @@ fn multiply_all(flat_parts: [Query], outer: Connective, max_expansion: Size) -> 
   var product = Query.join(connective, plain_parts)
   for at, factor in factors {
     invariant product.is_same_as(:group(connective, start + factors[..at]))
+    invariant product.is_made_from(flat_parts)
 
     product = try multiply(product, factor, outer, max_expansion)
   }
@@ -72,12 +90,13 @@ fn multiply_all(flat_parts: [Query], outer: Connective, max_expansion: Size) -> 
 // without the rest. Each group is worked out once, from its parts' clauses, so that a level costs
 // the same however many are below it.
 internal fn implied_clauses(query: Query, syntax: Syntax) -> List<Query> {
-  claim every clause in result { query.implies(clause) }
+  claim every clause in result { query.implies(clause) and clause.is_made_from([query]) }
 
   :group(connective, parts) = query else return [query]
   var sides = List<Query>()
   for at, part in parts {
     invariant sides.size == at and every done in 0..at { parts[done].implies(sides[done]) }
+    invariant every side in sides { side.is_made_from(parts) }
 
     sides.push(Query.join(:conjunction, implied_clauses(part, syntax)))
   }
@@ -100,6 +119,7 @@ internal fn implied_clauses(query: Query, syntax: Syntax) -> List<Query> {
 // all the second ones, and so on. A side that runs out starts again.
 fn some_clauses(sides: [Query], most: Size) -> List<Query> {
   claim every clause in result { Query.group(:disjunction, sides).implies(clause) }
+  claim every clause in result { clause.is_made_from(sides) }
 
   choices = sides.map(side => side.members(:conjunction))
   if choices.any(choice => choice.is_empty()) { return [] }
@@ -122,6 +142,7 @@ fn pick(side: [Query], turn: Size) -> Query {
 // Joins two queries by the opposite of `outer`, and distributes that over their members.
 fn multiply(left: Query, right: Query, outer: Connective, max_expansion: Size) -> Query? {
   claim if result is some(product) { product.is_same_as(:group(outer.opposite(), [left, right])) }
+  claim if result is some(product) { product.is_made_from([left, right]) }
 
   lefts = left.members(outer)
   rights = right.members(outer)
@@ -134,7 +155,7 @@ fn multiply(left: Query, right: Query, outer: Connective, max_expansion: Size) -
 
 // Multiplying out repeats terms and groups, so this leaves the repeats out.
 fn join_distinct(connective: Connective, take parts: List<Query>) -> Query {
-  claim result.is_same_as(:group(connective, old parts))
+  claim result.is_same_as(:group(connective, old parts)) and result.is_made_from(old parts)
 
   Query.join(connective, Set.of(Query.join(connective, parts).members(connective)).keys())
 }

@@ -9,7 +9,7 @@ import ./rewriting { Goal, rewrite }
 // Returns a query that finds all of the condition's records and perhaps others, or none if the
 // service can't narrow them at all.
 internal fn loosen(goal: Goal, condition: Condition, is_negated: Bool) -> Query? {
-  claim if result is some(query) { query.covers(:condition(condition), is_negated, false) }
+  claim if result is some(query) { can_send_for(query, goal, condition, is_negated) }
 
   if rewrite(goal, condition, is_negated) is some(query) { return query }
   if is_negated { return exclude_some(goal, condition) }
@@ -26,7 +26,7 @@ internal fn loosen(goal: Goal, condition: Condition, is_negated: Bool) -> Query?
 // Sends a test that every value passes if it passes the condition's own.
 fn try_wider(goal: Goal, condition: Condition, take test: Test) -> Query? {
   proved require is_wider(test, condition)
-  claim if result is some(query) { query.covers(:condition(condition), false, false) }
+  claim if result is some(query) { can_send_for(query, goal, condition, false) }
 
   query = try rewrite(goal, Condition { field: condition.field, test }, is_negated: false)
   if query.is_everything() { none } else { query }
@@ -34,7 +34,7 @@ fn try_wider(goal: Goal, condition: Condition, take test: Test) -> Query? {
 
 // Sends a piece of a text, or each end of a range by itself.
 fn widen(goal: Goal, condition: Condition) -> Query? {
-  claim if result is some(query) { query.covers(:condition(condition), false, false) }
+  claim if result is some(query) { can_send_for(query, goal, condition, false) }
 
   if condition.field.kind is :text { return longest_piece(goal, condition) }
 
@@ -56,7 +56,7 @@ fn widen(goal: Goal, condition: Condition) -> Query? {
 // Sends the range from a list's least number to its greatest.
 fn enclose_numbers(goal: Goal, condition: Condition, values: [Value]) -> Query? {
   proved require condition.test is :one_of(own) and own == values
-  claim if result is some(query) { query.covers(:condition(condition), false, false) }
+  claim if result is some(query) { can_send_for(query, goal, condition, false) }
 
   var low = Int.max_value(), high = Int.min_value()
   for value in values {
@@ -72,7 +72,7 @@ fn enclose_numbers(goal: Goal, condition: Condition, values: [Value]) -> Query? 
 // Sends something for each text of a list, or else the start that they all share.
 fn widen_texts(goal: Goal, condition: Condition, values: [Value]) -> Query? {
   proved require condition.test is :one_of(own) and own == values
-  claim if result is some(query) { query.covers(:condition(condition), false, false) }
+  claim if result is some(query) { can_send_for(query, goal, condition, false) }
 
   if each_text(goal, condition, values) is some(query) and goal.accepts(query) { return query }
 
@@ -82,13 +82,14 @@ fn widen_texts(goal: Goal, condition: Condition, values: [Value]) -> Query? {
 
 fn each_text(goal: Goal, condition: Condition, values: [Value]) -> Query? {
   proved require condition.test is :one_of(own) and own == values
-  claim if result is some(query) { query.covers(:condition(condition), false, false) }
+  claim if result is some(query) { can_send_for(query, goal, condition, false) }
 
   var queries = List<Query>()
   for at, value in values {
     invariant queries.size == at
     invariant every done in 0..at {
       queries[done].covers(condition.with_test(:equals(values[done])), false, false)
+        and queries[done].is_spelled_by(goal.service)
     }
 
     single = Condition { field: condition.field, test: :equals(value) }
@@ -119,7 +120,7 @@ type Piece = prefix | suffix | early_part | late_part
 // Sends the longest piece of the condition's text that the service can take. That gets around a
 // missing operator, a character that can't be written, and a text that's too long.
 fn longest_piece(goal: Goal, condition: Condition) -> Query? {
-  claim if result is some(query) { query.covers(:condition(condition), false, false) }
+  claim if result is some(query) { can_send_for(query, goal, condition, false) }
 
   (:equals(:text(text)) | :starts_with(text) | :ends_with(text) | :contains(text)) =
     condition.test else return none
@@ -163,7 +164,7 @@ fn Piece.test(self, text: Str, size: Int) -> Test {
 
 // For "none of these values", excludes as many of them as can be written and have room.
 fn exclude_some(goal: Goal, condition: Condition) -> Query? {
-  claim if result is some(query) { query.covers(:condition(condition), true, false) }
+  claim if result is some(query) { can_send_for(query, goal, condition, true) }
 
   :one_of(values) = condition.test else return none
   writable = values.filter(value => exclude(goal, condition, [value]) is not none)
@@ -187,6 +188,12 @@ fn largest(limit: Size, works: fn(Size) -> Bool) -> Size {
   }
 
   low
+}
+
+// The query is in the service's own terms, and loses none of the condition's records.
+spec fn can_send_for(query: Query, goal: Goal, condition: Condition, is_negated: Bool) -> Bool {
+  query.covers(:condition(condition), is_negated, is_exact: false)
+    and query.is_spelled_by(goal.service)
 }
 
 spec fn is_wider(test: Test, condition: Condition) -> Bool {

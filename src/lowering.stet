@@ -14,6 +14,7 @@ internal data Lowered { query: Query, is_exact: Bool, obstacles: List<Obstacle> 
 
 internal fn lower(service: Service, space: Space, filter: Filter, is_negated: Bool) -> Lowered {
   claim result.query.covers(filter, is_negated, result.is_exact)
+  claim result.query.is_spelled_by(service)
   claim result.is_exact or result.obstacles.size > 0
 
   match filter {
@@ -24,6 +25,7 @@ internal fn lower(service: Service, space: Space, filter: Filter, is_negated: Bo
       for at, part in parts {
         invariant queries.size == at and (is_exact or obstacles.size > 0)
         invariant every done in 0..at { queries[done].covers(parts[done], is_negated, is_exact) }
+        invariant every query in queries { query.is_spelled_by(service) }
 
         lowered = lower(service, space, part, is_negated)
         is_exact = is_exact and lowered.is_exact
@@ -43,6 +45,7 @@ fn lower_condition(
   is_negated: Bool,
 ) -> Lowered {
   claim result.query.covers(:condition(condition), is_negated, result.is_exact)
+  claim result.query.is_spelled_by(service)
   claim result.is_exact or result.obstacles.size > 0
 
   goal = Goal { service, space, may_be_loose: false }

@@ -6,7 +6,7 @@ import ./diagnosis { placing_obstacle }
 import ./draft { Draft }
 import ./filter { Filter }
 import ./forms { factored, implied_clauses, two_levels }
-import ./lowering { lower }
+import ./lowering { Lowered, lower }
 import ./merging { with_lists }
 import ./query { Candidate, Query }
 import ./service { Service }
@@ -26,15 +26,23 @@ internal type Part {
 type Round = as_written | reshaped | loosened
 
 internal fn Part.new(service: Service, take filter: Filter) -> Part {
-  claim result.filter == old filter and not result.is_placed
+  claim result.filter == old filter and not result.is_placed and result.query.is_spelled_by(service)
 
-  lowered = lower(service, Draft.new().space(service), filter, is_negated: false)
+  Part.of(filter, lower(service, Draft.new().space(service), filter, is_negated: false))
+}
+
+fn Part.of(take filter: Filter, take lowered: Lowered) -> Part {
+  proved require lowered.query.covers(filter, is_negated: false, is_exact: lowered.is_exact)
+  proved require lowered.is_exact or lowered.obstacles.size > 0
+  claim result.filter == old filter and result.query == old lowered.query and not result.is_placed
+
   Part { filter, query: lowered.query, is_exact: lowered.is_exact, obstacles: lowered.obstacles }
 }
 
 // Returns the whole query, and leaves each part with as much of its own as went in.
 internal fn place_all(service: Service, edit parts: List<Part>) -> Query {
-  proved require every part in parts { not part.is_placed }
+  proved require every part in parts { not part.is_placed and part.query.is_spelled_by(service) }
+  claim result.is_spelled_by(service)
   claim result.is_everything() or is_sendable(service, result)
   claim parts.size == (old parts).size
   claim every at, part in parts { part.filter == (old parts)[at].filter }
@@ -51,7 +59,9 @@ internal fn place_all(service: Service, edit parts: List<Part>) -> Query {
 
 fn place_round(service: Service, edit draft: Draft, edit parts: List<Part>, round: Round) {
   proved require draft.is_valid(service) and holds_placed(draft, parts)
+  proved require every part in parts { part.is_placed or part.query.is_spelled_by(service) }
   claim draft.is_valid(service) and holds_placed(draft, parts)
+  claim every part in parts { part.is_placed or part.query.is_spelled_by(service) }
   claim parts.size == (old parts).size
   claim every at, part in parts { part.filter == (old parts)[at].filter }
   claim if round is :loosened {
@@ -64,7 +74,8 @@ fn place_round(service: Service, edit draft: Draft, edit parts: List<Part>, roun
 }
 
 fn Part.place(edit self, service: Service, edit draft: Draft, round: Round) {
-  proved require draft.is_valid(service) and not @is_placed
+  proved require draft.is_valid(service) and not @is_placed and @query.is_spelled_by(service)
+  claim @is_placed or @query == old @query
   claim draft.is_valid(service)
     and @filter == old @filter
     and (@is_placed or round is not :loosened)
@@ -106,7 +117,7 @@ fn Part.place(edit self, service: Service, edit draft: Draft, round: Round) {
 
 // Adds the query in any shape that the service would take, and returns that shape.
 fn add_reshaped(service: Service, edit draft: Draft, query: Query) -> Query? {
-  proved require draft.is_valid(service)
+  proved require draft.is_valid(service) and query.is_spelled_by(service)
   claim draft.is_valid(service)
   claim if result is some(shape) { shape.is_same_as(query) }
   claim every candidate: Candidate {
@@ -131,7 +142,7 @@ fn add_reshaped(service: Service, edit draft: Draft, query: Query) -> Query? {
 
 // Adds whatever the service would take of the things that the query implies, and returns that.
 fn add_loosened(service: Service, edit draft: Draft, query: Query) -> Query {
-  proved require draft.is_valid(service)
+  proved require draft.is_valid(service) and query.is_spelled_by(service)
   claim draft.is_valid(service) and query.implies(result)
   claim every candidate: Candidate {
     draft.finds(candidate) == ((old draft).finds(candidate) and result.finds(candidate))

@@ -3,7 +3,7 @@
 
 import ./filter { Filter }
 import ./record { Record }
-import ./service { Term }
+import ./service { Service, Term }
 import ./syntax { Connective }
 
 internal type Query = term(Frozen<Term>) | group(Connective, List<Query>)
@@ -36,6 +36,25 @@ internal spec fn Query.implies(self, other: Query) -> Bool {
   every candidate: Candidate { not @finds(candidate) or other.finds(candidate) }
 }
 
+internal spec fn Query.has_term(self, wanted: Term) -> Bool {
+  match self {
+    :term(term) => term.value == wanted
+    :group(_, parts) => any part in parts { part.has_term(wanted) }
+  }
+}
+
+// Each term's text is what the service's description makes of that term's condition.
+internal spec fn Query.is_spelled_by(self, service: Service) -> Bool {
+  every term: Term { not @has_term(term) or service.spells(term) }
+}
+
+// The query has no term that the others lack, however it has regrouped them.
+internal spec fn Query.is_made_from(self, others: [Query]) -> Bool {
+  every term: Term {
+    not @has_term(term) or any other in others { other.has_term(term) }
+  }
+}
+
 internal fn Query.everything() -> Query { :group(:conjunction, []) }
 internal fn Query.is_everything(self) -> Bool { self is :group(:conjunction, []) }
 internal fn Query.is_nothing(self) -> Bool { self is :group(:disjunction, []) }
@@ -51,6 +70,8 @@ internal fn Query.join(connective: Connective, take parts: List<Query>) -> Query
     result.finds(candidate) == Query.group(connective, old parts).finds(candidate)
   }
 
+  claim result.is_made_from(old parts)
+
   // An AND that includes nothing is nothing, and an OR that includes everything is everything.
   for part in parts {
     if part is :group(inner, []) and inner != connective { return part }
@@ -65,6 +86,8 @@ internal fn Query.members(self, connective: Connective) -> List<Query> {
   claim every candidate: Candidate {
     Query.group(connective, result).finds(candidate) == @finds(candidate)
   }
+
+  claim every member in result { member.is_made_from([self]) }
 
   if self is :group(own, parts) and own == connective { copy parts } else { [copy self] }
 }

@@ -21,6 +21,7 @@ internal data Space { length: Int, is_shared: Bool }
 internal fn rewrite(goal: Goal, condition: Condition, is_negated: Bool) -> Query? {
   claim if result is some(query) {
     query.covers(:condition(condition), is_negated, is_exact: not goal.may_be_loose)
+      and query.is_spelled_by(goal.service)
   }
 
   for steps in 0..=max_steps {
@@ -36,6 +37,7 @@ fn rewrite_condition(goal: Goal, condition: Condition, is_negated: Bool, steps: 
   claim terminates
   claim if result is some(query) {
     query.covers(:condition(condition), is_negated, is_exact: not goal.may_be_loose)
+      and query.is_spelled_by(goal.service)
   }
 
   if own_operator(goal, condition, is_negated) is some(query) and goal.accepts(query) {
@@ -56,6 +58,7 @@ fn rewrite_filter(goal: Goal, filter: Filter, is_negated: Bool, steps: Size) -> 
   decreases (steps, filter.node_count())
   claim if result is some(query) {
     query.covers(filter, is_negated, is_exact: not goal.may_be_loose)
+      and query.is_spelled_by(goal.service)
   }
 
   match filter {
@@ -67,6 +70,7 @@ fn rewrite_filter(goal: Goal, filter: Filter, is_negated: Bool, steps: Size) -> 
         invariant queries.size == at
         invariant every done in 0..at {
           queries[done].covers(parts[done], is_negated, not goal.may_be_loose)
+            and queries[done].is_spelled_by(goal.service)
         }
 
         query = try rewrite_filter(goal, part, is_negated, steps)
@@ -84,6 +88,7 @@ fn rewrite_filter(goal: Goal, filter: Filter, is_negated: Bool, steps: Size) -> 
 fn own_operator(goal: Goal, condition: Condition, is_negated: Bool) -> Query? {
   claim if result is some(query) {
     query.covers(:condition(condition), is_negated, is_exact: not goal.may_be_loose)
+      and query.is_spelled_by(goal.service)
   }
 
   term = try goal.spell(condition, is_negated)

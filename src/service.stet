@@ -116,6 +116,8 @@ internal fn Service.declares(self, term: Term) -> Bool {
 
 // Whether the term's text is what one of the operators for its field makes of its condition.
 internal spec fn Service.spells(self, term: Term) -> Bool {
+  opaque
+
   column = @columns.get(term.condition.field.name) else return false
   any operator in column.operators { is_use_of(@syntax, column, operator, term) }
 }

@@ -5,7 +5,7 @@ import ./filter { Filter }
 import ./placing { Part, place_all }
 import ./query { Candidate, Query }
 import ./service { Service }
-import ./writing { is_declared, length_in, write }
+import ./writing { is_declared, length_in, write, written_text }
 
 pub type Search =
   | send(Text)
@@ -37,7 +37,7 @@ pub fn Translation.new(filter: Filter, service: Service) -> Translation {
   // The text spells that query, which uses only what was declared, within the length limit.
   claim match result.search {
     :send(text) => {
-      text == write(service.syntax, result.query, false)
+      text == written_text(service.syntax, result.query, false)
         and is_declared(service, result.query, 1)
         and length_in(service.syntax.length_unit, text) <= service.syntax.max_length
     }
@@ -45,8 +45,11 @@ pub fn Translation.new(filter: Filter, service: Service) -> Translation {
     :skip => result.query.is_nothing()
   }
 
+  // Each of its terms is a declared pattern, filled in with values that read back as themselves.
+  claim result.query.is_spelled_by(service)
+
   // Whatever is left over is explained.
-  claim result.leftover is :all(left) and every part in left {
+  claim result.leftover is :all(checked) and every part in checked {
     any compromise in result.compromises {
       compromise.part == part and compromise.needs_local_check() and compromise.obstacles.size > 0
     }
@@ -70,14 +73,32 @@ pub fn Translation.new(filter: Filter, service: Service) -> Translation {
 
   query = place_all(service, edit parts)
   compromises = parts.filter_map(part => part.compromise())
+  left = compromises.filter(each => each.needs_local_check()).map(each => each.part)
+  proof nothing_is_unchecked(parts, left)
   Translation {
     search: if query.is_everything() {
       :fetch_all
     } else {
       :send(write(service.syntax, query, false))
     },
-    leftover: :all(compromises.filter(each => each.needs_local_check()).map(each => each.part)),
+    leftover: :all(left),
     compromises,
     query,
+  }
+}
+
+// The leftover makes up for each part whose query is too wide, and asks for nothing else.
+proof fn nothing_is_unchecked(parts: [Part], left: [Filter]) {
+  require every part in parts { part.is_exact or left.has(part.filter) }
+  require every each in left {
+    any part in parts { each == part.filter }
+  }
+
+  claim every candidate: Candidate {
+    if every part in parts { part.filter.admits(candidate.record) } {
+      (every part in parts { part.filter.matches(candidate.record) })
+        == ((every part in parts { part.query.finds(candidate) })
+          and every each in left { each.matches(candidate.record) })
+    }
   }
 }

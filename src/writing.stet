@@ -56,6 +56,7 @@ internal fn punctuation_length(
 }
 
 internal fn write(syntax: Syntax, query: Query, is_nested: Bool) -> Text {
+  claim result == written_text(syntax, query, is_nested)
   claim length_in(syntax.length_unit, result) == written_length(syntax, query, is_nested)
 
   match query {
@@ -64,6 +65,8 @@ internal fn write(syntax: Syntax, query: Query, is_nested: Bool) -> Text {
       joiner = syntax.joiner(connective) else panic("only an allowed query is written")
       var text = ""
       for index, part in parts {
+        invariant text
+          == parts[..index].map(each => written_text(syntax, each, true)).join(joiner.separator)
         invariant length_in(syntax.length_unit, text)
           == max(index - 1, 0) * length_in(syntax.length_unit, joiner.separator)
             + parts[..index].sum(each => written_length(syntax, each, true))
@@ -110,6 +113,23 @@ internal spec fn is_declared(service: Service, query: Query, level: Int) -> Bool
       parts.size >= 2
         and level <= service.syntax.deepest_level(connective)
         and every part in parts { is_declared(service, part, level + 1) }
+    }
+  }
+}
+
+// A group is its parts with its separator between them, in its brackets if it's inside another.
+internal spec fn written_text(syntax: Syntax, query: Query, is_nested: Bool) -> List<u8> {
+  match query {
+    :term(term) => term.text
+    :group(connective, parts) => {
+      own = if connective is :conjunction { syntax.conjunction } else { syntax.disjunction }
+      joiner = own else return []
+      inside = parts.map(part => written_text(syntax, part, true)).join(joiner.separator)
+      if is_nested or joiner.is_always_bracketed {
+        joiner.open + inside + joiner.close
+      } else {
+        inside
+      }
     }
   }
 }
