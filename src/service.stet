@@ -47,6 +47,8 @@ internal data Term {
 
 // Returns a service that can't search any field yet.
 pub fn Service.new(take syntax: Syntax) -> Service fails DescriptionError {
+  claim if succeeds { result.syntax == old syntax and result.columns.size == 0 }
+
   if syntax.negation is some(pattern) { check_has(pattern, ["$term"]) }
   check_has(syntax.date_pattern, ["$year", "$month", "$day"])
 
@@ -72,6 +74,20 @@ pub fn Service.declare<T: Scalar>(
   name: Str? = none,
   decimal_places: DecimalPlaces = 0,
 ) fails DescriptionError {
+  // What the other claims call declared is just what was passed here, and a refusal adds nothing.
+  claim if succeeds {
+    @columns.get(field.attribute.name) is some(column)
+      and column.name == (name else field.attribute.name)
+      and column.operators == operators
+      and column.decimal_places == decimal_places
+  } else {
+    identical(self, old self)
+  }
+
+  claim @syntax == old @syntax and every other: Text {
+    other == field.attribute.name or @columns.get(other) == (old @columns).get(other)
+  }
+
   field_name = field.attribute.name
   if @columns.has(field_name) { fail :declared_twice(field_name) }
   for operator in operators {

@@ -2,10 +2,12 @@
 
 import ./compromise { Compromise }
 import ./filter { Filter }
+import ./limits { is_nested_as_declared, lengths_are_standard, nesting_is_kept, standard_length }
 import ./placing { Part, place_all }
 import ./query { Candidate, Query }
+import ./record { Record }
 import ./service { Service }
-import ./writing { is_declared, length_in, write, written_text }
+import ./writing { is_declared, is_sendable, write, written_text }
 
 pub type Search =
   | send(Text)
@@ -20,7 +22,13 @@ pub type Translation {
 }
 
 // Whether the service does all the work, so that its results need no check.
-pub fn Translation.is_exact(self) -> Bool { @leftover is :all([]) }
+pub fn Translation.is_exact(self) -> Bool {
+  claim if result {
+    every record: Record { @leftover.matches(record) }
+  }
+
+  @leftover is :all([])
+}
 
 pub fn Translation.new(filter: Filter, service: Service) -> Translation {
   // The query never loses a record that the filter accepts.
@@ -35,15 +43,7 @@ pub fn Translation.new(filter: Filter, service: Service) -> Translation {
   }
 
   // The text spells that query, which uses only what was declared, within the length limit.
-  claim match result.search {
-    :send(text) => {
-      text == written_text(service.syntax, result.query, false)
-        and is_declared(service, result.query, 1)
-        and length_in(service.syntax.length_unit, text) <= service.syntax.max_length
-    }
-    :fetch_all => result.query.is_everything()
-    :skip => result.query.is_nothing()
-  }
+  claim is_search_for(result.search, service, result.query)
 
   // Each of its terms is a declared pattern, filled in with values that read back as themselves.
   claim result.query.is_spelled_by(service)
@@ -75,15 +75,31 @@ pub fn Translation.new(filter: Filter, service: Service) -> Translation {
   compromises = parts.filter_map(part => part.compromise())
   left = compromises.filter(each => each.needs_local_check()).map(each => each.part)
   proof nothing_is_unchecked(parts, left)
-  Translation {
-    search: if query.is_everything() {
-      :fetch_all
-    } else {
-      :send(write(service.syntax, query, false))
-    },
-    leftover: :all(left),
-    compromises,
-    query,
+  Translation { search: search_for(service, query), leftover: :all(left), compromises, query }
+}
+
+fn search_for(service: Service, query: Query) -> Search {
+  proved require query.is_everything() or is_sendable(service, query)
+  claim is_search_for(result, service, query)
+
+  if query.is_everything() { return :fetch_all }
+  text = write(service.syntax, query, false)
+  proof nesting_is_kept(service, query)
+  proof lengths_are_standard(text)
+  :send(text)
+}
+
+spec fn is_search_for(search: Search, service: Service, query: Query) -> Bool {
+  syntax = service.syntax
+  match search {
+    :send(text) => {
+      text == written_text(syntax, query, false)
+        and is_declared(service, query, 1)
+        and is_nested_as_declared(syntax, query)
+        and standard_length(syntax.length_unit, text) <= syntax.max_length
+    }
+    :fetch_all => query.is_everything()
+    :skip => query.is_nothing()
   }
 }
 
