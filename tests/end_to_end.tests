@@ -71,13 +71,6 @@ test "a service with enough operators and room is left nothing to check" (seed: 
   })
 
   operators = Comparison.all.map(operator)
-  for column in columns {
-    if column.holds_words {
-      service.declare(column.word_field(), operators)
-    } else {
-      service.declare(column.count_field(), operators)
-    }
-  }
-
+  for column in columns { column.declare(edit service, operators) }
   expect translate(random_wish(edit rng, columns, 2).to_filter(), service).is_exact()
 }

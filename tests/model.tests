@@ -2,14 +2,22 @@
 // none of the package's code.
 
 import random { Rng }
+import time
 
-import searchfilter { Comparison, Field, Filter, Presence, Record }
+import searchfilter {
+  Comparison, DecimalPlaces, Field, Filter, Operator, Presence, Record, Service,
+}
 
+import /src/field { Ranked, Scalar }
+
+// A day is held as its number, and a flag as 0 or 1.
 pub type Cell = word(Text) | count(Int)
 pub type Row = Map<Text, List<Cell>>
 
+pub type Holding = words | counts | days | flags
+
 // A pooled column only holds a few values, and its field declares them.
-pub data Column { name: Text, holds_words: Bool, presence: Presence, is_pooled: Bool }
+pub data Column { name: Text, holds: Holding, presence: Presence, is_pooled: Bool }
 
 pub data Check { column: Column, comparison: Comparison, operands: List<Cell> }
 pub type Wish = check(Check) | opposite(Wish) | each_of(List<Wish>) | some_of(List<Wish>)
@@ -20,29 +28,43 @@ const fragments: List<Text> = [
   "a", "a", "a", "b", "b", "é", "😀", "\"", "'", "\\", ")", ",", " OR ", "OR", "\n", "$value",
 ]
 
+const first_day = -719_528  // 0000-01-01
+const last_day = 2_932_896  // 9999-12-31
+
+// Where most of a column's numbers start. For days, it's two before February 29, 2020.
+fn Column.origin(self) -> Int {
+  if @holds is :days { 18_319 } else { 0 }
+}
+
 pub fn pick<T: Copy>(edit rng: Rng, items: [T]) -> T { items[rng.below(items.size)] }
 
 pub fn random_columns(edit rng: Rng) -> List<Column> {
   List.filled_by(4, at => Column {
     name: "f{at}",
-    holds_words: at % 2 == 0,
+    holds: if at % 2 == 0 {
+      :words
+    } else {
+      pick<Holding>(edit rng, [:counts, :counts, :days, :flags])
+    },
     presence: pick(edit rng, Presence.all),
     is_pooled: rng.chance(0.4),
   })
 }
 
 fn random_cell(edit rng: Rng, column: Column, is_pooled: Bool) -> Cell {
-  if column.holds_words {
+  if column.holds is :flags { return :count(rng.below(2)) }
+  if column.holds is :words {
     if is_pooled { return :word(pick(edit rng, pooled_words)) }
     return :word(List.filled_by(rng.below(4), _ => pick(edit rng, fragments)).join(""))
   }
 
-  if is_pooled { return :count(rng.between(0, 4)) }
+  if is_pooled { return :count(column.origin() + rng.between(0, 4)) }
   if rng.chance(0.1) {
-    return :count(pick(edit rng, [Int.min_value(), Int.max_value()]))
+    if column.holds is :days { return :count(pick(edit rng, [first_day, last_day])) }
+    return :count(pick(edit rng, [Int.min_value(), Int.max_value(), -100, 1234]))
   }
 
-  :count(rng.between(-2, 6))
+  :count(column.origin() + rng.between(-2, 6))
 }
 
 pub fn random_row(edit rng: Rng, columns: [Column]) -> Row {
@@ -80,10 +102,10 @@ pub fn random_wish(edit rng: Rng, columns: [Column], depth: Int) -> Wish {
 
 fn random_check(edit rng: Rng, column: Column) -> Check {
   shared: List<Comparison> = [:exists, :equals, :equals, :equals, :one_of]
-  own: List<Comparison> = if column.holds_words {
-    [:starts_with, :ends_with, :contains]
-  } else {
-    [:below, :at_most, :above, :at_least, :between]
+  own: List<Comparison> = match column.holds {
+    :words => [:starts_with, :ends_with, :contains]
+    :counts | :days => [:below, :at_most, :above, :at_least, :between]
+    :flags => []
   }
 
   comparison = pick(edit rng, shared + own)
@@ -133,24 +155,49 @@ fn word(cell: Cell) -> Text {
 
 // The rest hands the same filters and records to the package.
 
-pub fn Column.word_field(self) -> Field<Text> {
+fn day(cell: Cell) -> time.Date {
+  time.Date.from_day_number(time.DayNumber.of(count(cell)) else panic("not a day"))
+}
+
+fn flag(cell: Cell) -> Bool { count(cell) == 1 }
+
+fn Column.word_field(self) -> Field<Text> {
   field = Field<Text>.new(@name, @presence)
   if @is_pooled { field.with_choices(pooled_words) } else { field }
 }
 
-pub fn Column.count_field(self) -> Field<Int> {
-  field = Field<Int>.new(@name, @presence)
+fn Column.ranked_field<T: Ranked + Copy + Owned>(self, convert: fn(Cell) -> T) -> Field<T> {
+  field = Field<T>.new(@name, @presence)
+  pool = [4, 0, 1, 2, 3].map(offset => convert(:count(@origin() + offset)))
   if not @is_pooled { return field }
-  if @name == "f1" { field.with_range(0, 4) } else { field.with_choices([4, 0, 1, 2, 3]) }
+  if @name == "f1" { field.with_range(pool[1], pool[0]) } else { field.with_choices(pool) }
+}
+
+fn Column.flag_field(self) -> Field<Bool> { Field<Bool>.new(@name, @presence) }
+
+pub fn Column.declare(
+  self,
+  edit service: Service,
+  operators: [Operator],
+  places: DecimalPlaces = 0,
+) {
+  match @holds {
+    :words => service.declare(@word_field(), operators)
+    :counts => service.declare(@ranked_field(count), operators, decimal_places: places)
+    :days => service.declare(@ranked_field(day), operators)
+    :flags => service.declare(@flag_field(), operators)
+  }
 }
 
 pub fn to_record(row: Row, columns: [Column]) -> Record {
   var record = Record.new()
   for column in columns {
     for cell in row[column.name] {
-      match cell {
-        :word(text) => record.add(column.word_field(), text)
-        :count(number) => record.add(column.count_field(), number)
+      match column.holds {
+        :words => record.add(column.word_field(), word(cell))
+        :counts => record.add(column.ranked_field(count), count(cell))
+        :days => record.add(column.ranked_field(day), day(cell))
+        :flags => record.add(column.flag_field(), flag(cell))
       }
     }
   }
@@ -168,21 +215,39 @@ pub fn Wish.to_filter(self) -> Filter {
 }
 
 fn Check.to_filter(self) -> Filter {
-  words = @column.word_field()
-  counts = @column.count_field()
-  match @comparison {
-    :exists => if @column.holds_words { words.exists() } else { counts.exists() }
-    :equals if @column.holds_words => words.equals(word(@operands[0]))
-    :equals => counts.equals(count(@operands[0]))
-    :one_of if @column.holds_words => words.one_of(@operands.map(word))
-    :one_of => counts.one_of(@operands.map(count))
-    :below => counts.below(count(@operands[0]))
-    :at_most => counts.at_most(count(@operands[0]))
-    :above => counts.above(count(@operands[0]))
-    :at_least => counts.at_least(count(@operands[0]))
-    :between => counts.between(count(@operands[0]), count(@operands[1]))
-    :starts_with => words.starts_with(word(@operands[0]))
-    :ends_with => words.ends_with(word(@operands[0]))
-    :contains => words.contains(word(@operands[0]))
+  match @column.holds {
+    :words => word_filter(@column.word_field(), @comparison, @operands.map(word))
+    :counts => ranked_filter(@column.ranked_field(count), @comparison, @operands.map(count))
+    :days => ranked_filter(@column.ranked_field(day), @comparison, @operands.map(day))
+    :flags => plain_filter(@column.flag_field(), @comparison, @operands.map(flag))
+  }
+}
+
+fn plain_filter<T: Scalar>(field: Field<T>, comparison: Comparison, values: [T]) -> Filter {
+  match comparison {
+    :exists => field.exists()
+    :equals => field.equals(values[0])
+    :one_of => field.one_of(values)
+    else => panic("the field has no such test")
+  }
+}
+
+fn ranked_filter<T: Ranked>(field: Field<T>, comparison: Comparison, values: [T]) -> Filter {
+  match comparison {
+    :below => field.below(values[0])
+    :at_most => field.at_most(values[0])
+    :above => field.above(values[0])
+    :at_least => field.at_least(values[0])
+    :between => field.between(values[0], values[1])
+    else => plain_filter(field, comparison, values)
+  }
+}
+
+fn word_filter(field: Field<Text>, comparison: Comparison, values: [Text]) -> Filter {
+  match comparison {
+    :starts_with => field.starts_with(values[0])
+    :ends_with => field.ends_with(values[0])
+    :contains => field.contains(values[0])
+    else => plain_filter(field, comparison, values)
   }
 }

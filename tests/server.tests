@@ -6,6 +6,7 @@ import random { Rng }
 import searchfilter { Comparison, Joiner, LengthUnit, Nesting, Operator, Quoting, Service, Syntax }
 
 import ./model { Cell, Check, Column, Row, pick }
+import ./notation { Notation, random_notation }
 
 type QuoteStyle = backslash | doubled | no_escape | bare_hex
 
@@ -21,6 +22,7 @@ pub type Server {
   skips_missing: Bool,
   nesting: Nesting,
   style: QuoteStyle,
+  notation: Notation,
   unit: LengthUnit,
   max_length: Size,
 }
@@ -56,6 +58,7 @@ pub fn random_server(edit rng: Rng, columns: [Column]) -> Server {
       :or_of_ands,
     ]),
     style: pick(edit rng, QuoteStyle.all),
+    notation: random_notation(edit rng),
     unit: pick(edit rng, LengthUnit.all),
     max_length: rng.below(pick(edit rng, [40, 150, 400, 4000])),
   }
@@ -70,6 +73,9 @@ pub fn Server.description(self) -> Service {
     nesting: @nesting,
     negation: if @has_not { "NOT $term" } else { none },
     negation_skips_missing: @skips_missing,
+    true_text: @notation.yes,
+    false_text: @notation.no,
+    date_pattern: @notation.date_order.pattern,
     quoting: match @style {
       :backslash => Quoting {}
       :doubled => Quoting { open: "'", close: "'", escape: :doubled }
@@ -94,11 +100,7 @@ pub fn Server.description(self) -> Service {
       }
     })
 
-    if column.holds_words {
-      service.declare(column.word_field(), operators)
-    } else {
-      service.declare(column.count_field(), operators)
-    }
+    column.declare(edit service, operators, @notation.places)
   }
 
   service
@@ -162,10 +164,10 @@ fn Server.term(self, edit rest: Str) -> Request {
   var operands = List<Cell>()
   while verb.comparison is not :exists and (operands.is_empty() or eat(edit rest, ", ")) {
     operands.push(
-      if verb.column.holds_words {
+      if verb.column.holds is :words {
         :word(@word(edit rest))
       } else {
-        :count(eat_bare(edit rest).to_int() else panic("that isn't a number"))
+        :count(@notation.read(verb.column.holds, eat_bare(edit rest)))
       }
     )
   }
