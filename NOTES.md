@@ -24,7 +24,7 @@
 - If a service has no nesting, plain terms are sent in preference to an OR.
 - An open range is only sent as `between` if the field declares its other end.
 - A control character is only sent as a hex escape. A condition whose value can't be sent is loosened.
-- With no quotes, a value can't be empty. Nor can it have, unescaped, a word from any of the
+- With no quotes, a value can't be empty or blank. Nor can it have, unescaped, a word from any of the
   description's patterns, brackets or separators (in any case, and whichever field that's declared
   for), one of its separators, or a word that starts with its punctuation, even if that's `safe`.
 - No value, quoted or not, may make its term read like one of the service's `exists` terms, as

@@ -45,10 +45,12 @@ internal fn Vocabulary.misreads(self, term: Str, pattern: Str) -> Bool {
     or (term.starts_with("-") and not pattern.starts_with("-") and @marks.has('-'))
 }
 
-// Whether this text, with no quotes or escapes, could be read as part of the syntax. A mark that's
-// been declared safe is taken to be so inside a word, as in "sci-fi", but not in front of one.
+// Whether this text, with no quotes or escapes, could be read as part of the syntax, or as nothing.
+// A mark that's been declared safe is taken to be so inside a word, as in "sci-fi", but not in
+// front of one.
 internal fn Vocabulary.clashes_with(self, text: Str) -> Bool {
-  words_of(text).any(word => @words.has(word))
+  text.is_blank()
+    or words_of(text).any(word => @words.has(word))
     or text.words().any(word => word.chars.first() is some(char) and @marks.has(char))
     or @separators.any(separator => text.contains(separator))
 }

@@ -18,6 +18,7 @@ fn try_translation(seed: u64) -> Translation {
   filter = wish.to_filter()
   translation = translate(filter, server.description())
   request = if translation.search is :send(text) { some(server.parse(text)) } else { none }
+  needed_fields = translation.leftover.field_names()
 
   for _ in 0..20 {
     row = random_row(edit rng, columns)
@@ -31,6 +32,10 @@ fn try_translation(seed: u64) -> Translation {
     expect filter.applies_to(record) and filter.accepts(record) == wish.is_met_by(row)
     expect is_found or not wish.is_met_by(row)
     expect (is_found and translation.leftover.accepts(record)) == wish.is_met_by(row)
+
+    // A caller only fetches the fields that the leftover names.
+    fetched = to_record(row, columns.filter(column => needed_fields.has(column.name)))
+    expect translation.leftover.accepts(fetched) == translation.leftover.accepts(record)
 
     // The explanations are true too.
     for compromise in translation.compromises {

@@ -25,7 +25,8 @@ pub type Wish = check(Check) | opposite(Wish) | each_of(List<Wish>) | some_of(Li
 const pooled_words: List<Text> = ["a", "ab", "\"", "b"]
 
 const fragments: List<Text> = [
-  "a", "a", "a", "b", "b", "é", "😀", "\"", "'", "\\", ")", ",", " OR ", "OR", "\n", "$value",
+  "a", "a", "a", "a", "a", "a", "b", "b", "b", "b", "é", "😀", "\"", "'", "\\", ")", "]", ",", "|",
+  "*", "_", "%", "<", "-", " ", " OR ", "OR", "and", "not", "null", "\n", "$value",
 ]
 
 const first_day = -719_528  // 0000-01-01

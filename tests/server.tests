@@ -7,21 +7,28 @@ import searchfilter { Comparison, Joiner, LengthUnit, Nesting, Operator, Quoting
 
 import ./model { Cell, Check, Column, Row, pick }
 import ./notation { Notation, random_notation }
+import ./quotes { eat, random_quoting, read_token }
 
-type QuoteStyle = backslash | doubled | no_escape | bare_hex
-
-data Verb { column: Column, comparison: Comparison, is_negated: Bool, is_loose: Bool }
+data Verb {
+  column: Column,
+  comparison: Comparison,
+  is_negated: Bool,
+  is_loose: Bool,
+  quoting: Quoting?,
+  is_phrase: Bool,  // Its term is like `f0 is not null`, with no parentheses.
+}
 
 pub type Server {
   columns: List<Column>,
-  verbs: Map<Text, Verb>,  // A term is a verb's name, and then its values in parentheses.
+  verbs: Map<Text, Verb>,  // Each key is how the verb's terms start, up to their values.
   is_prefix: Bool,
   has_and: Bool,
   has_or: Bool,
   has_not: Bool,
   skips_missing: Bool,
   nesting: Nesting,
-  style: QuoteStyle,
+  quoting: Quoting,
+  list_separator: Text,
   notation: Notation,
   unit: LengthUnit,
   max_length: Size,
@@ -32,12 +39,26 @@ pub type Request = term(Verb, Check, Bool) | group(Bool, List<Request>)  // True
 pub fn random_server(edit rng: Rng, columns: [Column]) -> Server {
   var verbs = Map<Text, Verb>()
   generosity = pick(edit rng, [0.15, 0.4, 0.7, 1.0])
+  is_prefix = rng.chance(0.3)
+  has_phrases = not is_prefix and rng.chance(0.5)
   for column in columns {
     for comparison in Comparison.all {
       for (is_negated, chance) in [(false, generosity), (true, 0.12)] {
         if not rng.chance(chance) { continue }
-        name = "{column.name}.{if is_negated { "no_" } else { "" }}{comparison.name}"
-        verbs[name] = Verb { column, comparison, is_negated, is_loose: rng.chance(0.12) }
+        verb = Verb {
+          column,
+          comparison,
+          is_negated,
+          is_loose: rng.chance(0.12),
+          quoting: if rng.chance(0.2) {
+            random_quoting(edit rng, may_have_wildcard: true)
+          } else {
+            none
+          },
+          is_phrase: has_phrases and comparison is :exists | :equals,
+        }
+
+        verbs[column.name + verb.opening()] = verb
       }
     }
   }
@@ -45,7 +66,7 @@ pub fn random_server(edit rng: Rng, columns: [Column]) -> Server {
   Server {
     columns,
     verbs,
-    is_prefix: rng.chance(0.3),
+    is_prefix,
     has_and: rng.chance(0.9),
     has_or: rng.chance(0.8),
     has_not: rng.chance(0.5),
@@ -57,11 +78,28 @@ pub fn random_server(edit rng: Rng, columns: [Column]) -> Server {
       :and_of_ors,
       :or_of_ands,
     ]),
-    style: pick(edit rng, QuoteStyle.all),
+    quoting: random_quoting(edit rng, may_have_wildcard: false),
+    list_separator: pick<Text>(edit rng, [", ", ",", "|", " ", " OR "]),
     notation: random_notation(edit rng),
     unit: pick(edit rng, LengthUnit.all),
     max_length: rng.below(pick(edit rng, [40, 150, 400, 4000])),
   }
+}
+
+fn Verb.opening(self) -> Text {
+  if not @is_phrase {
+    return ".{if @is_negated { "no_" } else { "" }}{@comparison.name}("
+  }
+
+  if @comparison is :exists {
+    return if @is_negated { " is null" } else { " is not null" }
+  }
+
+  if @is_negated { " is not " } else { " is " }
+}
+
+fn Verb.closing(self) -> Text {
+  if @is_phrase { "" } else { ")" }
 }
 
 pub fn Server.description(self) -> Service {
@@ -76,27 +114,24 @@ pub fn Server.description(self) -> Service {
     true_text: @notation.yes,
     false_text: @notation.no,
     date_pattern: @notation.date_order.pattern,
-    quoting: match @style {
-      :backslash => Quoting {}
-      :doubled => Quoting { open: "'", close: "'", escape: :doubled }
-      :no_escape => Quoting { escape: :unavailable }
-      :bare_hex => Quoting.bare(:hex('\\'))
-    },
+    quoting: @quoting,
   })
 
   for column in @columns {
-    operators = @verbs.filter((_, verb) => verb.column == column).map((name, verb) => {
+    operators = @verbs.values().filter(verb => verb.column == column).map(verb => {
       values: Str = match verb.comparison {
         :exists => ""
-        :between => "$low, $high"
+        :between => "$low;$high"
         else => "$value"
       }
 
       Operator {
         comparison: verb.comparison,
-        pattern: "$field{name.trim_prefix(column.name)}({values})",
+        pattern: "$field{verb.opening()}{values}{verb.closing()}",
         is_negated: verb.is_negated,
         is_loose: verb.is_loose,
+        quoting: verb.quoting,
+        list_separator: @list_separator,
       }
     })
 
@@ -127,11 +162,6 @@ pub fn Server.parse(self, text: Str) -> Request {
   request
 }
 
-fn eat(edit rest: Str, token: Str) -> Bool {
-  rest = rest.strip_prefix(token) else return false
-  true
-}
-
 fn Server.infix_group(self, edit rest: Str) -> Request {
   var parts: List<Request> = [@operand(edit rest)]
   is_and = rest.starts_with(" AND ")
@@ -157,48 +187,55 @@ fn Server.operand(self, edit rest: Str) -> Request {
 fn Server.term(self, edit rest: Str) -> Request {
   has_not = eat(edit rest, "NOT ")
   expect @has_not or not has_not
-  (name, after) = rest.cut('(')
-  verb = @verbs[name]
-  rest = after else panic("a term has parentheses")
+
+  // The longest phrase wins, so `f0 is null` is never read as a test for the text "null".
+  starts = @verbs.keys().filter(start => starts_term(rest, start))
+  start = starts.max_by(each => each.size) else panic("no such verb was declared")
+  verb = @verbs[start]
+  expect eat(edit rest, start)
 
   var operands = List<Cell>()
-  while verb.comparison is not :exists and (operands.is_empty() or eat(edit rest, ", ")) {
-    operands.push(
-      if verb.column.holds is :words {
-        :word(@word(edit rest))
-      } else {
-        :count(@notation.read(verb.column.holds, eat_bare(edit rest)))
-      }
-    )
+  if verb.comparison is not :exists { operands.push(@cell(verb, edit rest)) }
+  while verb.comparison is :one_of and eat(edit rest, @list_separator) {
+    operands.push(@cell(verb, edit rest))
   }
 
-  expect eat(edit rest, ")")
+  if verb.comparison is :between {
+    expect eat(edit rest, ";")
+    operands.push(@cell(verb, edit rest))
+  }
+
+  expect eat(edit rest, verb.closing())
   :term(verb, Check { column: verb.column, comparison: verb.comparison, operands }, has_not)
 }
 
-fn eat_bare(edit rest: Str) -> Text {
-  token = copy rest.cut_in(ascii_set(",)")).0
-  expect not token.is_empty() and eat(edit rest, token)
-  token
+fn starts_term(text: Str, start: Str) -> Bool {
+  after = text.strip_prefix(start) else return false
+  not start.ends_with("null") or after == "" or after[0] is ' ' | ')'
 }
 
-fn Server.word(self, edit rest: Str) -> Text {
-  if @style is :bare_hex {
-    return eat_bare(edit rest).replace("\\", "%").percent_decode() else panic("a bad escape")
-  }
+fn Server.cell(self, verb: Verb, edit rest: Str) -> Cell {
+  holds = verb.column.holds
+  plain = Quoting.bare(:unavailable, safe: "-./")
+  quoting = verb.quoting else if holds is :words { @quoting } else { plain }
+  var stops = List<Text>()
+  if verb.comparison is :one_of { stops.push(@list_separator) }
+  if verb.is_phrase and @has_and { stops.push(" AND ") }
+  if verb.is_phrase and @has_or { stops.push(" OR ") }
 
-  quote = if @style is :doubled { "'" } else { "\"" }
-  expect eat(edit rest, quote)
-  var word = ""
-  loop {
-    if @style is :doubled and eat(edit rest, "''") {
-      word.add("'")
-      continue
-    }
+  token = read_token(quoting, edit rest, stops)
+  expect not token.exposed.words().any(word => @is_keyword(word.lower_ascii()))
+  if holds is :words { :word(token.value) } else { :count(@notation.read(holds, token.value)) }
+}
 
-    if eat(edit rest, quote) { return word }
-    if @style is :backslash { _ = eat(edit rest, "\\") }
-    word.push_char(rest.next_char() else panic("a quote is never closed"))
+fn Server.is_keyword(self, word: Str) -> Bool {
+  match word {
+    "and" => @has_and and not @is_prefix
+    "or" => (@has_or and not @is_prefix)
+      or (@list_separator == " OR " and @verbs.any((_, verb) => verb.comparison is :one_of))
+    "not" => @has_not or @verbs.any((start, _) => start.contains(" not "))
+    "null" => @verbs.any((start, _) => start.ends_with(" null"))
+    else => false
   }
 }
 

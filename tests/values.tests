@@ -68,6 +68,7 @@ test "characters that are declared safe don't let the syntax in" {
     title.equals(each("a OR b", "a or", "-a", "a -b", "&&", "a&&b", "a,b")),
     service,
   )
+  expect not is_sent(title.equals(each(" ", "  ")), service)
   expect is_sent(title.equals(each("New York", "sci-fi", "R&D", "a ORE")), service)
 }
 
