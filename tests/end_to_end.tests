@@ -1,20 +1,26 @@
 // Sends the text of random translations to a service that parses it.
 
-import random
+import random { Rng }
 
 import searchfilter {
   Comparison, Filter, Nesting, Quoting, Service, Syntax, Translation, translate,
 }
 
-import ./model { pick, random_columns, random_row, random_wish, to_record }
+import ./model {
+  Column, Wish, hostile_wish, pick, random_columns, random_row, random_wish, to_record,
+}
 import ./server { random_server }
 import ./services { boolean, operator }
 
 fn try_translation(seed: u64) -> Translation {
   var rng = random.new(seed)
   columns = random_columns(edit rng)
-  server = random_server(edit rng, columns)
   wish = random_wish(edit rng, columns, rng.below(5))
+  try_wish(edit rng, columns, wish)
+}
+
+fn try_wish(edit rng: Rng, columns: [Column], wish: Wish) -> Translation {
+  server = random_server(edit rng, columns)
   filter = wish.to_filter()
   translation = translate(filter, server.description())
   request = if translation.search is :send(text) { some(server.parse(text)) } else { none }
@@ -62,6 +68,19 @@ test "many random filters send something, and many of those need no leftover" {
   sent = translations.filter(translation => translation.search is :send(_))
   expect sent.size >= 1500
   expect sent.count(translation => translation.is_exact()) >= 700
+}
+
+// In a whole random filter, a value seldom meets the one service that would misread it.
+test "a value that's mostly syntax is read as itself, or isn't sent" {
+  set_time_limit(120s)
+  var rng = random.new(1), exact_count = 0
+  columns = [Column { name: "f0", holds: :words, presence: :optional, is_pooled: false }]
+  for _ in 0..10_000 {
+    wish = hostile_wish(edit rng, columns[0])
+    if try_wish(edit rng, columns, wish).is_exact() { exact_count += 1 }
+  }
+
+  expect exact_count >= 3_000
 }
 
 test "a service with enough operators and room is left nothing to check" (seed: u64) {

@@ -101,6 +101,18 @@ pub fn random_wish(edit rng: Rng, columns: [Column], depth: Int) -> Wish {
   if shape <= 4 { :each_of(parts) } else { :some_of(parts) }
 }
 
+// One test of a text, with values that are mostly syntax.
+pub fn hostile_wish(edit rng: Rng, column: Column) -> Wish {
+  hostile = fragments.filter(fragment => fragment != "a" and fragment != "b")
+  comparison = pick<Comparison>(edit rng, [:equals, :one_of, :contains])
+  operands = List.filled_by(if comparison is :one_of { 2 } else { 1 }, _ => {
+    fragment = pick(edit rng, hostile)
+    Cell.word(if rng.chance(0.5) { fragment } else { "a{fragment}b" })
+  })
+
+  :check(Check { column, comparison, operands })
+}
+
 fn random_check(edit rng: Rng, column: Column) -> Check {
   shared: List<Comparison> = [:exists, :equals, :equals, :equals, :one_of]
   own: List<Comparison> = match column.holds {
