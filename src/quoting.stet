@@ -45,10 +45,6 @@ internal fn Quoting.write(self, value: Str, vocabulary: Vocabulary) -> Text? {
     result is not none
   }
 
-  // With no quotes, an empty value would leave its operator to take whatever comes next, and the
-  // state of Oregon would be an OR.
-  if @is_bare() and (value.is_empty() or vocabulary.clashes_with(@exposed(value))) { return none }
-
   var inside = ""
   spec var done = List<Char>()
   for char in value.chars {
@@ -65,6 +61,13 @@ internal fn Quoting.write(self, value: Str, vocabulary: Vocabulary) -> Text? {
     }
 
     spec done += [char]
+  }
+
+  // With no quotes, an empty value would leave its operator to take whatever comes next, and the
+  // state of Oregon would be an OR.
+  if @is_bare() {
+    exposed: Str = if inside == value { value } else { @exposed(value) }
+    if value.is_empty() or vocabulary.clashes_with(exposed) { return none }
   }
 
   text = @open + inside + @close

@@ -41,7 +41,7 @@ internal fn Vocabulary.learn_fixed_term(edit self, term: Str) {
 // Whether a pattern's values make it look like something else, even if they're quoted or numbers.
 // `author=""` may be how the service asks for no author, and `-5` how it leaves out 5.
 internal fn Vocabulary.misreads(self, term: Str, pattern: Str) -> Bool {
-  @fixed_terms.has(term.lower_ascii())
+  (@fixed_terms.size > 0 and @fixed_terms.has(term.lower_ascii()))
     or (term.starts_with("-") and not pattern.starts_with("-") and @marks.has('-'))
 }
 
@@ -49,10 +49,15 @@ internal fn Vocabulary.misreads(self, term: Str, pattern: Str) -> Bool {
 // A mark that's been declared safe is taken to be so inside a word, as in "sci-fi", but not in
 // front of one.
 internal fn Vocabulary.clashes_with(self, text: Str) -> Bool {
-  text.is_blank()
-    or words_of(text).any(word => @words.has(word))
+  if text.is_blank() or @separators.any(separator => text.contains(separator)) { return true }
+
+  // Most values are one plain word, and a list can have thousands of them.
+  if text.bytes.all(byte => byte.is_letter() or byte.is_digit()) {
+    return @words.has(text.lower_ascii())
+  }
+
+  words_of(text).any(word => @words.has(word))
     or text.words().any(word => word.chars.first() is some(char) and @marks.has(char))
-    or @separators.any(separator => text.contains(separator))
 }
 
 fn words_of(text: Str) -> List<Text> {
