@@ -74,10 +74,18 @@ fn multiply_all(flat_parts: [Query], outer: Connective, max_expansion: Size) -> 
   // The parts with nothing to multiply are joined once, and not one by one.
   plain_parts = flat_parts.filter(part => not part.is_joined_by(outer))
   factors = flat_parts.filter(part => part.is_joined_by(outer))
-  spec start = plain_parts
   var product = Query.join(connective, plain_parts)
+  spec start = product
   for at, factor in factors {
-    invariant product.is_same_as(:group(connective, start + factors[..at]))
+    invariant every candidate: Candidate {
+      product.finds(candidate)
+        == if connective is :conjunction {
+          start.finds(candidate) and every done in 0..at { factors[done].finds(candidate) }
+        } else {
+          start.finds(candidate) or any done in 0..at { factors[done].finds(candidate) }
+        }
+    }
+
     invariant product.is_made_from(flat_parts)
 
     product = try multiply(product, factor, outer, max_expansion)
@@ -147,10 +155,19 @@ fn multiply(left: Query, right: Query, outer: Connective, max_expansion: Size) -
   lefts = left.members(outer)
   rights = right.members(outer)
   if i128(lefts.size) * rights.size > max_expansion { return none }
-  join_distinct(outer, lefts.flat_map(a => rights.map(b => join_distinct(outer.opposite(), [
-    a,
-    b,
-  ]))))
+  join_distinct(outer, lefts.flat_map(member => products(member, rights, outer)))
+}
+
+// Joins one query with each of the others, by the opposite of `outer`.
+fn products(one: Query, others: [Query], outer: Connective) -> List<Query> {
+  claim every candidate: Candidate {
+    Query.group(outer, result).finds(candidate)
+      == Query.group(outer.opposite(), [one, :group(outer, others)]).finds(candidate)
+  }
+
+  claim every product in result { product.is_made_from([one, :group(outer, others)]) }
+
+  others.map(other => join_distinct(outer.opposite(), [one, other]))
 }
 
 // Multiplying out repeats terms and groups, so this leaves the repeats out.
