@@ -59,6 +59,7 @@ internal fn two_levels(query: Query, outer: Connective, max_expansion: Size) -> 
   var flat_parts = List<Query>()
   for part in parts { flat_parts.push(try two_levels(part, outer, max_expansion)) }
 
+  // Without this, the proof needs a long search.
   proof same_parts(connective, flat_parts, parts)
   if connective == outer { return join_distinct(outer, flat_parts) }
   multiply_all(flat_parts, outer, max_expansion)
@@ -85,8 +86,6 @@ fn multiply_all(flat_parts: [Query], outer: Connective, max_expansion: Size) -> 
           start.finds(candidate) or any done in 0..at { factors[done].finds(candidate) }
         }
     }
-
-    invariant product.is_made_from(flat_parts)
 
     product = try multiply(product, factor, outer, max_expansion)
   }

@@ -256,6 +256,8 @@ fn write_number(number: Int, places: DecimalPlaces) -> Text {
   if places == 0 { return "{number}" }
   width = places + if number < 0 { 2 } else { 1 }
   digits = number.zero_pad(width)
+
+  // The digits read back as the number, so all that's left is to place the point.
   proof int_reads_back(number, width)
   "{digits[..digits.size - places]}.{digits[digits.size - places..]}"
 }

@@ -8,22 +8,8 @@ internal proof fn nesting_is_kept(service: Service, query: Query) {
 
   only_where_allowed(service, query, 1, :conjunction)
   only_where_allowed(service, query, 1, :disjunction)
-  if query is :group(_, parts) {
-    prove every part in parts {
-      not has_any(part, :conjunction) or service.syntax.deepest_level(:conjunction) >= 2
-    } by {
-      only_where_allowed(service, part, 2, :conjunction)
-    }
-
-    prove every part in parts {
-      not has_any(part, :disjunction) or service.syntax.deepest_level(:disjunction) >= 2
-    } by {
-      only_where_allowed(service, part, 2, :disjunction)
-    }
-  }
 
   if service.syntax.nesting is :levels(most) { no_deeper(service, query, 1, most) }
-  if service.syntax.nesting is :and_of_ors | :or_of_ands { no_deeper(service, query, 1, 2) }
 }
 
 proof fn only_where_allowed(service: Service, query: Query, level: Int, connective: Connective) {
@@ -78,12 +64,6 @@ proof fn utf16_length(text: [u8]) {
     utf8_rest(text)
     width = utf8_width(text[0])
     utf16_length(text[width..])
-    prove length_in(:utf16_units, text[..width]) == utf16_of(utf8_point(text, 0)).size by {
-      cases width
-    }
-
-    prove length_in(:utf16_units, text)
-      == length_in(:utf16_units, text[..width]) + length_in(:utf16_units, text[width..])
   }
 }
 
