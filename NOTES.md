@@ -27,6 +27,10 @@
 - With no quotes, a value can't be empty or blank. Nor can it have, unescaped, a word from any of the
   description's patterns, brackets or separators (in any case, and whichever field that's declared
   for), one of its separators, or a word that starts with its punctuation, even if that's `safe`.
+- A value is bare if its quoting lacks either an opening or a closing quote.
+- An escape mark that's also in the closing quote can only escape that quote, by doubling it. If the
+  closing quote has several characters, only its last is doubled, and only if the opening one has it
+  too and the closing one doesn't also start with it.
 - No value, quoted or not, may make its term read like one of the service's `exists` terms, as
   `author=""` could.
 - Numbers, dates and flags aren't quoted or escaped, unless their operator has its own quoting. If

@@ -71,7 +71,9 @@ Combine them with `Filter.all_of`, `Filter.any_of` and `negated()`. A test passe
 | Dates, flags and prices | `date_pattern`, `true_text`, `false_text`, and `declare(field, operators, decimal_places: 2)` for an Int that counts cents |
 | Another name for a field | `declare(field, operators, name: "sn")` |
 
-**The description has to be true too.** An operator must find at least the records that its test accepts, so a search for whole words isn't `:contains`, even a loose one. If a bare negation doesn't work everywhere, put what does in the pattern, as in `"(*:* NOT $term)"`. Read every page of results, since the leftover may reject a whole page.
+**The description has to be true too.** An operator must find at least the records that its test accepts, so a search for whole words isn't `:contains`, even a loose one. A pattern must be one term, so put brackets in one that has an AND of its own. If a bare negation doesn't work everywhere, put what does in the pattern, as in `"(*:* NOT $term)"`. Read every page of results, since the leftover may reject a whole page.
+
+**Prefer quotes to bare values.** A bare value that has one of your description's words or separators isn't sent, and its condition is loosened. But the package can't know a keyword that your description never uses, or tell where a value starts in a pattern like `$fieldIN$value`. Only call a character `safe` if the service never reads it as syntax inside a word.
 
 ## What it does with a filter
 It splits the filter into the parts that are ANDed together. Each is sent as it's written, rewritten, loosened or dropped, and the last two make up the leftover. Put the most selective parts first, since earlier ones get the room first.
@@ -79,15 +81,26 @@ It splits the filter into the parts that are ANDed together. Each is sent as it'
 - **Rewritten:** one inequality for another, a range as two ends or a list, a list as an OR and back, a negation as the other values, and groups factored or multiplied out to suit the nesting. `max_expansion` (256) limits how many values or groups one range or group becomes.
 - **Loosened:** one end of a range, the range or prefix around a list, a piece of a text, some of the excluded values, some of the terms in each side of an OR, or that the field exists.
 
-A filter with a list of 100,000 values, 20,000 conditions or 500 levels takes up to a few seconds (slow/large.stet). Depth is limited only by the stack, and time grows quickly with it.
+A filter with a list of 100,000 values, 20,000 conditions or 500 levels takes up to a few seconds (slow/large.stet). If a deep filter can't be sent as it is, 1,000 levels take about 5 s, 2,000 about 10 s and 5,000 over 20 s. Depth is limited only by the stack, so limit it yourself if strangers write your filters.
 
 ## What's proved
 These hold for every filter and description, for records that keep their fields' declarations, and whatever extra records a loose operator finds. The claims are in src/translation.stet, and are about calls that return.
 - The query never excludes a record that the filter accepts.
 - The query and the leftover together accept exactly the filter's records.
-- Each term of the query has an operator that's declared for its field, and its groups are ones that the service has, nested as it allows. The text is within the length limit. These hold because each addition to the query is checked first, on every call.
+- The text is the query's terms, with your separators between them and your brackets around each inner group.
+- Each term is a pattern that you declared for its field and its test, in your negation if it needs that. The field's name and the term's values are in their places, and numbers, dates and flags are in the forms that you declared (src/spelling.stet).
+- Each quoted or escaped value reads back as itself and ends where it should, with no special character left unescaped (src/reading.stet). That takes it that what your description puts next would end the value: after a bare one, a space or punctuation that isn't `safe`, and after a quote that can be doubled, anything but that quote.
+- The query's groups are ones that the service has, nested as it allows, and the text is within the length limit, as the standard library counts it. These hold because each addition to the query is checked first, on every call.
 - Each part of the leftover has a compromise, with at least one reason.
 
-"The query" there is the tree of terms that the text is written from. **That the text means that tree is only tested:** quoting, escaping, filling in patterns and brackets. The tests send thousands of random filters, with hostile values, to random services that parse the text and refuse anything undeclared.
+src/quoting.stet also proves that a value with a forbidden character is never written, and that one between quotes always is unless it has a character that's forbidden or can't be escaped.
 
-Also only tested: what each test of a field means, how each unit counts a length, that the explanations are right, and that as much is sent as this page says. The query isn't always the narrowest possible.
+### Where the proofs stop
+The first two are about the tree of terms that the text is written from. The next three say how the text is made from that tree, but no proof reads a whole query back, since a description doesn't give the service's grammar. So these are only tested:
+- **That a value isn't mistaken for other syntax:** a bare one for a keyword or a separator, a negative number for a negation, or a whole term for one that tests whether a field exists.
+- That the service reads the whole text as that tree.
+- That a field's methods build the tests that they're named for, and what each test means.
+- That the explanations are right, and that `field_names` lists all that a leftover needs.
+- That as much is sent as this page says, and how long that takes. Sending nothing would satisfy the claims about a translation, and the query isn't always the narrowest possible.
+
+The tests send thousands of random filters, with hostile values, to random services that parse the text and refuse anything undeclared. Those services have dates, flags, decimal places, wildcards, keywords, and every kind of quoting and escape.
