@@ -23,8 +23,8 @@
   the length limit, so the query's order can differ from the filter's.
 - If a service has no nesting, plain terms are sent in preference to an OR.
 - An open range is only sent as `between` if the field declares its other end.
-- A control character is only sent as a hex escape. A condition whose value can't be sent is loosened.
-- With no quotes, a value can't be empty or blank. Nor can it have, unescaped, a word from any of the
+- A condition whose value can't be sent is loosened. A control character is only sent as hex.
+- A bare value can't be empty or blank. Nor can it have, unescaped, a word from any of the
   description's patterns, brackets or separators (in any case, and whichever field that's declared
   for), one of its separators, or a word that starts with its punctuation, even if that's `safe`.
 - A value is bare if its quoting lacks either an opening or a closing quote.
