@@ -106,3 +106,12 @@ test "a negative number isn't sent where it would be read as a negation" {
   expect split(year.equals(-5), catalog_with(minus, [alone, operator(:equals)])) == "year=-5"
   expect split(year.equals(-5), catalog_with(boolean, [alone])) == "-5"
 }
+
+test "a negation doesn't turn a value into a test of whether a field exists" {
+  operators = [operator(:equals), Operator(:exists, `NOT($field="")`)]
+  service = catalog_with(Syntax { ..boolean, negation: "NOT($term)" }, operators)
+  not_blank = author.equals("").negated()
+  expect not is_sent(not_blank, service)
+  expect split(author.equals(""), service) == `NOT(author="") | author = ""`
+  expect split(author.equals("a").negated(), service) == `NOT(author="a")`
+}
