@@ -32,7 +32,7 @@
   closing quote has several characters, only its last is doubled, and only if the opening one has it
   too and the closing one doesn't also start with it.
 - No value, quoted or not, may make its term read like one of the service's `exists` terms, as
-  `author=""` could.
+  `author=""` could, with or without the negation around either of them.
 - Numbers, dates and flags aren't quoted or escaped, unless their operator has its own quoting. If
   the description uses a minus sign, a negative number can't start a term. A service that reads it
   as syntax elsewhere needs that quoting.

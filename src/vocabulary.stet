@@ -8,7 +8,8 @@ internal type Vocabulary {
   words: Set<Text>,  // These are in lower case, since many services ignore the case of theirs.
   marks: Set<Char>,  // All of the punctuation.
   separators: Set<Text>,
-  fixed_terms: Set<Text>,  // The terms that have no value, also in lower case.
+  fixed_terms: Set<Text>,  // The terms that have no value, and their negations, in lower case.
+  negation: Text? = none,
 }
 
 internal fn Vocabulary.new() -> Vocabulary {
@@ -34,14 +35,25 @@ internal fn Vocabulary.learn_separator(edit self, separator: Str) {
   }
 }
 
+internal fn Vocabulary.learn_negation(edit self, pattern: Str) {
+  @learn(pattern, ["$term"])
+  @negation = pattern
+}
+
 internal fn Vocabulary.learn_fixed_term(edit self, term: Str) {
-  @fixed_terms.add(term.lower_ascii())
+  @fixed_terms.extend(@both_ways(term))
+}
+
+// A term and its negation, in lower case. Whatever either of them tests, the other tests too.
+fn Vocabulary.both_ways(self, term: Str) -> List<Text> {
+  negation = @negation else return [term.lower_ascii()]
+  [term.lower_ascii(), fill(negation, [("$term", term)]).lower_ascii()]
 }
 
 // Whether a pattern's values make it look like something else, even if they're quoted or numbers.
 // `author=""` may be how the service asks for no author, and `-5` how it leaves out 5.
 internal fn Vocabulary.misreads(self, term: Str, pattern: Str) -> Bool {
-  (@fixed_terms.size > 0 and @fixed_terms.has(term.lower_ascii()))
+  (@fixed_terms.size > 0 and @both_ways(term).any(text => @fixed_terms.has(text)))
     or (term.starts_with("-") and not pattern.starts_with("-") and @marks.has('-'))
 }
 
