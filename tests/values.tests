@@ -115,3 +115,21 @@ test "a negation doesn't turn a value into a test of whether a field exists" {
   expect split(author.equals(""), service) == `NOT(author="") | author = ""`
   expect split(author.equals("a").negated(), service) == `NOT(author="a")`
 }
+
+test "nor is a negative number sent after a bracket or an OR, where a term could start" {
+  minus = Syntax { ..boolean, negation: "-$term" }
+  list = Operator { comparison: :one_of, pattern: "$field:($value)", list_separator: " OR " }
+  service = catalog_with(minus, [list])
+  expect not is_sent(year.one_of(each([3, -5], [-5, 3])), service)
+  expect split(year.one_of([3, 5]), service) == "year:(3 OR 5)"
+
+  unlike = Operator(:equals, "-$value").negated()
+  expect not is_sent(year.equals(-5).negated(), catalog_with(minus, [unlike]))
+
+  // No term can start in these places, and an escaped sign means nothing.
+  spaced = catalog_with(minus, [Operator(:above, "$field > $value"), operator(:one_of)])
+  expect split(year.above(-5), spaced) == "year > -5"
+  expect split(year.one_of([-3, -5]), spaced) == "year:[-3, -5]"
+  escaped = catalog_with(minus, [list.quoted_by(bare.quoting)])
+  expect split(year.one_of([3, -5]), escaped) == `year:(3 OR \-5)`
+}
