@@ -25,6 +25,7 @@ pub type Server {
   has_and: Bool,
   has_or: Bool,
   has_not: Bool,
+  not_sign: Text,
   skips_missing: Bool,
   nesting: Nesting,
   quoting: Quoting,
@@ -70,6 +71,7 @@ pub fn random_server(edit rng: Rng, columns: [Column]) -> Server {
     has_and: rng.chance(0.9),
     has_or: rng.chance(0.8),
     has_not: rng.chance(0.5),
+    not_sign: pick<Text>(edit rng, ["NOT ", "-"]),
     skips_missing: rng.chance(0.3),
     nesting: pick<Nesting>(edit rng, [
       :unlimited,
@@ -109,7 +111,7 @@ pub fn Server.description(self) -> Service {
     conjunction: if @has_and { @joiner("(&", " AND ") } else { none },
     disjunction: if @has_or { @joiner("(|", " OR ") } else { none },
     nesting: @nesting,
-    negation: if @has_not { "NOT $term" } else { none },
+    negation: if @has_not { "{@not_sign}$term" } else { none },
     negation_skips_missing: @skips_missing,
     true_text: @notation.yes,
     false_text: @notation.no,
@@ -185,7 +187,7 @@ fn Server.operand(self, edit rest: Str) -> Request {
 }
 
 fn Server.term(self, edit rest: Str) -> Request {
-  has_not = eat(edit rest, "NOT ")
+  has_not = eat(edit rest, @not_sign)
   expect @has_not or not has_not
 
   // The longest phrase wins, so `f0 is null` is never read as a test for the text "null".
@@ -195,8 +197,10 @@ fn Server.term(self, edit rest: Str) -> Request {
   expect eat(edit rest, start)
 
   var operands = List<Cell>()
+  @refuse_negation(start, rest)
   if verb.comparison is not :exists { operands.push(@cell(verb, edit rest)) }
   while verb.comparison is :one_of and eat(edit rest, @list_separator) {
+    @refuse_negation(@list_separator, rest)
     operands.push(@cell(verb, edit rest))
   }
 
@@ -207,6 +211,14 @@ fn Server.term(self, edit rest: Str) -> Request {
 
   expect eat(edit rest, verb.closing())
   :term(verb, Check { column: verb.column, comparison: verb.comparison, operands }, has_not)
+}
+
+// Like Lucene, the service takes its sign for NOT wherever a term could start, even in a list.
+fn Server.refuse_negation(self, before: Str, rest: Str) {
+  is_in_group = (before.ends_with("(") and (@has_and or @has_or)) or (before == " OR " and @has_or)
+  if @has_not and (before == " " or (is_in_group and not @is_prefix)) {
+    expect not rest.starts_with(@not_sign)
+  }
 }
 
 fn starts_term(text: Str, start: Str) -> Bool {
@@ -233,7 +245,7 @@ fn Server.is_keyword(self, word: Str) -> Bool {
     "and" => @has_and and not @is_prefix
     "or" => (@has_or and not @is_prefix)
       or (@list_separator == " OR " and @verbs.any((_, verb) => verb.comparison is :one_of))
-    "not" => @has_not or @verbs.any((start, _) => start.contains(" not "))
+    "not" => (@has_not and @not_sign == "NOT ") or @verbs.any((start, _) => start.contains(" not "))
     "null" => @verbs.any((start, _) => start.ends_with(" null"))
     else => false
   }
