@@ -34,8 +34,9 @@
 - No value, quoted or not, may make its term read like one of the service's `exists` terms, as
   `author=""` could, with or without the negation around either of them.
 - Numbers, dates and flags aren't quoted or escaped, unless their operator has its own quoting. If
-  the description uses a minus sign, a negative number can't start a term. A service that reads it
-  as syntax elsewhere needs that quoting.
+  the description uses a minus sign, a negative number can't stand where a term could start: first,
+  after an opening bracket, an AND, an OR, the negation or another minus, or in a list that only
+  spaces separate. A service that reads it as syntax elsewhere needs that quoting.
 - A field is known by its name, in a service and in a record.
 - A description is refused if a pattern lacks a placeholder or has a wrong one, if a field is
   declared twice, or if AND and OR nest in each other and one has no brackets.

@@ -65,6 +65,17 @@ internal fn Comparison.placeholders(self) -> List<Text> {
   }
 }
 
+// What's written in front of a term's value, in each place where it appears. The first value is
+// at 0.
+internal fn Operator.pieces_before(self, at: Size, field_name: Str) -> List<Text> {
+  placeholders = @comparison.placeholders()
+  placeholder = placeholders.get(at) else return [@list_separator]
+  pattern = fill(@pattern, [("$field", field_name)])
+  var pieces = pattern.split_text(placeholder).map(piece => "{piece}")
+  _ = pieces.pop()
+  pieces
+}
+
 // Replaces each placeholder in one pass, so a value that looks like a placeholder stays as it is.
 // Any other $ is part of the service's syntax.
 internal fn fill(pattern: Str, holes: [(Text, Text)]) -> Text {

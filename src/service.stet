@@ -212,8 +212,22 @@ fn Service.apply(self, column: Column, operator: Operator, condition: Condition)
   }
 
   text = fill(operator.pattern, holes)
-  if not values.is_empty() and @vocabulary.misreads(text, operator.pattern) { return none }
+  if not values.is_empty() and @vocabulary.has_fixed_term(text) { return none }
+  if @misreads_minus(column, operator, written) { return none }
   text
+}
+
+// Whether one of the written values starts with a minus, in a place where that could be syntax.
+fn Service.misreads_minus(self, column: Column, operator: Operator, written: [Text]) -> Bool {
+  for at, text in written {
+    if text.starts_with("-")
+        and operator.pieces_before(at, column.name)
+          .any(piece => @vocabulary.reads_minus_after(piece)) {
+      return true
+    }
+  }
+
+  false
 }
 
 fn Service.write(self, column: Column, operator: Operator, kind: Kind, value: Value) -> Text? {

@@ -70,6 +70,8 @@ internal fn Syntax.vocabulary(self) -> Vocabulary {
     joiner = @joiner(connective) else continue
     vocabulary.learn("{joiner.open} {joiner.close}")
     vocabulary.learn_separator(joiner.separator)
+    vocabulary.learn_term_lead(joiner.open)
+    vocabulary.learn_term_lead(joiner.separator)
   }
 
   vocabulary

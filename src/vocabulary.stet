@@ -8,12 +8,19 @@ internal type Vocabulary {
   words: Set<Text>,  // These are in lower case, since many services ignore the case of theirs.
   marks: Set<Char>,  // All of the punctuation.
   separators: Set<Text>,
+  term_leads: Set<Text>,   // What a term can come after, in lower case.
   fixed_terms: Set<Text>,  // The terms that have no value, and their negations, in lower case.
   negation: Text? = none,
 }
 
 internal fn Vocabulary.new() -> Vocabulary {
-  Vocabulary { words: Set(), marks: Set(), separators: Set(), fixed_terms: Set() }
+  Vocabulary {
+    words: Set(),
+    marks: Set(),
+    separators: Set(),
+    term_leads: Set(),
+    fixed_terms: Set(),
+  }
 }
 
 // Takes in a pattern or a bracket. Its placeholders are never sent, so they don't count.
@@ -35,8 +42,14 @@ internal fn Vocabulary.learn_separator(edit self, separator: Str) {
   }
 }
 
+// Spaces don't count, since a pattern such as `$field > $value` has them where no term can start.
+internal fn Vocabulary.learn_term_lead(edit self, lead: Str) {
+  if not lead.is_blank() { @term_leads.add(lead.trim_end().lower_ascii()) }
+}
+
 internal fn Vocabulary.learn_negation(edit self, pattern: Str) {
   @learn(pattern, ["$term"])
+  @learn_term_lead(pattern.cut_text("$term").0)
   @negation = pattern
 }
 
@@ -50,11 +63,18 @@ fn Vocabulary.both_ways(self, term: Str) -> List<Text> {
   [term.lower_ascii(), fill(negation, [("$term", term)]).lower_ascii()]
 }
 
-// Whether a pattern's values make it look like something else, even if they're quoted or numbers.
-// `author=""` may be how the service asks for no author, and `-5` how it leaves out 5.
-internal fn Vocabulary.misreads(self, term: Str, pattern: Str) -> Bool {
-  (@fixed_terms.size > 0 and @both_ways(term).any(text => @fixed_terms.has(text)))
-    or (term.starts_with("-") and not pattern.starts_with("-") and @marks.has('-'))
+// Whether a term that has a value would be read as one that has none, even if the value is quoted.
+// `author=""` may be how the service asks for no author.
+internal fn Vocabulary.has_fixed_term(self, term: Str) -> Bool {
+  @fixed_terms.size > 0 and @both_ways(term).any(text => @fixed_terms.has(text))
+}
+
+// Whether a minus that follows this piece of a pattern could be read as syntax. Where a term can
+// start, `-5` may be how the service leaves out 5.
+internal fn Vocabulary.reads_minus_after(self, piece: Str) -> Bool {
+  if not @marks.has('-') { return false }
+  before = piece.trim_end().lower_ascii()
+  before.is_empty() or before.ends_with("-") or @term_leads.any(lead => before.ends_with(lead))
 }
 
 // Whether this text, with no quotes or escapes, could be read as part of the syntax, or as nothing.

@@ -124,7 +124,7 @@ test "nor is a negative number sent after a bracket or an OR, where a term could
   expect split(year.one_of([3, 5]), service) == "year:(3 OR 5)"
 
   unlike = Operator(:equals, "-$value").negated()
-  expect not is_sent(year.equals(-5).negated(), catalog_with(minus, [unlike]))
+  expect not is_sent(year.equals(-5).negated(), catalog_with(each(minus, boolean), [unlike]))
 
   // No term can start in these places, and an escaped sign means nothing.
   spaced = catalog_with(minus, [Operator(:above, "$field > $value"), operator(:one_of)])
