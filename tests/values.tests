@@ -133,3 +133,21 @@ test "nor is a negative number sent after a bracket or an OR, where a term could
   escaped = catalog_with(minus, [list.quoted_by(bare.quoting)])
   expect split(year.one_of([3, -5]), escaped) == `year:(3 OR \-5)`
 }
+
+test "a bare value doesn't have the description's punctuation from outside ASCII" {
+  logic = catalog_with(Syntax { ..bare, negation: "¬$term" }, [Operator(:equals, "$value")])
+  expect not is_sent(title.equals("¬a"), logic)
+
+  wide = Syntax { ..bare, disjunction: Joiner { separator: " OR ", open: "（", close: "）" } }
+  service = catalog_with(wide, [operator(:equals), Operator(:starts_with, "$field=$value…")])
+  expect not is_sent(title.equals(each("a）", "Wait…")).negated(), service)
+  expect split(title.equals("東京、€5"), service) == "title=東京、€5"
+}
+
+test "a bare value doesn't open another operator's quotes" {
+  quoted = operator(:contains).quoted_by(Quoting { open: "'", close: "'" })
+  syntax = Syntax { ..boolean, quoting: Quoting.bare(:unavailable, safe: "'") }
+  service = catalog_with(syntax, [operator(:equals), quoted])
+  expect not is_sent(title.equals("'Tis").negated(), service)
+  expect split(author.equals("O'Hara"), service) == "author=O'Hara"
+}
