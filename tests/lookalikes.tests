@@ -1,9 +1,11 @@
 // Each test here draws a piece of syntax, puts it in a description, and then tries a value that's
 // made to look like it.
 
-import searchfilter { Filter, Operator, Quoting, Service, Syntax, translate }
+import unicode
 
-import ./books { author }
+import searchfilter { Filter, Joiner, Operator, Quoting, Service, Syntax, translate }
+
+import ./books { author, title }
 import ./services { boolean, catalog_with }
 
 fn exact_text(filter: Filter, service: Service) -> Text? {
@@ -25,4 +27,46 @@ test "a text that asks whether a field exists never stands for a value" (value: 
   exists = Operator { comparison: :exists, pattern: text, is_negated: each(false, true) }
   service = catalog_with(syntax, [each(equals, differs), exists])
   expect filters.all(filter => exact_text(filter, service) is none)
+}
+
+type Place = negation | opening | closing | and_sign | pattern | list | quote | main_quote
+
+// A service whose titles are bare, and which has the sign in just one place.
+fn service_with_sign(sign: Str, place: Place, safe: Str) -> Service {
+  signs = Map.of(Place.all, own => (own, if own == place { "{sign}" } else { "" }))
+  var service = Service(Syntax {
+    max_length: 99,
+    negation: "{signs[:negation]}$term",
+    conjunction: Joiner {
+      separator: " AND{signs[:and_sign]} ",
+      open: signs[:opening],
+      close: signs[:closing],
+    },
+    quoting: Quoting { open: signs[:main_quote], close: signs[:main_quote] },
+  })
+
+  service.declare(title, [Operator(:equals, "$value").quoted_by(Quoting.bare(:unavailable, safe))])
+  service.declare(author, [
+    Operator {
+      comparison: :one_of,
+      pattern: "$value{signs[:pattern]}",
+      list_separator: signs[:list],
+      quoting: Quoting { open: signs[:quote], close: signs[:quote] },
+    },
+  ])
+
+  service
+}
+
+test "no sign of a description starts a bare value, or is in one without being safe" (drawn: Char) {
+  char = each(drawn, '\'', '-', '¬', '（', '«', '…', '→', '😀')
+  if not unicode.is_punctuation_or_symbol(char) { return }
+  sign = "{char}"
+  place = each(Place.all)
+  with_safe = service_with_sign(sign, place, safe: " {sign}")
+  expect ["{sign}a", "a {sign}b"].all(value => exact_text(title.equals(value), with_safe) is none)
+
+  service = service_with_sign(sign, place, safe: "")
+  expect exact_text(title.equals("ab"), service) == "ab"
+  expect ["a{sign}", "a{sign}b"].all(value => exact_text(title.equals(value), service) is none)
 }
