@@ -25,8 +25,9 @@
 - An open range is only sent as `between` if the field declares its other end.
 - A condition whose value can't be sent is loosened. A control character is only sent as hex.
 - A bare value can't be empty or blank. Nor can it have, unescaped, a word from any of the
-  description's patterns, brackets or separators (in any case, and whichever field that's declared
-  for), one of its separators, or a word that starts with its punctuation, even if that's `safe`.
+  description's patterns, brackets, quotes or separators (in any case, and whichever field that's
+  declared for), one of its separators, any of its signs from outside ASCII, or a word that starts
+  with its punctuation, even if that's `safe`.
 - A value is bare if its quoting lacks either an opening or a closing quote.
 - An escape mark that's also in the closing quote can only escape that quote, by doubling it. If the
   closing quote has several characters, only its last is doubled, and only if the opening one has it

@@ -104,6 +104,7 @@ pub fn Service.declare<T: Scalar>(
   column = Column { name: name else field_name, operators, decimal_places }
   for operator in operators {
     @vocabulary.learn(operator.pattern, ["$field"] + operator.comparison.placeholders())
+    if operator.quoting is some(quoting) { @vocabulary.learn_quotes(quoting) }
     if operator.comparison is :one_of { @vocabulary.learn_separator(operator.list_separator) }
     if operator.comparison is :exists {
       @vocabulary.learn_fixed_term(fill(operator.pattern, [("$field", column.name)]))

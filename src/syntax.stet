@@ -65,6 +65,7 @@ internal fn Syntax.deepest_level(self, connective: Connective) -> Int {
 // What the syntax spells out for itself. Each operator that's declared adds to this.
 internal fn Syntax.vocabulary(self) -> Vocabulary {
   var vocabulary = Vocabulary.new()
+  vocabulary.learn_quotes(@quoting)
   if @negation is some(pattern) { vocabulary.learn_negation(pattern) }
   for connective in Connective.all {
     joiner = @joiner(connective) else continue

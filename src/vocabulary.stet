@@ -3,10 +3,11 @@
 import unicode
 
 import ./operator { fill }
+import ./quoting { Quoting }
 
 internal type Vocabulary {
   words: Set<Text>,  // These are in lower case, since many services ignore the case of theirs.
-  marks: Set<Char>,  // All of the punctuation.
+  marks: Set<Char>,  // All of the punctuation and symbols.
   separators: Set<Text>,
   term_leads: Set<Text>,   // What a term can come after, in lower case.
   fixed_terms: Set<Text>,  // The terms that have no value, and their negations, in lower case.
@@ -28,8 +29,12 @@ internal fn Vocabulary.learn(edit self, spelling: Str, placeholders: [Text] = []
   proved require every placeholder in placeholders { placeholder.starts_with("$") }
 
   literal = fill(spelling, placeholders.map(placeholder => (placeholder, " ")))
-  @words.extend(words_of(literal))
-  @marks.extend(literal.chars.filter(char => may_be_syntax(char) and not char.is_space()))
+  @words.extend(unicode.split_where(literal, is_sign).flat_map(piece => words_of(piece)))
+  @marks.extend(literal.chars.filter(is_sign))
+}
+
+internal fn Vocabulary.learn_quotes(edit self, quoting: Quoting) {
+  @learn("{quoting.open} {quoting.close}")
 }
 
 internal fn Vocabulary.learn_separator(edit self, separator: Str) {
@@ -78,8 +83,8 @@ internal fn Vocabulary.reads_minus_after(self, piece: Str) -> Bool {
 }
 
 // Whether this text, with no quotes or escapes, could be read as part of the syntax, or as nothing.
-// A mark that's been declared safe is taken to be so inside a word, as in "sci-fi", but not in
-// front of one.
+// An ASCII mark only gets here if it's been declared safe. It's taken to be so inside a word, as in
+// "sci-fi", but not in front of one.
 internal fn Vocabulary.clashes_with(self, text: Str) -> Bool {
   if text.is_blank() or @separators.any(separator => text.contains(separator)) { return true }
 
@@ -90,7 +95,10 @@ internal fn Vocabulary.clashes_with(self, text: Str) -> Bool {
 
   words_of(text).any(word => @words.has(word))
     or text.words().any(word => word.chars.first() is some(char) and @marks.has(char))
+    or text.chars.any(char => not may_be_syntax(char) and @marks.has(char))
 }
+
+fn is_sign(char: Char) -> Bool { unicode.is_punctuation_or_symbol(char) }
 
 fn words_of(text: Str) -> List<Text> {
   spaced = Text.from_chars(text.chars.map(char => if may_be_syntax(char) { ' ' } else { char }))
