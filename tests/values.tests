@@ -151,3 +151,16 @@ test "a bare value doesn't open another operator's quotes" {
   expect not is_sent(title.equals("'Tis").negated(), service)
   expect split(author.equals("O'Hara"), service) == "author=O'Hara"
 }
+
+test "a safe character at the edge of a bare value doesn't run into what's beside it" {
+  syntax = Syntax {
+    ..boolean,
+    conjunction: Joiner { separator: "&&" },
+    quoting: Quoting.bare(:unavailable, safe: " &"),
+  }
+
+  service = catalog_with(syntax, [operator(:equals)])
+  expect not is_sent(title.equals(each("a&", " a", "a ")), service)
+  expect split(title.equals("R&D labs"), service) == "title=R&D labs"
+  expect split(title.equals(" a "), catalog_with(bare, [operator(:equals)])) == `title=\ a\ `
+}
