@@ -70,3 +70,28 @@ test "no sign of a description starts a bare value, or is in one without being s
   expect exact_text(title.equals("ab"), service) == "ab"
   expect ["a{sign}", "a{sign}b"].all(value => exact_text(title.equals(value), service) is none)
 }
+
+type Piece = letter | space | ampersand | bar
+
+table Piece.text(self) -> Str {
+  :letter    => "a"
+  :space     => " "
+  :ampersand => "&"
+  :bar       => "|"
+}
+
+test "a list that's split at its separators and trimmed gives back its values" (
+  pieces: List<Piece>,
+) {
+  list_separator = each("&&", " && ", "&|", "&|&", ",", " ")
+  list = Operator { comparison: :one_of, pattern: "$value", list_separator }
+  quoting = Quoting.bare(:unavailable, safe: " &|")
+  service = catalog_with(Syntax { max_length: 1_000_000, quoting }, [list])
+  value = pieces.map(piece => piece.text()).join("")
+  values: List<Text> = [value, "a{value}", "{value}a", "a"].filter(own => {
+    exact_text(author.one_of([own]), service) is not none
+  })
+
+  text = exact_text(author.one_of(values + ["a"]), service) else panic("each of them can be sent")
+  expect text.split_text(list_separator).map(part => "{part.trim()}") == values + ["a"]
+}

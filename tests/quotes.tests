@@ -70,6 +70,7 @@ pub fn read_token(quoting: Quoting, edit rest: Str, stops: [Text]) -> Token {
   value = bytes.into_text() else panic("an escape broke a character")
   expect not quoting.forbidden.chars.any(char => value.contains("{char}"))
   expect not (is_bare and exposed.is_blank())
+  expect exposed == exposed.trim()  // A service would skip those spaces.
   Token { value, exposed }
 }
 
