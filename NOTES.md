@@ -24,7 +24,8 @@
 - If a service has no nesting, plain terms are sent in preference to an OR.
 - An open range is only sent as `between` if the field declares its other end.
 - A condition whose value can't be sent is loosened. A control character is only sent as hex.
-- A bare value can't be empty or blank. Nor can it have, unescaped, a word from any of the
+- A bare value can't be empty, start or end with an unescaped space, or end so that a separator
+  after it would be found early. Nor can it have, unescaped, a word from any of the
   description's patterns, brackets, quotes or separators (in any case, and whichever field that's
   declared for), one of its separators, any of its signs from outside ASCII, or a word that starts
   with its punctuation, even if that's `safe`.

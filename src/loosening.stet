@@ -128,12 +128,7 @@ fn longest_piece(goal: Goal, condition: Condition) -> Query? {
   var best: Query? = none, best_size = 0
   for piece in Piece.all {
     if not piece.follows_from(condition.test) { continue }
-    size = largest(text.size, size => {
-      piece.cut(text, size).is_empty()
-        or rewrite(goal, Condition { field: condition.field, test: piece.test(text, size) }, false)
-          is not none
-    })
-
+    size = piece.longest_size(goal, condition, text)
     if piece.cut(text, size).size <= best_size { continue }
     proof piece_is_wider(piece, condition, text, size)
     best = try_wider(goal, condition, piece.test(text, size)) else continue
@@ -141,6 +136,27 @@ fn longest_piece(goal: Goal, condition: Condition) -> Query? {
   }
 
   best
+}
+
+// A bare value can't be cut at a space, which says nothing about longer pieces. So where a size
+// doesn't work, this tries it without the spaces at the cut.
+fn Piece.longest_size(self, goal: Goal, condition: Condition, text: Str) -> Size {
+  size = largest(text.size, size => {
+    @can_send(goal, condition, text, size)
+      or (@trimmed(text, size) < size and @can_send(goal, condition, text, @trimmed(text, size)))
+  })
+
+  if @can_send(goal, condition, text, size) { size } else { @trimmed(text, size) }
+}
+
+fn Piece.can_send(self, goal: Goal, condition: Condition, text: Str, size: Size) -> Bool {
+  @cut(text, size).is_empty()
+    or rewrite(goal, Condition { ..condition, test: @test(text, size) }, false) is not none
+}
+
+fn Piece.trimmed(self, text: Str, size: Size) -> Size {
+  piece = @cut(text, size)
+  if self is :prefix | :early_part { piece.trim_end().size } else { piece.trim_start().size }
 }
 
 table Piece.follows_from(self, test: Test) -> Bool {

@@ -86,7 +86,8 @@ internal fn Vocabulary.reads_minus_after(self, piece: Str) -> Bool {
 // An ASCII mark only gets here if it's been declared safe. It's taken to be so inside a word, as in
 // "sci-fi", but not in front of one.
 internal fn Vocabulary.clashes_with(self, text: Str) -> Bool {
-  if text.is_blank() or @separators.any(separator => text.contains(separator)) { return true }
+  if unicode.trim(text).size < text.size { return true }  // A service would skip those spaces.
+  if @separators.any(separator => is_cut_short(text, separator)) { return true }
 
   // Most values are one plain word, and a list can have thousands of them.
   if text.bytes.all(byte => byte.is_letter() or byte.is_digit()) {
@@ -96,6 +97,12 @@ internal fn Vocabulary.clashes_with(self, text: Str) -> Bool {
   words_of(text).any(word => @words.has(word))
     or text.words().any(word => word.chars.first() is some(char) and @marks.has(char))
     or text.chars.any(char => not may_be_syntax(char) and @marks.has(char))
+}
+
+// Whether a service that looks for the separator after this text would find it too early. The text
+// needn't have all of it, as with `a&` in front of `&&`.
+fn is_cut_short(text: Str, separator: Str) -> Bool {
+  (text + separator).find_bytes(separator) != some(text.size)
 }
 
 fn is_sign(char: Char) -> Bool { unicode.is_punctuation_or_symbol(char) }

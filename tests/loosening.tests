@@ -76,3 +76,12 @@ test "a rewrite that would be exact but for a loose operator says so" {
   expect explain(format.equals("paper").negated(), service)
     .ends_with("can't negate equals for format; the service's equals for format is loose.")
 }
+
+test "a bare text isn't cut short for the spaces that are inside it" {
+  syntax = Syntax { ..boolean, quoting: Quoting.bare(:unavailable, safe: " ") }
+  letters = title.equals("a b c d e f")
+  expect loosened(letters, catalog(syntax, [:starts_with])) == "title^a b c d e f"
+  short = Syntax { ..syntax, max_length: each(13, 14) }
+  expect loosened(letters, catalog(short, [:starts_with])) == "title^a b c d"
+  expect loosened(letters, catalog(short, [:ends_with])) == "title!c d e f"
+}
