@@ -95,3 +95,13 @@ test "a description that would give wrong queries is refused" {
   expect Service(bracketless) fails :ambiguous_groups
   _ = Service(Syntax { ..bracketless, nesting: each(:or_of_ands, :and_of_ors, :levels(1)) })
 }
+
+test "a group that may be anywhere needs its opening bracket too" {
+  syntax = Syntax {
+    max_length: 9,
+    conjunction: Joiner { separator: " ", open: "" },
+    disjunction: Joiner { separator: " OR " },
+  }
+
+  expect Service(syntax) fails :ambiguous_groups
+}
