@@ -34,6 +34,15 @@ spec fn has_inside(query: Query, connective: Connective) -> Bool {
   query is :group(_, parts) and any part in parts { has_any(part, connective) }
 }
 
+// If an AND can be in an OR, and an OR in an AND, then something marks both ends of each.
+internal spec fn has_clear_groups(syntax: Syntax) -> Bool {
+  conjunction = syntax.conjunction else return true
+  disjunction = syntax.disjunction else return true
+  brackets = [conjunction.open, conjunction.close, disjunction.open, disjunction.close]
+  syntax.nesting is :levels(1) | :and_of_ors | :or_of_ands
+    or every bracket in brackets { bracket.size > 0 }
+}
+
 // The text's length, as the standard library counts it.
 internal spec fn standard_length(unit: LengthUnit, text: Str) -> Int {
   match unit {

@@ -3,6 +3,7 @@
 import ./attribute { Kind, Value, date_of }
 import ./condition { Condition }
 import ./field { Field, Scalar }
+import ./limits { has_clear_groups }
 import ./operator { Operator, comparison_of, fill }
 import ./spelling { is_date, is_decimal, is_filled_in, is_plain_form, is_use_of, is_written_as }
 import ./syntax { Connective, Syntax }
@@ -48,6 +49,7 @@ internal data Term {
 // Returns a service that can't search any field yet.
 pub fn Service.new(take syntax: Syntax) -> Service fails DescriptionError {
   claim if succeeds { result.syntax == old syntax and result.columns.size == 0 }
+  claim if succeeds { has_clear_groups(result.syntax) }
 
   if syntax.negation is some(pattern) { check_has(pattern, ["$term"]) }
   check_has(syntax.date_pattern, ["$year", "$month", "$day"])
