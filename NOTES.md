@@ -41,5 +41,5 @@
   spaces separate. A service that reads it as syntax elsewhere needs that quoting.
 - A field is known by its name, in a service and in a record.
 - A description is refused if a pattern lacks a placeholder or has a wrong one, if a field is
-  declared twice, or if AND and OR nest in each other and one has no brackets.
+  declared twice, or if AND and OR nest in each other and one lacks either of its brackets.
 - Contradictions between conditions, such as `year < 1 and year > 2`, aren't looked for, and are sent.

@@ -54,10 +54,10 @@ pub fn Service.new(take syntax: Syntax) -> Service fails DescriptionError {
   if syntax.negation is some(pattern) { check_has(pattern, ["$term"]) }
   check_has(syntax.date_pattern, ["$year", "$month", "$day"])
 
-  // If the groups alternate freely, precedence can't tell the service where each one ends.
+  // If the groups alternate freely, precedence can't tell the service where each one is.
   if Connective.all.all(connective => syntax.deepest_level(connective) >= 2) {
     for connective in Connective.all {
-      if syntax.joiner(connective) is some(joiner) and joiner.close.is_empty() {
+      if syntax.joiner(connective) is some(joiner) and not joiner.has_brackets() {
         fail :ambiguous_groups
       }
     }

@@ -12,6 +12,8 @@ pub data Joiner {
   is_always_bracketed: Bool = false,  // The outermost group has them too, as in LDAP.
 }
 
+internal fn Joiner.has_brackets(self) -> Bool { not @open.is_empty() and not @close.is_empty() }
+
 pub type Levels = Int where it >= 1
 
 // Which groups may be inside which. With `levels(1)`, a query is one AND or one OR.
