@@ -1,7 +1,7 @@
 import searchfilter { Filter, Joiner, Syntax }
 
 import ./books { pages, stars, year }
-import ./services { boolean, catalog, explain, split }
+import ./services { boolean, catalog, catalog_with, explain, operator, split }
 
 fn both(take first: Filter, take second: Filter) -> Filter { Filter.all_of([first, second]) }
 fn either(take first: Filter, take second: Filter) -> Filter { Filter.any_of([first, second]) }
@@ -91,4 +91,18 @@ test "a clause that's too long to send doesn't crowd out a shorter one" {
   syntax = Syntax { ..boolean, max_length: 50, nesting: :and_of_ors, max_expansion: 2 }
   expect split(filter, catalog(syntax, [:equals]))
     == "(year=1 OR stars=2) AND (year=1 OR stars=3) | {filter}"
+}
+
+test "an OR that could be the whole query is too long, and not too deep" {
+  filter = Filter.any_of([year.equals(1), pages.equals(2), year.equals(3)])
+  syntax = Syntax { ..boolean, max_length: 20, nesting: each(:levels(1), :or_of_ands) }
+  expect explain(filter, catalog(syntax, [:equals]))
+    == "`{filter}` is only checked locally: the query would be too long."
+}
+
+test "an OR that's gathered into a loose list says why it's checked again" {
+  operators = [operator(:equals), operator(:one_of).loose()]
+  service = catalog_with(Syntax { ..boolean, disjunction: none }, operators)
+  expect explain(either(year.equals(1), year.equals(2)), service)
+    .ends_with("the service has no OR; the service's one_of for year is loose.")
 }
