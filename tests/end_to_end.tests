@@ -83,6 +83,25 @@ test "a value that's mostly syntax is read as itself, or isn't sent" {
   expect exact_count >= 3_000
 }
 
+test "the explanations name the length limit and each loose operator, where those matter" {
+  set_time_limit(120s)
+  var rng = random.new(2)
+  for _ in 0..3000 {
+    columns = random_columns(edit rng)
+    filter = random_wish(edit rng, columns, rng.between(1, 3)).to_filter()
+    server = random_server(edit rng, columns)
+    translation = translate(filter, server.description())
+    reasons = translation.compromises.flat_map(compromise => compromise.obstacles)
+    if translation.search is :send(text) {
+      expect server.parse(text).loose_operators().all(obstacle => reasons.has(obstacle))
+    }
+
+    if translate(filter, server.with_room().description()).compromises.is_empty() {
+      expect reasons.is_empty() or reasons.has(:too_long)
+    }
+  }
+}
+
 test "a service with enough operators and room is left nothing to check" (seed: u64) {
   var rng = random.new(seed)
   columns = random_columns(edit rng)

@@ -3,7 +3,9 @@
 
 import random { Rng }
 
-import searchfilter { Comparison, Joiner, LengthUnit, Nesting, Operator, Quoting, Service, Syntax }
+import searchfilter {
+  Comparison, Joiner, LengthUnit, Nesting, Obstacle, Operator, Quoting, Service, Syntax,
+}
 
 import ./model { Cell, Check, Column, Row, pick }
 import ./notation { Notation, random_notation }
@@ -103,6 +105,8 @@ fn Verb.opening(self) -> Text {
 fn Verb.closing(self) -> Text {
   if @is_phrase { "" } else { ")" }
 }
+
+pub fn Server.with_room(self) -> Server { Server { ..self, max_length: 1_000_000 } }
 
 pub fn Server.description(self) -> Service {
   var service = Service(Syntax {
@@ -263,6 +267,15 @@ fn Server.check_nesting(self, request: Request, level: Int) {
 
   expect level <= 2 or @nesting is :unlimited
   for part in parts { @check_nesting(part, level + 1) }
+}
+
+// What an explanation has to say of the loose verbs that were used.
+pub fn Request.loose_operators(self) -> List<Obstacle> {
+  match self {
+    :term(verb, _, _) if verb.is_loose => [:loose_operator(verb.column.name, verb.comparison)]
+    :term(_, _, _) => []
+    :group(_, parts) => parts.flat_map(part => part.loose_operators())
+  }
 }
 
 // A loose verb finds extra rows at random.
