@@ -50,8 +50,10 @@ internal fn loose_operators(query: Query) -> List<Obstacle> {
   }
 }
 
-// Why this query couldn't be sent as it is, beside the rest of the filter.
-internal fn placing_obstacle(service: Service, query: Query) -> Obstacle {
+// Why this query couldn't be sent as it is, beside what's been placed, if anything has.
+internal fn placing_obstacle(service: Service, query: Query, is_alone: Bool) -> Obstacle {
+  if is_alone and is_allowed(service, query, 1) { return :too_long }
+
   syntax = service.syntax
   if syntax.disjunction is none and has_group(query, :disjunction) { return :no_disjunction }
   if syntax.conjunction is none {

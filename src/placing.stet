@@ -2,7 +2,7 @@
 // In each round, earlier parts get the room first.
 
 import ./compromise { Compromise, Obstacle }
-import ./diagnosis { placing_obstacle }
+import ./diagnosis { loose_operators, placing_obstacle }
 import ./draft { Draft }
 import ./filter { Filter }
 import ./forms { factored, implied_clauses, two_levels }
@@ -93,12 +93,12 @@ fn Part.place(edit self, service: Service, edit draft: Draft, round: Round) {
         draft.append(service, @query) or (draft.is_empty() and draft.replace(service, @query))
       if @is_placed { return }
 
-      @obstacles.push(placing_obstacle(service, @query))
+      @obstacles.push(placing_obstacle(service, @query, is_alone: draft.is_empty()))
       @query = add_reshaped(service, edit draft, @query) else return
       @is_placed = true
     }
     :loosened => {
-      @obstacles.push(placing_obstacle(service, @query))
+      @obstacles.push(placing_obstacle(service, @query, is_alone: draft.is_empty()))
 
       // Now that the space is known, other operators may suit it better.
       lowered = lower(service, draft.space(service), with_lists(@filter), is_negated: false)
@@ -109,6 +109,7 @@ fn Part.place(edit self, service: Service, edit draft: Draft, round: Round) {
         add_loosened(service, edit draft, lowered.query)
       }
 
+      @obstacles.extend(loose_operators(@query))
       @is_exact = is_whole and lowered.is_exact
       @is_placed = true
     }

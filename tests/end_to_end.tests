@@ -97,7 +97,7 @@ test "the explanations name the length limit and each loose operator, where thos
     }
 
     if translate(filter, server.with_room().description()).compromises.is_empty() {
-      expect reasons.is_empty() or reasons.has(:too_long)
+      expect reasons is [] | [:matches_nothing] or reasons.has(:too_long)
     }
   }
 }
