@@ -1,27 +1,50 @@
 // Times filters on a field that has many choices, such as a list of airports. The times are
 // compared with each other, so the speed of the machine doesn't matter.
 
-import searchfilter { Field, Joiner, Operator, Service, Syntax, translate }
+import searchfilter { Comparison, Field, Filter, Joiner, Operator, Service, Syntax, translate }
 
 data Failed { what: Text }
 
-fn time_to_translate(choice_count: Size) -> Duration {
+type Shape = list | ors | prefix
+
+fn Shape.filter(self, code: Field<Text>, some_codes: [Text]) -> Filter {
+  match self {
+    :list => code.one_of(some_codes)
+    :ors => Filter.any_of(some_codes.map(each => code.equals(each)))
+    :prefix => code.starts_with("C1")
+  }
+}
+
+// The time for a filter and its negation, with and without a NOT in the service.
+fn time_to_translate(shape: Shape, comparison: Comparison, choice_count: Size) -> Duration {
   codes = List.filled_by(choice_count, number => "C{number}")
   code = Field<Text>.new("code", :required).with_choices(codes)
-  var service = Service(Syntax { max_length: 200, disjunction: Joiner { separator: " OR " } })
-  service.declare(code, [Operator(:equals, "$field=$value")])
-  filter = code.one_of(codes[..20]).negated()
+  filter = shape.filter(code, codes[..8])
   start = Clock.monotonic()
-  _ = translate(filter, service)
+  for has_not in [false, true] {
+    var service = Service(Syntax {
+      max_length: 40,
+      disjunction: Joiner { separator: " OR " },
+      negation: if has_not { "NOT $term" } else { none },
+    })
+
+    service.declare(code, [Operator(comparison, "$field:$value")])
+    _ = translate(filter, service)
+    _ = translate(filter.negated(), service)
+  }
+
   Clock.monotonic() - start
 }
 
 // Sixteen times the choices may take sixteen times as long, but not the square of that.
 fn main() {
-  few = time_to_translate(250)
-  many = time_to_translate(4_000)
-  Console.print("250 choices: {few}, and 4,000: {many}")
-  if many > few * 64 {
-    fail Failed { what: "4,000 choices took {many}, and 250 took {few}" }
+  for shape in Shape.all {
+    for comparison in [Comparison.equals, Comparison.one_of, Comparison.ends_with] {
+      few = time_to_translate(shape, comparison, 250)
+      many = time_to_translate(shape, comparison, 4_000)
+      what = "{shape} by {comparison}: {few} for 250 choices, and {many} for 4,000"
+      Console.print(what)
+      if many > few * 64 { fail Failed { what } }
+    }
   }
 }
