@@ -122,8 +122,7 @@ fn choice_laws(condition: Condition, choices: [Value]) -> List<Filter> {
   proved require condition.field.domain is :choices(own) and own == choices
   claim every law in result { is_equivalent(law, condition) }
 
-  passing = choices.filter(choice => condition.test.passes(choice))
-  failing = choices.filter(choice => not condition.test.passes(choice))
+  (passing, failing) = split_by(condition.test, choices)
   proof same_values(condition, :one_of(passing))
 
   var laws = List<Filter>()
@@ -135,6 +134,24 @@ fn choice_laws(condition: Condition, choices: [Value]) -> List<Filter> {
   }
 
   laws
+}
+
+// The choices that pass the test, and those that fail it.
+fn split_by(test: Test, choices: [Value]) -> (List<Value>, List<Value>) {
+  claim every value: Value {
+    result.0.has(value) == (choices.has(value) and test.passes(value))
+      and result.1.has(value) == (choices.has(value) and not test.passes(value))
+  }
+
+  :one_of(values) = test
+    else return (
+      choices.filter(choice => test.passes(choice)),
+      choices.filter(choice => not test.passes(choice)),
+    )
+
+  // A rewrite can list nearly all of the choices, which is too many to search for each of them.
+  listed = Set.of(values)
+  (choices.filter(choice => listed.has(choice)), choices.filter(choice => not listed.has(choice)))
 }
 
 // Accepts a record that has the field, and that `excluded` rejects. Negated, this says "missing or
