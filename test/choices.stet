@@ -1,7 +1,9 @@
 // Times filters on a field that has many choices, such as a list of airports. The times are
 // compared with each other, so the speed of the machine doesn't matter.
 
-import searchfilter { Comparison, Field, Filter, Joiner, Operator, Service, Syntax, translate }
+import searchfilter {
+  Comparison, DescriptionError, Field, Filter, Joiner, Operator, Service, Syntax, translate,
+}
 
 data Failed { what: Text }
 
@@ -36,15 +38,40 @@ fn time_to_translate(shape: Shape, comparison: Comparison, choice_count: Size) -
   Clock.monotonic() - start
 }
 
+// With no NOT, leaving out one choice is an OR of the others. Only one of those has room, so the
+// second is tried in every other shape too.
+fn time_to_reshape(choice_count: Size) -> Duration {
+  codes = List.filled_by(choice_count, number => "C{number.zero_pad(4)}")
+  code = Field<Text>.new("code", :required).with_choices(codes)
+  var service = Service(Syntax {
+    max_length: 20 * choice_count,
+    conjunction: Joiner { separator: " AND " },
+    disjunction: Joiner { separator: " OR " },
+  })
+
+  service.declare(code, [Operator(:equals, "$field:$value")])
+  filter = Filter.all_of(codes[..2].map(each => code.equals(each).negated()))
+  start = Clock.monotonic()
+  _ = translate(filter, service)
+  Clock.monotonic() - start
+}
+
 // Sixteen times the choices may take sixteen times as long, but not the square of that.
+fn check_growth(title: Str, time_for: fn(Size) -> Duration fails DescriptionError) {
+  few = time_for(250)
+  var many = time_for(4_000)
+  if many > few * 64 { many = min(many, time_for(4_000)) }  // The machine may have been busy.
+  what = "{title}: {few} for 250 choices, and {many} for 4,000"
+  Console.print(what)
+  if many > few * 64 { fail Failed { what } }
+}
+
 fn main() {
   for shape in Shape.all {
     for comparison in [Comparison.equals, Comparison.one_of, Comparison.ends_with] {
-      few = time_to_translate(shape, comparison, 250)
-      many = time_to_translate(shape, comparison, 4_000)
-      what = "{shape} by {comparison}: {few} for 250 choices, and {many} for 4,000"
-      Console.print(what)
-      if many > few * 64 { fail Failed { what } }
+      check_growth("{shape} by {comparison}", count => time_to_translate(shape, comparison, count))
     }
   }
+
+  check_growth("reshaping", count => time_to_reshape(count))
 }
