@@ -173,7 +173,34 @@ fn products(one: Query, others: [Query], outer: Connective) -> List<Query> {
 fn join_distinct(connective: Connective, take parts: List<Query>) -> Query {
   claim result.is_same_as(:group(connective, old parts)) and result.is_made_from(old parts)
 
-  Query.join(connective, Set.of(Query.join(connective, parts).members(connective)).keys())
+  Query.join(connective, distinct(Query.join(connective, parts).members(connective)))
+}
+
+// This looks a query up by its terms' texts. A Set of the queries would hash each term's field too,
+// and so all of that field's choices.
+fn distinct(queries: [Query]) -> List<Query> {
+  claim every query: Query { result.has(query) == queries.has(query) }
+
+  var kept = List<Query>(), places = Map<Text, List<Int>>()
+  for at, query in queries {
+    invariant every seen: Query { kept.has(seen) == queries[..at].has(seen) }
+
+    var texts = ""
+    add_term_texts(edit texts, query)
+    edit alike = places.get_or_insert(texts, [])
+    if alike.any(place => kept[place] == query) { continue }
+    alike.push(kept.size)
+    kept.push(query)
+  }
+
+  kept
+}
+
+fn add_term_texts(edit texts: Text, query: Query) {
+  match query {
+    :term(term) => texts.add(term.text)
+    :group(_, parts) => for part in parts { add_term_texts(edit texts, part) }
+  }
 }
 
 proof fn same_parts(connective: Connective, these: [Query], those: [Query]) {
