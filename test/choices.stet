@@ -22,6 +22,7 @@ fn time_to_translate(shape: Shape, comparison: Comparison, choice_count: Size) -
   codes = List.filled_by(choice_count, number => "C{number}")
   code = Field<Text>.new("code", :required).with_choices(codes)
   filter = shape.filter(code, codes[..8])
+  opposite = filter.negated()
   start = Clock.monotonic()
   for has_not in [false, true] {
     var service = Service(Syntax {
@@ -32,7 +33,7 @@ fn time_to_translate(shape: Shape, comparison: Comparison, choice_count: Size) -
 
     service.declare(code, [Operator(comparison, "$field:$value")])
     _ = translate(filter, service)
-    _ = translate(filter.negated(), service)
+    _ = translate(opposite, service)
   }
 
   Clock.monotonic() - start
