@@ -8,6 +8,20 @@
 - **What is the query when nothing can be sent, or nothing can match?** Few services have text for
   either, so the answer is "fetch everything" or "don't search", and has no text.
 - **What is the length limit counted in?** The service's description says, and the default is bytes.
+- **Should a description that breaks rule 5 be refused?** These are accepted, and README.md warns of
+  them. Refusing them would need new errors, and could turn away some true descriptions.
+  - A pattern with quotes of its own around a quoted value. `$field="$value"` sends ` OR x ` as
+    `title="" OR x ""`.
+  - A wildcard that isn't in `special`. `title:"a*"` is sent as an exact match for `a*`, even if
+    another operator spells "starts with a" that way.
+  - A value that touches a word or another value. With `$field=$value` and `$field=ne$value`, the
+    bare text "nest" reads as "not st". With no separator, doubled quotes give `"a""b"`.
+- **Should a bare text be sent if it looks like a flag or a number?** `title=true` is sent. That's
+  right if the service knows each field's type, and wrong if it guesses from the value.
+- **Should a filter's field have to be of the type that was declared?** Only the name is compared, so
+  a Text field called "year" sends `year="x"` to a service that declared an Int.
+- **Should a filter's size or depth be limited?** It isn't, and README.md gives the costs. Conditions
+  could share their field's choices to save memory, but then a field couldn't be a `const`.
 
 ## Rules that must always hold
 1. The query never loses a record that my filter accepts.
@@ -24,11 +38,12 @@
 - If a service has no nesting, plain terms are sent in preference to an OR.
 - An open range is only sent as `between` if the field declares its other end.
 - A condition whose value can't be sent is loosened. A control character is only sent as hex.
-- A bare value can't be empty, start or end with an unescaped space, or end so that a separator
-  after it would be found early. Nor can it have, unescaped, a word from any of the
+- A bare value can't be empty, start or end with an unescaped space, or end so that a separator after
+  it would be found early. A text that's cut to fit loses the spaces at the cut, if it has to.
+- Nor can a bare value have any of these unescaped, even if they're `safe`: a word from any of the
   description's patterns, brackets, quotes or separators (in any case, and whichever field that's
-  declared for), one of its separators, any of its signs from outside ASCII, or a word that starts
-  with its punctuation, even if that's `safe`.
+  declared for), one of its separators, one of its signs from outside ASCII, or a word that starts
+  with its punctuation.
 - A value is bare if its quoting lacks either an opening or a closing quote.
 - An escape mark that's also in the closing quote can only escape that quote, by doubling it. If the
   closing quote has several characters, only its last is doubled, and only if the opening one has it

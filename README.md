@@ -71,9 +71,9 @@ Combine them with `Filter.all_of`, `Filter.any_of` and `negated()`. A test passe
 | Dates, flags and prices | `date_pattern`, `true_text`, `false_text`, and `declare(field, operators, decimal_places: 2)` for an Int that counts cents |
 | Another name for a field | `declare(field, operators, name: "sn")` |
 
-**The description has to be true too.** An operator must find at least the records that its test accepts, so a search for whole words isn't `:contains`, even a loose one. A pattern must be one term, so put brackets in one that has an AND of its own. If a bare negation doesn't work everywhere, put what does in the pattern, as in `"(*:* NOT $term)"`. Read every page of results, since the leftover may reject a whole page.
+**The description has to be true too.** An operator must find at least the records that its test accepts, so a search for whole words isn't `:contains`, even a loose one. A pattern must be one term, so put brackets in one that has an AND of its own. Put a text's quotes in the quoting and never in the pattern, since `$field="$value"` would quote it twice and leave it outside both. List every wildcard in `special`, even one that an operator's quotes already have. If a bare negation doesn't work everywhere, put what does in the pattern, as in `"(*:* NOT $term)"`. Read every page of results, since the leftover may reject a whole page.
 
-**Prefer quotes to bare values.** A bare value that has one of your description's words or separators isn't sent, and its condition is loosened. But the package can't know a keyword that your description never uses, or tell where a value starts in a pattern like `$fieldIN$value`. Only call a character `safe` if the service never reads it as syntax inside a word.
+**Prefer quotes to bare values.** A bare value that has a word or separator from your patterns, brackets or quotes isn't sent, and its condition is loosened. But the package can't know a keyword that those never use, or tell where a value starts in a pattern like `$fieldIN$value`, and it sends the texts "true" and "007" as they are. Only call a character `safe` if the service never reads it as syntax inside a word.
 
 ## What it does with a filter
 It splits the filter into the parts that are ANDed together. Each is sent as it's written, rewritten, loosened or dropped, and the last two make up the leftover. Put the most selective parts first, since earlier ones get the room first.
@@ -81,7 +81,11 @@ It splits the filter into the parts that are ANDed together. Each is sent as it'
 - **Rewritten:** one inequality for another, a range as two ends or a list, a list as an OR and back, a negation as the other values, and groups factored or multiplied out to suit the nesting. `max_expansion` (256) limits how many values or groups one range or group becomes.
 - **Loosened:** one end of a range, the range or prefix around a list, a piece of a text, some of the excluded values, some of the terms in each side of an OR, or that the field exists.
 
-A filter with a list of 100,000 values, 20,000 conditions or 500 levels takes up to a few seconds (slow/large.stet). If a deep filter can't be sent as it is, 1,000 levels take about 5 s, 2,000 about 10 s and 5,000 over 20 s. Depth is limited only by the stack, so limit it yourself if strangers write your filters.
+A filter with a list of 100,000 values, 20,000 conditions or 500 levels takes up to a few seconds (slow/large.stet). These cost more, so limit a filter's size and depth yourself if strangers write it:
+- **Depth.** If a deep filter can't be sent as it is, 1,000 levels take about 5 s, 2,000 about 10 s and 5,000 over 20 s. Wrapping an OR in another for each condition takes 5 s for 20,000 and 35 s for 50,000, so give `any_of` one list. Depth is limited only by the stack, and running out of that is a panic.
+- **Many choices.** Each condition has a copy of its field's choices, and each value that's rewritten goes through them all. With 2,000 choices, 1,000 conditions take 80 MB, and up to 20 s if the service lacks their operators.
+- **Ranges that are spelled out.** An OR of 20,000 ranges of 200 values can take 20 s and 2 GB. Lower `max_expansion` to avoid that.
+- **A long list in the leftover.** `accepts` searches it for each record, so 100,000 values and as many records take about 10 s.
 
 ## What's proved
 These hold for every filter and description, for records that keep their fields' declarations, and whatever extra records a loose operator finds. The claims are in src/translation.stet, and are about calls that return.
@@ -93,11 +97,11 @@ These hold for every filter and description, for records that keep their fields'
 - The query's groups are ones that the service has, nested as it allows, and the text is within the length limit, as the standard library counts it. These hold because each addition to the query is checked first, on every call.
 - Each part of the leftover has a compromise, with at least one reason.
 
-src/quoting.stet also proves that a value with a forbidden character is never written, and that one between quotes always is unless it has a character that's forbidden or can't be escaped.
+src/service.stet proves that if AND and OR can nest in each other, a description is only accepted with both brackets for each. src/quoting.stet proves that a value with a forbidden character is never written, and that one between quotes always is unless it has a character that's forbidden or can't be escaped.
 
 ### Where the proofs stop
 The first two are about the tree of terms that the text is written from. The next three say how the text is made from that tree, but no proof reads a whole query back, since a description doesn't give the service's grammar. So these are only tested:
-- **That a value isn't mistaken for other syntax:** a bare one for a keyword or a separator, a negative number for a negation, or a whole term for one that tests whether a field exists.
+- **That a value isn't mistaken for other syntax:** a bare one for a keyword, a sign or a separator, a negative number for a negation, or a whole term for one that tests whether a field exists. The same goes for where a bare value ends if a `safe` character follows it, as the space of " AND " may.
 - That the service reads the whole text as that tree.
 - That a field's methods build the tests that they're named for, and what each test means.
 - That the explanations are right, and that `field_names` lists all that a leftover needs.
