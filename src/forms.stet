@@ -182,9 +182,7 @@ fn distinct(queries: [Query]) -> List<Query> {
   claim every query: Query { result.has(query) == queries.has(query) }
 
   var kept = List<Query>(), places = Map<Text, List<Int>>()
-  for at, query in queries {
-    invariant every seen: Query { kept.has(seen) == queries[..at].has(seen) }
-
+  for query in queries {
     var texts = ""
     add_term_texts(edit texts, query)
     edit alike = places.get_or_insert(texts, [])

@@ -7,7 +7,7 @@ internal proof fn nesting_is_kept(service: Service, query: Query) {
   claim is_nested_as_declared(service.syntax, query)
 
   only_where_allowed(service, query, 1, :conjunction)
-  only_where_allowed(service, query, 1, :disjunction)
+  only_where_allowed(service, query, 1, :disjunction)  // The same holds for an OR.
 
   if service.syntax.nesting is :levels(most) { no_deeper(service, query, 1, most) }
 }
