@@ -1,13 +1,6 @@
 # Notes
 
 ## Open questions about the spec
-- **What is a record?** SPEC.md doesn't say whether a field can be missing or repeated, and that
-  decides which rewrites are right: "not before 2000" is "2000 or later" only if every record has
-  exactly one year. So each field declares it, and the rules below are for records that keep their
-  fields' declarations.
-- **What is the query when nothing can be sent, or nothing can match?** Few services have text for
-  either, so the answer is "fetch everything" or "don't search", and has no text.
-- **What is the length limit counted in?** The service's description says, and the default is bytes.
 - **Should a description that breaks rule 5 be refused?** These are accepted, and README.md warns of
   them. Refusing them would need new errors, and could turn away some true descriptions.
   - A pattern with quotes of its own around a quoted value. `$field="$value"` sends ` OR x ` as
@@ -16,14 +9,11 @@
     another operator spells "starts with a" that way.
   - A value that touches a word or another value. With `$field=$value` and `$field=ne$value`, the
     bare text "nest" reads as "not st". With no separator, doubled quotes give `"a""b"`.
-- **Should a bare text be sent if it looks like a flag or a number?** `title=true` is sent. That's
-  right if the service knows each field's type, and wrong if it guesses from the value.
 - **Should a filter's field have to be of the type that was declared?** Only the name is compared, so
   a Text field called "year" sends `year="x"` to a service that declared an Int.
-- **Should a filter's size or depth be limited?** It isn't, and README.md gives the costs. Conditions
-  could share their field's choices to save memory, but then a field couldn't be a `const`.
 
 ## Rules that must always hold
+Rules 1 and 2 are for records that keep their fields' declarations.
 1. The query never loses a record that my filter accepts.
 2. The query and the leftover together give me exactly my filter's records.
 3. The service is only sent operators that I declared, on the fields that I declared them for, and
@@ -33,6 +23,15 @@
 6. Whatever I have to check locally comes with an explanation.
 
 ## Other rules
+- Each field declares its presence, since that decides which rewrites are right: "not before 2000" is
+  "2000 or later" only if every record has exactly one year.
+- If nothing can be sent, or nothing can match, the answer is "fetch everything" or "don't search",
+  and has no text.
+- The length is counted in bytes, unless the description names another unit.
+- A bare text that looks like a flag or a number is sent, as in `title=true`.
+- A filter's size and depth are unlimited, and a field can be a `const`.
+- The first operator that fits a condition wins, even if a later one is shorter, and even if only the
+  later one would have had room.
 - Parts that can be sent as they are get the room before those that need another shape or are cut to
   the length limit, so the query's order can differ from the filter's.
 - If a service has no nesting, plain terms are sent in preference to an OR.

@@ -1,4 +1,4 @@
-import searchfilter { Field, Filter, Syntax }
+import searchfilter { Field, Filter, Operator, Syntax }
 
 import ./books { author, pages, tag, title, year }
 import ./services { boolean, catalog, catalog_with, explain, operator, split }
@@ -64,4 +64,17 @@ test "filters that accept everything or nothing need no text" {
   expect split(Filter.all_of([]), service) == "FETCH ALL"
   expect split(Filter.all_of([rumor.exists(), Filter.any_of([])]), service) == "SKIP"
   expect split(Filter.all_of([]).negated(), service) == "SKIP"
+}
+
+test "the first operator that fits wins, even if a later one is shorter" {
+  operators = [Operator(:equals, "$field equals $value"), operator(:equals)]
+  expect split(year.equals(1), catalog_with(boolean, operators)) == "year equals 1"
+  expect split(year.equals(1), catalog_with(Syntax { ..boolean, max_length: 6 }, operators))
+    == "FETCH ALL | year = 1"
+}
+
+test "the length is counted in bytes by default" {
+  service = catalog(Syntax { max_length: 9 }, [:equals])
+  expect split(title.equals("e"), service) == `title="e"`
+  expect split(title.equals("é"), service) == `FETCH ALL | title = "é"`
 }

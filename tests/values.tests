@@ -164,3 +164,8 @@ test "a safe character at the edge of a bare value doesn't run into what's besid
   expect split(title.equals("R&D labs"), service) == "title=R&D labs"
   expect split(title.equals(" a "), catalog_with(bare, [operator(:equals)])) == `title=\ a\ `
 }
+
+test "a bare text that looks like a flag or a number is sent" {
+  text = each("true", "007")
+  expect split(title.equals(text), catalog_with(bare, [operator(:equals)])) == "title={text}"
+}
