@@ -18,7 +18,12 @@ pub type Service {
 // An Int has at most 19 digits.
 pub type DecimalPlaces = Int where 0 <= it <= 19
 
-internal data Column { name: Text, operators: List<Operator>, decimal_places: DecimalPlaces }
+internal data Column {
+  name: Text,
+  kind: Kind,
+  operators: List<Operator>,
+  decimal_places: DecimalPlaces,
+}
 
 pub type DescriptionError =
   | missing_placeholder(Text, Text)     // A pattern, and what it lacks.
@@ -80,6 +85,7 @@ pub fn Service.declare<T: Scalar>(
   claim if succeeds {
     @columns.get(field.attribute.name) is some(column)
       and column.name == (name else field.attribute.name)
+      and column.kind == field.attribute.kind
       and column.operators == operators
       and column.decimal_places == decimal_places
   } else {
@@ -103,7 +109,13 @@ pub fn Service.declare<T: Scalar>(
   }
 
   // A service's words are reserved in every field, and not just the one that they're declared for.
-  column = Column { name: name else field_name, operators, decimal_places }
+  column = Column {
+    name: name else field_name,
+    kind: field.attribute.kind,
+    operators,
+    decimal_places,
+  }
+
   for operator in operators {
     @vocabulary.learn(operator.pattern, ["$field"] + operator.comparison.placeholders())
     if operator.quoting is some(quoting) { @vocabulary.learn_quotes(quoting) }
@@ -133,12 +145,14 @@ internal fn Service.declares(self, term: Term) -> Bool {
   })
 }
 
-// Whether the term's text is what one of the operators for its field makes of its condition.
+// Whether the term's field is of the type that was declared, and its text is what one of that
+// field's operators makes of its condition.
 internal spec fn Service.spells(self, term: Term) -> Bool {
   opaque
 
   column = @columns.get(term.condition.field.name) else return false
-  any operator in column.operators { is_use_of(@syntax, column, operator, term) }
+  column.kind == term.condition.field.kind
+    and any operator in column.operators { is_use_of(@syntax, column, operator, term) }
 }
 
 // Negating a loose operator would lose the extra records that it finds, so that's never done.

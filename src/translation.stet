@@ -45,7 +45,8 @@ pub fn Translation.new(filter: Filter, service: Service) -> Translation {
   // The text spells that query, which uses only what was declared, within the length limit.
   claim is_search_for(result.search, service, result.query)
 
-  // Each of its terms is a declared pattern, filled in with values that read back as themselves.
+  // Each of its terms is a pattern that was declared for a field of that name and type, filled in
+  // with values that read back as themselves.
   claim result.query.is_spelled_by(service)
 
   // Whatever is left over is explained.
