@@ -9,8 +9,6 @@
     another operator spells "starts with a" that way.
   - A value that touches a word or another value. With `$field=$value` and `$field=ne$value`, the
     bare text "nest" reads as "not st". With no separator, doubled quotes give `"a""b"`.
-- **Should a filter's field have to be of the type that was declared?** Only the name is compared, so
-  a Text field called "year" sends `year="x"` to a service that declared an Int.
 
 ## Rules that must always hold
 Rules 1 and 2 are for records that keep their fields' declarations.
@@ -21,6 +19,7 @@ Rules 1 and 2 are for records that keep their fields' declarations.
 4. The text is never over my length limit.
 5. A value is only ever a value: nothing in it can change what the rest of the query means.
 6. Whatever I have to check locally comes with an explanation.
+7. The service is never sent a condition on a field of another type than I declared.
 
 ## Other rules
 - Each field declares its presence, since that decides which rewrites are right: "not before 2000" is
@@ -53,7 +52,8 @@ Rules 1 and 2 are for records that keep their fields' declarations.
   the description uses a minus sign, a negative number can't stand where a term could start: first,
   after an opening bracket, an AND, an OR, the negation or another minus, or in a list that only
   spaces separate. A service that reads it as syntax elsewhere needs that quoting.
-- A field is known by its name, in a service and in a record.
+- A field is known by its name, in a service and in a record. If its type isn't the declared one, the
+  explanation gives both types, even if it was declared with no operators.
 - A description is refused if a pattern lacks a placeholder or has a wrong one, if a field is
   declared twice, or if AND and OR nest in each other and one lacks either of its brackets.
 - Contradictions between conditions, such as `year < 1 and year > 2`, aren't looked for, and are sent.

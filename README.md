@@ -57,6 +57,8 @@ A `Field` holds `Text`, `Int`, `Bool` or `time.Date`, and is `:required` (one va
 
 Combine them with `Filter.all_of`, `Filter.any_of` and `negated()`. A test passes if any of the field's values does. So a record that lacks the field fails the test, and passes its negation.
 
+If a filter's field has a name that you declared to the service, but another type, nothing is sent for it, and the explanation gives both types. Presence, choices and ranges always come from the filter's field.
+
 ## Services
 | To describe | Use |
 |-|-|
@@ -92,7 +94,7 @@ These hold for every filter and description, for records that keep their fields'
 - The query never excludes a record that the filter accepts.
 - The query and the leftover together accept exactly the filter's records.
 - The text is the query's terms, with your separators between them and your brackets around each inner group.
-- Each term is a pattern that you declared for its field and its test, in your negation if it needs that. The field's name and the term's values are in their places, and numbers, dates and flags are in the forms that you declared (src/spelling.stet).
+- Each term is on a field of the type that you declared. It's a pattern that you declared for that field and its test, in your negation if it needs that. The field's name and the term's values are in their places, and numbers, dates and flags are in the forms that you declared (src/spelling.stet).
 - Each quoted or escaped value reads back as itself and ends where it should, with no special character left unescaped (src/reading.stet). That takes it that what your description puts next would end the value: after a bare one, a space or punctuation that isn't `safe`, and after a quote that can be doubled, anything but that quote.
 - The query's groups are ones that the service has, nested as it allows, and the text is within the length limit, as the standard library counts it. These hold because each addition to the query is checked first, on every call.
 - Each part of the leftover has a compromise, with at least one reason.

@@ -1,5 +1,6 @@
 // Explains what became of a part of the filter that couldn't be sent as it was written.
 
+import ./attribute { Kind }
 import ./condition { Condition }
 import ./filter { Filter }
 import ./operator { Comparison }
@@ -13,6 +14,7 @@ pub type Outcome = rewritten(Filter) | loosened(Filter) | dropped
 // Each Text is a field's name.
 pub type Obstacle =
   | unsearchable(Text)
+  | wrong_type(Text, Kind, Kind)  // The type that was declared, and then the filter's.
   | no_operator(Text, Comparison)
   | no_negation(Text, Comparison)
   | negation_skips_missing(Text)
@@ -44,6 +46,9 @@ Obstacle is Shown {
   fn text(self) -> Text {
     match self {
       :unsearchable(field) => "the service can't search {field}"
+      :wrong_type(field, declared, used) => {
+        "{field} is a {declared.name} to the service and a {used.name} in the filter"
+      }
       :no_operator(field, comparison) => "the service has no {comparison.name} for {field}"
       :no_negation(field, comparison) => "the service can't negate {comparison.name} for {field}"
       :negation_skips_missing(field) => "the service's negation skips records that lack {field}"

@@ -15,8 +15,12 @@ internal fn condition_obstacle(
   is_negated: Bool,
 ) -> Obstacle {
   name = condition.field.name
+  if service.declared_kind(name) is some(declared) and declared != condition.field.kind {
+    return :wrong_type(name, declared, condition.field.kind)
+  }
+
   comparison = comparison_of(condition.test)
-  operators = service.operators(name)
+  operators = service.operators(condition.field.value)
   if operators.is_empty() { return :unsearchable(name) }
   if service.spell(condition, is_negated, is_loose: false) is some(term) {
     is_incomplete = term.skips_missing and condition.field.presence is not :required

@@ -1,6 +1,6 @@
 // A service's description: its syntax, and the operators that it has for each field.
 
-import ./attribute { Kind, Value, date_of }
+import ./attribute { Attribute, Kind, Value, date_of }
 import ./condition { Condition }
 import ./field { Field, Scalar }
 import ./limits { has_clear_groups }
@@ -134,13 +134,21 @@ fn check_has(pattern: Str, placeholders: [Text]) fails DescriptionError {
   }
 }
 
-internal fn Service.operators(self, field_name: Str) -> [Operator] {
-  if @columns.get(field_name) is some(column) { column.operators } else { [] }
+internal fn Service.declared_kind(self, field_name: Str) -> Kind? { @columns.get(field_name)?.kind }
+
+// The service would misread a value of another type, so it has no column for such a field.
+fn Service.column(self, field: Attribute) -> read Column? {
+  column = try @columns.get(field.name)
+  if column.kind == field.kind { column } else { none }
+}
+
+internal fn Service.operators(self, field: Attribute) -> [Operator] {
+  if @column(field) is some(column) { column.operators } else { [] }
 }
 
 // Whether an operator that's declared for the term's field gives the term its meaning.
 internal fn Service.declares(self, term: Term) -> Bool {
-  @operators(term.condition.field.name).any(operator => {
+  @operators(term.condition.field.value).any(operator => {
     operator.is_loose == term.is_loose and @can_use(operator, term.condition, term.is_negated)
   })
 }
@@ -179,7 +187,7 @@ internal fn Service.spell(self, condition: Condition, is_negated: Bool, is_loose
         == (is_negated and @syntax.negation_skips_missing and condition.test is not :exists)
   }
 
-  column = try @columns.get(condition.field.name)
+  column = try @column(condition.field.value)
   skips_missing = is_negated and @syntax.negation_skips_missing and condition.test is not :exists
 
   // An operator of its own, such as !=, is preferred to negating another.

@@ -3,11 +3,11 @@
 import random
 import time
 
-import searchfilter { Comparison, Field, Filter, Operator, Service }
+import searchfilter { Comparison, Field, Filter, Operator, Service, Syntax }
 
-import ./books { title }
+import ./books { added, title, year }
 import ./model { Column, Holding, pick, random_columns, random_wish }
-import ./services { boolean, explain, operator, split }
+import ./services { boolean, catalog, explain, operator, split }
 
 test "a field of the wrong type isn't searched, and the explanation gives both types" {
   var service = Service(boolean)
@@ -39,4 +39,25 @@ test "a field of another type is treated like one that was never declared" (seed
 
   filter = random_wish(edit rng, columns, rng.below(4)).to_filter()
   expect split(filter, mistaken) == split(filter, lacking)
+}
+
+test "the service isn't even asked whether a field of another type exists" {
+  (name, declared) = each(
+    (title.attribute.name, "text"),
+    (year.attribute.name, "number"),
+    (added.attribute.name, "date"),
+  )
+
+  filter = Field<Bool>.new(name, :optional).exists()
+  service = catalog(boolean, Comparison.all)
+  expect split(filter, service) == "FETCH ALL | {name} exists"
+  expect explain(filter, each(service, catalog(boolean, [])))
+    .ends_with(": {name} is a {declared} to the service and a flag in the filter.")
+}
+
+test "presence, choices and ranges come from the filter's field" {
+  service = catalog(Syntax { ..boolean, negation: none }, [:equals, :between, :exists])
+  expect split(Field<Text>.new("title", :optional).exists(), service) == "title?"
+  expect split(title.with_choices(["a", "b"]).equals("a").negated(), service) == `title="b"`
+  expect split(year.with_range(1, 9).at_least(5), service) == "year:5..9"
 }
