@@ -4,7 +4,7 @@ import time
 
 import searchfilter { Field, Operator, Quoting }
 
-import ./books { date, title }
+import ./books { date, title, year }
 import ./declaring { refusal, service_of }
 import ./services { split }
 
@@ -45,4 +45,50 @@ test "other quotations are accepted" {
   bare = Quoting.bare(:prefixed('\\'))
   prefix = service_of(title, [Operator(:starts_with, `$field:"$value*"`)], bare)
   expect split(title.starts_with(`a b"`), prefix) == `title:"a\ b\"*"`
+}
+
+table Mark | sign: Str | other_sign: Str {
+  single   | "'"       | `"`
+  double   | `"`       | "'"
+}
+
+// A pattern is built from these, so the test knows which values are in a quotation without reading
+// it. A quotation may have a stray mark of the other kind.
+data Stretch { mark: Mark?, has_value: Bool, has_stray: Bool }
+
+fn Stretch.text(self, placeholder: Str) -> Text {
+  inside = if @has_value { "é{placeholder}%" } else { "$field" }
+  mark = @mark else return inside
+  "{mark.sign}{if @has_stray { mark.other_sign } else { "" }}{inside}{mark.sign}"
+}
+
+test "an operator is refused just when a value could end a quotation that it's in" (
+  stretches: List<Stretch>,
+  unclosed: Mark?,
+) {
+  (quoting, dangers) = each<(Quoting, List<Mark>)>(
+    (Quoting {}, [:single, :double]),
+    (Quoting { open: "[", close: "]" }, [:single, :double]),
+    (Quoting.bare(:unavailable, safe: "-'"), [:single]),
+    (Quoting { open: "", close: "*", safe: `"` }, [:double]),
+    (Quoting.bare(:hex('%')), []),
+  )
+
+  is_exposed = stretches.any(stretch => {
+    stretch.has_value and stretch.mark is some(mark) and dangers.has(mark)
+  })
+
+  tail = if unclosed is some(mark) { "{mark.sign}{mark.other_sign}$X{mark.other_sign}" } else { "" }
+  pattern = "$X {stretches.map(stretch => stretch.text("$X")).join("")}{tail}"
+  equals = Operator(:equals, pattern.replace("$X", "$value"))
+  expect (refusal(title, [equals], quoting) is not none) == is_exposed
+
+  // A number only has a quoting if its operator does.
+  expect refusal(year, [equals], quoting) is none
+  (inner, outer) = each(("$low", "$high"), ("$high", "$low"))
+  range = Operator(:between, outer + pattern.replace("$X", inner))
+  expect (refusal(year, [range.quoted_by(quoting)]) is not none) == is_exposed
+
+  // A list that several fields share may have operators that are never given a text.
+  expect refusal(title, [range], quoting) is none
 }
