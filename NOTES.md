@@ -3,8 +3,6 @@
 ## Open questions about the spec
 - **Should a description that breaks rule 5 be refused?** These are accepted, and README.md warns of
   them. Refusing them would need new errors, and could turn away some true descriptions.
-  - A pattern with quotes of its own around a quoted value. `$field="$value"` sends ` OR x ` as
-    `title="" OR x ""`.
   - A wildcard that isn't in `special`. `title:"a*"` is sent as an exact match for `a*`, even if
     another operator spells "starts with a" that way.
   - A value that touches a word or another value. With `$field=$value` and `$field=ne$value`, the
@@ -56,4 +54,8 @@ Rules 1 and 2 are for records that keep their fields' declarations.
   explanation gives both types, even if it was declared with no operators.
 - A description is refused if a pattern lacks a placeholder or has a wrong one, if a field is
   declared twice, or if AND and OR nest in each other and one lacks either of its brackets.
+- In a pattern, a quotation that's never closed runs to the end, and nothing in it is refused. A
+  backslash doesn't hide a mark. A mark is safe if `safe` lists it, even if `special` does too.
+- A text field's `below`, `at_most`, `above`, `at_least` and `between` are never given a text, so the
+  service's quoting doesn't count against them.
 - Contradictions between conditions, such as `year < 1 and year > 2`, aren't looked for, and are sent.

@@ -87,7 +87,7 @@ spec fn can_escape(quoting: Quoting, char: Char) -> Bool {
   not is_control_code(char) and (has_prefix or doubles(quoting, char))
 }
 
-fn Quoting.is_bare(self) -> Bool { @open.is_empty() or @close.is_empty() }
+internal fn Quoting.is_bare(self) -> Bool { @open.is_empty() or @close.is_empty() }
 
 // The value as the service's syntax sees it, where an escaped character means nothing.
 fn Quoting.exposed(self, value: Str) -> Text {

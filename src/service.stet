@@ -4,6 +4,7 @@ import ./attribute { Attribute, Kind, Value, date_of }
 import ./condition { Condition }
 import ./field { Field, Scalar }
 import ./limits { has_clear_groups }
+import ./mistakes { check_column }
 import ./operator { Operator, comparison_of, fill }
 import ./spelling { is_date, is_decimal, is_filled_in, is_plain_form, is_use_of, is_written_as }
 import ./syntax { Connective, Syntax }
@@ -30,6 +31,8 @@ pub type DescriptionError =
   | unexpected_placeholder(Text, Text)  // A pattern, and what its comparison has no value for.
   | ambiguous_groups
   | declared_twice(Text)
+  | quoted_twice(Text)      // A pattern that has quotes around a value that has its own.
+  | safe_quote(Text, Char)  // A pattern, and its mark around a value that may have that mark.
 
 DescriptionError is Shown {
   fn text(self) -> Text {
@@ -38,6 +41,14 @@ DescriptionError is Shown {
       :unexpected_placeholder(pattern, name) => "the pattern `{pattern}` can't have {name}"
       :ambiguous_groups => "with this nesting, AND and OR both need brackets around their groups"
       :declared_twice(name) => "the field {name} is already declared"
+      :quoted_twice(pattern) => {
+        "the pattern `{pattern}` quotes a value that its quoting quotes too, "
+          + "so take the quotes out of one of them"
+      }
+      :safe_quote(pattern, mark) => {
+        "the pattern `{pattern}` has a value between {mark} marks, "
+          + "so take {mark} out of its quoting's `safe`"
+      }
     }
   }
 }
@@ -108,7 +119,6 @@ pub fn Service.declare<T: Scalar>(
     }
   }
 
-  // A service's words are reserved in every field, and not just the one that they're declared for.
   column = Column {
     name: name else field_name,
     kind: field.attribute.kind,
@@ -116,6 +126,9 @@ pub fn Service.declare<T: Scalar>(
     decimal_places,
   }
 
+  check_column(@syntax, column)
+
+  // A service's words are reserved in every field, and not just the one that they're declared for.
   for operator in operators {
     @vocabulary.learn(operator.pattern, ["$field"] + operator.comparison.placeholders())
     if operator.quoting is some(quoting) { @vocabulary.learn_quotes(quoting) }
