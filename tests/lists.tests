@@ -21,3 +21,26 @@ test "unless its quotes differ" {
   service = service_of(title, [Operator { ..unseparated, pattern: "$field:$value" }], brackets)
   expect split(title.one_of(["a", "b"]), service) == "title:[a][b]"
 }
+
+test "a list is accepted just when something shows where each of its values ends" (drawn: Text) {
+  (quoting, marks_ends) = each(
+    (brackets, true),
+    (Quoting { close: `*"` }, true),
+    (Quoting {}, false),
+    (Quoting { open: "'", close: "'", escape: :doubled }, false),
+    (Quoting { open: "", close: "*" }, false),
+    (Quoting { open: "[", close: "" }, false),
+    (Quoting.bare(:hex('%')), false),
+  )
+
+  list_separator = each<Text>("", " ", drawn)
+  list = Operator { ..unseparated, list_separator }
+  is_clear = marks_ends or list_separator != ""
+  expect (refusal(title, [list], quoting) is none) == is_clear
+  expect (refusal(title, [list.quoted_by(quoting)], brackets) is none) == is_clear
+  expect (refusal(id, [list.quoted_by(quoting)]) is none) == is_clear
+
+  // The service's quotes aren't put around numbers, and only a list uses its separator.
+  expect (refusal(id, [list], quoting) is none) == (list_separator != "")
+  expect refusal(id, [Operator { ..list, comparison: :equals }], quoting) is none
+}
