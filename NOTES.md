@@ -5,8 +5,8 @@
   them. Refusing them would need new errors, and could turn away some true descriptions.
   - A wildcard that isn't in `special`. `title:"a*"` is sent as an exact match for `a*`, even if
     another operator spells "starts with a" that way.
-  - A value that touches a word or another value. With `$field=$value` and `$field=ne$value`, the
-    bare text "nest" reads as "not st". With no separator, doubled quotes give `"a""b"`.
+  - A value that touches a word. With `$field=$value` and `$field=ne$value`, the
+    bare text "nest" reads as "not st".
 
 ## Rules that must always hold
 Rules 1 and 2 are for records that keep their fields' declarations.

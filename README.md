@@ -80,6 +80,7 @@ If a filter's field has a name that you declared to the service, but another typ
 ### What's refused
 `declare` refuses these mistakes, which would let a value out. It then adds nothing, and its error names the patterns and says what to change.
 - **A value in a pattern's quotation,** as in `$field="$value"`, if its quoting gives it quotes too, or calls that mark `safe`. From the left, a `"` or `'` opens a quotation, and the next of the same kind closes it. Unquoted numbers, dates and flags, and other bare values, may stand there.
+- **A list with an empty separator,** unless its values are between an opening and a closing quote that differ, as in `[a][b]`.
 
 ## What it does with a filter
 It splits the filter into the parts that are ANDed together. Each is sent as it's written, rewritten, loosened or dropped, and the last two make up the leftover. Put the most selective parts first, since earlier ones get the room first.

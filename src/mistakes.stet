@@ -8,9 +8,9 @@ import ./syntax { Syntax }
 
 internal fn check_column(syntax: Syntax, column: Column) fails DescriptionError {
   for operator in column.operators {
-    if quoting_of(syntax, column.kind, operator) is some(quoting) {
-      check_quotations(operator, quoting)
-    }
+    quoting = quoting_of(syntax, column.kind, operator)
+    if quoting is some(used) { check_quotations(operator, used) }
+    if operator.comparison is :one_of { check_separator(operator, quoting) }
   }
 }
 
@@ -36,4 +36,11 @@ fn check_quotations(operator: Operator, quoting: Quoting) fails DescriptionError
     if not quoting.is_bare() { fail :quoted_twice(operator.pattern) }
     if quoting.safe.contains("{mark}") { fail :safe_quote(operator.pattern, mark) }
   }
+}
+
+// Something has to show where each of a list's values ends. Equal quotes don't, since `"a""b"` may
+// be one value.
+fn check_separator(list: Operator, quoting: Quoting?) fails DescriptionError {
+  has_brackets = quoting is some(used) and not used.is_bare() and used.open != used.close
+  if list.list_separator.is_empty() and not has_brackets { fail :missing_separator(list.pattern) }
 }

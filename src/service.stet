@@ -31,8 +31,9 @@ pub type DescriptionError =
   | unexpected_placeholder(Text, Text)  // A pattern, and what its comparison has no value for.
   | ambiguous_groups
   | declared_twice(Text)
-  | quoted_twice(Text)      // A pattern that has quotes around a value that has its own.
-  | safe_quote(Text, Char)  // A pattern, and its mark around a value that may have that mark.
+  | quoted_twice(Text)       // A pattern that has quotes around a value that has its own.
+  | safe_quote(Text, Char)   // A pattern, and its mark around a value that may have that mark.
+  | missing_separator(Text)  // A list's pattern.
 
 DescriptionError is Shown {
   fn text(self) -> Text {
@@ -48,6 +49,10 @@ DescriptionError is Shown {
       :safe_quote(pattern, mark) => {
         "the pattern `{pattern}` has a value between {mark} marks, "
           + "so take {mark} out of its quoting's `safe`"
+      }
+      :missing_separator(pattern) => {
+        "the pattern `{pattern}` runs its values together, "
+          + "so give it a `list_separator`, or opening and closing quotes that differ"
       }
     }
   }

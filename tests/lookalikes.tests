@@ -50,7 +50,7 @@ fn service_with_sign(sign: Str, place: Place, safe: Str) -> Service {
     Operator {
       comparison: :one_of,
       pattern: "$value{signs[:pattern]}",
-      list_separator: signs[:list],
+      list_separator: if place is :list { sign } else { "plus" },
       quoting: Quoting { open: signs[:quote], close: signs[:quote] },
     },
   ])
