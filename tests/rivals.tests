@@ -1,9 +1,13 @@
 // Pairs of operators where a value of one could be read as the other.
 
-import searchfilter { Field, Operator, Quoting }
+import random { Rng }
 
-import ./books { title }
+import searchfilter { Field, Operator, Quoting, Service, translate }
+
+import ./books { author, tag, title }
 import ./declaring { refusal, service_of }
+import ./model { pick }
+import ./quotes { random_quoting }
 import ./services { split }
 
 const id = Field<Int>.new("id", :required)
@@ -46,4 +50,58 @@ test "a whole word is no danger, since a value that has it is never sent" {
 
   service = service_of(title, operators, Quoting { ..bare, safe: " " })
   expect split(title.equals("a").negated(), service) == "title is not a"
+}
+
+fn random_extra(edit rng: Rng) -> Text {
+  pieces: List<Text> = ["ne", "ne", "é", "*", "%", "<", "-", " ", " ", "not", "…"]
+  List.filled_by(rng.below(3), _ => pick(edit rng, pieces)).join("")
+}
+
+// The operators are first tried on two fields that the service calls by one name, which shows what
+// each would send. Returns whether they're refused on a single field.
+fn try_pair(edit rng: Rng) -> Bool {
+  quoting = random_quoting(edit rng, may_have_wildcard: false)
+  pattern = pick<Text>(edit rng, ["$field:$value", "$field is$value", "(a $value b $value)"])
+  before = random_extra(edit rng)
+  after = random_extra(edit rng)
+  plain = Operator(:equals, pattern)
+  rival = if rng.chance(0.5) {
+    Operator(:contains, pattern.replace("$value", "{before}$value{after}").replace("$field", "t"))
+  } else {
+    Operator(:contains, pattern)
+      .quoted_by(Quoting { ..quoting, open: quoting.open + before, close: after + quoting.close })
+  }
+
+  // A word may have been reserved by an earlier field.
+  together = service_of(tag, [Operator(:exists, pick<Text>(edit rng, ["ne", "all"]))], quoting)
+  var apart = copy together
+  apart.declare(title, [plain], name: "t")
+  apart.declare(author, [rival], name: "t")
+  meant = translate(author.contains("z"), apart).search
+  lookalike = translate(title.equals("{before}z{after}"), apart).search
+  expect meant is :send(_)
+  is_misread = before + after != "" and lookalike == meant
+
+  operators = if rng.chance(0.5) { [plain, rival] } else { [rival, plain] }
+  is_refused = is_refused_by(together, operators)
+  expect is_refused == is_misread
+  is_refused
+}
+
+fn is_refused_by(take service: Service, operators: [Operator]) -> Bool {
+  service.declare(title, operators, name: "t") catch _ { return true }
+  false
+}
+
+test "two operators are refused just when a value would make one send the other's text" {
+  var rng = random.new(3)
+  refused_count = List.filled_by(5_000, _ => try_pair(edit rng)).count(is_refused => is_refused)
+  expect 500 <= refused_count <= 4_500
+}
+
+test "a refusal reserves none of its operators' words" {
+  var service = service_of(author, [equals], bare)
+  rival = Operator(:starts_with, "$field:pre$value")
+  expect service.declare(title, [equals, rival]) fails _
+  expect split(author.equals("pre"), service) == "author:pre"
 }
