@@ -1,12 +1,7 @@
 # Notes
 
 ## Open questions about the spec
-- **Should a description that breaks rule 5 be refused?** These are accepted, and README.md warns of
-  them. Refusing them would need new errors, and could turn away some true descriptions.
-  - A wildcard that isn't in `special`. `title:"a*"` is sent as an exact match for `a*`, even if
-    another operator spells "starts with a" that way.
-  - A value that touches a word. With `$field=$value` and `$field=ne$value`, the
-    bare text "nest" reads as "not st".
+None.
 
 ## Rules that must always hold
 Rules 1 and 2 are for records that keep their fields' declarations.
@@ -18,6 +13,8 @@ Rules 1 and 2 are for records that keep their fields' declarations.
 5. A value is only ever a value: nothing in it can change what the rest of the query means.
 6. Whatever I have to check locally comes with an explanation.
 7. The service is never sent a condition on a field of another type than I declared.
+8. A description with one of the three mistakes that README.md lists is never accepted, and one is only
+   refused for those, or for a reason that's given below.
 
 ## Other rules
 - Each field declares its presence, since that decides which rewrites are right: "not before 2000" is
@@ -52,10 +49,13 @@ Rules 1 and 2 are for records that keep their fields' declarations.
   spaces separate. A service that reads it as syntax elsewhere needs that quoting.
 - A field is known by its name, in a service and in a record. If its type isn't the declared one, the
   explanation gives both types, even if it was declared with no operators.
-- A description is refused if a pattern lacks a placeholder or has a wrong one, if a field is
+- A description is also refused if a pattern lacks a placeholder or has a wrong one, if a field is
   declared twice, or if AND and OR nest in each other and one lacks either of its brackets.
 - In a pattern, a quotation that's never closed runs to the end, and nothing in it is refused. A
   backslash doesn't hide a mark. A mark is safe if `safe` lists it, even if `special` does too.
 - A text field's `below`, `at_most`, `above`, `at_least` and `between` are never given a text, so the
-  service's quoting doesn't count against them.
+  service's quoting doesn't count against them, and no value of theirs can read as another operator.
+- Two operators are compared with the service's name for the field filled in, and by the words that
+  are reserved once that field is declared. If a pattern has its value twice, the extra characters
+  have to be the same at both.
 - Contradictions between conditions, such as `year < 1 and year > 2`, aren't looked for, and are sent.

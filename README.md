@@ -73,14 +73,21 @@ If a filter's field has a name that you declared to the service, but another typ
 | Dates, flags and prices | `date_pattern`, `true_text`, `false_text`, and `declare(field, operators, decimal_places: 2)` for an Int that counts cents |
 | Another name for a field | `declare(field, operators, name: "sn")` |
 
-**The description has to be true too.** An operator must find at least the records that its test accepts, so a search for whole words isn't `:contains`, even a loose one. A pattern must be one term, so put brackets in one that has an AND of its own. List every wildcard in `special`, even one that an operator's quotes already have. If a bare negation doesn't work everywhere, put what does in the pattern, as in `"(*:* NOT $term)"`. Read every page of results, since the leftover may reject a whole page.
+**The description has to be true too.** An operator must find at least the records that its test accepts, so a search for whole words isn't `:contains`, even a loose one. A pattern must be one term, so put brackets in one that has an AND of its own. Put a text's quotes in the quoting, and list every wildcard in `special`. If a bare negation doesn't work everywhere, put what does in the pattern, as in `"(*:* NOT $term)"`. Read every page of results, since the leftover may reject a whole page.
 
 **Prefer quotes to bare values.** A bare value that has a word or separator from your patterns, brackets or quotes isn't sent, and its condition is loosened. But the package can't know a keyword that those never use, or tell where a value starts in a pattern like `$fieldIN$value`, and it sends the texts "true" and "007" as they are. Only call a character `safe` if the service never reads it as syntax inside a word.
 
 ### What's refused
 `declare` refuses these mistakes, which would let a value out. It then adds nothing, and its error names the patterns and says what to change.
 - **A value in a pattern's quotation,** as in `$field="$value"`, if its quoting gives it quotes too, or calls that mark `safe`. From the left, a `"` or `'` opens a quotation, and the next of the same kind closes it. Unquoted numbers, dates and flags, and other bare values, may stand there.
+- **Two operators of a text field where a value of one reads as the other.** That's when one writes what the other does, quotes included, but for extra characters right before or after the value, and the other would send those unescaped. So `title:"a"` beside `title:"a*"` needs `*` in `special`, and `$field=$value` beside `$field=ne$value` needs quotes. Two that write just the same are accepted.
 - **A list with an empty separator,** unless its values are between an opening and a closing quote that differ, as in `[a][b]`.
+
+These checks are simple, and **a description that passes them can still let a value out.** They miss:
+- Other kinds of quotation mark, such as backticks or « », a mark that a backslash hides, and whatever follows a mark that's never closed. Quotes in the negation or a group's brackets aren't read either.
+- A wildcard that no operator of that field shows, or that's only shown by one that differs in other ways too, as `LIKE` differs from `=`.
+- A value that reads as an operator of another field, or a number, date or flag that reads as another operator.
+- Terms that run together because AND or OR has no separator, and values that do in a pattern like `$low$high`.
 
 ## What it does with a filter
 It splits the filter into the parts that are ANDed together. Each is sent as it's written, rewritten, loosened or dropped, and the last two make up the leftover. Put the most selective parts first, since earlier ones get the room first.

@@ -89,6 +89,11 @@ spec fn can_escape(quoting: Quoting, char: Char) -> Bool {
 
 internal fn Quoting.is_bare(self) -> Bool { @open.is_empty() or @close.is_empty() }
 
+// Whether each of these characters may be in a value just as it is.
+internal fn Quoting.leaves_unescaped(self, characters: Str) -> Bool {
+  characters.chars.all(char => not @is_special(char) and not includes(@forbidden, char))
+}
+
 // The value as the service's syntax sees it, where an escaped character means nothing.
 fn Quoting.exposed(self, value: Str) -> Text {
   Text.from_chars(value.chars.map(char => if @is_special(char) { '\u{fffd}' } else { char }))

@@ -34,6 +34,8 @@ pub type DescriptionError =
   | quoted_twice(Text)       // A pattern that has quotes around a value that has its own.
   | safe_quote(Text, Char)   // A pattern, and its mark around a value that may have that mark.
   | missing_separator(Text)  // A list's pattern.
+  // An operator, another that it could be read as, and the characters that would do that.
+  | reads_as_other(Operator, Operator, Text)
 
 DescriptionError is Shown {
   fn text(self) -> Text {
@@ -53,6 +55,11 @@ DescriptionError is Shown {
       :missing_separator(pattern) => {
         "the pattern `{pattern}` runs its values together, "
           + "so give it a `list_separator`, or opening and closing quotes that differ"
+      }
+      :reads_as_other(plain, other, extra) => {
+        "a value with `{extra}` can make the {plain.comparison.name} pattern `{plain.pattern}` "
+          + "read as the {other.comparison.name} pattern `{other.pattern}`, "
+          + "so list that in the first one's `special`, or change its quotes"
       }
     }
   }
@@ -131,18 +138,10 @@ pub fn Service.declare<T: Scalar>(
     decimal_places,
   }
 
-  check_column(@syntax, column)
+  check_column(@syntax, @vocabulary, column)
 
   // A service's words are reserved in every field, and not just the one that they're declared for.
-  for operator in operators {
-    @vocabulary.learn(operator.pattern, ["$field"] + operator.comparison.placeholders())
-    if operator.quoting is some(quoting) { @vocabulary.learn_quotes(quoting) }
-    if operator.comparison is :one_of { @vocabulary.learn_separator(operator.list_separator) }
-    if operator.comparison is :exists {
-      @vocabulary.learn_fixed_term(fill(operator.pattern, [("$field", column.name)]))
-    }
-  }
-
+  @vocabulary.learn_operators(operators, column.name)
   @columns[field_name] = column
 }
 

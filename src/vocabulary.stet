@@ -2,7 +2,7 @@
 
 import unicode
 
-import ./operator { fill }
+import ./operator { Operator, fill }
 import ./quoting { Quoting }
 
 internal type Vocabulary {
@@ -33,6 +33,17 @@ internal fn Vocabulary.learn(edit self, spelling: Str, placeholders: [Text] = []
   @marks.extend(literal.chars.filter(is_sign))
 }
 
+internal fn Vocabulary.learn_operators(edit self, operators: [Operator], field_name: Str) {
+  for operator in operators {
+    @learn(operator.pattern, ["$field"] + operator.comparison.placeholders())
+    if operator.quoting is some(quoting) { @learn_quotes(quoting) }
+    if operator.comparison is :one_of { @learn_separator(operator.list_separator) }
+    if operator.comparison is :exists {
+      @learn_fixed_term(fill(operator.pattern, [("$field", field_name)]))
+    }
+  }
+}
+
 internal fn Vocabulary.learn_quotes(edit self, quoting: Quoting) {
   @learn("{quoting.open} {quoting.close}")
 }
@@ -58,9 +69,7 @@ internal fn Vocabulary.learn_negation(edit self, pattern: Str) {
   @negation = pattern
 }
 
-internal fn Vocabulary.learn_fixed_term(edit self, term: Str) {
-  @fixed_terms.extend(@both_ways(term))
-}
+fn Vocabulary.learn_fixed_term(edit self, term: Str) { @fixed_terms.extend(@both_ways(term)) }
 
 // A term and its negation, in lower case. Whatever either of them tests, the other tests too.
 fn Vocabulary.both_ways(self, term: Str) -> List<Text> {
@@ -97,6 +106,12 @@ internal fn Vocabulary.clashes_with(self, text: Str) -> Bool {
   words_of(text).any(word => @words.has(word))
     or text.words().any(word => word.chars.first() is some(char) and @marks.has(char))
     or text.chars.any(char => not may_be_syntax(char) and @marks.has(char))
+}
+
+// Whether a text that starts and ends like this clashes, whatever is between. A noncharacter stands
+// for that, since it acts as a letter and is in no real word.
+internal fn Vocabulary.clashes_around(self, start: Str, end: Str) -> Bool {
+  @clashes_with("{start}\u{ffff}{end}")
 }
 
 // Whether a service that looks for the separator after this text would find it too early. The text

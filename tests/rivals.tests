@@ -52,6 +52,24 @@ test "a whole word is no danger, since a value that has it is never sent" {
   expect split(title.equals("a").negated(), service) == "title is not a"
 }
 
+test "operators that write the same, or that no one value turns into each other, are accepted" {
+  twice = Operator(:equals, "(a:$value b:$value)")
+  operators = each<List<Operator>>(
+    [equals, equals.loose(), Operator(:one_of, "title:$value")],
+    [twice, Operator(:starts_with, "(a:$value b:$valuex)")],
+    [equals, Operator(:exists, "title:\"\u{ffff}a\"")],
+    // A text field's operators for numbers are never given a text.
+    [Operator(:above, "$field gt$value"), Operator(:at_least, "$field gte$value")],
+  )
+
+  expect refusal(title, operators, each(Quoting {}, bare)) is none
+}
+
+test "forbidding the wildcard is enough, but forbidding something else isn't" {
+  expect refusal(title, [equals, starred], Quoting { forbidden: "*" }) is none
+  expect refusal(title, [equals, starred], Quoting { forbidden: "a\u{ffff}" }) is not none
+}
+
 fn random_extra(edit rng: Rng) -> Text {
   pieces: List<Text> = ["ne", "ne", "é", "*", "%", "<", "-", " ", " ", "not", "…"]
   List.filled_by(rng.below(3), _ => pick(edit rng, pieces)).join("")
