@@ -15,6 +15,7 @@ Rules 1 and 2 are for records that keep their fields' declarations.
 7. The service is never sent a condition on a field of another type than I declared.
 8. A description with one of the three mistakes that README.md lists is never accepted, and one is only
    refused for those, or for a reason that's given below.
+9. An explanation never shows two different texts alike.
 
 ## Other rules
 - Each field declares its presence, since that decides which rewrites are right: "not before 2000" is

@@ -59,6 +59,8 @@ Combine them with `Filter.all_of`, `Filter.any_of` and `negated()`. A test passe
 
 If a filter's field has a name that you declared to the service, but another type, nothing is sent for it, and the explanation gives both types. Presence, choices and ranges always come from the filter's field.
 
+A filter or an explanation shows a text in double quotes and on one line. `"` and `\` get a backslash in front, a line feed, carriage return and tab are `\n`, `\r` and `\t`, and any other control character is in hex, as in `\u{1b}`.
+
 ## Services
 | To describe | Use |
 |-|-|

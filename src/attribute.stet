@@ -2,6 +2,8 @@
 
 import time
 
+import ./showing { show_text }
+
 // A date is held as its day number and a flag as 0 or 1, so one set of rules covers their order.
 pub type Value = text(Text) | number(Int)
 pub type Kind = text | number | date | flag
@@ -36,7 +38,7 @@ internal fn Attribute.can_hold(self, value: Value) -> Bool {
 // Shows a value to a person. How a service spells it is up to the service's description.
 internal fn Kind.show(self, value: Value) -> Text {
   match value {
-    :text(text) => "\"{text}\""
+    :text(text) => show_text(text)
     :number(number) if self is :flag => "{number != 0}"
     :number(number) if self is :date and date_of(number) is some(date) => "{date}"
     :number(number) => "{number}"

@@ -171,7 +171,7 @@ fn Quoting.doubled(self, char: Char) -> Text? {
   if is_quote { pair(char, char) } else { none }
 }
 
-fn is_control(char: Char) -> Bool { Int(char) is 0..=0x1f | 0x7f..=0x9f }
+internal fn is_control(char: Char) -> Bool { Int(char) is 0..=0x1f | 0x7f..=0x9f }
 
 fn includes(characters: Str, char: Char) -> Bool {
   claim result == chars_of(characters).has(char)
