@@ -113,14 +113,15 @@ These hold for every filter and description, for records that keep their fields'
 - The query's groups are ones that the service has, nested as it allows, and the text is within the length limit, as the standard library counts it. These hold because each addition to the query is checked first, on every call.
 - Each part of the leftover has a compromise, with at least one reason.
 
-src/service.stet proves that if AND and OR can nest in each other, a description is only accepted with both brackets for each. src/quoting.stet proves that a value with a forbidden character is never written, and that one between quotes always is unless it has a character that's forbidden or can't be escaped.
+src/service.stet proves that if AND and OR can nest in each other, a description is only accepted with both brackets for each. src/quoting.stet proves that a value with a forbidden character is never written, and that one between quotes always is unless it has a character that's forbidden or can't be escaped. src/showing.stet proves that a text that's been escaped to be shown has no control characters and reads back as itself, whatever follows it, so no two look alike.
 
 ### Where the proofs stop
 The first two are about the tree of terms that the text is written from. The next three say how the text is made from that tree, but no proof reads a whole query back, since a description doesn't give the service's grammar. So these are only tested:
 - **That a value isn't mistaken for other syntax:** a bare one for a keyword, a sign or a separator, a negative number for a negation, or a whole term for one that tests whether a field exists. The same goes for where a bare value ends if a `safe` character follows it, as the space of " AND " may.
 - That the service reads the whole text as that tree.
+- That `declare` refuses just the three mistakes above, beside a wrong placeholder or a repeated field. That a refusal adds nothing is proved.
 - That a field's methods build the tests that they're named for, and what each test means.
-- That the explanations are right, and that `field_names` lists all that a leftover needs.
+- That the explanations are right, that they and filters escape each text that they show, and that `field_names` lists all that a leftover needs.
 - That as much is sent as this page says, and how long that takes. Sending nothing would satisfy the claims about a translation, and the query isn't always the narrowest possible.
 
 The tests send thousands of random filters, with hostile values, to random services that parse the text and refuse anything undeclared. Those services have dates, flags, decimal places, wildcards, keywords, and every kind of quoting and escape.

@@ -1,17 +1,38 @@
 // Shows a text to a person, on one line, and so that it can't be taken for another.
 
+part proofs/showing
+
 import ./quoting { is_control }
+import ./reading { Sequel, chars_of, is_control_code }
 
 internal fn show_text(text: Str) -> Text {
-  var shown = "\""
+  // Whatever follows it, a reader finds this text, and stops at its closing quote.
+  claim is_read_as(chars_of(result), chars_of(text))
+
+  var inside = ""
+  spec var done = List<Char>()
   for char in text.chars {
-    if escape_for(char) is some(escape) { shown.add(escape) } else { shown.push_char(char) }
+    invariant done + chars_of(_rest) == chars_of(text) and stands_for(chars_of(inside), done)
+
+    if escape_for(char) is some(escape) {
+      proof stands_for_both(chars_of(inside), done, chars_of(escape), [char])
+      inside.add(escape)
+    } else {
+      proof stands_for_both(chars_of(inside), done, [char], [char])
+      inside.push_char(char)
+    }
+
+    spec done += [char]
   }
 
-  shown + "\""
+  shown = "\"{inside}\""
+  proof quoted_text(chars_of(shown), chars_of(inside), chars_of(text))
+  shown
 }
 
 fn escape_for(char: Char) -> Text? {
+  claim stands_for(if result is some(escape) { chars_of(escape) } else { [char] }, [char])
+
   match char {
     '"' | '\\' => "\\{char}"
     '\n' => `\n`
