@@ -14,13 +14,7 @@ internal fn show_text(text: Str) -> Text {
   for char in text.chars {
     invariant done + chars_of(_rest) == chars_of(text) and stands_for(chars_of(inside), done)
 
-    if escape_for(char) is some(escape) {
-      proof stands_for_both(chars_of(inside), done, chars_of(escape), [char])
-      inside.add(escape)
-    } else {
-      proof stands_for_both(chars_of(inside), done, [char], [char])
-      inside.push_char(char)
-    }
+    if escape_for(char) is some(escape) { inside.add(escape) } else { inside.push_char(char) }
 
     spec done += [char]
   }

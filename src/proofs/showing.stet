@@ -56,11 +56,6 @@ spec fn stands_for(shown: [Char], text: [Char]) -> Bool {
   }
 }
 
-proof fn stands_for_both(first: [Char], first_text: [Char], second: [Char], second_text: [Char]) {
-  require stands_for(first, first_text), stands_for(second, second_text)
-  claim stands_for(first + second, first_text + second_text)
-}
-
 proof fn quoted_text(shown: [Char], inside: [Char], text: [Char]) {
   require stands_for(inside, text), shown == ['"'] + inside + ['"']
   claim is_read_as(shown, text)
