@@ -4,7 +4,8 @@
 None.
 
 ## Rules that must always hold
-Rules 1 and 2 are for records that keep their fields' declarations.
+Rules 1 and 2 are for records that keep their fields' declarations. Rule 5 needs a true description,
+and README.md lists the mistakes in one that aren't caught.
 1. The query never loses a record that my filter accepts.
 2. The query and the leftover together give me exactly my filter's records.
 3. The service is only sent operators that I declared, on the fields that I declared them for, and
@@ -13,8 +14,8 @@ Rules 1 and 2 are for records that keep their fields' declarations.
 5. A value is only ever a value: nothing in it can change what the rest of the query means.
 6. Whatever I have to check locally comes with an explanation.
 7. The service is never sent a condition on a field of another type than I declared.
-8. A description with one of the three mistakes that README.md lists is never accepted, and one is only
-   refused for those, or for a reason that's given below.
+8. A description is never accepted with one of the three mistakes under "What's refused" in README.md.
+   It's only refused for those, or for a reason that's given below.
 9. An explanation never shows two different texts alike.
 
 ## Other rules
