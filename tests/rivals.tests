@@ -111,7 +111,15 @@ fn is_refused_by(take service: Service, operators: [Operator]) -> Bool {
   false
 }
 
-test "two operators are refused just when a value would make one send the other's text" {
+test "two operators are refused just when a value would make one send the other's text" (
+  seed: u64,
+) {
+  var rng = random.new(seed)
+  _ = try_pair(edit rng)
+}
+
+// Pairs that were all harmless would pass the test above.
+test "many random pairs are refused, and many aren't" {
   var rng = random.new(3)
   refused_count = List.filled_by(5_000, _ => try_pair(edit rng)).count(is_refused => is_refused)
   expect 500 <= refused_count <= 4_500
