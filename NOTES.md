@@ -1,11 +1,14 @@
 # Notes
 
 ## Open questions about the spec
-None.
+- In a plan, an alternative may fit in full in a query of its own, but only in a looser form beside
+  the other parts. Should it be loosened? I read "by itself" as "in a query of its own", so it isn't:
+  the part stays whole, and the plan names that alternative.
 
 ## Rules that must always hold
-Rules 1 and 2 are for records that keep their fields' declarations. Rule 5 needs a true description,
-and README.md lists the mistakes in one that aren't caught.
+Rules 1, 2 and 10 are for records that keep their fields' declarations. Rule 5 needs a true
+description, and README.md lists the mistakes in one that aren't caught. Rules 3 to 7 hold for each
+search of a plan too.
 1. The query never loses a record that my filter accepts.
 2. The query and the leftover together give me exactly my filter's records.
 3. The service is only sent operators that I declared, on the fields that I declared them for, and
@@ -17,6 +20,9 @@ and README.md lists the mistakes in one that aren't caught.
 8. A description is never accepted with one of the three mistakes under "What's refused" in README.md.
    It's only refused for those, or for a reason that's given below.
 9. An explanation never shows two different texts alike.
+10. Each record that my filter accepts is kept from exactly one search of a plan, and no other record
+    is kept from any.
+11. A plan never has more searches than I allowed.
 
 ## Other rules
 - Each field declares its presence, since that decides which rewrites are right: "not before 2000" is
@@ -61,3 +67,19 @@ and README.md lists the mistakes in one that aren't caught.
   are reserved once that field is declared. If a pattern has its value twice, the extra characters
   have to be the same at both.
 - Contradictions between conditions, such as `year < 1 and year > 2`, aren't looked for, and are sent.
+
+### Plans
+- A limit below 1 is a caller's mistake, and panics.
+- A part is loosened "for lack of an OR, of nesting or of room" if it isn't sent exactly, and the same
+  service with all three would be sent something else for it. So a list that only a loose operator
+  can hold is split into exact searches, and one that's loosened for a missing operator or AND isn't.
+- A value is taken once even if it's in several lists of one OR. An alternative that needs a value
+  that its field can't hold gets no search. If that leaves none, the answer is "don't search".
+- A split may need no more searches, as when a list only repeats one value. It doesn't count as one
+  if it would send just the terms that the single query does.
+- Values of one field share a list in a search only if they're next to each other in the filter.
+- A part that's split later still has its room while an earlier one is split, unless it was cut or
+  dropped for room. The earlier one's searches aren't filled again afterward.
+- A check for doubles leaves out the earlier alternatives that plainly can't hold with the search's
+  own: other values or ranges of a field that holds at most one, or that the field is missing.
+- A search's explanations are for the whole parts first, then its alternatives, and then doubles.
