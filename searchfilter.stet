@@ -9,6 +9,7 @@ import ./src/condition
 import ./src/field
 import ./src/filter
 import ./src/operator
+import ./src/plan
 import ./src/quoting
 import ./src/record
 import ./src/service
@@ -50,5 +51,16 @@ pub type Compromise = compromise.Compromise
 pub type Outcome = compromise.Outcome
 pub type Obstacle = compromise.Obstacle
 
+// Asking for a plan of several searches, and reading it.
+pub type SearchLimit = plan.SearchLimit
+pub type Plan = plan.Plan
+pub type Searches = plan.Searches
+
 // Splits a filter into a query for the service and a leftover to check its results with.
 pub fn translate(wanted: Filter, target: Service) -> Translation { Translation.new(wanted, target) }
+
+// Translates a filter into as many as `max_searches` searches. Run them all, and keep what each
+// one's leftover accepts.
+pub fn plan_searches(wanted: Filter, target: Service, max_searches: SearchLimit) -> Plan {
+  Plan.new(wanted, target, max_searches)
+}

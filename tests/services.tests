@@ -1,6 +1,8 @@
 // Services for the tests to translate for.
 
-import searchfilter { Comparison, Filter, Joiner, Operator, Service, Syntax, translate }
+import searchfilter {
+  Comparison, Filter, Joiner, Operator, Service, Syntax, Translation, translate,
+}
 
 import ./books { added, author, edition, format, in_stock, pages, stars, tag, title, year }
 
@@ -43,8 +45,9 @@ pub fn catalog(syntax: Syntax, comparisons: [Comparison]) -> Service {
 }
 
 // The query and the leftover on one line, such as `year=1 | title exists`.
-pub fn split(filter: Filter, service: Service) -> Text {
-  translation = translate(filter, service)
+pub fn split(filter: Filter, service: Service) -> Text { summary(translate(filter, service)) }
+
+pub fn summary(translation: Translation) -> Text {
   query: Text = match translation.search {
     :send(text) => text
     :fetch_all => "FETCH ALL"
