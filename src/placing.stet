@@ -39,6 +39,13 @@ fn Part.of(take filter: Filter, take lowered: Lowered) -> Part {
   Part { filter, query: lowered.query, is_exact: lowered.is_exact, obstacles: lowered.obstacles }
 }
 
+// The part with as much of its query as the service would take if there were no other.
+internal fn Part.alone(self, service: Service) -> Part {
+  var parts: List<Part> = [self]
+  _ = place_all(service, edit parts)
+  parts[0]
+}
+
 // Returns the whole query, and leaves each part with as much of its own as went in.
 internal fn place_all(service: Service, edit parts: List<Part>) -> Query {
   proved require every part in parts { not part.is_placed and part.query.is_spelled_by(service) }
