@@ -1,15 +1,48 @@
-// Finds the alternatives in a part of a filter.
+// Finds the parts of a filter that are worth splitting, and the alternatives in each.
 
 import ./attribute { Value }
+import ./compromise { Obstacle }
 import ./condition { Condition }
+import ./diagnosis { placing_obstacle }
 import ./filter { Filter }
 import ./placing { Part }
 import ./query { connective_of }
 import ./service { Service }
 
+// A part that one query loosens or drops, and that several might not.
+internal data Choice {
+  position: Size,  // Which of the filter's parts it is.
+  whole: Filter,
+  obstacle: Obstacle,  // The OR, nesting or room that one query lacks for it.
+  alternatives: List<Part>,
+}
+
+// `lowered` has the filter's parts before they went into the single query, and `placed` after.
+internal fn choices_in(service: Service, lowered: [Part], placed: [Part]) -> List<Choice> {
+  unlimited = service.without_limits()
+  sent_count = placed.count(part => not part.query.is_everything())
+  var choices = List<Choice>()
+  for position, part in placed {
+    if part.is_exact { continue }
+    alternatives = alternatives_of(service, part.filter) else continue
+
+    // If the limits make no difference, it's loosened for another reason, such as a loose operator.
+    best = Part(unlimited, part.filter).alone(unlimited).query
+    sent_in_some_shape = if part.is_squeezed { part.query } else { lowered[position].query }
+    if sent_in_some_shape == best { continue }
+
+    is_alone = sent_count == if part.query.is_everything() { 0 } else { 1 }
+    obstacle = placing_obstacle(service, best, is_alone)
+    if obstacle is :no_conjunction { continue }
+    choices.push(Choice { position, whole: part.filter, obstacle, alternatives })
+  }
+
+  choices
+}
+
 // The alternatives that are worth a search, in the filter's order, or none if the filter isn't a
 // choice. Each has as much of its query as the service would take by itself.
-internal fn alternatives_of(service: Service, filter: Filter) -> List<Part>? {
+fn alternatives_of(service: Service, filter: Filter) -> List<Part>? {
   all_sides = sides(service, filter, is_negated: false)
   if all_sides.size < 2 { return none }
 

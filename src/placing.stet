@@ -18,6 +18,7 @@ internal type Part {
   internal readonly query: Query,
   internal readonly is_exact: Bool,
   internal readonly is_placed: Bool = false,
+  internal readonly is_squeezed: Bool = false,  // Its first query couldn't go in, in any shape.
   obstacles: List<Obstacle>,
 }
   claim @query.covers(@filter, is_negated: false, is_exact: @is_exact)
@@ -42,13 +43,15 @@ fn Part.of(take filter: Filter, take lowered: Lowered) -> Part {
 // The part with as much of its query as the service would take if there were no other.
 internal fn Part.alone(self, service: Service) -> Part {
   var parts: List<Part> = [self]
-  _ = place_all(service, edit parts)
+  _ = place_all(service, Draft.new(), edit parts)
   parts[0]
 }
 
-// Returns the whole query, and leaves each part with as much of its own as went in.
-internal fn place_all(service: Service, edit parts: List<Part>) -> Query {
-  proved require every part in parts { not part.is_placed and part.query.is_spelled_by(service) }
+// Adds the parts that aren't in the draft yet. Returns the whole query, and leaves each part with
+// as much of its own as went in.
+internal fn place_all(service: Service, take draft: Draft, edit parts: List<Part>) -> Query {
+  proved require draft.is_valid(service) and holds_placed(draft, parts)
+  proved require every part in parts { part.is_placed or part.query.is_spelled_by(service) }
   claim result.is_spelled_by(service)
   claim result.is_everything() or is_sendable(service, result)
   claim parts.size == (old parts).size
@@ -57,7 +60,6 @@ internal fn place_all(service: Service, edit parts: List<Part>) -> Query {
     result.finds(candidate) == every part in parts { part.query.finds(candidate) }
   }
 
-  var draft = Draft.new()
   place_round(service, edit draft, edit parts, :as_written)
   place_round(service, edit draft, edit parts, :reshaped)
   place_round(service, edit draft, edit parts, :loosened)
@@ -118,6 +120,7 @@ fn Part.place(edit self, service: Service, edit draft: Draft, round: Round) {
 
       @obstacles.extend(loose_operators(@query))
       @is_exact = is_whole and lowered.is_exact
+      @is_squeezed = true
       @is_placed = true
     }
   }
@@ -200,7 +203,7 @@ internal fn Part.compromise(self) -> Compromise? {
 }
 
 // The draft is the AND of the parts that have been placed.
-spec fn holds_placed(draft: Draft, parts: [Part]) -> Bool {
+internal spec fn holds_placed(draft: Draft, parts: [Part]) -> Bool {
   every candidate: Candidate {
     draft.finds(candidate)
       == every part in parts { not part.is_placed or part.query.finds(candidate) }

@@ -7,7 +7,7 @@ import ./limits { has_clear_groups }
 import ./mistakes { check_column }
 import ./operator { Operator, comparison_of, fill }
 import ./spelling { is_date, is_decimal, is_filled_in, is_plain_form, is_use_of, is_written_as }
-import ./syntax { Connective, Syntax }
+import ./syntax { Connective, Joiner, Syntax }
 import ./vocabulary { Vocabulary }
 
 pub type Service {
@@ -149,6 +149,18 @@ fn check_has(pattern: Str, placeholders: [Text]) fails DescriptionError {
   for placeholder in placeholders {
     if not pattern.contains(placeholder) { fail :missing_placeholder(pattern, placeholder) }
   }
+}
+
+// The same service, if it had an OR, any nesting and any length. Its queries are never written.
+internal fn Service.without_limits(self) -> Service {
+  syntax = Syntax {
+    ..@syntax,
+    max_length: Size.largest(),
+    disjunction: @syntax.disjunction else Joiner { separator: "" },
+    nesting: :unlimited,
+  }
+
+  Service { ..self, syntax }
 }
 
 internal fn Service.declared_kind(self, field_name: Str) -> Kind? { @columns.get(field_name)?.kind }

@@ -1,6 +1,7 @@
 // Splits a filter into a query and a leftover. The package's guarantees are the claims here.
 
 import ./compromise { Compromise }
+import ./draft { Draft }
 import ./filter { Filter }
 import ./limits { is_nested_as_declared, lengths_are_standard, nesting_is_kept, standard_length }
 import ./placing { Part, place_all }
@@ -57,26 +58,35 @@ pub fn Translation.new(filter: Filter, service: Service) -> Translation {
   }
 
   var parts = filter.parts(is_negated: false).map(part => Part(service, part))
-  if parts.first_where(part => part.query.is_nothing()) is some(part) {
-    nothing = Compromise {
-      part: part.filter,
-      outcome: :rewritten(:any([])),
-      obstacles: [:matches_nothing],
-    }
+  Translation.of_parts(service, Draft.new(), edit parts)
+}
 
-    return Translation {
-      search: :skip,
-      leftover: :all([]),
-      compromises: [nothing],
-      query: part.query,
-    }
+// Translates the AND of the parts, and places those that aren't in the draft yet.
+internal fn Translation.of_parts(
+  service: Service,
+  take draft: Draft,
+  edit parts: List<Part>,
+) -> Translation {
+  if parts.first_where(part => part.query.is_nothing()) is some(part) {
+    return Translation.of_nothing(part.filter)
   }
 
-  query = place_all(service, edit parts)
+  query = place_all(service, draft, edit parts)
   compromises = parts.filter_map(part => part.compromise())
   left = compromises.filter(each => each.needs_local_check()).map(each => each.part)
   proof nothing_is_unchecked(parts, left)
   Translation { search: search_for(service, query), leftover: :all(left), compromises, query }
+}
+
+// The answer for a filter with a part that no record can pass.
+internal fn Translation.of_nothing(part: Filter) -> Translation {
+  nothing = Compromise { part, outcome: :rewritten(:any([])), obstacles: [:matches_nothing] }
+  Translation {
+    search: :skip,
+    leftover: :all([]),
+    compromises: [nothing],
+    query: :group(:disjunction, []),
+  }
 }
 
 fn search_for(service: Service, query: Query) -> Search {
