@@ -13,6 +13,7 @@ import ./src/plan
 import ./src/quoting
 import ./src/record
 import ./src/service
+import ./src/split
 import ./src/syntax
 import ./src/translation
 
@@ -55,6 +56,8 @@ pub type Obstacle = compromise.Obstacle
 pub type SearchLimit = plan.SearchLimit
 pub type Plan = plan.Plan
 pub type Searches = plan.Searches
+pub type Split = split.Split
+pub type SplitRefusal = split.SplitRefusal
 
 // Splits a filter into a query for the service and a leftover to check its results with.
 pub fn translate(wanted: Filter, target: Service) -> Translation { Translation.new(wanted, target) }

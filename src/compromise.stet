@@ -25,6 +25,7 @@ pub type Obstacle =
   | too_deep
   | too_long
   | matches_nothing
+  | keeps_out_doubles  // The part isn't one of the filter's, but a check that a plan has added.
 
 // Whether the part is in the leftover.
 pub fn Compromise.needs_local_check(self) -> Bool { @outcome is not :rewritten(_) }
@@ -59,6 +60,7 @@ Obstacle is Shown {
       :too_deep => "the service can't nest groups that way"
       :too_long => "the query would be too long"
       :matches_nothing => "no record can pass it"
+      :keeps_out_doubles => "this keeps out doubles, which an earlier search finds too"
     }
   }
 }

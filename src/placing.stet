@@ -32,6 +32,17 @@ internal fn Part.new(service: Service, take filter: Filter) -> Part {
   Part.of(filter, lower(service, Draft.new().space(service), filter, is_negated: false))
 }
 
+// A part that asks for nothing.
+internal fn Part.blank() -> Part {
+  Part {
+    filter: :all([]),
+    query: Query.everything(),
+    is_exact: true,
+    is_placed: true,
+    obstacles: [],
+  }
+}
+
 fn Part.of(take filter: Filter, take lowered: Lowered) -> Part {
   proved require lowered.query.covers(filter, is_negated: false, is_exact: lowered.is_exact)
   proved require lowered.is_exact or lowered.obstacles.size > 0
@@ -45,6 +56,14 @@ internal fn Part.alone(self, service: Service) -> Part {
   var parts: List<Part> = [self]
   _ = place_all(service, Draft.new(), edit parts)
   parts[0]
+}
+
+// Adds as much of the part to this draft as it has room for, wherever the part was placed before.
+internal fn Part.beside(self, service: Service, edit draft: Draft) -> Part {
+  var part = Part { ..self, is_placed: false }
+  part.place(service, edit draft, :reshaped)
+  if not part.is_placed { part.place(service, edit draft, :loosened) }
+  part
 }
 
 // Adds the parts that aren't in the draft yet. Returns the whole query, and leaves each part with
@@ -97,9 +116,7 @@ fn Part.place(edit self, service: Service, edit draft: Draft, round: Round) {
     // A part that was cut down to the length limit would leave no room for the others, so it waits.
     :as_written => @is_placed = not @obstacles.has(:too_long) and draft.append(service, @query)
     :reshaped => {
-      // An OR that can't be inside an AND may still be the whole query.
-      @is_placed =
-        draft.append(service, @query) or (draft.is_empty() and draft.replace(service, @query))
+      @is_placed = add_as_it_is(service, edit draft, @query)
       if @is_placed { return }
 
       @obstacles.push(placing_obstacle(service, @query, is_alone: draft.is_empty()))
@@ -124,6 +141,27 @@ fn Part.place(edit self, service: Service, edit draft: Draft, round: Round) {
       @is_placed = true
     }
   }
+}
+
+// Adds all of the queries, each in some shape, or else returns false. As in the rounds, those that
+// need no other shape go first.
+internal fn add_whole(service: Service, edit draft: Draft, queries: [Query]) -> Bool {
+  var waiting = List<Query>()
+  for query in queries {
+    if not draft.append(service, query) { waiting.push(query) }
+  }
+
+  for query in waiting {
+    if add_as_it_is(service, edit draft, query) { continue }
+    if add_reshaped(service, edit draft, query) is none { return false }
+  }
+
+  true
+}
+
+fn add_as_it_is(service: Service, edit draft: Draft, query: Query) -> Bool {
+  // An OR that can't be inside an AND may still be the whole query.
+  draft.append(service, query) or (draft.is_empty() and draft.replace(service, query))
 }
 
 // Adds the query in any shape that the service would take, and returns that shape.

@@ -17,8 +17,10 @@ pub type Search =
 
 pub type Translation {
   pub readonly search: Search,
-  pub readonly leftover: Filter,               // Keep only the results that this accepts.
-  pub readonly compromises: List<Compromise>,  // These are in the order of the filter's parts.
+  pub readonly leftover: Filter,  // Keep only the results that this accepts.
+  // These are in the order of the filter's parts. In a plan, those that are split come last, and
+  // then the checks for doubles.
+  pub readonly compromises: List<Compromise>,
   query: Query,
 }
 
@@ -87,6 +89,14 @@ internal fn Translation.of_nothing(part: Filter) -> Translation {
     compromises: [nothing],
     query: :group(:disjunction, []),
   }
+}
+
+// Has the leftover reject these records too, since another search keeps them.
+internal fn Translation.keep_out(edit self, take doubles: Filter) {
+  check = doubles.negated()
+  @compromises.push(Compromise { part: check, outcome: :dropped, obstacles: [:keeps_out_doubles] })
+  :all(checked) = @leftover else panic("a leftover is an AND")
+  @leftover = :all(checked + [check])
 }
 
 fn search_for(service: Service, query: Query) -> Search {

@@ -43,3 +43,8 @@ pub fn either(take first: Filter, take second: Filter) -> Filter { Filter.any_of
 pub fn searches(filter: Filter, service: Service, limit: Int = 10) -> List<Text> {
   plan_searches(filter, service, limit).searches().map(search => summary(search))
 }
+
+// What the plan says of its splits.
+pub fn reasons(filter: Filter, service: Service, limit: Int = 10) -> List<Text> {
+  plan_searches(filter, service, limit).splits.map(split => "{split}")
+}

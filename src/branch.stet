@@ -1,0 +1,48 @@
+// One search of a plan as it's put together, and how a choice splits it into several.
+
+import ./choice { Choice }
+import ./draft { Draft }
+import ./filter { Filter }
+import ./merging { with_lists }
+import ./placing { Part, add_whole }
+import ./service { Service }
+import ./split { SplitRefusal }
+
+// The draft has the parts that every search sends, and a pick from each choice that's been split.
+internal data Branch { draft: Draft, picks: List<Frozen<Pick>> }
+
+// A search's share of a choice. `part` is the OR of the alternatives from `start` up to `end`.
+internal data Pick { choice: Frozen<Choice>, start: Size, end: Size, part: Part }
+
+// Shares all of the choice's alternatives out among copies of this search.
+internal fn Branch.split(self, service: Service, choice: Frozen<Choice>) -> List<Branch>
+    fails SplitRefusal {
+  var branches = List<Branch>()
+  for at, alternative in choice.alternatives {
+    var draft = @draft
+    part = alternative.beside(service, edit draft)
+
+    // What the service could take in full isn't loosened to make it fit.
+    if part.query.is_everything() or (alternative.is_exact and not part.is_exact) {
+      fail :crowded_out(alternative.filter)
+    }
+
+    pick = Pick { choice, start: at, end: at + 1, part }
+    branches.push(Branch { draft, picks: @picks + [Frozen.of(pick)] })
+  }
+
+  branches
+}
+
+// The same picks in another draft, or none if they can't go there.
+internal fn Branch.moved_to(self, service: Service, take draft: Draft) -> Branch? {
+  if not add_whole(service, edit draft, @picks.map(pick => pick.part.query)) { return none }
+  Branch { draft, picks: @picks }
+}
+
+// Accepts the records that an earlier search keeps in this one's place, or is none if there can't
+// be any.
+internal fn Pick.doubles(self) -> Filter? {
+  if @start == 0 { return none }
+  with_lists(:any(@choice.alternatives[..@start].map(alternative => alternative.filter)))
+}
