@@ -3,6 +3,7 @@
 import ./choice { Choice }
 import ./draft { Draft }
 import ./filter { Filter }
+import ./grouping { add_group }
 import ./merging { with_lists }
 import ./placing { Part, add_whole }
 import ./service { Service }
@@ -17,18 +18,15 @@ internal data Pick { choice: Frozen<Choice>, start: Size, end: Size, part: Part 
 // Shares all of the choice's alternatives out among copies of this search.
 internal fn Branch.split(self, service: Service, choice: Frozen<Choice>) -> List<Branch>
     fails SplitRefusal {
-  var branches = List<Branch>()
-  for at, alternative in choice.alternatives {
+  var branches = List<Branch>(), start = 0
+  while start < choice.alternatives.size {
     var draft = @draft
-    part = alternative.beside(service, edit draft)
+    (count, part) = add_group(service, edit draft, choice.alternatives[start..])
+      else fail :crowded_out(choice.alternatives[start].filter)
 
-    // What the service could take in full isn't loosened to make it fit.
-    if part.query.is_everything() or (alternative.is_exact and not part.is_exact) {
-      fail :crowded_out(alternative.filter)
-    }
-
-    pick = Pick { choice, start: at, end: at + 1, part }
+    pick = Pick { choice, start, end: start + count, part }
     branches.push(Branch { draft, picks: @picks + [Frozen.of(pick)] })
+    start += count
   }
 
   branches

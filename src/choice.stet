@@ -4,9 +4,12 @@ import ./attribute { Value }
 import ./compromise { Obstacle }
 import ./condition { Condition }
 import ./diagnosis { placing_obstacle }
+import ./draft { Draft }
 import ./filter { Filter }
+import ./forms { term_texts }
+import ./grouping { together }
 import ./placing { Part }
-import ./query { connective_of }
+import ./query { Query, connective_of }
 import ./service { Service }
 
 // A part that one query loosens or drops, and that several might not.
@@ -29,7 +32,7 @@ internal fn choices_in(service: Service, lowered: [Part], placed: [Part]) -> Lis
     // If the limits make no difference, it's loosened for another reason, such as a loose operator.
     best = Part(unlimited, part.filter).alone(unlimited).query
     sent_in_some_shape = if part.is_squeezed { part.query } else { lowered[position].query }
-    if sent_in_some_shape == best { continue }
+    if sent_in_some_shape == best or has_all(service, part.query, alternatives) { continue }
 
     is_alone = sent_count == if part.query.is_everything() { 0 } else { 1 }
     obstacle = placing_obstacle(service, best, is_alone)
@@ -38,6 +41,15 @@ internal fn choices_in(service: Service, lowered: [Part], placed: [Part]) -> Lis
   }
 
   choices
+}
+
+// Whether the query is just what one search would send for all of the alternatives. Then what it
+// lacks is inside one of them, where a split doesn't help.
+fn has_all(service: Service, query: Query, alternatives: [Part]) -> Bool {
+  if query.is_everything() { return false }
+  sent = query.members(:disjunction)
+  wanted = together(service, Draft.new().space(service), alternatives).query.members(:disjunction)
+  Set.of(sent.map(term_texts)) == Set.of(wanted.map(term_texts))
 }
 
 // The alternatives that are worth a search, in the filter's order, or none if the filter isn't a

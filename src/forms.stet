@@ -183,15 +183,19 @@ fn distinct(queries: [Query]) -> List<Query> {
 
   var kept = List<Query>(), places = Map<Text, List<Int>>()
   for query in queries {
-    var texts = ""
-    add_term_texts(edit texts, query)
-    edit alike = places.get_or_insert(texts, [])
+    edit alike = places.get_or_insert(term_texts(query), [])
     if alike.any(place => kept[place] == query) { continue }
     alike.push(kept.size)
     kept.push(query)
   }
 
   kept
+}
+
+internal fn term_texts(query: Query) -> Text {
+  var texts = ""
+  add_term_texts(edit texts, query)
+  texts
 }
 
 fn add_term_texts(edit texts: Text, query: Query) {

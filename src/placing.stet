@@ -9,6 +9,7 @@ import ./forms { factored, implied_clauses, two_levels }
 import ./lowering { Lowered, lower }
 import ./merging { with_lists }
 import ./query { Candidate, Query }
+import ./rewriting { Space }
 import ./service { Service }
 import ./writing { is_sendable }
 
@@ -29,7 +30,23 @@ type Round = as_written | reshaped | loosened
 internal fn Part.new(service: Service, take filter: Filter) -> Part {
   claim result.filter == old filter and not result.is_placed and result.query.is_spelled_by(service)
 
-  Part.of(filter, lower(service, Draft.new().space(service), filter, is_negated: false))
+  Part.within(service, Draft.new().space(service), filter)
+}
+
+internal fn Part.within(service: Service, space: Space, take filter: Filter) -> Part {
+  claim result.filter == old filter and not result.is_placed and result.query.is_spelled_by(service)
+
+  Part.of(filter, lower(service, space, filter, is_negated: false))
+}
+
+// The OR of the parts, with the query that each has now.
+internal fn Part.any_of(parts: [Part]) -> Part {
+  Part {
+    filter: :any(parts.map(part => part.filter)),
+    query: Query.join(:disjunction, parts.map(part => part.query)),
+    is_exact: parts.all(part => part.is_exact),
+    obstacles: parts.flat_map(part => part.obstacles),
+  }
 }
 
 // A part that asks for nothing.
@@ -60,10 +77,20 @@ internal fn Part.alone(self, service: Service) -> Part {
 
 // Adds as much of the part to this draft as it has room for, wherever the part was placed before.
 internal fn Part.beside(self, service: Service, edit draft: Draft) -> Part {
+  if @whole_beside(service, edit draft) is some(part) { return part }
+
   var part = Part { ..self, is_placed: false }
-  part.place(service, edit draft, :reshaped)
-  if not part.is_placed { part.place(service, edit draft, :loosened) }
+  part.place(service, edit draft, :loosened)
   part
+}
+
+// Adds all of the part's query to this draft, in any shape, or else returns none.
+internal fn Part.whole_beside(self, service: Service, edit draft: Draft) -> Part? {
+  if add_as_it_is(service, edit draft, @query) { return Part { ..self, is_placed: true } }
+
+  obstacle = placing_obstacle(service, @query, is_alone: draft.is_empty())
+  query = try add_reshaped(service, edit draft, @query, may_guess: false)
+  Part { ..self, query, is_placed: true, obstacles: @obstacles + [obstacle] }
 }
 
 // Adds the parts that aren't in the draft yet. Returns the whole query, and leaves each part with
@@ -153,7 +180,7 @@ internal fn add_whole(service: Service, edit draft: Draft, queries: [Query]) -> 
 
   for query in waiting {
     if add_as_it_is(service, edit draft, query) { continue }
-    if add_reshaped(service, edit draft, query) is none { return false }
+    if add_reshaped(service, edit draft, query, may_guess: false) is none { return false }
   }
 
   true
@@ -164,8 +191,14 @@ fn add_as_it_is(service: Service, edit draft: Draft, query: Query) -> Bool {
   draft.append(service, query) or (draft.is_empty() and draft.replace(service, query))
 }
 
-// Adds the query in any shape that the service would take, and returns that shape.
-fn add_reshaped(service: Service, edit draft: Draft, query: Query) -> Query? {
+// Adds the query in any shape that the service would take, and returns that shape. A guess saves
+// time where there are many parts, but may leave a little room unused.
+fn add_reshaped(
+  service: Service,
+  edit draft: Draft,
+  query: Query,
+  may_guess: Bool = true,
+) -> Query? {
   proved require draft.is_valid(service) and query.is_spelled_by(service)
   claim draft.is_valid(service)
   claim if result is some(shape) { shape.is_same_as(query) }
@@ -184,7 +217,7 @@ fn add_reshaped(service: Service, edit draft: Draft, query: Query) -> Query? {
 
   // An OR on top has to take in all that's in the draft.
   flat = try two_levels(compact, :disjunction, max_expansion)
-  if not draft.may_multiply(service, flat) { return none }
+  if may_guess and not draft.may_multiply(service, flat) { return none }
   whole = try two_levels(:group(:conjunction, [draft.query(), flat]), :disjunction, max_expansion)
   if draft.replace(service, whole) { flat } else { none }
 }

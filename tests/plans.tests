@@ -2,8 +2,8 @@ import searchfilter { Filter, Operator, Record, Service, Syntax, plan_searches, 
 
 import ./services { summary }
 import ./tracker {
-  author, both, either, equals, flat, id, label, nested, only_and, reasons, searches, status, title,
-  tracker,
+  author, both, either, equals, flat, id, label, nested, only_and, reasons, searches, status, texts,
+  title, tracker,
 }
 
 fn open_by_two() -> Filter {
@@ -30,10 +30,6 @@ test "a plan may be to fetch everything, or not to search" {
   filter = either(author.equals("ann"), title.contains("x"))
   expect_single(filter, tracker(only_and), "FETCH ALL | {filter}")
   expect_single(id.one_of([]), tracker(only_and), "SKIP")
-}
-
-fn texts(filter: Filter, service: Service, limit: Int = 10) -> List<Text> {
-  searches(filter, service, limit).map(line => "{line.cut_text(" | ").0}")
 }
 
 // Whether each search's leftover accepts the record.

@@ -44,6 +44,11 @@ pub fn searches(filter: Filter, service: Service, limit: Int = 10) -> List<Text>
   plan_searches(filter, service, limit).searches().map(search => summary(search))
 }
 
+// Just the queries.
+pub fn texts(filter: Filter, service: Service, limit: Int = 10) -> List<Text> {
+  searches(filter, service, limit).map(line => "{line.cut_text(" | ").0}")
+}
+
 // What the plan says of its splits.
 pub fn reasons(filter: Filter, service: Service, limit: Int = 10) -> List<Text> {
   plan_searches(filter, service, limit).splits.map(split => "{split}")

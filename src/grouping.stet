@@ -1,0 +1,84 @@
+// Puts several alternatives into one search, as lists and an OR, without loosening any of them.
+
+import ./draft { Draft }
+import ./loosening { largest }
+import ./merging { with_lists }
+import ./placing { Part }
+import ./rewriting { Goal, Space, rewrite }
+import ./service { Service }
+
+// Adds as many of the alternatives as the draft can hold, starting from the first. Returns how many
+// that is and their OR, or none if even the first can't be sent there.
+internal fn add_group(service: Service, edit draft: Draft, alternatives: [Part]) -> (Size, Part)? {
+  require not alternatives.is_empty()
+
+  count = largest_group(service, draft, alternatives)
+  if count > 1 {
+    group = together(service, draft.space(service), alternatives[..count])
+    return (count, try group.whole_beside(service, edit draft))
+  }
+
+  // What the service could take in full isn't loosened to make it fit.
+  first = alternatives[0].beside(service, edit draft)
+  if first.query.is_everything() or (alternatives[0].is_exact and not first.is_exact) {
+    return none
+  }
+
+  (1, first)
+}
+
+// The count is doubled first, so the work depends on the group's size and not on how many are left.
+fn largest_group(service: Service, draft: Draft, alternatives: [Part]) -> Size {
+  var held = 1
+  while held * 2 <= alternatives.size and holds(service, draft, alternatives[..held * 2]) {
+    held *= 2
+  }
+
+  most_extra = min(held - 1, alternatives.size - held)
+  held + largest(most_extra, extra => holds(service, draft, alternatives[..held + extra]))
+}
+
+fn holds(service: Service, draft: Draft, alternatives: [Part]) -> Bool {
+  var trial = copy draft
+  together(service, draft.space(service), alternatives).whole_beside(service, edit trial)
+    is not none
+}
+
+// The OR of the alternatives, with each run of one field's values as a list where that can be sent.
+internal fn together(service: Service, space: Space, alternatives: [Part]) -> Part {
+  var members = List<Part>(), start = 0
+  while start < alternatives.size {
+    var end = start + 1
+    while end < alternatives.size and can_share_list(alternatives[start], alternatives[end]) {
+      end += 1
+    }
+
+    run = alternatives[start..end]
+    if as_list(service, space, run) is some(list) {
+      members.push(list)
+    } else {
+      members.extend(run)
+    }
+
+    start = end
+  }
+
+  if members is [only] { only } else { Part.any_of(members) }
+}
+
+fn can_share_list(first: Part, second: Part) -> Bool {
+  first.is_exact == second.is_exact
+    and first.filter is :condition(one)
+    and second.filter is :condition(other)
+    and one.test is :equals(_)
+    and other.test is :equals(_)
+    and one.field.name == other.field.name
+}
+
+// A loose list is only used for values that would have to be checked anyway.
+fn as_list(service: Service, space: Space, run: [Part]) -> Part? {
+  :condition(list) = with_lists(:any(run.map(each => each.filter))) else return none
+  goal = Goal { service, space, may_be_loose: not run[0].is_exact }
+  if rewrite(goal, list, is_negated: false) is none { return none }
+  Part.within(service, space, :condition(list))
+}
