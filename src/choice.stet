@@ -23,7 +23,7 @@ internal data Choice {
 // `lowered` has the filter's parts before they went into the single query, and `placed` after.
 internal fn choices_in(service: Service, lowered: [Part], placed: [Part]) -> List<Choice> {
   unlimited = service.without_limits()
-  sent_count = placed.count(part => not part.query.is_everything())
+  sent_count = placed.count(part => part.is_sent())
   var choices = List<Choice>()
   for position, part in placed {
     if part.is_exact { continue }
@@ -34,8 +34,7 @@ internal fn choices_in(service: Service, lowered: [Part], placed: [Part]) -> Lis
     sent_in_some_shape = if part.is_squeezed { part.query } else { lowered[position].query }
     if sent_in_some_shape == best or has_all(service, part.query, alternatives) { continue }
 
-    is_alone = sent_count == if part.query.is_everything() { 0 } else { 1 }
-    obstacle = placing_obstacle(service, best, is_alone)
+    obstacle = placing_obstacle(service, best, part.is_alone(sent_count))
     if obstacle is :no_conjunction { continue }
     choices.push(Choice { position, whole: part.filter, obstacle, alternatives })
   }
@@ -43,13 +42,14 @@ internal fn choices_in(service: Service, lowered: [Part], placed: [Part]) -> Lis
   choices
 }
 
-// Whether the query is just what one search would send for all of the alternatives. Then what it
-// lacks is inside one of them, where a split doesn't help.
+// Whether one search for all of the alternatives would send just this query, and need a check too.
+// Then what's lacking is inside one of them, where a split doesn't help.
 fn has_all(service: Service, query: Query, alternatives: [Part]) -> Bool {
   if query.is_everything() { return false }
   sent = query.members(:disjunction)
-  wanted = together(service, Draft.new().space(service), alternatives).query.members(:disjunction)
-  Set.of(sent.map(term_texts)) == Set.of(wanted.map(term_texts))
+  group = together(service, Draft.new().space(service), alternatives)
+  wanted = group.query.members(:disjunction)
+  not group.is_exact and Set.of(sent.map(term_texts)) == Set.of(wanted.map(term_texts))
 }
 
 // The alternatives that are worth a search, in the filter's order, or none if the filter isn't a

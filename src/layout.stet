@@ -10,7 +10,8 @@ import ./service { Service }
 import ./split { SplitRefusal }
 import ./translation { Translation }
 
-// A part that's been split is blank in `parts`, so that the others keep their positions.
+// Every search sends the parts that are placed, and the rest get the room that's left at the end. A
+// part that's been split is blank, so that the others keep their positions.
 internal type Layout { service: Service, parts: List<Part>, branches: List<Branch> }
 
 // Returns none if the parts that were placed can't be put together again.
@@ -30,7 +31,7 @@ internal fn Layout.split(edit self, choice: Frozen<Choice>, max_searches: Int) f
   // The alternatives replace whatever was sent for the whole part, and get its room.
   first = choice.alternatives[0].filter
   var others: Draft? = none
-  if not @parts[choice.position].query.is_everything() {
+  if @parts[choice.position].is_sent() {
     others = draft_of(@service, @parts, except: choice.position) else fail :crowded_out(first)
   }
 

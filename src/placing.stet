@@ -68,6 +68,13 @@ fn Part.of(take filter: Filter, take lowered: Lowered) -> Part {
   Part { filter, query: lowered.query, is_exact: lowered.is_exact, obstacles: lowered.obstacles }
 }
 
+internal fn Part.is_sent(self) -> Bool { @is_placed and not @query.is_everything() }
+
+// Whether nothing is sent for any other part, given how many parts something is sent for.
+internal fn Part.is_alone(self, sent_count: Int) -> Bool {
+  sent_count == if @is_sent() { 1 } else { 0 }
+}
+
 // The part with as much of its query as the service would take if there were no other.
 internal fn Part.alone(self, service: Service) -> Part {
   var parts: List<Part> = [self]

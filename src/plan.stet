@@ -5,6 +5,7 @@ import ./draft { Draft }
 import ./filter { Filter }
 import ./layout { Layout }
 import ./placing { Part }
+import ./room { uncut_parts }
 import ./service { Service }
 import ./split { Split, SplitRefusal }
 import ./translation { Translation }
@@ -24,14 +25,14 @@ pub fn Plan.new(filter: Filter, service: Service, max_searches: SearchLimit) -> 
   lowered = filter.parts(is_negated: false).map(part => Part(service, part))
   var placed = copy lowered
   single = Translation.of_parts(service, Draft.new(), edit placed)
-  if single.search is :skip { return Plan { splits: [], content: :single(single) } }
-
-  choices = choices_in(service, lowered, placed)
+  choices = if single.search is :skip { [] } else { choices_in(service, lowered, placed) }
+  if choices.is_empty() { return Plan.unsplit(single) }
   if choices.first_where(choice => choice.alternatives.is_empty()) is some(choice) {
-    return Plan { splits: [], content: :single(Translation.of_nothing(choice.whole)) }
+    return Plan.unsplit(Translation.of_nothing(choice.whole))
   }
 
-  var layout = Layout.new(service, placed) else return Plan { splits: [], content: :single(single) }
+  var layout =
+    Layout.new(service, uncut_parts(service, lowered, placed)) else return Plan.unsplit(single)
   var splits = List<Split>()
   for choice in take choices {
     var split = Split { part: choice.whole, obstacle: choice.obstacle, refusal: none }
@@ -42,6 +43,8 @@ pub fn Plan.new(filter: Filter, service: Service, max_searches: SearchLimit) -> 
   is_split = splits.any(split => split.refusal is none)
   Plan { splits, content: if is_split { :several(layout) } else { :single(single) } }
 }
+
+fn Plan.unsplit(take only: Translation) -> Plan { Plan { splits: [], content: :single(only) } }
 
 // How many searches there are. "Fetch everything" and "don't search" each count as one.
 pub fn Plan.size(self) -> Size {
