@@ -3,7 +3,7 @@
 import ./choice { Choice }
 import ./draft { Draft }
 import ./filter { Filter }
-import ./grouping { add_group }
+import ./grouping { add_group, fitted }
 import ./merging { with_lists }
 import ./placing { Part, add_whole }
 import ./service { Service }
@@ -18,11 +18,16 @@ internal data Pick { choice: Frozen<Choice>, start: Size, end: Size, part: Part 
 // Shares all of the choice's alternatives out among copies of this search.
 internal fn Branch.split(self, service: Service, choice: Frozen<Choice>) -> List<Branch>
     fails SplitRefusal {
+  var alternatives = List<Part>()
+  for each in choice.alternatives {
+    alternatives.push(fitted(service, @draft, each) else fail :crowded_out(each.filter))
+  }
+
   var branches = List<Branch>(), start = 0
-  while start < choice.alternatives.size {
+  while start < alternatives.size {
     var draft = @draft
-    (count, part) = add_group(service, edit draft, choice.alternatives[start..])
-      else fail :crowded_out(choice.alternatives[start].filter)
+    (count, part) = add_group(service, edit draft, alternatives[start..])
+      else fail :crowded_out(alternatives[start].filter)
 
     pick = Pick { choice, start, end: start + count, part }
     branches.push(Branch { draft, picks: @picks + [Frozen.of(pick)] })

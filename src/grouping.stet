@@ -7,24 +7,24 @@ import ./placing { Part }
 import ./rewriting { Goal, Space, rewrite }
 import ./service { Service }
 
+// The alternative as it would be sent if it had the draft's room to itself, or none if it can't be.
+// What the service could take in full isn't loosened to make it fit.
+internal fn fitted(service: Service, draft: Draft, alternative: Part) -> Part? {
+  var trial = copy draft
+  if alternative.whole_beside(service, edit trial) is not none { return alternative }
+
+  part = alternative.squeezed_into(service, edit trial)
+  if part.is_sent() and (part.is_exact or not alternative.is_exact) { part } else { none }
+}
+
 // Adds as many of the alternatives as the draft can hold, starting from the first. Returns how many
-// that is and their OR, or none if even the first can't be sent there.
+// that is and their OR, or none if it can't hold one.
 internal fn add_group(service: Service, edit draft: Draft, alternatives: [Part]) -> (Size, Part)? {
   require not alternatives.is_empty()
 
   count = largest_group(service, draft, alternatives)
-  if count > 1 {
-    group = together(service, draft.space(service), alternatives[..count])
-    return (count, try group.whole_beside(service, edit draft))
-  }
-
-  // What the service could take in full isn't loosened to make it fit.
-  first = alternatives[0].beside(service, edit draft)
-  if first.query.is_everything() or (alternatives[0].is_exact and not first.is_exact) {
-    return none
-  }
-
-  (1, first)
+  group = together(service, draft.space(service), alternatives[..count])
+  (count, try group.whole_beside(service, edit draft))
 }
 
 // The count is doubled first, so the work depends on the group's size and not on how many are left.

@@ -83,9 +83,7 @@ internal fn Part.alone(self, service: Service) -> Part {
 }
 
 // Adds as much of the part to this draft as it has room for, wherever the part was placed before.
-internal fn Part.beside(self, service: Service, edit draft: Draft) -> Part {
-  if @whole_beside(service, edit draft) is some(part) { return part }
-
+internal fn Part.squeezed_into(self, service: Service, edit draft: Draft) -> Part {
   var part = Part { ..self, is_placed: false }
   part.place(service, edit draft, :loosened)
   part

@@ -1,6 +1,6 @@
 // How many alternatives each search of a plan takes.
 
-import searchfilter { Filter, Syntax }
+import searchfilter { Filter, Operator, Syntax }
 
 import ./books { date }
 import ./tracker {
@@ -71,4 +71,12 @@ test "it isn't a split if one search would send just what the single query does"
 
   loose = tracker(only_and, for_id: [equals.loose(), list.loose()])
   expect reasons(either(id.equals(1), id.equals(2)), loose) == []
+}
+
+test "alternatives that are cut to the same text share a search" {
+  names = author.one_of(["bartholomew the second", "bartholomew the third", "ann"])
+  operators = [equals, Operator(:starts_with, "$field^$value")]
+  service = tracker(Syntax { ..only_and, max_length: 25 }, for_author: operators)
+  expect texts(both(id.equals(5), names), service)
+    == [`id:5 AND author^"barthol"`, `id:5 AND author:"ann"`]
 }
