@@ -39,6 +39,12 @@ internal fn Part.within(service: Service, space: Space, take filter: Filter) -> 
   Part.of(filter, lower(service, space, filter, is_negated: false))
 }
 
+// A part for a piece of a rewrite, which may have no plain filter that would be sent the same way.
+internal fn Part.of_query(take query: Query) -> Part {
+  obstacles = loose_operators(query)
+  Part { filter: query.to_filter(), query, is_exact: obstacles.is_empty(), obstacles }
+}
+
 // The OR of the parts, with the query that each has now.
 internal fn Part.any_of(parts: [Part]) -> Part {
   Part {

@@ -1,6 +1,7 @@
 import searchfilter { Filter, Operator, Record, Service, Syntax, plan_searches, translate }
 
-import ./services { summary }
+import ./books { pages }
+import ./services { boolean, catalog, summary }
 import ./tracker {
   author, both, either, equals, flat, id, label, nested, only_and, reasons, searches, status, texts,
   title, tracker,
@@ -122,4 +123,16 @@ test "so does one that only fits by itself" {
   // One that's too long even by itself is cut to the room that there is.
   longer = both(id.equals(5), author.one_of(["ann", "bartholomew the second"]))
   expect texts(longer, service) == [`id:5 AND author:"ann"`, `id:5 AND author^"barthol"`]
+}
+
+test "a negation that skips missing fields gets a search for those" {
+  syntax = Syntax { ..boolean, disjunction: none, negation_skips_missing: true }
+  expect texts(pages.equals(1).negated(), catalog(syntax, [:equals, :exists]))
+    == ["NOT pages=1", "NOT pages?"]
+}
+
+test "a rewrite with a loose operator is split too" {
+  service = tracker(only_and, for_id: [equals.loose()])
+  expect texts(id.between(1, 2), service) == ["id:1", "id:2"]
+  expect keeps(id.between(4, 5), service, issue()) == [false, true]
 }

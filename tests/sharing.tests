@@ -69,3 +69,20 @@ test "a part that was only reshaped for room keeps it" {
   expect texts(filter, tracker(Syntax { ..nested, max_length: 47 }))
     == ["a", "b", "c", "d"].map(name => "status:\"open\" AND (id:1 OR id:2) AND author:\"{name}\"")
 }
+
+test "a part that would pass the limit stays whole, and later ones are still tried" {
+  service = tracker(only_and)
+  not_closed = status.equals("closed").negated()
+  filter = both(author.one_of(["ann", "bob"]), not_closed)
+  expect texts(filter, service, limit: 4) == [
+    `author:"ann" AND status:"open"`,
+    `author:"ann" AND status:"draft"`,
+    `author:"bob" AND status:"open"`,
+    `author:"bob" AND status:"draft"`,
+  ]
+
+  expect texts(filter, service, limit: 3) == [`author:"ann"`, `author:"bob"`]
+
+  three = author.one_of(["ann", "bob", "cy"])
+  expect texts(both(three, not_closed), service, limit: 2) == [`status:"open"`, `status:"draft"`]
+}
