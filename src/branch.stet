@@ -5,6 +5,7 @@ import ./draft { Draft }
 import ./filter { Filter }
 import ./grouping { add_group, fitted }
 import ./merging { with_lists }
+import ./overlap { are_apart }
 import ./placing { Part, add_whole }
 import ./service { Service }
 import ./split { SplitRefusal }
@@ -46,6 +47,12 @@ internal fn Branch.moved_to(self, service: Service, take draft: Draft) -> Branch
 // Accepts the records that an earlier search keeps in this one's place, or is none if there can't
 // be any.
 internal fn Pick.doubles(self) -> Filter? {
-  if @start == 0 { return none }
-  with_lists(:any(@choice.alternatives[..@start].map(alternative => alternative.filter)))
+  earlier = @choice.alternatives[..min(@start, @choice.run_starts[@end - 1])]
+  rivals = earlier.filter_map(each => if are_apart(each.filter, @part.filter) {
+    none
+  } else {
+    each.filter
+  })
+
+  if rivals.is_empty() { none } else { with_lists(:any(rivals)) }
 }

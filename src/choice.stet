@@ -7,6 +7,7 @@ import ./draft { Draft }
 import ./filter { Filter }
 import ./forms { term_texts }
 import ./grouping { together }
+import ./overlap { run_starts }
 import ./placing { Part }
 import ./query { Query }
 import ./service { Service }
@@ -17,6 +18,7 @@ internal data Choice {
   whole: Filter,
   obstacle: Obstacle,  // The OR, nesting or room that one query lacks for it.
   alternatives: List<Part>,
+  run_starts: List<Size>,  // No record passes two alternatives of one run.
 }
 
 // `lowered` has the filter's parts before they went into the single query, and `placed` after.
@@ -35,7 +37,14 @@ internal fn choices_in(service: Service, lowered: [Part], placed: [Part]) -> Lis
 
     obstacle = placing_obstacle(service, best, part.is_alone(sent_count))
     if obstacle is :no_conjunction { continue }
-    choices.push(Choice { position, whole: part.filter, obstacle, alternatives })
+    starts = run_starts(alternatives.map(each => each.filter))
+    choices.push(Choice {
+      position,
+      whole: part.filter,
+      obstacle,
+      alternatives,
+      run_starts: starts,
+    })
   }
 
   choices

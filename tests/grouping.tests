@@ -12,7 +12,7 @@ test "each search takes as many values of a list as it has room for" {
   ids = id.one_of([10, 200, 3000, 40000, 5, 60, 700, 8])
   filter = both(status.equals("open"), ids)
   service = tracker(Syntax { ..only_and, max_length: 34 }, for_id: [equals, list])
-  expect texts(filter, service, limit: each(10, 3)) == [
+  expect searches(filter, service, limit: each(10, 3)) == [
     `status:"open" AND id:(10,200,3000)`,
     `status:"open" AND id:(40000,5,60)`,
     `status:"open" AND id:(700,8)`,
@@ -25,11 +25,12 @@ test "each search takes as many values of a list as it has room for" {
 test "or as many sides of an OR, beside what's sent for a loosened part" {
   in_2020 = created.between(date("2020-01-01"), date("2020-12-31"))
   filter = both(in_2020, author.one_of(["ann", "bob", "cy", "dee", "eve"]))
-  expect texts(filter, tracker(Syntax { ..nested, max_length: 54 })) == [
-    `created>=2020-01-01 AND (author:"ann" OR author:"bob")`,
-    `created>=2020-01-01 AND (author:"cy" OR author:"dee")`,
-    `created>=2020-01-01 AND author:"eve"`,
-  ]
+  expect searches(filter, tracker(Syntax { ..nested, max_length: 54 }))
+    == [
+      `created>=2020-01-01 AND (author:"ann" OR author:"bob")`,
+      `created>=2020-01-01 AND (author:"cy" OR author:"dee")`,
+      `created>=2020-01-01 AND author:"eve"`,
+    ].map(text => "{text} | {in_2020}")
 }
 
 test "a search is multiplied out if that lets it hold more" {

@@ -49,7 +49,7 @@ fn issue(by: Text = "ann", titled: Text = "x", labels: [Text] = []) -> Record {
 }
 
 test "without OR or nesting, each value of a list gets a search" {
-  expect texts(open_by_two(), tracker(each(only_and, flat)))
+  expect searches(open_by_two(), tracker(each(only_and, flat)))
     == [`status:"open" AND author:"bob"`, `status:"open" AND author:"ann"`]
   expect reasons(open_by_two(), tracker(only_and))
     == ["`author in [\"bob\", \"ann\", \"bob\"]` is split: the service has no OR."]
@@ -79,7 +79,8 @@ test "a record with two labels is only kept from the first search" {
 test "a record that a loose operator finds twice is kept once" {
   filter = author.one_of(["ann", "Ann"])
   service = tracker(only_and, for_author: [equals.loose()])
-  expect texts(filter, service) == [`author:"ann"`, `author:"Ann"`]
+  expect searches(filter, service)
+    == [`author:"ann" | author = "ann"`, `author:"Ann" | author = "Ann"`]
   expect keeps(filter, service, issue(by: "Ann")) == [false, true]
 }
 
@@ -100,7 +101,8 @@ test "without nesting, each AND in an OR gets a search" {
   )
 
   expect translate(filter, tracker(flat)).search == :send(`author:"ann" OR author:"bob"`)
-  expect texts(filter, tracker(flat)) == [`author:"ann" AND status:"open"`, `author:"bob" AND id:5`]
+  expect searches(filter, tracker(flat))
+    == [`author:"ann" AND status:"open"`, `author:"bob" AND id:5`]
 }
 
 test "an alternative with nothing to send stops a split" {
@@ -127,7 +129,7 @@ test "so does one that only fits by itself" {
 
 test "a negation that skips missing fields gets a search for those" {
   syntax = Syntax { ..boolean, disjunction: none, negation_skips_missing: true }
-  expect texts(pages.equals(1).negated(), catalog(syntax, [:equals, :exists]))
+  expect searches(pages.equals(1).negated(), catalog(syntax, [:equals, :exists]))
     == ["NOT pages=1", "NOT pages?"]
 }
 

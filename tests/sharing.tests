@@ -3,8 +3,8 @@
 import searchfilter { Filter, Operator, Syntax, plan_searches, translate }
 
 import ./tracker {
-  at_least, author, both, either, equals, id, label, list, nested, only_and, reasons, status, texts,
-  title, tracker,
+  at_least, author, both, either, equals, id, label, list, nested, only_and, reasons, searches,
+  status, texts, title, tracker,
 }
 
 const at_most = Operator(:at_most, "$field<=$value")
@@ -74,15 +74,17 @@ test "a part that would pass the limit stays whole, and later ones are still tri
   service = tracker(only_and)
   not_closed = status.equals("closed").negated()
   filter = both(author.one_of(["ann", "bob"]), not_closed)
-  expect texts(filter, service, limit: 4) == [
+  expect searches(filter, service, limit: 4) == [
     `author:"ann" AND status:"open"`,
     `author:"ann" AND status:"draft"`,
     `author:"bob" AND status:"open"`,
     `author:"bob" AND status:"draft"`,
   ]
 
-  expect texts(filter, service, limit: 3) == [`author:"ann"`, `author:"bob"`]
+  expect searches(filter, service, limit: 3)
+    == [`author:"ann"`, `author:"bob"`].map(text => "{text} | {not_closed}")
 
   three = author.one_of(["ann", "bob", "cy"])
-  expect texts(both(three, not_closed), service, limit: 2) == [`status:"open"`, `status:"draft"`]
+  expect searches(both(three, not_closed), service, limit: 2)
+    == [`status:"open"`, `status:"draft"`].map(text => "{text} | {three}")
 }
