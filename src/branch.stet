@@ -24,15 +24,16 @@ internal fn Branch.split(self, service: Service, choice: Frozen<Choice>) -> List
     alternatives.push(fitted(service, @draft, each) else fail :crowded_out(each.filter))
   }
 
-  var branches = List<Branch>(), start = 0
+  var branches = List<Branch>(), start = 0, last_count = 1
   while start < alternatives.size {
     var draft = @draft
-    (count, part) = add_group(service, edit draft, alternatives[start..])
+    (count, part) = add_group(service, edit draft, alternatives[start..], last_count)
       else fail :crowded_out(alternatives[start].filter)
 
     pick = Pick { choice, start, end: start + count, part }
     branches.push(Branch { draft, picks: @picks + [Frozen.of(pick)] })
     start += count
+    last_count = count
   }
 
   branches

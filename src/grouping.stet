@@ -18,23 +18,32 @@ internal fn fitted(service: Service, draft: Draft, alternative: Part) -> Part? {
 }
 
 // Adds as many of the alternatives as the draft can hold, starting from the first. Returns how many
-// that is and their OR, or none if it can't hold one.
-internal fn add_group(service: Service, edit draft: Draft, alternatives: [Part]) -> (Size, Part)? {
-  require not alternatives.is_empty()
+// that is and their OR, or none if it can't hold one. It's quickest if the guess at that count is
+// right.
+internal fn add_group(
+  service: Service,
+  edit draft: Draft,
+  alternatives: [Part],
+  guess: Size,
+) -> (Size, Part)? {
+  require not alternatives.is_empty() and guess >= 1
 
-  count = largest_group(service, draft, alternatives)
+  count = largest_group(service, draft, alternatives, guess)
   group = together(service, draft.space(service), alternatives[..count])
   (count, try group.whole_beside(service, edit draft))
 }
 
-// The count is doubled first, so the work depends on the group's size and not on how many are left.
-fn largest_group(service: Service, draft: Draft, alternatives: [Part]) -> Size {
-  var held = 1
-  while held * 2 <= alternatives.size and holds(service, draft, alternatives[..held * 2]) {
-    held *= 2
+// Searches outward from the guess, in steps that double. So the work depends on the group's size,
+// and not on how many alternatives are left.
+fn largest_group(service: Service, draft: Draft, alternatives: [Part], guess: Size) -> Size {
+  var held = min(guess, alternatives.size), step = 1
+  if held > 1 and not holds(service, draft, alternatives[..held]) { held = 1 }
+  while step <= alternatives.size - held and holds(service, draft, alternatives[..held + step]) {
+    held += step
+    step *= 2
   }
 
-  most_extra = min(held - 1, alternatives.size - held)
+  most_extra = min(step - 1, alternatives.size - held)
   held + largest(most_extra, extra => holds(service, draft, alternatives[..held + extra]))
 }
 

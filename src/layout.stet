@@ -37,7 +37,7 @@ internal fn Layout.split(edit self, choice: Frozen<Choice>, max_searches: Int) f
 
   var branches = List<Branch>()
   for at, branch in @branches {
-    moved = if others is some(draft) { branch.moved_to(@service, draft) } else { branch }
+    moved = if others is some(draft) { branch.moved_to(@service, copy draft) } else { branch }
     rest = moved else fail :crowded_out(first)
     branches.append(rest.split(@service, choice))
 
