@@ -2,10 +2,15 @@
 
 import random { Rng }
 
-import searchfilter { Filter, Plan, Search, Translation, plan_searches, translate }
+import searchfilter {
+  Comparison, Filter, Outcome, Plan, Quoting, Search, Service, Syntax, Translation, plan_searches,
+  translate,
+}
 
 import ./model { Column, Row, Wish, pick, random_columns, random_row, random_wish, to_record }
 import ./server { Server, random_server }
+import ./services { boolean, operator }
+import ./tracker { both, equals, id, list, nested, only_and, searches, status, tracker }
 
 // An AND in which most parts are ORs.
 fn random_choices(edit rng: Rng, columns: [Column]) -> Wish {
@@ -29,14 +34,14 @@ fn try_plan(seed: u64) -> Plan {
   limit = pick(edit rng, [1, 2, 3, 5, 10, 40])
   filter = wish.to_filter()
   plan = plan_searches(filter, server.description(), limit)
-  searches = plan.searches().list()
-  expect 1 <= searches.size <= limit and searches.size == plan.size()
+  translations = plan.searches().list()
+  expect 1 <= translations.size <= limit and translations.size == plan.size()
 
   for _ in 0..20 {
     row = random_row(edit rng, columns)
     record = to_record(row, columns)
     var times_kept = 0
-    for search in searches {
+    for search in translations {
       if finds(server, search.search, row, edit rng) and search.leftover.accepts(record) {
         times_kept += 1
       }
@@ -45,7 +50,7 @@ fn try_plan(seed: u64) -> Plan {
     expect times_kept == if wish.is_met_by(row) { 1 } else { 0 }
   }
 
-  for search in searches {
+  for search in translations {
     checked = search.compromises.filter(compromise => compromise.needs_local_check())
     expect search.leftover == Filter.all_of(checked.map(compromise => compromise.part))
     expect search.compromises.all(compromise => not compromise.obstacles.is_empty())
@@ -82,4 +87,86 @@ test "many random filters are split, and some of them twice" {
   })
 
   expect counts.count(count => count >= 1) >= 300 and counts.count(count => count >= 2) >= 10
+}
+
+fn outcome_for(part: Filter, translation: Translation) -> Outcome? {
+  translation.compromises.first_where(compromise => compromise.part == part)?.outcome
+}
+
+test "every search sends what the single query does for the other parts, unless room cut them" {
+  set_time_limit(120s)
+  var rng = random.new(3), compared = 0
+  for _ in 0..2000 {
+    columns = random_columns(edit rng)
+    filter = random_choices(edit rng, columns).to_filter()
+    server = random_server(edit rng, columns)
+    has_room = rng.chance(0.5)
+    service = if has_room { server.with_room().description() } else { server.description() }
+    plan = plan_searches(filter, service, 20)
+    if plan.size() == 1 { continue }
+
+    // A service that can do nothing has a compromise for each part.
+    single = translate(filter, service)
+    for each in translate(filter, Service(Syntax { max_length: 0 })).compromises {
+      if plan.splits.any(split => split.part == each.part and split.refusal is none) { continue }
+      outcome = outcome_for(each.part, single)
+      if not has_room and outcome is some(:loosened(_) | :dropped) { continue }
+      expect plan.searches().all(search => outcome_for(each.part, search) == outcome)
+      compared += 1
+    }
+  }
+
+  expect compared >= 200
+}
+
+test "with enough operators and searches, no OR is needed to leave only doubles" (seed: u64) {
+  var rng = random.new(seed)
+  columns = random_columns(edit rng)
+  var service = Service(Syntax {
+    ..boolean,
+    max_length: 1_000_000,
+    disjunction: none,
+    quoting: Quoting { escape: :hex('%') },
+  })
+
+  operators = Comparison.all.map(operator)
+  for column in columns { column.declare(edit service, operators) }
+  wish = Wish.each_of(List.filled_by(2, _ => {
+    Wish.some_of(List.filled_by(rng.between(2, 4), _ => random_wish(edit rng, columns, 0)))
+  }))
+
+  for search in plan_searches(wish.to_filter(), service, 1000).searches() {
+    checked = search.compromises.filter(compromise => compromise.needs_local_check())
+    expect checked.all(compromise => compromise.obstacles == [:keeps_out_doubles])
+  }
+}
+
+fn open_with(ids: [Int], has_list: Bool) -> Text {
+  if ids is [only] { return "status:\"open\" AND id:{only}" }
+  if has_list {
+    return "status:\"open\" AND id:({ids.map(each => "{each}").join(",")})"
+  }
+
+  "status:\"open\" AND ({ids.map(each => "id:{each}").join(" OR ")})"
+}
+
+test "ids are shared out as if they were added one at a time" (seed: u64, has_list: Bool) {
+  var rng = random.new(seed)
+  ids = List.filled_by(100, _ => rng.below(pick(edit rng, [10, 1000, 1_000_000_000])))
+  max_length = rng.between(30, 120)
+
+  var groups: List<List<Int>> = [[]]
+  for each in Set.of(ids) {
+    if open_with(groups[groups.size - 1] + [each], has_list).size > max_length { groups.push([]) }
+    groups[groups.size - 1].push(each)
+  }
+
+  service = if has_list {
+    tracker(Syntax { ..only_and, max_length }, for_id: [equals, list])
+  } else {
+    tracker(Syntax { ..nested, max_length })
+  }
+
+  expect searches(both(status.equals("open"), id.one_of(ids)), service, limit: groups.size)
+    == groups.map(group => open_with(group, has_list))
 }
