@@ -7,22 +7,30 @@ import ./draft { Draft }
 import ./filter { Filter }
 import ./forms { term_texts }
 import ./grouping { together }
-import ./overlap { run_starts }
-import ./placing { Part }
+import ./overlap { are_runs, run_starts }
+import ./placing { Part, are_sides_of, are_spelled_by }
 import ./query { Query }
 import ./service { Service }
 
 // A part that one query loosens or drops, and that several might not.
-internal data Choice {
-  position: Size,  // Which of the filter's parts it is.
-  whole: Filter,
-  obstacle: Obstacle,  // The OR, nesting or room that one query lacks for it.
-  alternatives: List<Part>,
-  run_starts: List<Size>,  // No record passes two alternatives of one run.
+internal type Choice {
+  internal readonly position: Size,  // Which of the filter's parts it is.
+  internal readonly whole: Filter,
+  internal readonly obstacle: Obstacle,  // The OR, nesting or room that one query lacks for it.
+  internal readonly alternatives: List<Part>,
+  internal readonly run_starts: List<Size>,  // No record passes two alternatives of one run.
 }
+  claim are_sides_of(@alternatives, @whole, is_negated: false)
+  claim are_runs(@run_starts, @alternatives.map(each => each.filter))
 
 // `lowered` has the filter's parts before they went into the single query, and `placed` after.
 internal fn choices_in(service: Service, lowered: [Part], placed: [Part]) -> List<Choice> {
+  claim every choice in result {
+    are_spelled_by(choice.alternatives, service)
+      and choice.position < placed.size
+      and choice.whole == placed[choice.position].filter
+  }
+
   unlimited = service.without_limits()
   sent_count = placed.count(part => part.is_sent())
   var choices = List<Choice>()
@@ -53,6 +61,8 @@ internal fn choices_in(service: Service, lowered: [Part], placed: [Part]) -> Lis
 // Whether one search for all of the alternatives would send just this query, and need a check too.
 // Then what's lacking is inside one of them, where a split doesn't help.
 fn has_all(service: Service, query: Query, alternatives: [Part]) -> Bool {
+  proved require are_spelled_by(alternatives, service)
+
   if query.is_everything() { return false }
   sent = query.members(:disjunction)
   group = together(service, Draft.new().space(service), alternatives)

@@ -1,4 +1,5 @@
-// Works out why something couldn't be sent. No guarantee about the query depends on this.
+// Works out why something couldn't be sent. Of the guarantees about a query, only
+// `loose_operators` is part of any.
 
 import ./compromise { Obstacle }
 import ./condition { Condition }
@@ -45,12 +46,23 @@ internal fn condition_obstacle(
 
 // The loose operators that the query relies on, which may not be the ones that the filter named.
 internal fn loose_operators(query: Query) -> List<Obstacle> {
+  claim result.size > 0 or not query.has_loose_term()
+
   match query {
     :term(term) if term.is_loose => {
       [:loose_operator(term.condition.field.name, comparison_of(term.condition.test))]
     }
     :term(_) => []
-    :group(_, parts) => parts.flat_map(part => loose_operators(part))
+    :group(_, parts) => {
+      var found = List<Obstacle>()
+      for at, part in parts {
+        invariant found.size > 0 or every done in 0..at { not parts[done].has_loose_term() }
+
+        found.extend(loose_operators(part))
+      }
+
+      found
+    }
   }
 }
 

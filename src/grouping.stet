@@ -1,15 +1,21 @@
 // Puts several alternatives into one search, as lists and an OR, without loosening any of them.
 
 import ./draft { Draft }
-import ./loosening { largest }
 import ./merging { with_lists }
-import ./placing { Part }
+import ./placing { Part, all_admit, any_matches, are_spelled_by, is_any_of }
+import ./query { Candidate }
+import ./record { Record }
 import ./rewriting { Goal, Space, rewrite }
 import ./service { Service }
 
 // The alternative as it would be sent if it had the draft's room to itself, or none if it can't be.
 // What the service could take in full isn't loosened to make it fit.
 internal fn fitted(service: Service, draft: Draft, alternative: Part) -> Part? {
+  proved require draft.is_valid(service) and alternative.query.is_spelled_by(service)
+  claim if result is some(part) {
+    part.filter == alternative.filter and part.query.is_spelled_by(service)
+  }
+
   var trial = copy draft
   if alternative.whole_beside(service, edit trial) is not none { return alternative }
 
@@ -27,15 +33,30 @@ internal fn add_group(
   guess: Size,
 ) -> (Size, Part)? {
   require not alternatives.is_empty() and guess >= 1
+  proved require draft.is_valid(service) and are_spelled_by(alternatives, service)
+  claim draft.is_valid(service)
+  claim if result is some((count, group)) {
+    1 <= count <= alternatives.size
+      and is_any_of(group.filter, alternatives[..count])
+      and group.is_placed
+      and group.query.is_spelled_by(service)
+      and every candidate: Candidate {
+        draft.finds(candidate) == ((old draft).finds(candidate) and group.query.finds(candidate))
+      }
+  }
 
   count = largest_group(service, draft, alternatives, guess)
   group = together(service, draft.space(service), alternatives[..count])
   (count, try group.whole_beside(service, edit draft))
 }
 
-// Searches outward from the guess, in steps that double. So the work depends on the group's size,
-// and not on how many alternatives are left.
+// Searches outward from the guess, in steps that double and then halve. So the work depends on the
+// group's size, and not on how many alternatives are left.
 fn largest_group(service: Service, draft: Draft, alternatives: [Part], guess: Size) -> Size {
+  proved require not alternatives.is_empty() and guess >= 1
+  proved require draft.is_valid(service) and are_spelled_by(alternatives, service)
+  claim 1 <= result <= alternatives.size
+
   var held = min(guess, alternatives.size), step = 1
   if held > 1 and not holds(service, draft, alternatives[..held]) { held = 1 }
   while step <= alternatives.size - held and holds(service, draft, alternatives[..held + step]) {
@@ -43,11 +64,19 @@ fn largest_group(service: Service, draft: Draft, alternatives: [Part], guess: Si
     step *= 2
   }
 
-  most_extra = min(step - 1, alternatives.size - held)
-  held + largest(most_extra, extra => holds(service, draft, alternatives[..held + extra]))
+  while step > 1 {
+    step /= 2
+    if step <= alternatives.size - held and holds(service, draft, alternatives[..held + step]) {
+      held += step
+    }
+  }
+
+  held
 }
 
 fn holds(service: Service, draft: Draft, alternatives: [Part]) -> Bool {
+  proved require draft.is_valid(service) and are_spelled_by(alternatives, service)
+
   var trial = copy draft
   together(service, draft.space(service), alternatives).whole_beside(service, edit trial)
     is not none
@@ -55,8 +84,19 @@ fn holds(service: Service, draft: Draft, alternatives: [Part]) -> Bool {
 
 // The OR of the alternatives, with each run of one field's values as a list where that can be sent.
 internal fn together(service: Service, space: Space, alternatives: [Part]) -> Part {
+  proved require are_spelled_by(alternatives, service)
+  claim is_any_of(result.filter, alternatives) and result.query.is_spelled_by(service)
+
   var members = List<Part>(), start = 0
   while start < alternatives.size {
+    invariant 0 <= start <= alternatives.size and are_spelled_by(members, service)
+    invariant every record: Record {
+      if all_admit(alternatives, record) {
+        all_admit(members, record)
+          and any_matches(members, record) == any_matches(alternatives[..start], record)
+      }
+    }
+
     var end = start + 1
     while end < alternatives.size and can_share_list(alternatives[start], alternatives[end]) {
       end += 1
@@ -86,6 +126,10 @@ fn can_share_list(first: Part, second: Part) -> Bool {
 
 // A loose list is only used for values that would have to be checked anyway.
 fn as_list(service: Service, space: Space, run: [Part]) -> Part? {
+  claim if result is some(list) {
+    is_any_of(list.filter, run) and list.query.is_spelled_by(service)
+  }
+
   :condition(list) = with_lists(:any(run.map(each => each.filter))) else return none
   goal = Goal { service, space, may_be_loose: not run[0].is_exact }
   if rewrite(goal, list, is_negated: false) is none { return none }

@@ -194,7 +194,7 @@ fn exclude(goal: Goal, condition: Condition, values: [Value]) -> Query? {
 
 // The largest size from 1 to `limit` that works, or else 0. This takes it that smaller sizes work
 // too. Where they don't, it only finds a smaller one than it could have.
-internal fn largest(limit: Size, works: fn(Size) -> Bool) -> Size {
+fn largest(limit: Size, works: fn(Size) -> Bool) -> Size {
   claim result <= limit
 
   var low = 0, high = limit

@@ -9,6 +9,7 @@ import ./forms { factored, implied_clauses, two_levels }
 import ./lowering { Lowered, lower }
 import ./merging { with_lists }
 import ./query { Candidate, Query }
+import ./record { Record }
 import ./rewriting { Space }
 import ./service { Service }
 import ./writing { is_sendable }
@@ -47,6 +48,9 @@ internal fn Part.of_query(take query: Query) -> Part {
 
 // The OR of the parts, with the query that each has now.
 internal fn Part.any_of(parts: [Part]) -> Part {
+  claim is_any_of(result.filter, parts)
+  claim result.query.is_made_from(parts.map(part => part.query))
+
   Part {
     filter: :any(parts.map(part => part.filter)),
     query: Query.join(:disjunction, parts.map(part => part.query)),
@@ -83,6 +87,9 @@ internal fn Part.is_alone(self, sent_count: Int) -> Bool {
 
 // The part with as much of its query as the service would take if there were no other.
 internal fn Part.alone(self, service: Service) -> Part {
+  proved require not @is_placed and @query.is_spelled_by(service)
+  claim result.filter == @filter and result.query.is_spelled_by(service)
+
   var parts: List<Part> = [self]
   _ = place_all(service, Draft.new(), edit parts)
   parts[0]
@@ -90,6 +97,9 @@ internal fn Part.alone(self, service: Service) -> Part {
 
 // Adds as much of the part to this draft as it has room for, wherever the part was placed before.
 internal fn Part.squeezed_into(self, service: Service, edit draft: Draft) -> Part {
+  proved require draft.is_valid(service) and @query.is_spelled_by(service)
+  claim result.filter == @filter and result.query.is_spelled_by(service)
+
   var part = Part { ..self, is_placed: false }
   part.place(service, edit draft, :loosened)
   part
@@ -97,6 +107,18 @@ internal fn Part.squeezed_into(self, service: Service, edit draft: Draft) -> Par
 
 // Adds all of the part's query to this draft, in any shape, or else returns none.
 internal fn Part.whole_beside(self, service: Service, edit draft: Draft) -> Part? {
+  proved require draft.is_valid(service) and @query.is_spelled_by(service)
+  claim draft.is_valid(service)
+  claim if result is some(part) {
+    part.filter == @filter and part.is_placed and part.query.is_spelled_by(service)
+  }
+
+  claim every candidate: Candidate {
+    draft.finds(candidate)
+      == ((old draft).finds(candidate)
+        and (result is not some(part) or part.query.finds(candidate)))
+  }
+
   if add_as_it_is(service, edit draft, @query) { return Part { ..self, is_placed: true } }
 
   obstacle = placing_obstacle(service, @query, is_alone: draft.is_empty())
@@ -108,8 +130,8 @@ internal fn Part.whole_beside(self, service: Service, edit draft: Draft) -> Part
 // as much of its own as went in.
 internal fn place_all(service: Service, take draft: Draft, edit parts: List<Part>) -> Query {
   proved require draft.is_valid(service) and holds_placed(draft, parts)
-  proved require every part in parts { part.is_placed or part.query.is_spelled_by(service) }
-  claim result.is_spelled_by(service)
+  proved require are_spelled_by(parts, service)
+  claim result.is_spelled_by(service) and are_spelled_by(parts, service)
   claim result.is_everything() or is_sendable(service, result)
   claim parts.size == (old parts).size
   claim every at, part in parts { part.filter == (old parts)[at].filter }
@@ -125,9 +147,9 @@ internal fn place_all(service: Service, take draft: Draft, edit parts: List<Part
 
 fn place_round(service: Service, edit draft: Draft, edit parts: List<Part>, round: Round) {
   proved require draft.is_valid(service) and holds_placed(draft, parts)
-  proved require every part in parts { part.is_placed or part.query.is_spelled_by(service) }
+  proved require are_spelled_by(parts, service)
   claim draft.is_valid(service) and holds_placed(draft, parts)
-  claim every part in parts { part.is_placed or part.query.is_spelled_by(service) }
+  claim are_spelled_by(parts, service)
   claim parts.size == (old parts).size
   claim every at, part in parts { part.filter == (old parts)[at].filter }
   claim if round is :loosened {
@@ -141,7 +163,7 @@ fn place_round(service: Service, edit draft: Draft, edit parts: List<Part>, roun
 
 fn Part.place(edit self, service: Service, edit draft: Draft, round: Round) {
   proved require draft.is_valid(service) and not @is_placed and @query.is_spelled_by(service)
-  claim @is_placed or @query == old @query
+  claim (@is_placed or @query == old @query) and @query.is_spelled_by(service)
   claim draft.is_valid(service)
     and @filter == old @filter
     and (@is_placed or round is not :loosened)
@@ -184,12 +206,33 @@ fn Part.place(edit self, service: Service, edit draft: Draft, round: Round) {
 // Adds all of the queries, each in some shape, or else returns false. As in the rounds, those that
 // need no other shape go first.
 internal fn add_whole(service: Service, edit draft: Draft, queries: [Query]) -> Bool {
+  proved require draft.is_valid(service) and every query in queries { query.is_spelled_by(service) }
+  claim draft.is_valid(service)
+  claim if result {
+    every candidate: Candidate {
+      draft.finds(candidate)
+        == ((old draft).finds(candidate) and every query in queries { query.finds(candidate) })
+    }
+  }
+
   var waiting = List<Query>()
-  for query in queries {
+  for at, query in queries {
+    invariant draft.is_valid(service) and every each in waiting { each.is_spelled_by(service) }
+    invariant every candidate: Candidate {
+      (draft.finds(candidate) and every each in waiting { each.finds(candidate) })
+        == ((old draft).finds(candidate) and every done in 0..at { queries[done].finds(candidate) })
+    }
+
     if not draft.append(service, query) { waiting.push(query) }
   }
 
-  for query in waiting {
+  spec start = draft
+  for at, query in waiting {
+    invariant draft.is_valid(service) and every candidate: Candidate {
+      draft.finds(candidate)
+        == (start.finds(candidate) and every done in 0..at { waiting[done].finds(candidate) })
+    }
+
     if add_as_it_is(service, edit draft, query) { continue }
     if add_reshaped(service, edit draft, query, may_guess: false) is none { return false }
   }
@@ -198,6 +241,13 @@ internal fn add_whole(service: Service, edit draft: Draft, queries: [Query]) -> 
 }
 
 fn add_as_it_is(service: Service, edit draft: Draft, query: Query) -> Bool {
+  proved require draft.is_valid(service) and query.is_spelled_by(service)
+  claim draft.is_valid(service)
+  claim every candidate: Candidate {
+    draft.finds(candidate)
+      == ((old draft).finds(candidate) and (not result or query.finds(candidate)))
+  }
+
   // An OR that can't be inside an AND may still be the whole query.
   draft.append(service, query) or (draft.is_empty() and draft.replace(service, query))
 }
@@ -212,7 +262,7 @@ fn add_reshaped(
 ) -> Query? {
   proved require draft.is_valid(service) and query.is_spelled_by(service)
   claim draft.is_valid(service)
-  claim if result is some(shape) { shape.is_same_as(query) }
+  claim if result is some(shape) { shape.is_same_as(query) and shape.is_spelled_by(service) }
   claim every candidate: Candidate {
     draft.finds(candidate)
       == ((old draft).finds(candidate) and (result is none or query.finds(candidate)))
@@ -236,7 +286,7 @@ fn add_reshaped(
 // Adds whatever the service would take of the things that the query implies, and returns that.
 fn add_loosened(service: Service, edit draft: Draft, query: Query) -> Query {
   proved require draft.is_valid(service) and query.is_spelled_by(service)
-  claim draft.is_valid(service) and query.implies(result)
+  claim draft.is_valid(service) and query.implies(result) and result.is_spelled_by(service)
   claim every candidate: Candidate {
     draft.finds(candidate) == ((old draft).finds(candidate) and result.finds(candidate))
   }
@@ -247,7 +297,8 @@ fn add_loosened(service: Service, edit draft: Draft, query: Query) -> Query {
   in_order = clauses.sorted_by(clause => clause is :group(_, _))
   var added = List<Query>()
   for clause in in_order {
-    invariant draft.is_valid(service) and every each in added { query.implies(each) }
+    invariant draft.is_valid(service)
+      and every each in added { query.implies(each) and each.is_spelled_by(service) }
     invariant every candidate: Candidate {
       draft.finds(candidate)
         == ((old draft).finds(candidate) and every each in added { each.finds(candidate) })
@@ -289,5 +340,40 @@ internal spec fn holds_placed(draft: Draft, parts: [Part]) -> Bool {
   every candidate: Candidate {
     draft.finds(candidate)
       == every part in parts { not part.is_placed or part.query.finds(candidate) }
+  }
+}
+
+internal spec fn are_spelled_by(parts: [Part], service: Service) -> Bool {
+  every part in parts { part.query.is_spelled_by(service) }
+}
+
+internal spec fn all_admit(parts: [Part], record: Record) -> Bool {
+  every part in parts { part.filter.admits(record) }
+}
+
+internal spec fn all_match(parts: [Part], record: Record) -> Bool {
+  every part in parts { part.filter.matches(record) }
+}
+
+internal spec fn any_matches(parts: [Part], record: Record) -> Bool {
+  any part in parts { part.filter.matches(record) }
+}
+
+// The filter can stand for the OR of the parts.
+internal spec fn is_any_of(filter: Filter, parts: [Part]) -> Bool {
+  every record: Record {
+    if all_admit(parts, record) {
+      filter.admits(record) and filter.matches(record) == any_matches(parts, record)
+    }
+  }
+}
+
+// The OR of the parts can stand for the filter, or for its negation.
+internal spec fn are_sides_of(parts: [Part], filter: Filter, is_negated: Bool) -> Bool {
+  every record: Record {
+    if filter.admits(record) {
+      all_admit(parts, record)
+        and any_matches(parts, record) == (filter.matches(record) != is_negated)
+    }
   }
 }

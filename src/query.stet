@@ -43,6 +43,20 @@ internal spec fn Query.has_term(self, wanted: Term) -> Bool {
   }
 }
 
+internal spec fn Query.has_loose_term(self) -> Bool {
+  match self {
+    :term(term) => term.is_loose
+    :group(_, parts) => any part in parts { part.has_loose_term() }
+  }
+}
+
+// The record keeps the declarations of the fields that the query reads.
+internal spec fn Query.admits(self, record: Record) -> Bool {
+  every term: Term {
+    not @has_term(term) or Filter.condition(term.condition).admits(record)
+  }
+}
+
 // Each term's text is what the service's description makes of that term's condition.
 internal spec fn Query.is_spelled_by(self, service: Service) -> Bool {
   every term: Term { not @has_term(term) or service.spells(term) }
@@ -99,6 +113,17 @@ internal fn connective_of(group: Filter, is_negated: Bool) -> Connective {
 
 // Says what the query asks for, in a filter's terms.
 internal fn Query.to_filter(self) -> Filter {
+  claim @covers(result, is_negated: false, is_exact: not @has_loose_term())
+  claim every record: Record {
+    if @admits(record) { result.admits(record) }
+  }
+
+  claim every candidate: Candidate {
+    if result.admits(candidate.record) and candidate.strays.size == 0 {
+      result.matches(candidate.record) == @finds(candidate)
+    }
+  }
+
   match self {
     :term(term) => {
       plain = Filter.condition(term.condition)
@@ -124,6 +149,17 @@ internal spec fn Query.covers(self, filter: Filter, is_negated: Bool, is_exact: 
       } else {
         not (is_exact and @finds(candidate))
       }
+    }
+  }
+}
+
+// But for the strays of its loose terms, the query finds just the records that the filter accepts,
+// or with `is_negated`, that it rejects.
+internal spec fn Query.means(self, filter: Filter, is_negated: Bool) -> Bool {
+  every candidate: Candidate {
+    if filter.admits(candidate.record) and candidate.strays.size == 0 {
+      @admits(candidate.record)
+        and @finds(candidate) == (filter.matches(candidate.record) != is_negated)
     }
   }
 }

@@ -22,6 +22,7 @@ internal fn rewrite(goal: Goal, condition: Condition, is_negated: Bool) -> Query
   claim if result is some(query) {
     query.covers(:condition(condition), is_negated, is_exact: not goal.may_be_loose)
       and query.is_spelled_by(goal.service)
+      and query.means(:condition(condition), is_negated)
   }
 
   for steps in 0..=max_steps {
@@ -38,6 +39,7 @@ fn rewrite_condition(goal: Goal, condition: Condition, is_negated: Bool, steps: 
   claim if result is some(query) {
     query.covers(:condition(condition), is_negated, is_exact: not goal.may_be_loose)
       and query.is_spelled_by(goal.service)
+      and query.means(:condition(condition), is_negated)
   }
 
   if own_operator(goal, condition, is_negated) is some(query) and goal.accepts(query) {
@@ -59,6 +61,7 @@ fn rewrite_filter(goal: Goal, filter: Filter, is_negated: Bool, steps: Size) -> 
   claim if result is some(query) {
     query.covers(filter, is_negated, is_exact: not goal.may_be_loose)
       and query.is_spelled_by(goal.service)
+      and query.means(filter, is_negated)
   }
 
   match filter {
@@ -71,6 +74,7 @@ fn rewrite_filter(goal: Goal, filter: Filter, is_negated: Bool, steps: Size) -> 
         invariant every done in 0..at {
           queries[done].covers(parts[done], is_negated, not goal.may_be_loose)
             and queries[done].is_spelled_by(goal.service)
+            and queries[done].means(parts[done], is_negated)
         }
 
         query = try rewrite_filter(goal, part, is_negated, steps)
@@ -89,6 +93,7 @@ fn own_operator(goal: Goal, condition: Condition, is_negated: Bool) -> Query? {
   claim if result is some(query) {
     query.covers(:condition(condition), is_negated, is_exact: not goal.may_be_loose)
       and query.is_spelled_by(goal.service)
+      and query.means(:condition(condition), is_negated)
   }
 
   term = try goal.spell(condition, is_negated)

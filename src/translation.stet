@@ -4,7 +4,7 @@ import ./compromise { Compromise }
 import ./draft { Draft }
 import ./filter { Filter }
 import ./limits { is_nested_as_declared, lengths_are_standard, nesting_is_kept, standard_length }
-import ./placing { Part, place_all }
+import ./placing { Part, all_admit, all_match, are_spelled_by, holds_placed, place_all }
 import ./query { Candidate, Query }
 import ./record { Record }
 import ./service { Service }
@@ -69,6 +69,18 @@ internal fn Translation.of_parts(
   take draft: Draft,
   edit parts: List<Part>,
 ) -> Translation {
+  proved require draft.is_valid(service)
+    and holds_placed(draft, parts)
+    and are_spelled_by(parts, service)
+  claim result.keeps_to(service) and result.is_explained() and are_spelled_by(parts, service)
+  claim parts.size == (old parts).size
+    and every at, part in parts { part.filter == (old parts)[at].filter }
+  claim every candidate: Candidate {
+    if all_admit(old parts, candidate.record) {
+      result.keeps(candidate) == all_match(old parts, candidate.record)
+    }
+  }
+
   if parts.first_where(part => part.query.is_nothing()) is some(part) {
     return Translation.of_nothing(part.filter)
   }
@@ -82,6 +94,9 @@ internal fn Translation.of_parts(
 
 // The answer for a filter with a part that no record can pass.
 internal fn Translation.of_nothing(part: Filter) -> Translation {
+  claim result.is_explained() and every service: Service { result.keeps_to(service) }
+  claim every candidate: Candidate { not result.keeps(candidate) }
+
   nothing = Compromise { part, outcome: :rewritten(:any([])), obstacles: [:matches_nothing] }
   Translation {
     search: :skip,
@@ -93,6 +108,14 @@ internal fn Translation.of_nothing(part: Filter) -> Translation {
 
 // Has the leftover reject these records too, since another search keeps them.
 internal fn Translation.keep_out(edit self, take doubles: Filter) {
+  proved require @is_explained()
+  claim @is_explained()
+    and every service: Service { @keeps_to(service) == (old self).keeps_to(service) }
+  claim every candidate: Candidate {
+    @keeps(candidate)
+      == ((old self).keeps(candidate) and not (old doubles).matches(candidate.record))
+  }
+
   check = doubles.negated()
   @compromises.push(Compromise { part: check, outcome: :dropped, obstacles: [:keeps_out_doubles] })
   :all(checked) = @leftover else panic("a leftover is an AND")
@@ -108,6 +131,25 @@ fn search_for(service: Service, query: Query) -> Search {
   proof nesting_is_kept(service, query)
   proof lengths_are_standard(text)
   :send(text)
+}
+
+// The service returns the record, and the leftover accepts it.
+internal spec fn Translation.keeps(self, candidate: Candidate) -> Bool {
+  @query.finds(candidate) and @leftover.matches(candidate.record)
+}
+
+// These two say of any translation what `new` claims of its text and its explanations.
+
+internal spec fn Translation.keeps_to(self, service: Service) -> Bool {
+  is_search_for(@search, service, @query) and @query.is_spelled_by(service)
+}
+
+internal spec fn Translation.is_explained(self) -> Bool {
+  @leftover is :all(checked) and every part in checked {
+    any compromise in @compromises {
+      compromise.part == part and compromise.needs_local_check() and compromise.obstacles.size > 0
+    }
+  }
 }
 
 spec fn is_search_for(search: Search, service: Service, query: Query) -> Bool {
