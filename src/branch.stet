@@ -5,8 +5,10 @@ import ./draft { Draft }
 import ./filter { Filter }
 import ./grouping { add_group, fitted }
 import ./merging { with_lists }
-import ./overlap { are_apart }
-import ./placing { Part, add_whole }
+import ./overlap { are_apart, never_both }
+import ./placing { Part, add_whole, all_admit, any_matches, are_spelled_by, is_any_of }
+import ./query { Candidate }
+import ./record { Record }
 import ./service { Service }
 import ./split { SplitRefusal }
 
@@ -14,24 +16,72 @@ import ./split { SplitRefusal }
 internal data Branch { draft: Draft, picks: List<Frozen<Pick>> }
 
 // A search's share of a choice. `part` is the OR of the alternatives from `start` up to `end`.
-internal data Pick { choice: Frozen<Choice>, start: Size, end: Size, part: Part }
+internal type Pick { choice: Frozen<Choice>, start: Size, end: Size, internal readonly part: Part }
+  claim @start < @end <= @choice.alternatives.size and @part.is_placed
+  claim is_any_of(@part.filter, @choice.alternatives[@start..@end])
 
 // Shares all of the choice's alternatives out among copies of this search.
 internal fn Branch.split(self, service: Service, choice: Frozen<Choice>) -> List<Branch>
     fails SplitRefusal {
+  proved require @is_valid(service) and are_spelled_by(choice.alternatives, service)
+  claim if succeeds {
+    every branch in result {
+      branch.is_valid(service) and branch.grows_from(self, choice.whole)
+    }
+  }
+
+  // A record that was this search's, and that passes an alternative, goes to just one of them.
+  claim if succeeds {
+    every record: Record {
+      owner_count(result, record) == Int(@owns(record) and any_matches(choice.alternatives, record))
+    }
+  }
+
   var alternatives = List<Part>()
-  for each in choice.alternatives {
+  for at, each in choice.alternatives {
+    invariant alternatives.size == at and are_spelled_by(alternatives, service)
+    invariant every done in 0..at {
+      alternatives[done].filter == choice.alternatives[done].filter
+    }
+
     alternatives.push(fitted(service, @draft, each) else fail :crowded_out(each.filter))
   }
 
   var branches = List<Branch>(), start = 0, last_count = 1
   while start < alternatives.size {
+    invariant 0 <= start <= alternatives.size and last_count >= 1
+    invariant every branch in branches {
+      branch.is_valid(service) and branch.grows_from(self, choice.whole)
+    }
+
+    invariant every record: Record {
+      owner_count(branches, record)
+        == Int(@owns(record) and any_matches(choice.alternatives[..start], record))
+    }
+
     var draft = @draft
     (count, part) = add_group(service, edit draft, alternatives[start..], last_count)
       else fail :crowded_out(alternatives[start].filter)
 
+    proof same_filters(
+      part.filter,
+      alternatives[start..][..count],
+      choice.alternatives[start..start + count],
+    )
     pick = Pick { choice, start, end: start + count, part }
-    branches.push(Branch { draft, picks: @picks + [Frozen.of(pick)] })
+    spec added = pick
+    branch = Branch { draft, picks: @picks + [Frozen.of(pick)] }
+    prove every record: Record {
+      branch.owns(record) == (@owns(record) and added.owns(record))
+    }
+
+    prove every record: Record {
+      any_matches(choice.alternatives[..start + count], record)
+        == (any_matches(choice.alternatives[..start], record) or added.owns(record))
+    }
+
+    prove branch.grows_from(self, choice.whole)
+    branches.push(branch)
     start += count
     last_count = count
   }
@@ -41,6 +91,13 @@ internal fn Branch.split(self, service: Service, choice: Frozen<Choice>) -> List
 
 // The same picks in another draft, or none if they can't go there.
 internal fn Branch.moved_to(self, service: Service, take draft: Draft) -> Branch? {
+  proved require @is_valid(service) and draft.is_valid(service)
+  claim if result is some(moved) {
+    moved.is_valid(service) and moved.picks == @picks and every candidate: Candidate {
+      moved.draft.finds(candidate) == ((old draft).finds(candidate) and @picks_find(candidate))
+    }
+  }
+
   if not add_whole(service, edit draft, @picks.map(pick => pick.part.query)) { return none }
   Branch { draft, picks: @picks }
 }
@@ -48,12 +105,87 @@ internal fn Branch.moved_to(self, service: Service, take draft: Draft) -> Branch
 // Accepts the records that an earlier search keeps in this one's place, or is none if there can't
 // be any.
 internal fn Pick.doubles(self) -> Filter? {
+  claim every record: Record {
+    if @admits(record) {
+      @owns(record)
+        == (@part.filter.matches(record)
+          and not (result is some(doubles) and doubles.matches(record)))
+    }
+  }
+
   earlier = @choice.alternatives[..min(@start, @choice.run_starts[@end - 1])]
-  rivals = earlier.filter_map(each => if are_apart(each.filter, @part.filter) {
-    none
-  } else {
-    each.filter
-  })
+  var rivals = List<Filter>()
+  for at, each in earlier {
+    invariant every record: Record {
+      if @admits(record) {
+        Filter.any(rivals).admits(record)
+          and (not @part.filter.matches(record)
+            or Filter.any(rivals).matches(record) == any_matches(earlier[..at], record))
+      }
+    }
+
+    if not are_apart(each.filter, @part.filter) { rivals.push(each.filter) }
+  }
+
+  prove every before in earlier.size..@start {
+    every own in @start..@end {
+      never_both(@choice.alternatives[before].filter, @choice.alternatives[own].filter)
+    }
+  }
+
+  prove every record: Record {
+    if @admits(record) and @part.filter.matches(record) {
+      any_matches(earlier, record) == any_matches(@choice.alternatives[..@start], record)
+    }
+  }
 
   if rivals.is_empty() { none } else { with_lists(:any(rivals)) }
+}
+
+// The first alternative that the record passes is one of this pick's.
+internal spec fn Pick.owns(self, record: Record) -> Bool {
+  any_matches(@choice.alternatives[@start..@end], record)
+    and not any_matches(@choice.alternatives[..@start], record)
+}
+
+internal spec fn Pick.admits(self, record: Record) -> Bool { @choice.whole.admits(record) }
+
+internal spec fn Branch.owns(self, record: Record) -> Bool {
+  every pick in @picks { pick.owns(record) }
+}
+
+internal spec fn owner_count(branches: [Branch], record: Record) -> Int {
+  branches.count(branch => branch.owns(record))
+}
+
+internal spec fn Branch.admits(self, record: Record) -> Bool {
+  every pick in @picks { pick.admits(record) }
+}
+
+internal spec fn Branch.picks_find(self, candidate: Candidate) -> Bool {
+  every pick in @picks { pick.part.query.finds(candidate) }
+}
+
+internal spec fn Branch.is_valid(self, service: Service) -> Bool {
+  @draft.is_valid(service) and every pick in @picks { pick.part.query.is_spelled_by(service) }
+}
+
+// This has one more pick than the other, in its draft too, and that's from the part `whole`.
+internal spec fn Branch.grows_from(self, other: Branch, whole: Filter) -> Bool {
+  pick = @picks.last() else return false
+  (every record: Record {
+    @admits(record) == (other.admits(record) and whole.admits(record))
+  })
+    and every candidate: Candidate {
+      @draft.finds(candidate) == (other.draft.finds(candidate) and pick.part.query.finds(candidate))
+        and @picks_find(candidate)
+          == (other.picks_find(candidate) and pick.part.query.finds(candidate))
+    }
+}
+
+proof fn same_filters(filter: Filter, these: [Part], those: [Part]) {
+  require these.size == those.size
+    and every at in 0..these.size { these[at].filter == those[at].filter }
+  require is_any_of(filter, these)
+  claim is_any_of(filter, those)
 }

@@ -1,21 +1,40 @@
 // The searches of a plan, which start as one and are split by one choice after another.
 
-import ./branch { Branch }
+import ./branch { Branch, owner_count }
 import ./choice { Choice }
 import ./draft { Draft }
 import ./filter { Filter }
-import ./placing { Part, add_whole }
-import ./query { Query }
+import ./placing {
+  Part, add_whole, all_admit, all_match, any_matches, are_spelled_by, holds_placed,
+}
+import ./query { Candidate, Query }
+import ./record { Record }
 import ./service { Service }
 import ./split { SplitRefusal }
 import ./translation { Translation }
 
 // Every search sends the parts that are placed, and the rest get the room that's left at the end. A
 // part that's been split is blank, so that the others keep their positions.
-internal type Layout { service: Service, parts: List<Part>, branches: List<Branch> }
+internal type Layout {
+  internal readonly service: Service,
+  parts: List<Part>,
+  branches: List<Branch>,
+}
+  claim are_spelled_by(@parts, @service)
+  claim every branch in @branches {
+    branch.is_valid(@service) and sends(branch, @parts, except: none)
+  }
 
 // Returns none if the parts that were placed can't be put together again.
 internal fn Layout.new(service: Service, take parts: List<Part>) -> Layout? {
+  proved require are_spelled_by(parts, service)
+  claim if result is some(layout) {
+    identical(layout.service, service) and layout.size() == 1 and every record: Record {
+      layout.admits(record) == all_admit(old parts, record)
+        and layout.times_kept(record) == Int(all_match(old parts, record))
+    }
+  }
+
   draft = try draft_of(service, parts, except: none)
   Layout { service, parts, branches: [Branch { draft, picks: [] }] }
 }
@@ -24,6 +43,15 @@ internal fn Layout.size(self) -> Size { @branches.size }
 
 // Splits every search by the choice, or else none of them.
 internal fn Layout.split(edit self, choice: Frozen<Choice>, max_searches: Int) fails SplitRefusal {
+  require choice.whole == @parts[choice.position].filter
+  proved require are_spelled_by(choice.alternatives, @service)
+  claim identical(@service, old @service) and @size() <= max(max_searches, (old self).size())
+  claim every record: Record {
+    if (old self).admits(record) {
+      @admits(record) and @times_kept(record) == (old self).times_kept(record)
+    }
+  }
+
   if choice.alternatives.first_where(each => each.query.is_everything()) is some(alternative) {
     fail :unsendable(alternative.filter)
   }
@@ -37,21 +65,61 @@ internal fn Layout.split(edit self, choice: Frozen<Choice>, max_searches: Int) f
 
   var branches = List<Branch>()
   for at, branch in @branches {
+    invariant at == 0 or branches.size <= max_searches
+    invariant at > 0 or branches.size == 0
+    invariant every each in branches {
+      each.is_valid(@service) and sends(each, @parts, except: choice.position)
+    }
+
+    invariant every record: Record {
+      if @admits(record) {
+        every each in branches { each.admits(record) }
+      }
+    }
+
+    invariant every record: Record {
+      owner_count(branches, record)
+        == if any_matches(choice.alternatives, record) {
+          owner_count(@branches[..at], record)
+        } else {
+          0
+        }
+    }
+
     moved = if others is some(draft) { branch.moved_to(@service, copy draft) } else { branch }
     rest = moved else fail :crowded_out(first)
+    prove sends(rest, @parts, except: choice.position)
+    prove every record: Record {
+      rest.owns(record) == branch.owns(record) and rest.admits(record) == branch.admits(record)
+    }
+
     branches.append(rest.split(@service, choice))
 
     // Each of the searches that are still to be split gives at least one.
     if branches.size + @branches.size - (at + 1) > max_searches { fail :over_limit(max_searches) }
   }
 
+  proof blanking(@parts, choice.position, Part.blank())
   @parts[choice.position] = Part.blank()
   @branches = branches
 }
 
 fn draft_of(service: Service, parts: [Part], except: Size?) -> Draft? {
+  proved require are_spelled_by(parts, service)
+  claim if result is some(draft) {
+    draft.is_valid(service) and every candidate: Candidate {
+      draft.finds(candidate) == placed_find(parts, except, candidate)
+    }
+  }
+
   var draft = Draft.new(), queries = List<Query>()
   for position, part in parts {
+    invariant every query in queries { query.is_spelled_by(service) }
+    invariant every candidate: Candidate {
+      (every query in queries { query.finds(candidate) })
+        == placed_find(parts[..position], except, candidate)
+    }
+
     if part.is_placed and position != except { queries.push(part.query) }
   }
 
@@ -59,12 +127,95 @@ fn draft_of(service: Service, parts: [Part], except: Size?) -> Draft? {
 }
 
 internal fn Layout.search(self, at: Size) -> Translation {
+  require at < @size()
+  claim result.keeps_to(@service) and result.is_explained()
+  claim every candidate: Candidate {
+    if @admits(candidate.record) { result.keeps(candidate) == @keeps(at, candidate.record) }
+  }
+
   branch = @branches[at]
   var parts = @parts + branch.picks.map(pick => pick.part)
+  spec all = parts
+  prove holds_placed(branch.draft, parts)
+  prove every record: Record {
+    if @admits(record) {
+      all_admit(all, record)
+        and all_match(all, record)
+          == (all_match(@parts, record)
+            and every pick in branch.picks { pick.part.filter.matches(record) })
+    }
+  }
+
   var translation = Translation.of_parts(@service, branch.draft, edit parts)
-  for pick in branch.picks {
+  for done, pick in branch.picks {
+    invariant translation.keeps_to(@service) and translation.is_explained()
+    invariant every candidate: Candidate {
+      if @admits(candidate.record) {
+        translation.keeps(candidate)
+          == (all_match(all, candidate.record)
+            and every each in branch.picks[..done] { each.owns(candidate.record) })
+      }
+    }
+
     if pick.doubles() is some(doubles) { translation.keep_out(doubles) }
   }
 
   translation
+}
+
+// Whether the search at this position is the one to keep the record.
+internal spec fn Layout.keeps(self, at: Int, record: Record) -> Bool {
+  0 <= at < @branches.size and all_match(@parts, record) and @branches[at].owns(record)
+}
+
+internal spec fn Layout.times_kept(self, record: Record) -> Int {
+  if all_match(@parts, record) { owner_count(@branches, record) } else { 0 }
+}
+
+internal spec fn Layout.admits(self, record: Record) -> Bool {
+  all_admit(@parts, record) and every branch in @branches { branch.admits(record) }
+}
+
+// The branch's draft is the AND of its picks and the parts that are placed.
+spec fn sends(branch: Branch, parts: [Part], except: Size?) -> Bool {
+  every candidate: Candidate {
+    branch.draft.finds(candidate)
+      == (placed_find(parts, except, candidate) and branch.picks_find(candidate))
+  }
+}
+
+spec fn placed_find(parts: [Part], except: Size?, candidate: Candidate) -> Bool {
+  every position, part in parts {
+    position == except or not part.is_placed or part.query.finds(candidate)
+  }
+}
+
+proof fn blanking(parts: [Part], position: Size, blank: Part) {
+  require position < parts.size and blank.filter is :all([]) and blank.query.is_everything()
+
+  spec rest = parts.with_item_at(position, blank)
+  claim every candidate: Candidate {
+    placed_find(rest, none, candidate) == placed_find(parts, position, candidate)
+  }
+
+  claim every record: Record {
+    all_match(parts, record) == (all_match(rest, record) and parts[position].filter.matches(record))
+  }
+}
+
+internal proof fn Layout.count_is_of_searches(self, record: Record) {
+  claim if @times_kept(record) <= 1 { @keeps_once(record, is_wanted: @times_kept(record) == 1) }
+
+  prove every first in 0..@branches.size {
+    every second in first + 1..@branches.size {
+      not (@branches[first].owns(record) and @branches[second].owns(record))
+        or owner_count(@branches, record) >= 2
+    }
+  }
+}
+
+internal spec fn Layout.keeps_once(self, record: Record, is_wanted: Bool) -> Bool {
+  is_wanted == (any at in 0..@size() { @keeps(at, record) }) and every first: Int, second: Int {
+    not (@keeps(first, record) and @keeps(second, record)) or first == second
+  }
 }

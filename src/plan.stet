@@ -1,10 +1,13 @@
-// Translates a filter into several searches, where one query would have to loosen it.
+// Translates a filter into several searches, where one query would have to loosen it. The
+// guarantees about a plan are the claims of `all_searches`.
 
 import ./choice { choices_in }
 import ./draft { Draft }
 import ./filter { Filter }
 import ./layout { Layout }
-import ./placing { Part }
+import ./placing { Part, all_admit, all_match, are_spelled_by }
+import ./query { Candidate }
+import ./record { Record }
 import ./room { uncut_parts }
 import ./service { Service }
 import ./split { Split, SplitRefusal }
@@ -22,6 +25,13 @@ pub type Plan {
 type Content = single(Translation) | several(Layout)
 
 pub fn Plan.new(filter: Filter, service: Service, max_searches: SearchLimit) -> Plan {
+  claim result.size() <= max_searches and result.is_for(service)
+  claim every record: Record {
+    if filter.admits(record) {
+      result.admits(record) and result.keeps_once(record, filter.matches(record))
+    }
+  }
+
   lowered = filter.parts(is_negated: false).map(part => Part(service, part))
   var placed = copy lowered
   single = Translation.of_parts(service, Draft.new(), edit placed)
@@ -35,9 +45,22 @@ pub fn Plan.new(filter: Filter, service: Service, max_searches: SearchLimit) -> 
     Layout.new(service, uncut_parts(service, lowered, placed)) else return Plan.unsplit(single)
   var splits = List<Split>()
   for choice in take choices {
+    invariant identical(layout.service, service) and layout.size() <= max_searches
+    invariant every record: Record {
+      if filter.admits(record) {
+        layout.admits(record) and layout.times_kept(record) == Int(filter.matches(record))
+      }
+    }
+
     var split = Split { part: choice.whole, obstacle: choice.obstacle, refusal: none }
     layout.split(Frozen.of(choice), max_searches) catch refusal { split.refusal = refusal }
     splits.push(split)
+  }
+
+  prove every record: Record {
+    if filter.admits(record) { layout.keeps_once(record, filter.matches(record)) }
+  } by {
+    layout.count_is_of_searches(record)
   }
 
   is_split = splits.any(split => split.refusal is none)
@@ -54,6 +77,13 @@ pub fn Plan.size(self) -> Size {
 // Works out one search, with its own text, leftover and explanations. The first is at 0.
 pub fn Plan.search(self, at: Size) -> Translation {
   require at < @size()
+  claim every service: Service {
+    if @is_for(service) { result.keeps_to(service) and result.is_explained() }
+  }
+
+  claim every candidate: Candidate {
+    if @admits(candidate.record) { result.keeps(candidate) == @keeps(at, candidate) }
+  }
 
   match @content {
     :single(translation) => translation
@@ -71,5 +101,80 @@ pub Searches is Iterator {
     if @at >= @plan.size() { return none }
     @at += 1
     @plan.search(@at - 1)
+  }
+}
+
+// Makes a plan and reads it as a caller does. It's only here for its claims.
+pub fn all_searches(
+  filter: Filter,
+  service: Service,
+  max_searches: SearchLimit,
+) -> List<Translation> {
+  // There are never more searches than were allowed.
+  claim result.size <= max_searches
+
+  // Each keeps to the service's description, and explains its leftover, as a single query does.
+  claim every search in result { search.keeps_to(service) and search.is_explained() }
+
+  // No search keeps a record that the filter rejects.
+  claim every candidate: Candidate {
+    if filter.admits(candidate.record) and not filter.matches(candidate.record) {
+      every search in result { not search.keeps(candidate) }
+    }
+  }
+
+  // One that it accepts is kept from one search and from no other, whatever strays each finds.
+  claim every record: Record {
+    if filter.admits(record) and filter.matches(record) {
+      any home in 0..result.size {
+        every strays: List<Text> {
+          every at, search in result { search.keeps(Candidate { record, strays }) == (at == home) }
+        }
+      }
+    }
+  }
+
+  plan = Plan.new(filter, service, max_searches)
+  var searches = plan.searches(), found = List<Translation>()
+  while searches.next() is some(search) {
+    invariant identical(searches.plan, plan) and searches.at == found.size <= plan.size()
+    invariant every each in found { each.keeps_to(service) and each.is_explained() }
+    invariant every candidate: Candidate {
+      if filter.admits(candidate.record) {
+        every at, each in found { each.keeps(candidate) == plan.keeps(at, candidate) }
+      }
+    }
+
+    found.push(search)
+  }
+
+  found
+}
+
+spec fn Plan.is_for(self, service: Service) -> Bool {
+  match @content {
+    :single(translation) => translation.keeps_to(service) and translation.is_explained()
+    :several(layout) => identical(layout.service, service)
+  }
+}
+
+spec fn Plan.admits(self, record: Record) -> Bool {
+  @content is not :several(layout) or layout.admits(record)
+}
+
+spec fn Plan.keeps(self, at: Int, candidate: Candidate) -> Bool {
+  match @content {
+    :single(translation) => translation.keeps(candidate)
+    :several(layout) => layout.keeps(at, candidate.record)
+  }
+}
+
+// One search keeps the record if it's wanted, and none if it isn't, whatever strays each finds.
+spec fn Plan.keeps_once(self, record: Record, is_wanted: Bool) -> Bool {
+  match @content {
+    :single(translation) => every candidate: Candidate {
+      not identical(candidate.record, record) or translation.keeps(candidate) == is_wanted
+    }
+    :several(layout) => layout.keeps_once(record, is_wanted)
   }
 }

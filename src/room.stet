@@ -14,6 +14,10 @@ import ./writing { is_allowed }
 
 // Each part as it was placed in the single query, or if that cut it for room, as it was before.
 internal fn uncut_parts(service: Service, lowered: [Part], placed: [Part]) -> List<Part> {
+  require lowered.size == placed.size
+  claim result.size == placed.size
+    and every at, part in result { part == lowered[at] or part == placed[at] }
+
   sent_count = placed.count(part => part.is_sent())
   List.filled_by(placed.size, at => {
     is_alone = placed[at].is_alone(sent_count)
