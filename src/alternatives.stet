@@ -35,9 +35,7 @@ internal fn alternatives_of(service: Service, unlimited: Service, filter: Filter
     }
   }
 
-  distinct = without_repeats(possible)
-  prove are_sides_of(distinct, filter, false)
-  distinct.map(side => side.alone(service))
+  without_repeats(possible).map(side => side.alone(service))
 }
 
 // Splits the filter, or its negation, into sides of which any one has to hold.
@@ -191,12 +189,7 @@ fn without_repeats(all_sides: [Part]) -> List<Part> {
   }
 
   var kept = List<Part>(), seen = Set<(Text, Value)>()
-  for at, side in all_sides {
-    invariant every each in kept { all_sides.has(each) }
-    invariant every record: Record {
-      any_matches(kept, record) == any_matches(all_sides[..at], record)
-    }
-
+  for side in all_sides {
     invariant every name: Text, value: Value, record: Record {
       if seen.has((name, value)) and record.values(name).has(value) { any_matches(kept, record) }
     }

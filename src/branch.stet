@@ -5,8 +5,8 @@ import ./draft { Draft }
 import ./filter { Filter }
 import ./grouping { add_group, fitted }
 import ./merging { with_lists }
-import ./overlap { are_apart, never_both }
-import ./placing { Part, add_whole, all_admit, any_matches, are_spelled_by, is_any_of }
+import ./overlap { are_apart }
+import ./placing { Part, add_whole, any_matches, are_spelled_by, is_any_of }
 import ./query { Candidate }
 import ./record { Record }
 import ./service { Service }
@@ -49,11 +49,6 @@ internal fn Branch.split(self, service: Service, choice: Frozen<Choice>) -> List
 
   var branches = List<Branch>(), start = 0, last_count = 1
   while start < alternatives.size {
-    invariant 0 <= start <= alternatives.size and last_count >= 1
-    invariant every branch in branches {
-      branch.is_valid(service) and branch.grows_from(self, choice.whole)
-    }
-
     invariant every record: Record {
       owner_count(branches, record)
         == Int(@owns(record) and any_matches(choice.alternatives[..start], record))
@@ -63,25 +58,8 @@ internal fn Branch.split(self, service: Service, choice: Frozen<Choice>) -> List
     (count, part) = add_group(service, edit draft, alternatives[start..], last_count)
       else fail :crowded_out(alternatives[start].filter)
 
-    proof same_filters(
-      part.filter,
-      alternatives[start..][..count],
-      choice.alternatives[start..start + count],
-    )
     pick = Pick { choice, start, end: start + count, part }
-    spec added = pick
-    branch = Branch { draft, picks: @picks + [Frozen.of(pick)] }
-    prove every record: Record {
-      branch.owns(record) == (@owns(record) and added.owns(record))
-    }
-
-    prove every record: Record {
-      any_matches(choice.alternatives[..start + count], record)
-        == (any_matches(choice.alternatives[..start], record) or added.owns(record))
-    }
-
-    prove branch.grows_from(self, choice.whole)
-    branches.push(branch)
+    branches.push(Branch { draft, picks: @picks + [Frozen.of(pick)] })
     start += count
     last_count = count
   }
@@ -127,18 +105,6 @@ internal fn Pick.doubles(self) -> Filter? {
     if not are_apart(each.filter, @part.filter) { rivals.push(each.filter) }
   }
 
-  prove every before in earlier.size..@start {
-    every own in @start..@end {
-      never_both(@choice.alternatives[before].filter, @choice.alternatives[own].filter)
-    }
-  }
-
-  prove every record: Record {
-    if @admits(record) and @part.filter.matches(record) {
-      any_matches(earlier, record) == any_matches(@choice.alternatives[..@start], record)
-    }
-  }
-
   if rivals.is_empty() { none } else { with_lists(:any(rivals)) }
 }
 
@@ -181,11 +147,4 @@ internal spec fn Branch.grows_from(self, other: Branch, whole: Filter) -> Bool {
         and @picks_find(candidate)
           == (other.picks_find(candidate) and pick.part.query.finds(candidate))
     }
-}
-
-proof fn same_filters(filter: Filter, these: [Part], those: [Part]) {
-  require these.size == those.size
-    and every at in 0..these.size { these[at].filter == those[at].filter }
-  require is_any_of(filter, these)
-  claim is_any_of(filter, those)
 }

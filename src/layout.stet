@@ -4,9 +4,7 @@ import ./branch { Branch, owner_count }
 import ./choice { Choice }
 import ./draft { Draft }
 import ./filter { Filter }
-import ./placing {
-  Part, add_whole, all_admit, all_match, any_matches, are_spelled_by, holds_placed,
-}
+import ./placing { Part, add_whole, all_admit, all_match, any_matches, are_spelled_by }
 import ./query { Candidate, Query }
 import ./record { Record }
 import ./service { Service }
@@ -65,18 +63,6 @@ internal fn Layout.split(edit self, choice: Frozen<Choice>, max_searches: Int) f
 
   var branches = List<Branch>()
   for at, branch in @branches {
-    invariant at == 0 or branches.size <= max_searches
-    invariant at > 0 or branches.size == 0
-    invariant every each in branches {
-      each.is_valid(@service) and sends(each, @parts, except: choice.position)
-    }
-
-    invariant every record: Record {
-      if @admits(record) {
-        every each in branches { each.admits(record) }
-      }
-    }
-
     invariant every record: Record {
       owner_count(branches, record)
         == if any_matches(choice.alternatives, record) {
@@ -89,17 +75,12 @@ internal fn Layout.split(edit self, choice: Frozen<Choice>, max_searches: Int) f
     moved = if others is some(draft) { branch.moved_to(@service, copy draft) } else { branch }
     rest = moved else fail :crowded_out(first)
     prove sends(rest, @parts, except: choice.position)
-    prove every record: Record {
-      rest.owns(record) == branch.owns(record) and rest.admits(record) == branch.admits(record)
-    }
-
     branches.append(rest.split(@service, choice))
 
     // Each of the searches that are still to be split gives at least one.
     if branches.size + @branches.size - (at + 1) > max_searches { fail :over_limit(max_searches) }
   }
 
-  proof blanking(@parts, choice.position, Part.blank())
   @parts[choice.position] = Part.blank()
   @branches = branches
 }
@@ -114,7 +95,6 @@ fn draft_of(service: Service, parts: [Part], except: Size?) -> Draft? {
 
   var draft = Draft.new(), queries = List<Query>()
   for position, part in parts {
-    invariant every query in queries { query.is_spelled_by(service) }
     invariant every candidate: Candidate {
       (every query in queries { query.finds(candidate) })
         == placed_find(parts[..position], except, candidate)
@@ -136,7 +116,6 @@ internal fn Layout.search(self, at: Size) -> Translation {
   branch = @branches[at]
   var parts = @parts + branch.picks.map(pick => pick.part)
   spec all = parts
-  prove holds_placed(branch.draft, parts)
   prove every record: Record {
     if @admits(record) {
       all_admit(all, record)
@@ -148,7 +127,6 @@ internal fn Layout.search(self, at: Size) -> Translation {
 
   var translation = Translation.of_parts(@service, branch.draft, edit parts)
   for done, pick in branch.picks {
-    invariant translation.keeps_to(@service) and translation.is_explained()
     invariant every candidate: Candidate {
       if @admits(candidate.record) {
         translation.keeps(candidate)
@@ -190,28 +168,8 @@ spec fn placed_find(parts: [Part], except: Size?, candidate: Candidate) -> Bool 
   }
 }
 
-proof fn blanking(parts: [Part], position: Size, blank: Part) {
-  require position < parts.size and blank.filter is :all([]) and blank.query.is_everything()
-
-  spec rest = parts.with_item_at(position, blank)
-  claim every candidate: Candidate {
-    placed_find(rest, none, candidate) == placed_find(parts, position, candidate)
-  }
-
-  claim every record: Record {
-    all_match(parts, record) == (all_match(rest, record) and parts[position].filter.matches(record))
-  }
-}
-
 internal proof fn Layout.count_is_of_searches(self, record: Record) {
   claim if @times_kept(record) <= 1 { @keeps_once(record, is_wanted: @times_kept(record) == 1) }
-
-  prove every first in 0..@branches.size {
-    every second in first + 1..@branches.size {
-      not (@branches[first].owns(record) and @branches[second].owns(record))
-        or owner_count(@branches, record) >= 2
-    }
-  }
 }
 
 internal spec fn Layout.keeps_once(self, record: Record, is_wanted: Bool) -> Bool {

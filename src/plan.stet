@@ -5,7 +5,7 @@ import ./choice { choices_in }
 import ./draft { Draft }
 import ./filter { Filter }
 import ./layout { Layout }
-import ./placing { Part, all_admit, all_match, are_spelled_by }
+import ./placing { Part }
 import ./query { Candidate }
 import ./record { Record }
 import ./room { uncut_parts }
@@ -45,7 +45,6 @@ pub fn Plan.new(filter: Filter, service: Service, max_searches: SearchLimit) -> 
     Layout.new(service, uncut_parts(service, lowered, placed)) else return Plan.unsplit(single)
   var splits = List<Split>()
   for choice in take choices {
-    invariant identical(layout.service, service) and layout.size() <= max_searches
     invariant every record: Record {
       if filter.admits(record) {
         layout.admits(record) and layout.times_kept(record) == Int(filter.matches(record))

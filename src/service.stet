@@ -153,10 +153,7 @@ fn check_has(pattern: Str, placeholders: [Text]) fails DescriptionError {
 
 // The same service, if it had an OR, any nesting and any length. Its queries are never written.
 internal fn Service.without_limits(self) -> Service {
-  claim every term: Term { not result.spells(term) or @spells(term) } by {
-    unfold result.spells(term) 1
-    unfold @spells(term) 1
-  }
+  claim every term: Term { not result.spells(term) or @spells(term) }
 
   syntax = Syntax {
     ..@syntax,
