@@ -1,7 +1,7 @@
 // Translates a filter into several searches, where one query would have to loosen it. The
 // guarantees about a plan are the claims of `all_searches`.
 
-import ./choice { choices_in }
+import ./choice { Choice, choices_in }
 import ./draft { Draft }
 import ./filter { Filter }
 import ./layout { Layout }
@@ -41,8 +41,11 @@ pub fn Plan.new(filter: Filter, service: Service, max_searches: SearchLimit) -> 
     return Plan.unsplit(Translation.of_nothing(choice.whole))
   }
 
-  var layout =
-    Layout.new(service, uncut_parts(service, lowered, placed)) else return Plan.unsplit(single)
+  var layout = Layout.new(service, uncut_parts(service, lowered, placed)) else {
+    refused = choices.map(choice => explain(choice, :crowded_out(choice.alternatives[0].filter)))
+    return Plan { splits: refused, content: :single(single) }
+  }
+
   var splits = List<Split>()
   for choice in take choices {
     invariant every record: Record {
@@ -51,7 +54,7 @@ pub fn Plan.new(filter: Filter, service: Service, max_searches: SearchLimit) -> 
       }
     }
 
-    var split = Split { part: choice.whole, obstacle: choice.obstacle, refusal: none }
+    var split = explain(choice, refusal: none)
     layout.split(Frozen.of(choice), max_searches) catch refusal { split.refusal = refusal }
     splits.push(split)
   }
@@ -64,6 +67,10 @@ pub fn Plan.new(filter: Filter, service: Service, max_searches: SearchLimit) -> 
 
   is_split = splits.any(split => split.refusal is none)
   Plan { splits, content: if is_split { :several(layout) } else { :single(single) } }
+}
+
+fn explain(choice: Choice, take refusal: SplitRefusal?) -> Split {
+  Split { part: choice.whole, obstacle: choice.obstacle, refusal }
 }
 
 fn Plan.unsplit(take only: Translation) -> Plan { Plan { splits: [], content: :single(only) } }
