@@ -122,7 +122,10 @@ internal fn Part.whole_beside(self, service: Service, edit draft: Draft) -> Part
   if add_as_it_is(service, edit draft, @query) { return Part { ..self, is_placed: true } }
 
   obstacle = placing_obstacle(service, @query, is_alone: draft.is_empty())
-  query = try add_reshaped(service, edit draft, @query, may_guess: false)
+
+  // Multiplying out only helps with nesting, and only if an AND can go inside an OR.
+  may_guess = obstacle is not :too_deep or service.syntax.deepest_level(:conjunction) < 2
+  query = try add_reshaped(service, edit draft, @query, may_guess)
   Part { ..self, query, is_placed: true, obstacles: @obstacles + [obstacle] }
 }
 
