@@ -75,11 +75,15 @@ search of a plan too.
   can hold is split into exact searches, and one that's loosened for a missing operator or AND isn't.
 - A value is taken once even if it's in several lists of one OR. An alternative that needs a value
   that its field can't hold gets no search. If that leaves none, the answer is "don't search".
-- A split may need no more searches, as when a list only repeats one value. It doesn't count as one
-  if it would send just the terms that the single query does.
+- A split may need no more searches, as when a list only repeats one value. It isn't tried if one
+  search for all of the alternatives would send what the single query does, and still need a check.
+- An alternative that can't be sent in full even by itself is cut to the room beside the rest of its
+  search, and those that are cut to the same text share a search.
+- A part counts as cut or dropped for room if more room would have let more of it be sent, whatever
+  its explanation says.
 - Values of one field share a list in a search only if they're next to each other in the filter.
 - A part that's split later still has its room while an earlier one is split, unless it was cut or
   dropped for room. The earlier one's searches aren't filled again afterward.
 - A check for doubles leaves out the earlier alternatives that plainly can't hold with the search's
   own: other values or ranges of a field that holds at most one, or that the field is missing.
-- A search's explanations are for the whole parts first, then its alternatives, and then doubles.
+- A search's explanations are for the unsplit parts first, then its alternatives, and then doubles.

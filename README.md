@@ -1,5 +1,5 @@
 # searchfilter
-Renders a typed filter in the query syntax of a limited search service, and returns the remainder that you have to check locally. You describe the service's operators, quoting and length limit. The package rewrites what it can into forms that the service has, loosens the rest, and explains each compromise. It does no input or output.
+Renders a typed filter in the query syntax of a limited search service, and returns the remainder that you have to check locally. You describe the service's operators, quoting and length limit. The package rewrites what it can into forms that the service has, loosens the rest, and explains each compromise. It can also split a filter into several searches. It does no input or output.
 
 Add it with `stet add PATH/TO/THIS/FOLDER local/searchfilter`.
 
@@ -103,6 +103,86 @@ A filter with a list of 100,000 values, 20,000 conditions or 500 levels takes up
 - **Ranges that are spelled out.** An OR of 20,000 ranges of 200 values can take 20 s and 2 GB. Lower `max_expansion` to avoid that.
 - **A long list in the leftover.** `accepts` searches it for each record, so 100,000 values and as many records take about 10 s.
 
+## Several searches
+`translate` gives one query. `plan_searches` may give several, up to a limit that you set, which is at least 1. Run them all, and keep what each one's leftover accepts. No record is kept twice, so you need no ids.
+
+```stet
+import local/searchfilter { Field, Filter, Joiner, Operator, Record, Service, Syntax, plan_searches }
+
+const status = Field<Text>.new("status", :required)
+const label = Field<Text>.new("label", :repeated)
+
+data Issue { title: Text, labels: List<Text> }
+
+// This stands in for your call to the service, which has to read every page of results.
+fn fetch(query: Str?) -> List<Issue> {
+  open: List<Issue> = [
+    Issue { title: "Typo", labels: ["bug"] },
+    Issue { title: "Dies on start", labels: ["bug", "crash"] },
+    Issue { title: "Dies on exit", labels: ["crash"] },
+  ]
+
+  open.filter(issue => query is not some(text) or issue.labels.any(name => text.contains(name)))
+}
+
+fn main() {
+  // This service has no OR.
+  var service = Service(Syntax { max_length: 256, conjunction: Joiner { separator: " AND " } })
+  service.declare(status, [Operator(:equals, "$field:$value")])
+  service.declare(label, [Operator(:equals, "$field:$value")])
+
+  wanted = Filter.all_of([status.equals("open"), label.one_of(["bug", "crash"])])
+  plan = plan_searches(wanted, service, max_searches: 10)
+  for split in plan.splits { Console.print("{split}") }
+
+  for translation in plan.searches() {
+    results = match translation.search {
+      :send(text) => {
+        Console.print("Searching for {text}")
+        fetch(text)
+      }
+      :fetch_all => fetch(none)
+      :skip => []
+    }
+
+    for compromise in translation.compromises { Console.print("  {compromise}") }
+    for issue in results {
+      var record = Record.new()
+      record.add(status, "open")
+      for name in issue.labels { record.add(label, name) }
+      if translation.leftover.accepts(record) { Console.print("  Keep: {issue.title}") }
+    }
+  }
+}
+```
+```text
+`label in ["bug", "crash"]` is split: the service has no OR.
+Searching for status:"open" AND label:"bug"
+  Keep: Typo
+  Keep: Dies on start
+Searching for status:"open" AND label:"crash"
+  `not (label = "bug")` is only checked locally: this keeps out doubles, which an earlier search finds too.
+  Keep: Dies on exit
+```
+Each search is a `Translation`, like a single query. `plan.size()` counts them, and `plan.search(at)` gives any one. If nothing is split, the only one is what `translate` gives, even if that's to fetch everything or not to search.
+
+**Sorting and paging across searches are up to you.** Each search has its own order and its own pages, so the first 20 results overall can come from any of them. A record that changes while the searches run may be missed, or kept twice.
+
+- **What's split** is a part that one query loosens or drops for lack of an OR, of nesting or of room, and that's a choice: a list, an OR, or whatever is rewritten as one. Lists and ORs directly inside an OR count as its alternatives, but a choice inside an AND there isn't split again. A repeated value is taken once, and one that its field can't hold gets no search.
+- **Each search takes as many of the next alternatives as it can hold** without loosening one to make it fit. One that the service can't take in full even by itself is loosened and checked.
+- **The other parts** get the room first, and every search sends for them what one query does. A part that one query cuts or drops for room gets what's left at the end instead, unless it's split too.
+- **Several choices** are tried in the filter's order, and an earlier one's alternatives change slowest. Each is split in all of the searches so far, or in none.
+- **`plan.splits`** has each choice that was tried, and what one query lacks for it. It has a `refusal` if the part stays whole: because the split would pass your limit, because nothing can be sent for an alternative, or because one can't be sent beside the rest of its search.
+- **Doubles.** A record is kept from the first search whose alternatives it passes, so later leftovers may reject the earlier alternatives. That check's reason is `:keeps_out_doubles`. Different values of a field that holds at most one need none.
+
+### What large plans cost
+A list of 100,000 ids becomes 2,778 searches in about a second and 100 MB (test/many_ids.stet). A plan takes a few times as long as `translate` on the same filter, or up to 10 s for a list that long, even if your limit then stops the split. These cost more, and slow/plans.stet times most of them:
+- **Checks for doubles** on a repeated field, or among ANDs, list all the earlier alternatives, so together they grow as the square of the list. 10,000 labels in as many searches take about 4 s to read, and 100,000 in 4,000 searches about 25 s. With 2,000 declared choices, 2,000 labels take 11 s.
+- **A large part that stays whole** is in every leftover. With a list of 100,000 values, that's 2 ms for each search.
+- **Many choices** are each tried in the searches so far, until they pass the limit. An AND of 1,000 ORs with a limit of 10,000 takes 5 to 25 s. Where each try multiplies out a long query, as with `:or_of_ands` and a limit of 100,000 bytes, 100 ORs and 100 searches take 30 s, and each further OR adds as much as the last.
+
+A search's leftover and explanations are only built when you ask for it. So a loop over `plan.searches()` needs little memory, but `.list()` on a plan of the first two kinds can need many gigabytes.
+
 ## What's proved
 These hold for every filter and description, for records that keep their fields' declarations, and whatever extra records a loose operator finds. The claims are in src/translation.stet, and are about calls that return.
 - The query never excludes a record that the filter accepts.
@@ -113,15 +193,21 @@ These hold for every filter and description, for records that keep their fields'
 - The query's groups are ones that the service has, nested as it allows, and the text is within the length limit, as the standard library counts it. These hold because each addition to the query is checked first, on every call.
 - Each part of the leftover has a compromise, with at least one reason.
 
+src/plan.stet proves these of the searches that a plan gives, on the same terms, and even if a loose operator finds different extra records in each:
+- A record that the filter accepts is kept from exactly one search, and no other record is kept from any.
+- There are never more searches than you allowed. That's checked at each split, on every call.
+- The last five points above, from the text to the explanations, hold for each search.
+
 src/service.stet proves that if AND and OR can nest in each other, a description is only accepted with both brackets for each. src/quoting.stet proves that a value with a forbidden character is never written, and that one between quotes always is unless it has a character that's forbidden or can't be escaped. src/showing.stet proves that a text that's been escaped to be shown has no control characters and reads back as itself, whatever follows it, so no two look alike.
 
 ### Where the proofs stop
-The first two are about the tree of terms that the text is written from. The next three say how the text is made from that tree, but no proof reads a whole query back, since a description doesn't give the service's grammar. So these are only tested:
+The claims about which records are kept are about the tree of terms that the text is written from. Those about the text say how the text is made from that tree, but no proof reads a whole query back, since a description doesn't give the service's grammar. So these are only tested:
 - **That a value isn't mistaken for other syntax:** a bare one for a keyword, a sign or a separator, a negative number for a negation, or a whole term for one that tests whether a field exists. The same goes for where a bare value ends if a `safe` character follows it, as the space of " AND " may.
 - That the service reads the whole text as that tree.
 - That `declare` refuses just the three mistakes above, beside a wrong placeholder or a repeated field. That a refusal adds nothing is proved.
 - That a field's methods build the tests that they're named for, and what each test means.
 - That the explanations are right, that they and filters escape each text that they show, and that `field_names` lists all that a leftover needs.
 - That as much is sent as this page says, and how long that takes. Sending nothing would satisfy the claims about a translation, and the query isn't always the narrowest possible.
+- Which parts a plan splits, the order of its searches, how full each is, what they send for the other parts, and what `splits` says. Never splitting would satisfy the claims about a plan. So would a check for doubles that isn't needed.
 
-The tests send thousands of random filters, with hostile values, to random services that parse the text and refuse anything undeclared. Those services have dates, flags, decimal places, wildcards, keywords, and every kind of quoting and escape.
+The tests send thousands of random filters and plans, with hostile values, to random services that parse the text and refuse anything undeclared. Those services have dates, flags, decimal places, wildcards, keywords, and every kind of quoting and escape.
