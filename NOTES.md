@@ -1,9 +1,7 @@
 # Notes
 
 ## Open questions about the spec
-- In a plan, an alternative may fit in full in a query of its own, but only in a looser form beside
-  the other parts. Should it be loosened? I read "by itself" as "in a query of its own", so it isn't:
-  the part stays whole, and the plan names that alternative.
+None.
 
 ## Rules that must always hold
 Rules 1, 2 and 10 are for records that keep their fields' declarations. Rule 5 needs a true
@@ -77,6 +75,8 @@ search of a plan too.
   that its field can't hold gets no search. If that leaves none, the answer is "don't search".
 - A split may need no more searches, as when a list only repeats one value. It isn't tried if one
   search for all of the alternatives would send what the single query does, and still need a check.
+- If an alternative fits in full in a query of its own but not beside the other parts, it isn't
+  loosened. Its part stays whole, and the plan names that alternative.
 - An alternative that can't be sent in full even by itself is cut to the room beside the rest of its
   search, and those that are cut to the same text share a search.
 - A part counts as cut or dropped for room if more room would have let more of it be sent, whatever
