@@ -1,7 +1,9 @@
 # Notes
 
 ## Open questions about the spec
-None.
+- Should bounds be merged where one range would lose records? I kept rules 1 and 2, so there they all
+  stay as they are. A repeated field with the values 0 and 3 is both "below 1" and "above 2", and a
+  record that lacks an optional field is both "not below 3" and "not above 5".
 
 ## Rules that must always hold
 Rules 1, 2 and 10 are for records that keep their fields' declarations. Rule 5 needs a true
@@ -21,6 +23,8 @@ search of a plan too.
 10. Each record that my filter accepts is kept from exactly one search of a plan, and no other record
     is kept from any.
 11. A plan never has more searches than I allowed.
+12. The order of a field's bounds never changes the range that they're merged into.
+13. A filter with no bounds to merge gets the answer that it would get if nothing were ever merged.
 
 ## Other rules
 - Each field declares its presence, since that decides which rewrites are right: "not before 2000" is
@@ -64,7 +68,19 @@ search of a plan too.
 - Two operators are compared with the service's name for the field filled in, and by the words that
   are reserved once that field is declared. If a pattern has its value twice, the extra characters
   have to be the same at both.
-- Contradictions between conditions, such as `year < 1 and year > 2`, aren't looked for, and are sent.
+- Contradictions are only looked for among bounds that are merged, so `year < 1 and year = 2` is sent.
+
+### Merged bounds
+- It takes two bounds to merge, so a lone "from 5 to 1" is still sent if the service has `between`.
+- Of equally strict bounds, a plain one is kept before a negated one, and then one whose limit is in
+  the range: "at least 5", "above 4", "not below 5", "not at most 4".
+- If the strictest bound is negated, and another needs an optional field to be there, the negation is
+  turned around: "at least 3 and not below 5" is "at least 5".
+- A range's ends come from the bounds alone, and not from the field's declared range or choices.
+- Bounds are on one field if they have its name and type. If they declare it differently, the range
+  takes the declaration with the strictest presence, and among those, choices before a range before
+  neither, and then the one with the lowest numbers.
+- If a range is empty, the only explanation is for the first such field.
 
 ### Plans
 - A limit below 1 is a caller's mistake, and panics.
