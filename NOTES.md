@@ -71,7 +71,6 @@ search of a plan too.
 - Contradictions are only looked for among bounds that are merged, so `year < 1 and year = 2` is sent.
 
 ### Merged bounds
-- It takes two bounds to merge, so a lone "from 5 to 1" is still sent if the service has `between`.
 - Of equally strict bounds, a plain one is kept before a negated one, and then one whose limit is in
   the range: "at least 5", "above 4", "not below 5", "not at most 4".
 - If the strictest bound is negated, and another needs an optional field to be there, the negation is
@@ -102,4 +101,5 @@ search of a plan too.
   dropped for room. The earlier one's searches aren't filled again afterward.
 - A check for doubles leaves out the earlier alternatives that plainly can't hold with the search's
   own: other values or ranges of a field that holds at most one, or that the field is missing.
-- A search's explanations are for the unsplit parts first, then its alternatives, and then doubles.
+- A search's explanations are for merged bounds first, then the unsplit parts, then its alternatives,
+  and then doubles.

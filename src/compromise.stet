@@ -8,7 +8,8 @@ import ./operator { Comparison }
 // A part is one of the filters that the whole filter ANDs together.
 pub data Compromise { part: Filter, outcome: Outcome, obstacles: List<Obstacle> }
 
-// The filters here are what the service is asked for in the part's place.
+// The filters here are what the service is asked for in the part's place. But a range that bounds
+// are merged into is a part itself, and may have a compromise of its own.
 pub type Outcome = rewritten(Filter) | loosened(Filter) | dropped
 
 // Each Text is a field's name.
@@ -25,7 +26,8 @@ pub type Obstacle =
   | too_deep
   | too_long
   | matches_nothing
-  | keeps_out_doubles  // The part isn't one of the filter's, but a check that a plan has added.
+  | keeps_out_doubles    // The part isn't one of the filter's, but a check that a plan has added.
+  | merged_bounds(Text)  // The part is the AND of all of that field's bounds.
 
 // Whether the part is in the leftover.
 pub fn Compromise.needs_local_check(self) -> Bool { @outcome is not :rewritten(_) }
@@ -61,6 +63,7 @@ Obstacle is Shown {
       :too_long => "the query would be too long"
       :matches_nothing => "no record can pass it"
       :keeps_out_doubles => "this keeps out doubles, which an earlier search finds too"
+      :merged_bounds(field) => "the bounds on {field} are merged"
     }
   }
 }

@@ -2,11 +2,13 @@
 // guarantees about a plan are the claims of `all_searches`.
 
 import ./choice { Choice, choices_in }
+import ./compromise { Compromise }
 import ./draft { Draft }
 import ./filter { Filter }
 import ./layout { Layout }
 import ./placing { Part }
 import ./query { Candidate }
+import ./ranges { Merged, merge_bounds }
 import ./record { Record }
 import ./room { uncut_parts }
 import ./service { Service }
@@ -18,6 +20,7 @@ pub type SearchLimit = Int where it >= 1
 pub type Plan {
   // The parts that were split, or would have been but for a refusal, in the filter's order.
   pub readonly splits: List<Split>,
+  merges: List<Compromise>,  // Every search has these explanations.
   content: Content,
 }
 
@@ -32,18 +35,22 @@ pub fn Plan.new(filter: Filter, service: Service, max_searches: SearchLimit) -> 
     }
   }
 
-  lowered = filter.parts(is_negated: false).map(part => Part(service, part))
+  Merged { parts, merges } = merge_bounds(filter) catch empty {
+    return Plan.unsplit(Translation.of_nothing(empty.bounds), merges: [])
+  }
+
+  lowered = parts.map(part => Part(service, part))
   var placed = copy lowered
   single = Translation.of_parts(service, Draft.new(), edit placed)
   choices = if single.search is :skip { [] } else { choices_in(service, lowered, placed) }
-  if choices.is_empty() { return Plan.unsplit(single) }
+  if choices.is_empty() { return Plan.unsplit(single, merges) }
   if choices.first_where(choice => choice.alternatives.is_empty()) is some(choice) {
-    return Plan.unsplit(Translation.of_nothing(choice.whole))
+    return Plan.unsplit(Translation.of_nothing(choice.whole), merges)
   }
 
   var layout = Layout.new(service, uncut_parts(service, lowered, placed)) else {
     refused = choices.map(choice => explain(choice, :crowded_out(choice.alternatives[0].filter)))
-    return Plan { splits: refused, content: :single(single) }
+    return Plan { splits: refused, merges, content: :single(single) }
   }
 
   var splits = List<Split>()
@@ -66,14 +73,16 @@ pub fn Plan.new(filter: Filter, service: Service, max_searches: SearchLimit) -> 
   }
 
   is_split = splits.any(split => split.refusal is none)
-  Plan { splits, content: if is_split { :several(layout) } else { :single(single) } }
+  Plan { splits, merges, content: if is_split { :several(layout) } else { :single(single) } }
 }
 
 fn explain(choice: Choice, take refusal: SplitRefusal?) -> Split {
   Split { part: choice.whole, obstacle: choice.obstacle, refusal }
 }
 
-fn Plan.unsplit(take only: Translation) -> Plan { Plan { splits: [], content: :single(only) } }
+fn Plan.unsplit(take only: Translation, take merges: List<Compromise>) -> Plan {
+  Plan { splits: [], merges, content: :single(only) }
+}
 
 // How many searches there are. "Fetch everything" and "don't search" each count as one.
 pub fn Plan.size(self) -> Size {
@@ -91,10 +100,12 @@ pub fn Plan.search(self, at: Size) -> Translation {
     if @admits(candidate.record) { result.keeps(candidate) == @keeps(at, candidate) }
   }
 
-  match @content {
-    :single(translation) => translation
+  translation = match @content {
+    :single(only) => only
     :several(layout) => layout.search(at)
   }
+
+  translation.with_merges(@merges)
 }
 
 // The searches in order, for a `for` loop. Each is only worked out when the loop gets to it.

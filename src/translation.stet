@@ -6,6 +6,7 @@ import ./filter { Filter }
 import ./limits { is_nested_as_declared, lengths_are_standard, nesting_is_kept, standard_length }
 import ./placing { Part, all_admit, all_match, are_spelled_by, holds_placed, place_all }
 import ./query { Candidate, Query }
+import ./ranges { merge_bounds }
 import ./record { Record }
 import ./service { Service }
 import ./writing { is_declared, is_sendable, write, written_text }
@@ -18,8 +19,8 @@ pub type Search =
 pub type Translation {
   pub readonly search: Search,
   pub readonly leftover: Filter,  // Keep only the results that this accepts.
-  // These are in the order of the filter's parts. In a plan, those that are split come last, and
-  // then the checks for doubles.
+  // Merged bounds come first, and the rest are in the order of the filter's parts. In a plan, those
+  // that are split come last, and then the checks for doubles.
   pub readonly compromises: List<Compromise>,
   query: Query,
 }
@@ -59,8 +60,9 @@ pub fn Translation.new(filter: Filter, service: Service) -> Translation {
     }
   }
 
-  var parts = filter.parts(is_negated: false).map(part => Part(service, part))
-  Translation.of_parts(service, Draft.new(), edit parts)
+  merged = merge_bounds(filter) catch empty { return Translation.of_nothing(empty.bounds) }
+  var parts = merged.parts.map(part => Part(service, part))
+  Translation.of_parts(service, Draft.new(), edit parts).with_merges(merged.merges)
 }
 
 // Translates the AND of the parts, and places those that aren't in the draft yet.
@@ -104,6 +106,12 @@ internal fn Translation.of_nothing(part: Filter) -> Translation {
     compromises: [nothing],
     query: :group(:disjunction, []),
   }
+}
+
+// Adds the explanations of the bounds that were merged before the parts were translated.
+internal fn Translation.with_merges(take self, take merges: List<Compromise>) -> Translation {
+  merges.append(take @compromises)
+  Translation { ..self, compromises: merges }
 }
 
 // Has the leftover reject these records too, since another search keeps them.
