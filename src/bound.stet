@@ -70,7 +70,7 @@ internal fn range_of(bounds: [Bound]) -> Filter? {
   }
 
   if not need_value_in(bounds, field.presence, low, high) { return none }
-  if has_no_int(low, high) { return :any([]) }
+  if max(low, Int.min_value()) > min(high, Int.max_value()) { return :any([]) }
   if not has_one_end { return kept.with_test(:between(Int(low), Int(high))) }
   if not strictest.is_negated { return :condition(kept) }
   if field.presence is :required { return :negation(:condition(kept)) }
@@ -85,19 +85,26 @@ fn need_value_in(bounds: [Bound], presence: Presence, low: i128, high: i128) -> 
     :required => true
     // A record that lacks the field passes every negation.
     :optional => bounds.any(bound => not bound.is_negated)
-    // Each bound may be passed by a different value, so one of them has to say it all.
-    :repeated => {
-      bounds.any(bound => bound.is_impossible())
-        or (bounds.all(bound => not bound.is_negated)
-          and bounds.any(bound => bound.low == low and bound.high == high))
-    }
+    :repeated => one_says_it_all(bounds, low, high)
   }
 }
 
-fn Bound.is_impossible(self) -> Bool { not @is_negated and has_no_int(@low, @high) }
+// On a repeated field, a negated bound limits every value, but each plain one may be passed by a
+// different value. So one plain bound has to be impossible, or else imply all of the others.
+fn one_says_it_all(bounds: [Bound], low: i128, high: i128) -> Bool {
+  var least = i128(Int.min_value()), most = i128(Int.max_value())
+  for bound in bounds {
+    if not bound.is_negated { continue }
+    least = max(least, bound.low)
+    most = min(most, bound.high)
+  }
 
-fn has_no_int(low: i128, high: i128) -> Bool {
-  max(low, Int.min_value()) > min(high, Int.max_value())
+  allows_any_value = least == Int.min_value() and most == Int.max_value()
+  bounds.any(bound => {
+    (own_low, own_high) = (max(bound.low, least), min(bound.high, most))
+    implies_others = allows_any_value and low <= own_low and own_high <= high
+    not bound.is_negated and (own_low > own_high or implies_others)
+  })
 }
 
 // These two settle ties, so that the order of the bounds doesn't. The lowest wins.

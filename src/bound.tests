@@ -59,6 +59,7 @@ test "a repeated field's bounds are only merged if one of them says it all" {
   expect merged([edition.above(1), edition.between(3, 5)]) == "edition from 3 to 5"
   expect merged([edition.above(1).negated(), edition.above(5).negated()]) == "not (edition > 1)"
   expect merged([edition.above(1).negated(), edition.between(5, 3)]) == "nothing"
+  expect merged([edition.above(5).negated(), edition.between(6, 6)]) == "nothing"
 
   expect merged([edition.above(2), edition.below(each(1, 9))]) == "not merged"
   expect merged([edition.between(1, 5), edition.between(3, 9)]) == "not merged"

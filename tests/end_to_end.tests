@@ -7,7 +7,8 @@ import searchfilter {
 }
 
 import ./model {
-  Column, Wish, hostile_wish, pick, random_columns, random_row, random_wish, to_record,
+  Column, Wish, hostile_wish, pick, random_bounds, random_columns, random_row, random_wish,
+  to_record,
 }
 import ./server { random_server }
 import ./services { boolean, operator }
@@ -68,6 +69,20 @@ test "many random filters send something, and many of those need no leftover" {
   sent = translations.filter(translation => translation.search is :send(_))
   expect sent.size >= 1500
   expect sent.count(translation => translation.is_exact()) >= 700
+}
+
+// A whole random filter seldom has two bounds on one field.
+test "merged bounds give exactly the filter's records, whatever the field's presence" {
+  set_time_limit(120s)
+  var rng = random.new(4), merge_count = 0
+  for _ in 0..3000 {
+    columns = random_columns(edit rng)
+    wish = random_bounds(edit rng, columns)
+    merge_count += try_wish(edit rng, columns, wish).compromises
+      .count(each => each.obstacles is [:merged_bounds(_)])
+  }
+
+  expect merge_count >= 500
 }
 
 // In a whole random filter, a value seldom meets the one service that would misread it.

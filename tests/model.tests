@@ -134,6 +134,26 @@ fn random_check(edit rng: Rng, column: Column) -> Check {
   Check { column, comparison, operands }
 }
 
+// One bound on a column of counts or days.
+pub fn random_bound(edit rng: Rng, column: Column) -> Wish {
+  comparison = pick<Comparison>(edit rng, [:below, :at_most, :above, :at_least, :between])
+  operands = List.filled_by(
+    if comparison is :between { 2 } else { 1 },
+    _ => random_cell(edit rng, column, is_pooled: false),
+  )
+  check = Wish.check(Check { column, comparison, operands })
+  if comparison is not :between and rng.chance(0.4) { :opposite(check) } else { check }
+}
+
+// An AND in which most parts are bounds.
+pub fn random_bounds(edit rng: Rng, columns: [Column]) -> Wish {
+  ranked = columns.filter(column => column.holds is :counts | :days)
+  :each_of(List.filled_by(rng.between(2, 5), _ => {
+    if ranked.is_empty() or rng.chance(0.25) { return random_wish(edit rng, columns, rng.below(2)) }
+    random_bound(edit rng, pick(edit rng, ranked))
+  }))
+}
+
 pub fn Wish.is_met_by(self, row: Row) -> Bool {
   match self {
     :check(check) => check.is_met_by(row)

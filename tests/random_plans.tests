@@ -7,7 +7,9 @@ import searchfilter {
   translate,
 }
 
-import ./model { Column, Row, Wish, pick, random_columns, random_row, random_wish, to_record }
+import ./model {
+  Column, Row, Wish, pick, random_bounds, random_columns, random_row, random_wish, to_record,
+}
 import ./server { Server, random_server }
 import ./services { boolean, operator }
 import ./tracker { both, equals, id, list, nested, only_and, searches, status, tracker }
@@ -30,6 +32,10 @@ fn try_plan(seed: u64) -> Plan {
   var rng = random.new(seed)
   columns = random_columns(edit rng)
   wish = random_choices(edit rng, columns)
+  try_wish(edit rng, columns, wish)
+}
+
+fn try_wish(edit rng: Rng, columns: [Column], wish: Wish) -> Plan {
   server = random_server(edit rng, columns)
   limit = pick(edit rng, [1, 2, 3, 5, 10, 40])
   filter = wish.to_filter()
@@ -87,6 +93,13 @@ test "many random filters are split, and some of them twice" {
   })
 
   expect counts.count(count => count >= 1) >= 300 and counts.count(count => count >= 2) >= 10
+}
+
+test "a plan for merged bounds keeps each record once too" (seed: u64) {
+  var rng = random.new(seed)
+  columns = random_columns(edit rng)
+  wish = random_bounds(edit rng, columns)
+  _ = try_wish(edit rng, columns, wish)
 }
 
 fn outcome_for(part: Filter, translation: Translation) -> Outcome? {
