@@ -1,8 +1,9 @@
 // A bound on a number or a date, and the one range that several bounds on a field come to.
 
-import ./attribute { Attribute, Presence, Value }
+import ./attribute { Attribute, Value }
 import ./condition { Condition, Test }
 import ./filter { Filter }
+import ./record { Record }
 
 // The bound allows the numbers from `low` to `high`. Those are wider than an Int, since "above" the
 // largest Int starts beyond it.
@@ -12,6 +13,13 @@ internal type Bound {
   low: i128,
   high: i128,
 }
+  claim @condition.field.kind is :number | :date
+  claim allowed_by(@condition.test, @is_negated) == (@low, @high)
+  claim every value: Value {
+    if value is :number(number) {
+      (@condition.test.passes(value) != @is_negated) == (@low <= number <= @high)
+    }
+  }
 
 // These stand for an end that a bound doesn't have, and are outside any that it could.
 const no_floor = i128(Int.min_value()) - 1
@@ -19,17 +27,18 @@ const no_ceiling = i128(Int.max_value()) + 1
 
 // Returns none if this part of a filter isn't a bound.
 internal fn Bound.of(part: Filter) -> Bound? {
+  claim if result is some(bound) { bound.to_filter() == part }
+
   (:condition(condition) | :negation(:condition(condition))) = part else return none
   if condition.field.kind is :text | :flag { return none }
 
   is_negated = part is :negation(_)
-  (low, high) = try if is_negated {
-    ends_of(try opposite(condition.test))
-  } else {
-    ends_of(condition.test)
-  }
-
+  (low, high) = try allowed_by(condition.test, is_negated)
   Bound { condition, is_negated, low, high }
+}
+
+fn allowed_by(test: Test, is_negated: Bool) -> (i128, i128)? {
+  if is_negated { ends_of(try opposite(test)) } else { ends_of(test) }
 }
 
 table opposite(test: Test) -> Test? {
@@ -56,6 +65,11 @@ internal fn Bound.to_filter(self) -> Filter {
 // The one part that says what these bounds on a field say together: a range, their strictest, or
 // `:any([])` if nothing passes them. Returns none if no such part accepts the same records.
 internal fn range_of(bounds: [Bound]) -> Filter? {
+  proved require share_a_name(bounds)
+  claim if result is some(range) { stands_for(range, bounds) }
+  claim result is not none
+    or every bound in bounds { bound.condition.field.presence is not :required }
+
   field = (try bounds.min_by(bound => breadth(bound.condition.field.value))).condition.field
   floor = try bounds.min_by(bound => (-bound.low, bound.preference()))
   ceiling = try bounds.min_by(bound => (bound.high, bound.preference()))
@@ -69,7 +83,7 @@ internal fn range_of(bounds: [Bound]) -> Filter? {
     return :negation(:condition(kept))
   }
 
-  if not need_value_in(bounds, field.presence, low, high) { return none }
+  if not need_value_in(bounds, field.value, low, high) { return none }
   if max(low, Int.min_value()) > min(high, Int.max_value()) { return :any([]) }
   if not has_one_end { return kept.with_test(:between(Int(low), Int(high))) }
   if not strictest.is_negated { return :condition(kept) }
@@ -80,8 +94,12 @@ internal fn range_of(bounds: [Bound]) -> Filter? {
 }
 
 // Whether a record passes the bounds just when it has a value from `low` to `high`.
-fn need_value_in(bounds: [Bound], presence: Presence, low: i128, high: i128) -> Bool {
-  match presence {
+fn need_value_in(bounds: [Bound], field: Attribute, low: i128, high: i128) -> Bool {
+  proved require are_ends_of(low, high, bounds)
+    and every bound in bounds { bound.condition.field.name == field.name }
+  claim if result { mean_value_in(bounds, field, low, high) }
+
+  match field.presence {
     :required => true
     // A record that lacks the field passes every negation.
     :optional => bounds.any(bound => not bound.is_negated)
@@ -92,6 +110,26 @@ fn need_value_in(bounds: [Bound], presence: Presence, low: i128, high: i128) -> 
 // On a repeated field, a negated bound limits every value, but each plain one may be passed by a
 // different value. So one plain bound has to be impossible, or else imply all of the others.
 fn one_says_it_all(bounds: [Bound], low: i128, high: i128) -> Bool {
+  (least, most) = limits_on_every_value(bounds)
+  allows_any_value = least == Int.min_value() and most == Int.max_value()
+  bounds.any(bound => {
+    (own_low, own_high) = (max(bound.low, least), min(bound.high, most))
+    implies_others = allows_any_value and low <= own_low and own_high <= high
+    not bound.is_negated and (own_low > own_high or implies_others)
+  })
+}
+
+fn limits_on_every_value(bounds: [Bound]) -> (i128, i128) {
+  claim result.0 >= Int.min_value() and result.1 <= Int.max_value()
+  claim every bound in bounds {
+    not bound.is_negated or (bound.low <= result.0 and result.1 <= bound.high)
+  }
+
+  claim result.0 == Int.min_value()
+    or any bound in bounds { bound.is_negated and bound.low == result.0 }
+  claim result.1 == Int.max_value()
+    or any bound in bounds { bound.is_negated and bound.high == result.1 }
+
   var least = i128(Int.min_value()), most = i128(Int.max_value())
   for bound in bounds {
     if not bound.is_negated { continue }
@@ -99,12 +137,7 @@ fn one_says_it_all(bounds: [Bound], low: i128, high: i128) -> Bool {
     most = min(most, bound.high)
   }
 
-  allows_any_value = least == Int.min_value() and most == Int.max_value()
-  bounds.any(bound => {
-    (own_low, own_high) = (max(bound.low, least), min(bound.high, most))
-    implies_others = allows_any_value and low <= own_low and own_high <= high
-    not bound.is_negated and (own_low > own_high or implies_others)
-  })
+  (least, most)
 }
 
 // These two settle ties, so that the order of the bounds doesn't. The lowest wins.
@@ -126,4 +159,55 @@ fn breadth(field: Attribute) -> (Int, Int, List<Int>) {
 
 fn number_in(value: Value) -> Int? {
   if value is :number(number) { number } else { none }
+}
+
+internal spec fn share_a_name(bounds: [Bound]) -> Bool {
+  every one in bounds {
+    every other in bounds { one.condition.field.name == other.condition.field.name }
+  }
+}
+
+// The filter accepts just the records that pass all of the bounds.
+internal spec fn stands_for(filter: Filter, bounds: [Bound]) -> Bool {
+  every record: Record {
+    if every bound in bounds { bound.admits(record) } {
+      filter.admits(record)
+        and filter.matches(record) == every bound in bounds { bound.matches(record) }
+    }
+  }
+}
+
+internal spec fn Bound.admits(self, record: Record) -> Bool {
+  Filter.condition(@condition).admits(record)
+}
+
+internal spec fn Bound.matches(self, record: Record) -> Bool {
+  @condition.accepts(record) != @is_negated
+}
+
+// These are the highest lower end and the lowest upper end.
+spec fn are_ends_of(low: i128, high: i128, bounds: [Bound]) -> Bool {
+  (every bound in bounds { bound.low <= low and high <= bound.high })
+    and (any bound in bounds { bound.low == low })
+    and any bound in bounds { bound.high == high }
+}
+
+spec fn mean_value_in(bounds: [Bound], field: Attribute, low: i128, high: i128) -> Bool {
+  every record: Record {
+    if field.admits(record.values(field.name)) and every bound in bounds { bound.admits(record) } {
+      (every bound in bounds { bound.matches(record) }) == any value in record.values(field.name) {
+        value is :number(number) and low <= number <= high
+      }
+    }
+  }
+}
+
+// The order of a field's bounds never changes the range that they're merged into.
+pub proof fn order_is_ignored(these: [Bound], those: [Bound]) {
+  require is_permutation(these, those)
+  require every bound in these { bound.condition.field == these[0].condition.field }
+  claim range_of(these) == range_of(those)
+
+  prove every bound in these { those.has(bound) }
+  prove every bound in those { these.has(bound) }
 }

@@ -1,9 +1,11 @@
 // Merges the bounds on each field, among the parts that a filter ANDs together.
 
 import ./attribute { Kind }
-import ./bound { Bound, range_of }
+import ./bound { Bound, range_of, stands_for }
 import ./compromise { Compromise }
 import ./filter { Filter }
+import ./merging { can_replace }
+import ./record { Record }
 
 // A filter's parts, with each range where its first bound stood, and an explanation of each merge.
 internal data Merged { parts: List<Filter>, merges: List<Compromise> }
@@ -17,11 +19,26 @@ type FieldKey = (Text, Kind)
 fn key_of(bound: Bound) -> FieldKey { (bound.condition.field.name, bound.condition.field.kind) }
 
 internal fn merge_bounds(filter: Filter) -> Merged fails EmptyRange {
+  claim if succeeds {
+    can_replace(:all(result.parts), filter)
+  } else {
+    can_replace(:any([]), filter)
+  }
+
+  // A filter with no two bounds on one field keeps its parts, and has nothing more explained.
+  claim if has_only_lone_bounds(filter.parts(false)) {
+    succeeds and result.parts == filter.parts(false) and result.merges.size == 0
+  }
+
   parts = filter.parts(is_negated: false)
   var ranges = Map<FieldKey, Filter>(), merges = List<Compromise>()
-  for key, bounds in parts.filter_map(Bound.of).group_by(key_of) {
+  for key, bounds in bounds_by_field(parts) {
+    invariant are_ranges_of(ranges, parts)
+    invariant if has_only_lone_bounds(parts) { ranges.size == 0 and merges.size == 0 }
+
     if bounds.size < 2 { continue }
     range = range_of(bounds) else continue
+    proof range_is_of_parts(range, bounds, key, parts)
     written = Filter.all_of(bounds.map(bound => bound.to_filter()))
     if range is :any([]) { fail EmptyRange { bounds: written } }
 
@@ -36,10 +53,46 @@ internal fn merge_bounds(filter: Filter) -> Merged fails EmptyRange {
   Merged { parts: with_ranges(parts, ranges), merges }
 }
 
+fn bounds_by_field(parts: [Filter]) -> Map<FieldKey, List<Bound>> {
+  claim every key, bounds in result { are_bounds_on(key, bounds, parts) }
+  claim every key: FieldKey { (result.get(key)?.size else 0) == bound_count(key, parts) }
+
+  var found = Map<FieldKey, List<Bound>>()
+  for at, part in parts {
+    invariant every key, bounds in found { are_bounds_on(key, bounds, parts[..at]) }
+    invariant every key: FieldKey {
+      (found.get(key)?.size else 0) == bound_count(key, parts[..at])
+    }
+
+    bound = Bound.of(part) else continue
+    found.get_or_insert(key_of(bound), []).push(bound)
+  }
+
+  found
+}
+
 // Puts each range in the place of its field's first bound, and leaves out that field's others.
 fn with_ranges(take parts: List<Filter>, ranges: Map<FieldKey, Filter>) -> List<Filter> {
+  proved require are_ranges_of(ranges, parts)
+  claim can_replace(:all(result), :all(old parts))
+  claim if ranges.size == 0 { result == old parts }
+
   var kept = List<Filter>(), seen = Set<FieldKey>()
-  for part in take parts {
+  for at, part in take parts {
+    invariant ranges.size > 0 or kept == (old parts)[..at]
+    invariant every key: FieldKey {
+      if seen.has(key) { ranges.get(key) is some(range) and kept.has(range) }
+    }
+
+    invariant every record: Record {
+      if Filter.all(old parts).admits(record) {
+        Filter.all(kept).admits(record)
+          and (not Filter.all(old parts).matches(record) or Filter.all(kept).matches(record))
+          and (not Filter.all(kept).matches(record)
+            or every done in 0..at { (old parts)[done].matches(record) })
+      }
+    }
+
     if Bound.of(part) is some(bound) and ranges.get(key_of(bound)) is some(range) {
       if seen.add(key_of(bound)) { kept.push(range) }
     } else {
@@ -48,4 +101,47 @@ fn with_ranges(take parts: List<Filter>, ranges: Map<FieldKey, Filter>) -> List<
   }
 
   kept
+}
+
+spec fn is_bound_on(part: Filter, key: FieldKey) -> Bool {
+  Bound.of(part) is some(bound) and key_of(bound) == key
+}
+
+spec fn has_only_lone_bounds(parts: [Filter]) -> Bool {
+  every key: FieldKey { bound_count(key, parts) <= 1 }
+}
+
+spec fn bound_count(key: FieldKey, parts: [Filter]) -> Int {
+  parts.count(part => is_bound_on(part, key))
+}
+
+// The range accepts just the records that pass the parts that are bounds on this field.
+spec fn is_range_of(range: Filter, key: FieldKey, parts: [Filter]) -> Bool {
+  every record: Record {
+    if Filter.all(parts).admits(record) {
+      range.admits(record)
+        and range.matches(record)
+          == every part in parts { not is_bound_on(part, key) or part.matches(record) }
+    }
+  }
+}
+
+spec fn are_ranges_of(ranges: Map<FieldKey, Filter>, parts: [Filter]) -> Bool {
+  every key: FieldKey {
+    if ranges.get(key) is some(range) { is_range_of(range, key, parts) }
+  }
+}
+
+spec fn are_bounds_on(key: FieldKey, bounds: [Bound], parts: [Filter]) -> Bool {
+  (every bound in bounds {
+    key_of(bound) == key and any part in parts { Bound.of(part) == bound }
+  })
+    and every part in parts {
+      if Bound.of(part) is some(bound) and key_of(bound) == key { bounds.has(bound) }
+    }
+}
+
+proof fn range_is_of_parts(range: Filter, bounds: [Bound], key: FieldKey, parts: [Filter]) {
+  require stands_for(range, bounds) and are_bounds_on(key, bounds, parts)
+  claim is_range_of(range, key, parts)
 }

@@ -110,6 +110,12 @@ internal fn Translation.of_nothing(part: Filter) -> Translation {
 
 // Adds the explanations of the bounds that were merged before the parts were translated.
 internal fn Translation.with_merges(take self, take merges: List<Compromise>) -> Translation {
+  claim result.search == old @search
+    and result.leftover == old @leftover
+    and result.query == old @query
+  claim result.compromises == old merges + old @compromises
+  claim if (old self).is_explained() { result.is_explained() }
+
   merges.append(take @compromises)
   Translation { ..self, compromises: merges }
 }
