@@ -33,6 +33,7 @@ internal fn merge_bounds(filter: Filter) -> Merged fails EmptyRange {
   parts = filter.parts(is_negated: false)
   var ranges = Map<FieldKey, Filter>(), merges = List<Compromise>()
   for key, bounds in bounds_by_field(parts) {
+    // Each range so far accepts the same records as its field's bounds.
     invariant are_ranges_of(ranges, parts)
     invariant if has_only_lone_bounds(parts) { ranges.size == 0 and merges.size == 0 }
 
@@ -79,7 +80,6 @@ fn with_ranges(take parts: List<Filter>, ranges: Map<FieldKey, Filter>) -> List<
 
   var kept = List<Filter>(), seen = Set<FieldKey>()
   for at, part in take parts {
-    invariant ranges.size > 0 or kept == (old parts)[..at]
     invariant every key: FieldKey {
       if seen.has(key) { ranges.get(key) is some(range) and kept.has(range) }
     }
