@@ -92,7 +92,7 @@ These checks are simple, and **a description that passes them can still let a va
 - Terms that run together because AND or OR has no separator, and values that do in a pattern like `$low$high`.
 
 ## What it does with a filter
-It splits the filter into the parts that are ANDed together. Each is sent as it's written, rewritten, loosened or dropped, and the last two make up the leftover. Put the most selective parts first, since earlier ones get the room first.
+It splits the filter into the parts that are ANDed together, and merges the bounds on each field. Each part is then sent as it's written, rewritten, loosened or dropped, and the last two make up the leftover. Put the most selective parts first, since earlier ones get the room first.
 
 - **Rewritten:** one inequality for another, a range as two ends or a list, a list as an OR and back, a negation as the other values, and groups factored or multiplied out to suit the nesting. `max_expansion` (256) limits how many values or groups one range or group becomes.
 - **Loosened:** one end of a range, the range or prefix around a list, a piece of a text, some of the excluded values, some of the terms in each side of an OR, or that the field exists.
@@ -102,6 +102,21 @@ A filter with a list of 100,000 values, 20,000 conditions or 500 levels takes up
 - **Many choices.** Each condition has a copy of its field's choices, and each value that's rewritten goes through them all. With 2,000 choices, 1,000 conditions take 80 MB, and up to 20 s if the service lacks their operators.
 - **Ranges that are spelled out.** An OR of 20,000 ranges of 200 values can take 20 s and 2 GB. Lower `max_expansion` to avoid that.
 - **A long list in the leftover.** `accepts` searches it for each record, so 100,000 values and as many records take about 10 s.
+
+### Merged bounds
+A bound is `below`, `at_most`, `above`, `at_least` or `between`, or the negation of one of the first four. If several of the parts are bounds on one number or date field, they're merged into one range, from the highest lower end to the lowest upper end. That includes those in an AND inside the outer AND. Equals, lists, a negated `between` and bounds inside an OR aren't merged.
+
+| The bounds | Are merged into |
+|-|-|
+| `created >= 2024-02-01 and created < 2024-03-01` | `created from 2024-02-01 to 2024-02-29` |
+| `id > 1 and id > 5` | `id > 5`, since a range with one end is just the strictest bound |
+| `id > 4 and id < 5` | Nothing, so the answer is not to search |
+
+The range is treated as if you had written it where the field's first bound stands, both in a single query and in a plan. Merging by itself leaves nothing to check. Each merge has a compromise, before the others, whose part is the AND of the bounds and is rewritten as the range. Its reason is `:merged_bounds`, or `:matches_nothing` if the range is empty. 20,000 bounds take a few milliseconds (test/many_bounds.stet).
+
+**A field's bounds all stay as they are if a range would accept other records:**
+- **On an optional field,** that's when they're all negated and have both ends. A record that lacks the field is "not below 3 and not above 5", but isn't "from 3 to 5".
+- **On a repeated field,** different values can pass different bounds, so a record with 0 and 3 is "below 1 and above 2". They're only merged if one of them implies all the others, as in "above 1 and above 5", or if no record can pass them.
 
 ## Several searches
 `translate` gives one query. `plan_searches` may give several, up to a limit that you set, which is at least 1. Run them all, and keep what each one's leftover accepts. No record is kept twice, so you need no ids.
@@ -178,7 +193,7 @@ Each search is a `Translation`, like a single query. `plan.size()` counts them, 
 ### What large plans cost
 A list of 100,000 ids becomes 2,778 searches in about a second and 100 MB (test/many_ids.stet). A plan takes a few times as long as `translate` on the same filter, or up to 10 s for a list that long, even if your limit then stops the split. These cost more, and slow/plans.stet times most of them:
 - **Checks for doubles** on a repeated field, or among ANDs, list all the earlier alternatives, so together they grow as the square of the list. 10,000 labels in as many searches take about 4 s to read, and 100,000 in 4,000 searches about 25 s. With 2,000 declared choices, 2,000 labels take 11 s.
-- **A large part that stays whole** is in every leftover. With a list of 100,000 values, that's 2 ms for each search.
+- **A large part that stays whole** is in every leftover. With a list of 100,000 values, that's 2 ms for each search. Likewise, every search's explanations list all of the bounds that were merged.
 - **Many choices** are each tried in the searches so far, until they pass the limit. An AND of 1,000 ORs with a limit of 10,000 takes 5 to 25 s. Where each try multiplies out a long query, as with `:or_of_ands` and a limit of 100,000 bytes, 100 ORs and 100 searches take 30 s, and each further OR adds as much as the last.
 
 A search's leftover and explanations are only built when you ask for it. So a loop over `plan.searches()` needs little memory, but `.list()` on a plan of the first two kinds can need many gigabytes.
@@ -198,6 +213,8 @@ src/plan.stet proves these of the searches that a plan gives, on the same terms,
 - There are never more searches than you allowed. That's checked at each split, on every call.
 - The last five points above, from the text to the explanations, hold for each search.
 
+All of that holds with bounds merged. src/bound.stet proves that the order of a field's bounds doesn't change what they're merged into, if they declare the field alike. src/ranges.stet proves that if no two bounds are found on one field, merging leaves the filter's parts as they are and adds no explanation.
+
 src/service.stet proves that if AND and OR can nest in each other, a description is only accepted with both brackets for each. src/quoting.stet proves that a value with a forbidden character is never written, and that one between quotes always is unless it has a character that's forbidden or can't be escaped. src/showing.stet proves that a text that's been escaped to be shown has no control characters and reads back as itself, whatever follows it, so no two look alike.
 
 ### Where the proofs stop
@@ -208,6 +225,7 @@ The claims about which records are kept are about the tree of terms that the tex
 - That a field's methods build the tests that they're named for, and what each test means.
 - That the explanations are right, that they and filters escape each text that they show, and that `field_names` lists all that a leftover needs.
 - That as much is sent as this page says, and how long that takes. Sending nothing would satisfy the claims about a translation, and the query isn't always the narrowest possible.
+- Which parts count as bounds, that they're merged whenever this page says, the form of their range and where it stands, and that order doesn't matter if they declare their field differently. Never merging would satisfy the claims about a translation.
 - Which parts a plan splits, the order of its searches, how full each is, what they send for the other parts, and what `splits` says. Never splitting would satisfy the claims about a plan. So would a check for doubles that isn't needed.
 
 The tests send thousands of random filters and plans, with hostile values, to random services that parse the text and refuse anything undeclared. Those services have dates, flags, decimal places, wildcards, keywords, and every kind of quoting and escape.
