@@ -199,12 +199,12 @@ A list of 100,000 ids becomes 2,778 searches in about a second and 100 MB (test/
 A search's leftover and explanations are only built when you ask for it. So a loop over `plan.searches()` needs little memory, but `.list()` on a plan of the first two kinds can need many gigabytes.
 
 ## What's proved
-These hold for every filter and description, for records that keep their fields' declarations, and whatever extra records a loose operator finds. The claims are in src/translation.stet, and are about calls that return.
+These hold for every filter, whatever extra records a loose operator finds. They assume that your description is true of the service, and that your records keep their fields' declarations. So they don't rule out the mistakes that `declare` misses (see "What's refused"). The claims are in src/translation.stet, and are about calls that return.
 - The query never excludes a record that the filter accepts.
 - The query and the leftover together accept exactly the filter's records.
 - The text is the query's terms, with your separators between them and your brackets around each inner group.
 - Each term is on a field of the type that you declared. It's a pattern that you declared for that field and its test, in your negation if it needs that. The field's name and the term's values are in their places, and numbers, dates and flags are in the forms that you declared (src/spelling.stet).
-- Each quoted or escaped value reads back as itself and ends where it should, with no special character left unescaped (src/reading.stet). That takes it that what your description puts next would end the value: after a bare one, a space or punctuation that isn't `safe`, and after a quote that can be doubled, anything but that quote.
+- Each quoted or escaped value reads back as itself and ends where it should, with no special character left unescaped (src/reading.stet). This assumes that a bare value is followed by a space or punctuation that isn't `safe`, or by nothing. It also assumes that a closing quote that can be doubled isn't followed by another.
 - The query's groups are ones that the service has, nested as it allows, and the text is within the length limit, as the standard library counts it. These hold because each addition to the query is checked first, on every call.
 - Each part of the leftover has a compromise, with at least one reason.
 
@@ -215,14 +215,17 @@ src/plan.stet proves these of the searches that a plan gives, on the same terms,
 
 All of that holds with bounds merged. src/bound.stet proves that the order of a field's bounds doesn't change what they're merged into, if they declare the field alike. src/ranges.stet proves that if no two bounds are found on one field, merging leaves the filter's parts as they are and adds no explanation.
 
-src/service.stet proves that if AND and OR can nest in each other, a description is only accepted with both brackets for each. src/quoting.stet proves that a value with a forbidden character is never written, and that one between quotes always is unless it has a character that's forbidden or can't be escaped. src/showing.stet proves that a text that's been escaped to be shown has no control characters and reads back as itself, whatever follows it, so no two look alike.
+These are proved too:
+- If AND and OR can each be inside the other, a description is only accepted with both brackets for each (src/service.stet). With `:and_of_ors` or `:or_of_ands`, brackets aren't required.
+- A value is never written if it has a character that its quoting forbids. One between quotes can always be written, unless it has a character that's forbidden or can't be escaped (src/quoting.stet). `forbidden` only covers numbers, dates and flags if their operator has its own quoting.
+- A text that's been escaped to be shown has no control characters and reads back as itself, so no two are written the same (src/showing.stet). They can still look alike, as when one has a zero-width space.
 
 ### Where the proofs stop
 The claims about which records are kept are about the tree of terms that the text is written from. Those about the text say how the text is made from that tree, but no proof reads a whole query back, since a description doesn't give the service's grammar. So these are only tested:
 - **That a value isn't mistaken for other syntax:** a bare one for a keyword, a sign or a separator, a negative number for a negation, or a whole term for one that tests whether a field exists. The same goes for where a bare value ends if a `safe` character follows it, as the space of " AND " may.
 - That the service reads the whole text as that tree.
 - That `declare` refuses just the three mistakes above, beside a wrong placeholder or a repeated field. That a refusal adds nothing is proved.
-- That a field's methods build the tests that they're named for, and what each test means.
+- That a field's methods build the tests and declarations that they're named for, and what each of those means. The same goes for putting values in a `Record`.
 - That the explanations are right, that they and filters escape each text that they show, and that `field_names` lists all that a leftover needs.
 - That as much is sent as this page says, and how long that takes. Sending nothing would satisfy the claims about a translation, and the query isn't always the narrowest possible.
 - Which parts count as bounds, that they're merged whenever this page says, the form of their range and where it stands, and that order doesn't matter if they declare their field differently. Never merging would satisfy the claims about a translation.
