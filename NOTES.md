@@ -1,6 +1,9 @@
 # Notes
 
 ## Open questions about the spec
+- Should a placeholder be refused outside a pattern too? The ticket only lists patterns, but a list
+  separator such as ` OR $field=` would break rule 14. So I refuse the five in separators, brackets,
+  quotes and the texts for flags as well. A field's name or a value may still have one.
 - Should bounds be merged where one range would lose records? I kept rules 1 and 2, so there they all
   stay as they are. A repeated field with the values 0 and 3 is both "below 1" and "above 2", and a
   record that lacks an optional field is both "not below 3" and "not above 5".
@@ -17,7 +20,7 @@ search of a plan too.
 5. A value is only ever a value: nothing in it can change what the rest of the query means.
 6. Whatever I have to check locally comes with an explanation.
 7. The service is never sent a condition on a field of another type than I declared.
-8. A description is never accepted with one of the three mistakes under "What's refused" in README.md.
+8. A description is never accepted with one of the mistakes under "What's refused" in README.md.
    It's only refused for those, or for a reason that's given below.
 9. An explanation never shows two different texts alike.
 10. Each record that my filter accepts is kept from exactly one search of a plan, and no other record
@@ -25,6 +28,7 @@ search of a plan too.
 11. A plan never has more searches than I allowed.
 12. The order of a field's bounds never changes the range that they're merged into.
 13. A filter with no bounds to merge gets the answer that it would get if nothing were ever merged.
+14. An accepted description never sends `$field`, `$value`, `$low`, `$high` or `$term` unfilled.
 
 ## Other rules
 - Each field declares its presence, since that decides which rewrites are right: "not before 2000" is
@@ -59,8 +63,8 @@ search of a plan too.
   spaces separate. A service that reads it as syntax elsewhere needs that quoting.
 - A field is known by its name, in a service and in a record. If its type isn't the declared one, the
   explanation gives both types, even if it was declared with no operators.
-- A description is also refused if a pattern lacks a placeholder or has a wrong one, if a field is
-  declared twice, or if AND and OR nest in each other and one lacks either of its brackets.
+- A description is also refused if a field is declared twice, or if AND and OR nest in each other and
+  one lacks either of its brackets.
 - In a pattern, a quotation that's never closed runs to the end, and nothing in it is refused. A
   backslash doesn't hide a mark. A mark is safe if `safe` lists it, even if `special` does too.
 - A text field's `below`, `at_most`, `above`, `at_least` and `between` are never given a text, so the

@@ -80,7 +80,14 @@ A filter or an explanation shows a text in double quotes and on one line. `"` an
 **Prefer quotes to bare values.** A bare value that has a word or separator from your patterns, brackets or quotes isn't sent, and its condition is loosened. But the package can't know a keyword that those never use, or tell where a value starts in a pattern like `$fieldIN$value`, and it sends the texts "true" and "007" as they are. Only call a character `safe` if the service never reads it as syntax inside a word.
 
 ### What's refused
-`declare` refuses these mistakes, which would let a value out. It then adds nothing, and its error names the patterns and says what to change.
+An operator's pattern, the negation or the date pattern is refused if it:
+- is empty, or lacks a placeholder that it needs.
+- has `$field`, `$value`, `$low`, `$high` or `$term` where that isn't filled in. The negation only has `$term`, and the date pattern has none of the five. Nor do separators, brackets, quotes or the texts for flags.
+- has one of those five followed by an `s` and no further letter, as in `$values`.
+
+**Any other `$` is the service's own syntax,** as in `{"$field":{"$eq":$value}}`, so a slip such as `$feild` is sent as it is.
+
+`declare` also refuses these three mistakes, which would let a value out. It then adds nothing, and its error names the patterns and says what to change.
 - **A value in a pattern's quotation,** as in `$field="$value"`, if its quoting gives it quotes too, or calls that mark `safe`. From the left, a `"` or `'` opens a quotation, and the next of the same kind closes it. Unquoted numbers, dates and flags, and other bare values, may stand there.
 - **Two operators of a text field where a value of one reads as the other.** That's when one writes what the other does, quotes included, but for extra characters right before or after the value, and the other would send those unescaped. So `title:"a"` beside `title:"a*"` needs `*` in `special`, and `$field=$value` beside `$field=ne$value` needs quotes. Two that write just the same are accepted.
 - **A list with an empty separator,** unless its values are between an opening and a closing quote that differ, as in `[a][b]`.
@@ -224,7 +231,7 @@ These are proved too:
 The claims about which records are kept are about the tree of terms that the text is written from. Those about the text say how the text is made from that tree, but no proof reads a whole query back, since a description doesn't give the service's grammar. So these are only tested:
 - **That a value isn't mistaken for other syntax:** a bare one for a keyword, a sign or a separator, a negative number for a negation, or a whole term for one that tests whether a field exists. The same goes for where a bare value ends if a `safe` character follows it, as the space of " AND " may.
 - That the service reads the whole text as that tree.
-- That `declare` refuses just the three mistakes above, beside a wrong placeholder or a repeated field. That a refusal adds nothing is proved.
+- That a description is refused for just the mistakes above or a repeated field, and that no placeholder is sent unfilled. That a refusal adds nothing is proved.
 - That a field's methods build the tests and declarations that they're named for, and what each of those means. The same goes for putting values in a `Record`.
 - That the explanations are right, that they and filters escape each text that they show, and that `field_names` lists all that a leftover needs.
 - That as much is sent as this page says, and how long that takes. Sending nothing would satisfy the claims about a translation, and the query isn't always the narrowest possible.

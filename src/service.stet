@@ -6,6 +6,7 @@ import ./field { Field, Scalar }
 import ./limits { has_clear_groups }
 import ./mistakes { check_column }
 import ./operator { Operator, comparison_of, fill }
+import ./placeholders { check_operator_placeholders, check_syntax_placeholders }
 import ./spelling { is_date, is_decimal, is_filled_in, is_plain_form, is_use_of, is_written_as }
 import ./syntax { Connective, Joiner, Syntax }
 import ./vocabulary { Vocabulary }
@@ -28,7 +29,9 @@ internal data Column {
 
 pub type DescriptionError =
   | missing_placeholder(Text, Text)     // A pattern, and what it lacks.
-  | unexpected_placeholder(Text, Text)  // A pattern, and what its comparison has no value for.
+  | unexpected_placeholder(Text, Text)  // A pattern or other text, and what isn't filled in there.
+  | plural_placeholder(Text, Text)      // A pattern, and the placeholder that has an s after it.
+  | empty_pattern(Text)                 // What it's for: a comparison's name, "negation" or "date".
   | ambiguous_groups
   | declared_twice(Text)
   | quoted_twice(Text)       // A pattern that has quotes around a value that has its own.
@@ -42,6 +45,10 @@ DescriptionError is Shown {
     match self {
       :missing_placeholder(pattern, name) => "the pattern `{pattern}` needs {name}"
       :unexpected_placeholder(pattern, name) => "the pattern `{pattern}` can't have {name}"
+      :plural_placeholder(pattern, name) => {
+        "the pattern `{pattern}` has {name}s, but the placeholder is {name}"
+      }
+      :empty_pattern(purpose) => "the {purpose} pattern is empty"
       :ambiguous_groups => "with this nesting, AND and OR both need brackets around their groups"
       :declared_twice(name) => "the field {name} is already declared"
       :quoted_twice(pattern) => {
@@ -79,8 +86,7 @@ pub fn Service.new(take syntax: Syntax) -> Service fails DescriptionError {
   claim if succeeds { result.syntax == old syntax and result.columns.size == 0 }
   claim if succeeds { has_clear_groups(result.syntax) }
 
-  if syntax.negation is some(pattern) { check_has(pattern, ["$term"]) }
-  check_has(syntax.date_pattern, ["$year", "$month", "$day"])
+  check_syntax_placeholders(syntax)
 
   // If the groups alternate freely, precedence can't tell the service where each one is.
   if Connective.all.all(connective => syntax.deepest_level(connective) >= 2) {
@@ -121,15 +127,7 @@ pub fn Service.declare<T: Scalar>(
 
   field_name = field.attribute.name
   if @columns.has(field_name) { fail :declared_twice(field_name) }
-  for operator in operators {
-    needed = operator.comparison.placeholders()
-    check_has(operator.pattern, needed)
-    for placeholder in ["$value", "$low", "$high"] {
-      if operator.pattern.contains(placeholder) and not needed.has(placeholder) {
-        fail :unexpected_placeholder(operator.pattern, placeholder)
-      }
-    }
-  }
+  for operator in operators { check_operator_placeholders(operator) }
 
   column = Column {
     name: name else field_name,
@@ -143,12 +141,6 @@ pub fn Service.declare<T: Scalar>(
   // A service's words are reserved in every field, and not just the one that they're declared for.
   @vocabulary.learn_operators(operators, column.name)
   @columns[field_name] = column
-}
-
-fn check_has(pattern: Str, placeholders: [Text]) fails DescriptionError {
-  for placeholder in placeholders {
-    if not pattern.contains(placeholder) { fail :missing_placeholder(pattern, placeholder) }
-  }
 }
 
 // The same service, if it had an OR, any nesting and any length. Its queries are never written.

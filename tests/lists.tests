@@ -35,12 +35,14 @@ test "a list is accepted just when something shows where each of its values ends
 
   list_separator = each<Text>("", " ", drawn)
   list = Operator { ..unseparated, list_separator }
-  is_clear = marks_ends or list_separator != ""
+  is_literal =
+    not ["$field", "$value", "$low", "$high", "$term"].any(name => list_separator.contains(name))
+  is_clear = is_literal and (marks_ends or list_separator != "")
   expect (refusal(title, [list], quoting) is none) == is_clear
   expect (refusal(title, [list.quoted_by(quoting)], brackets) is none) == is_clear
   expect (refusal(id, [list.quoted_by(quoting)]) is none) == is_clear
 
   // The service's quotes aren't put around numbers, and only a list uses its separator.
-  expect (refusal(id, [list], quoting) is none) == (list_separator != "")
+  expect (refusal(id, [list], quoting) is none) == (is_literal and list_separator != "")
   expect refusal(id, [Operator { ..list, comparison: :equals }], quoting) is none
 }
