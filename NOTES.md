@@ -4,9 +4,8 @@
 - Should a placeholder be refused outside a pattern too? The ticket only lists patterns, but a list
   separator such as ` OR $field=` would break rule 14. So I refuse the five in separators, brackets,
   quotes and the texts for flags as well. A field's name or a value may still have one.
-- Should bounds be merged where one range would lose records? I kept rules 1 and 2, so there they all
-  stay as they are. A repeated field with the values 0 and 3 is both "below 1" and "above 2", and a
-  record that lacks an optional field is both "not below 3" and "not above 5".
+- Does the service take a bound "as I wrote it" if it needs an exact rewrite, such as `id>=2` for
+  "above 1"? I count that too, since otherwise two such bounds could still become a long list.
 
 ## Rules that must always hold
 Rules 1, 2 and 10 are for records that keep their fields' declarations. Rule 5 needs a true
@@ -29,6 +28,8 @@ search of a plan too.
 12. The order of a field's bounds never changes the range that they're merged into.
 13. A filter with no bounds to merge gets the answer that it would get if nothing were ever merged.
 14. An accepted description never sends `$field`, `$value`, `$low`, `$high` or `$term` unfilled.
+15. Merging never makes bounds that the service can take exactly as written any longer or looser.
+16. Bounds stay as they are where one range would lose records.
 
 ## Other rules
 - Each field declares its presence, since that decides which rewrites are right: "not before 2000" is
@@ -84,6 +85,10 @@ search of a plan too.
   takes the declaration with the strictest presence, and among those, choices before a range before
   neither, and then the one with the lowest numbers.
 - If a range is empty, the only explanation is for the first such field.
+- A range that's exact and just as long as its bounds is still used.
+- Whether bounds have room is judged where the field's first bound stands, after the earlier parts.
+- All of a plan's searches merge the same fields. If it splits anything, those may differ from the
+  single query's, as when a range can only be sent by splitting it.
 
 ### Plans
 - A limit below 1 is a caller's mistake, and panics.

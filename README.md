@@ -121,7 +121,13 @@ A bound is `below`, `at_most`, `above`, `at_least` or `between`, or the negation
 
 The range is treated as if you had written it where the field's first bound stands, both in a single query and in a plan. Merging by itself leaves nothing to check. Each merge has a compromise, before the others, whose part is the AND of the bounds and is rewritten as the range. Its reason is `:merged_bounds`, or `:matches_nothing` if the range is empty. 20,000 bounds take a few milliseconds (test/many_bounds.stet).
 
-**A field's bounds all stay as they are if a range would accept other records:**
+**Bounds aren't merged if their range would give a worse query or plan:**
+- If the service can take all of them exactly, and has room, what's sent for them is exact and no longer. So `id>1 AND id<9` doesn't become `id>=2 AND id<=8` or a list, and isn't split.
+- If it can only take some, and has room for those, something is still sent for the field.
+
+They then stand together where the first did, and each is a part of its own, with no compromise for merging. To find that out, a filter may be translated or planned both ways, which usually takes two or three times as long.
+
+**A field's bounds also stay as they are, and where they are, if a range would accept other records:**
 - **On an optional field,** that's when they're all negated and have both ends. A record that lacks the field is "not below 3 and not above 5", but isn't "from 3 to 5".
 - **On a repeated field,** different values can pass different bounds, so a record with 0 and 3 is "below 1 and above 2". They're only merged if one of them implies all the others, as in "above 1 and above 5", or if no record can pass them.
 
@@ -235,7 +241,7 @@ The claims about which records are kept are about the tree of terms that the tex
 - That a field's methods build the tests and declarations that they're named for, and what each of those means. The same goes for putting values in a `Record`.
 - That the explanations are right, that they and filters escape each text that they show, and that `field_names` lists all that a leftover needs.
 - That as much is sent as this page says, and how long that takes. Sending nothing would satisfy the claims about a translation, and the query isn't always the narrowest possible.
-- Which parts count as bounds, that they're merged whenever this page says, the form of their range and where it stands, and that order doesn't matter if they declare their field differently. Never merging would satisfy the claims about a translation.
+- Which parts count as bounds, that they're merged just when this page says and never for a worse query, the form of their range and where it stands, and that order doesn't matter if they declare their field differently. Never merging would satisfy the claims about a translation.
 - Which parts a plan splits, the order of its searches, how full each is, what they send for the other parts, and what `splits` says. Never splitting would satisfy the claims about a plan. So would a check for doubles that isn't needed.
 
 The tests send thousands of random filters and plans, with hostile values, to random services that parse the text and refuse anything undeclared. Those services have dates, flags, decimal places, wildcards, keywords, and every kind of quoting and escape.

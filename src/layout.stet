@@ -4,9 +4,10 @@ import ./branch { Branch, owner_count }
 import ./choice { Choice }
 import ./draft { Draft }
 import ./filter { Filter }
-import ./placing { Part, add_whole, all_admit, all_match, any_matches, are_spelled_by }
+import ./placing { Part, add_whole, all_admit, all_match, any_matches, are_spelled_by, place_all }
 import ./query { Candidate, Query }
 import ./record { Record }
+import ./scorecard { Scorecard }
 import ./service { Service }
 import ./split { SplitRefusal }
 import ./translation { Translation }
@@ -104,6 +105,20 @@ fn draft_of(service: Service, parts: [Part], except: Size?) -> Draft? {
   }
 
   if add_whole(service, edit draft, queries) { draft } else { none }
+}
+
+// Searches with the same room do alike for the parts that aren't split, so one stands for them all.
+internal fn Layout.add_searches_to(self, edit scorecard: Scorecard) {
+  if scorecard.is_empty() { return }
+
+  var rooms = Set<Int>()
+  for branch in @branches {
+    if not rooms.add(branch.draft.space(@service).length) { continue }
+    var parts = @parts + branch.picks.map(pick => pick.part)
+    _ = place_all(@service, branch.draft, edit parts)
+    scorecard.add_search(@service, parts)
+    if not scorecard.waits_in(@parts) { return }
+  }
 }
 
 internal fn Layout.search(self, at: Size) -> Translation {

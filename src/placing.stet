@@ -70,6 +70,8 @@ internal fn Part.blank() -> Part {
   }
 }
 
+internal fn Part.is_blank(self) -> Bool { @filter is :all([]) }
+
 fn Part.of(take filter: Filter, take lowered: Lowered) -> Part {
   proved require lowered.query.covers(filter, is_negated: false, is_exact: lowered.is_exact)
   proved require lowered.is_exact or lowered.obstacles.size > 0

@@ -6,11 +6,12 @@ import ./compromise { Compromise }
 import ./draft { Draft }
 import ./filter { Filter }
 import ./layout { Layout }
-import ./placing { Part }
+import ./placing { Part, all_admit, all_match, are_spelled_by }
 import ./query { Candidate }
-import ./ranges { Merged, merge_bounds }
+import ./ranges { FieldKey, merge_bounds }
 import ./record { Record }
 import ./room { uncut_parts }
+import ./scorecard { Scorecard, better_unmerged }
 import ./service { Service }
 import ./split { Split, SplitRefusal }
 import ./translation { Translation }
@@ -35,29 +36,91 @@ pub fn Plan.new(filter: Filter, service: Service, max_searches: SearchLimit) -> 
     }
   }
 
-  Merged { parts, merges } = merge_bounds(filter) catch empty {
-    return Plan.unsplit(Translation.of_nothing(empty.bounds), merges: [])
+  (first, scorecard) = attempt(filter, service, max_searches, unmerged: Set())
+  if scorecard.is_empty() { return first }
+
+  unmerged = better_unmerged(scorecard, fields => attempt(filter, service, max_searches, fields).1)
+  plan = if unmerged.size == 0 { first } else { attempt(filter, service, max_searches, unmerged).0 }
+  if plan.content is :several(_) { return plan }
+
+  // A split may have swayed the choice of what to merge, and without one it's the single query's.
+  Plan { splits: plan.splits, merges: [], content: :single(Translation.new(filter, service)) }
+}
+
+// Makes a plan without merging the bounds on these fields.
+fn attempt(
+  filter: Filter,
+  service: Service,
+  max_searches: SearchLimit,
+  unmerged: Set<FieldKey>,
+) -> (Plan, Scorecard) {
+  claim result.0.size() <= max_searches and result.0.is_for(service)
+  claim every record: Record {
+    if filter.admits(record) {
+      result.0.admits(record) and result.0.keeps_once(record, filter.matches(record))
+    }
   }
 
-  lowered = parts.map(part => Part(service, part))
+  merged = merge_bounds(filter, unmerged) catch empty {
+    return (Plan.of_nothing(empty.bounds, merges: []), Scorecard.empty())
+  }
+
+  merges = merged.merges
+  lowered = merged.parts.map(part => Part(service, part))
+  if lowered.first_where(part => part.query.is_nothing()) is some(part) {
+    return (Plan.of_nothing(part.filter, merges), Scorecard.empty())
+  }
+
   var placed = copy lowered
   single = Translation.of_parts(service, Draft.new(), edit placed)
-  choices = if single.search is :skip { [] } else { choices_in(service, lowered, placed) }
-  if choices.is_empty() { return Plan.unsplit(single, merges) }
+  choices = choices_in(service, lowered, placed)
   if choices.first_where(choice => choice.alternatives.is_empty()) is some(choice) {
-    return Plan.unsplit(Translation.of_nothing(choice.whole), merges)
+    return (Plan.of_nothing(choice.whole, merges), Scorecard.empty())
   }
 
-  var layout = Layout.new(service, uncut_parts(service, lowered, placed)) else {
-    refused = choices.map(choice => explain(choice, :crowded_out(choice.alternatives[0].filter)))
-    return Plan { splits: refused, merges, content: :single(single) }
+  var scorecard = Scorecard(service, merged)
+  (splits, several) = split_all(service, lowered, placed, choices, max_searches)
+  if take several is some(layout) {
+    prove every record: Record {
+      if filter.admits(record) { layout.keeps_once(record, filter.matches(record)) }
+    } by {
+      layout.count_is_of_searches(record)
+    }
+
+    layout.add_searches_to(edit scorecard)
+    return (Plan { splits, merges, content: :several(layout) }, scorecard)
   }
+
+  scorecard.add_search(service, placed)
+  (Plan { splits, merges, content: :single(single) }, scorecard)
+}
+
+// Tries each choice in turn. There's only a layout if one of them is split.
+fn split_all(
+  service: Service,
+  lowered: [Part],
+  placed: [Part],
+  take choices: List<Choice>,
+  max_searches: SearchLimit,
+) -> (List<Split>, Layout?) {
+  proved require are_spelled_by(lowered, service) and are_spelled_by(placed, service)
+  proved require lowered.size == placed.size
+    and every at, part in placed { part.filter == lowered[at].filter }
+  proved require every choice in choices { are_spelled_by(choice.alternatives, service) }
+
+  if choices.is_empty() { return ([], none) }
+
+  var layout = Layout.new(service, uncut_parts(service, lowered, placed))
+    else return (
+      choices.map(choice => explain(choice, :crowded_out(choice.alternatives[0].filter))),
+      none,
+    )
 
   var splits = List<Split>()
   for choice in take choices {
     invariant every record: Record {
-      if filter.admits(record) {
-        layout.admits(record) and layout.times_kept(record) == Int(filter.matches(record))
+      if all_admit(placed, record) {
+        layout.admits(record) and layout.times_kept(record) == Int(all_match(placed, record))
       }
     }
 
@@ -66,22 +129,15 @@ pub fn Plan.new(filter: Filter, service: Service, max_searches: SearchLimit) -> 
     splits.push(split)
   }
 
-  prove every record: Record {
-    if filter.admits(record) { layout.keeps_once(record, filter.matches(record)) }
-  } by {
-    layout.count_is_of_searches(record)
-  }
-
-  is_split = splits.any(split => split.refusal is none)
-  Plan { splits, merges, content: if is_split { :several(layout) } else { :single(single) } }
+  (splits, if splits.any(split => split.refusal is none) { layout } else { none })
 }
 
 fn explain(choice: Choice, take refusal: SplitRefusal?) -> Split {
   Split { part: choice.whole, obstacle: choice.obstacle, refusal }
 }
 
-fn Plan.unsplit(take only: Translation, take merges: List<Compromise>) -> Plan {
-  Plan { splits: [], merges, content: :single(only) }
+fn Plan.of_nothing(part: Filter, take merges: List<Compromise>) -> Plan {
+  Plan { splits: [], merges, content: :single(Translation.of_nothing(part)) }
 }
 
 // How many searches there are. "Fetch everything" and "don't search" each count as one.

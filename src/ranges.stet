@@ -7,18 +7,25 @@ import ./filter { Filter }
 import ./merging { can_replace }
 import ./record { Record }
 
-// A filter's parts, with each range where its first bound stood, and an explanation of each merge.
-internal data Merged { parts: List<Filter>, merges: List<Compromise> }
+internal data Merged {
+  parts: List<Filter>,  // Each range is where its first bound stood.
+  merges: List<Compromise>,
+  bounds: Map<FieldKey, List<Filter>>,  // Those that have a range, even if they're left unmerged.
+}
 
 // No record passes this AND of one field's bounds.
 internal data EmptyRange { bounds: Filter }
 
 // A number and a date may share a name, and then neither says anything about the other.
-type FieldKey = (Text, Kind)
+internal type FieldKey = (Text, Kind)
 
 fn key_of(bound: Bound) -> FieldKey { (bound.condition.field.name, bound.condition.field.kind) }
 
-internal fn merge_bounds(filter: Filter) -> Merged fails EmptyRange {
+// Returns none if the part isn't a bound. A range is one too.
+internal fn bounded_field(part: Filter) -> FieldKey? { key_of(try Bound.of(part)) }
+
+// The bounds on an `unmerged` field all take the place of their range, unless that's empty.
+internal fn merge_bounds(filter: Filter, unmerged: Set<FieldKey>) -> Merged fails EmptyRange {
   claim if succeeds {
     can_replace(:all(result.parts), filter)
   } else {
@@ -32,6 +39,7 @@ internal fn merge_bounds(filter: Filter) -> Merged fails EmptyRange {
 
   parts = filter.parts(is_negated: false)
   var ranges = Map<FieldKey, Filter>(), merges = List<Compromise>()
+  var mergeable = Map<FieldKey, List<Filter>>()
   for key, bounds in bounds_by_field(parts) {
     // Each range so far accepts the same records as its field's bounds.
     invariant are_ranges_of(ranges, parts)
@@ -40,18 +48,25 @@ internal fn merge_bounds(filter: Filter) -> Merged fails EmptyRange {
     if bounds.size < 2 { continue }
     range = range_of(bounds) else continue
     proof range_is_of_parts(range, bounds, key, parts)
-    written = Filter.all_of(bounds.map(bound => bound.to_filter()))
-    if range is :any([]) { fail EmptyRange { bounds: written } }
+    written = bounds.map(bound => bound.to_filter())
+    if range is :any([]) { fail EmptyRange { bounds: :all(written) } }
+
+    mergeable[key] = written
+    if unmerged.has(key) {
+      proof range_is_of_parts(:all(written), bounds, key, parts)
+      ranges[key] = :all(written)
+      continue
+    }
 
     ranges[key] = range
     merges.push(Compromise {
-      part: written,
+      part: :all(written),
       outcome: :rewritten(range),
       obstacles: [:merged_bounds(key.0)],
     })
   }
 
-  Merged { parts: with_ranges(parts, ranges), merges }
+  Merged { parts: with_ranges(parts, ranges), merges, bounds: mergeable }
 }
 
 fn bounds_by_field(parts: [Filter]) -> Map<FieldKey, List<Bound>> {
@@ -81,7 +96,11 @@ fn with_ranges(take parts: List<Filter>, ranges: Map<FieldKey, Filter>) -> List<
   var kept = List<Filter>(), seen = Set<FieldKey>()
   for at, part in take parts {
     invariant every key: FieldKey {
-      if seen.has(key) { ranges.get(key) is some(range) and kept.has(range) }
+      if seen.has(key) {
+        ranges.get(key) is some(range) and every record: Record {
+          not Filter.all(kept).matches(record) or range.matches(record)
+        }
+      }
     }
 
     invariant every record: Record {
@@ -94,7 +113,7 @@ fn with_ranges(take parts: List<Filter>, ranges: Map<FieldKey, Filter>) -> List<
     }
 
     if Bound.of(part) is some(bound) and ranges.get(key_of(bound)) is some(range) {
-      if seen.add(key_of(bound)) { kept.push(range) }
+      if seen.add(key_of(bound)) { kept.append(range.parts(is_negated: false)) }
     } else {
       kept.push(part)
     }

@@ -6,8 +6,9 @@ import ./filter { Filter }
 import ./limits { is_nested_as_declared, lengths_are_standard, nesting_is_kept, standard_length }
 import ./placing { Part, all_admit, all_match, are_spelled_by, holds_placed, place_all }
 import ./query { Candidate, Query }
-import ./ranges { merge_bounds }
+import ./ranges { FieldKey, merge_bounds }
 import ./record { Record }
+import ./scorecard { Scorecard, better_unmerged }
 import ./service { Service }
 import ./writing { is_declared, is_sendable, write, written_text }
 
@@ -60,9 +61,34 @@ pub fn Translation.new(filter: Filter, service: Service) -> Translation {
     }
   }
 
-  merged = merge_bounds(filter) catch empty { return Translation.of_nothing(empty.bounds) }
+  (first, scorecard) = attempt(filter, service, unmerged: Set())
+  unmerged = better_unmerged(scorecard, fields => attempt(filter, service, fields).1)
+  if unmerged.size == 0 { first } else { attempt(filter, service, unmerged).0 }
+}
+
+// Translates the filter without merging the bounds on these fields.
+fn attempt(filter: Filter, service: Service, unmerged: Set<FieldKey>) -> (Translation, Scorecard) {
+  claim result.0.keeps_to(service) and result.0.is_explained()
+  claim every candidate: Candidate {
+    if filter.admits(candidate.record) {
+      result.0.keeps(candidate) == filter.matches(candidate.record)
+    }
+  }
+
+  merged = merge_bounds(filter, unmerged) catch empty {
+    return (Translation.of_nothing(empty.bounds), Scorecard.empty())
+  }
+
   var parts = merged.parts.map(part => Part(service, part))
-  Translation.of_parts(service, Draft.new(), edit parts).with_merges(merged.merges)
+  translation = Translation.of_parts(service, Draft.new(), edit parts)
+  var scorecard = if translation.search is :skip {
+    Scorecard.empty()
+  } else {
+    Scorecard(service, merged)
+  }
+
+  scorecard.add_search(service, parts)
+  (translation.with_merges(merged.merges), scorecard)
 }
 
 // Translates the AND of the parts, and places those that aren't in the draft yet.

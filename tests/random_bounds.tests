@@ -111,9 +111,21 @@ test "a range is translated and planned as if it were written for the first boun
   }
 
   written = Filter.all_of([before, range, between])
-  expect_alike(translate(filter, service), translate(written, service), merge)
+  (single, written_single) = (translate(filter, service), translate(written, service))
+  if single.compromises.has(merge) {
+    expect_alike(single, written_single, merge)
+  } else {
+    // They're only left unmerged to send something else.
+    expect single.search != written_single.search
+  }
 
   (plan, written_plan) = (plan_searches(filter, service, 10), plan_searches(written, service, 10))
+  if not plan.search(0).compromises.has(merge) {
+    expect plan.searches().map(each => each.search)
+      != written_plan.searches().map(each => each.search)
+    return
+  }
+
   expect plan.size() == written_plan.size() and plan.splits == written_plan.splits
   for at in 0..plan.size() {
     expect_alike(plan.search(at), written_plan.search(at), merge)

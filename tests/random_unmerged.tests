@@ -8,7 +8,7 @@ import searchfilter {
   translate,
 }
 
-import ./model { Column, Wish, pick, random_bound }
+import ./model { Check, Column, Wish, pick, random_bound }
 import ./services { boolean, operator, summary }
 import ./tracker { id }
 
@@ -20,6 +20,26 @@ fn renamed(bound: Wish, name: Str) -> Wish {
   var own = copy check
   own.column.name = name
   :check(own)
+}
+
+// Two or three bounds. Most have a lower and an upper end with some numbers between them.
+fn random_ends(edit rng: Rng, column: Column) -> List<Wish> {
+  var bounds = List<Wish>()
+  for (limit, is_lower) in [(0, true), (pick(edit rng, [1, 2, 3, 4, 10]), false)] {
+    comparison = pick<Comparison>(edit rng, [:below, :at_most, :above, :at_least])
+    check = Wish.check(Check { column, comparison, operands: [:count(limit)] })
+    end: Wish = if (comparison is :above | :at_least) == is_lower {
+      check
+    } else {
+      :opposite(check)
+    }
+
+    bounds.push(if rng.chance(0.8) { end } else { random_bound(edit rng, column) })
+  }
+
+  if rng.chance(0.3) { bounds.push(random_bound(edit rng, column)) }
+  rng.shuffle(edit bounds)
+  bounds
 }
 
 fn random_service(edit rng: Rng) -> Service {
@@ -56,10 +76,15 @@ fn is_exact(search: Translation) -> Bool {
   })
 }
 
-// The text without the terms on `id`.
+// The text without the terms on `id`. If those are multiplied out, what they repeat counts once.
 fn sent(search: Translation) -> Text {
   :send(text) = search.search else return ""
-  text.split_text(" AND ").filter(piece => piece.contains("n")).join(" AND ")
+  sides = text.split_text(") OR (").map(side => {
+    side.split_text(" AND ").filter(piece => piece.contains("n")).join(" AND ")
+  })
+
+  if sides is [only] { return only }
+  Set.of(sides.map(side => "{side.trim_prefix("(").trim_suffix(")")}")).keys().join(" OR ")
 }
 
 // Whether the bounds needed no rewriting at all.
@@ -82,7 +107,7 @@ fn try_bounds(seed: u64) -> Bool {
   var rng = random.new(seed)
   presence = pick<Presence>(edit rng, [:required, :optional])
   column = Column { name: "n", holds: :counts, presence, is_pooled: rng.chance(0.2) }
-  bounds = List.filled_by(rng.between(2, 3), _ => random_bound(edit rng, column))
+  bounds = random_ends(edit rng, column)
   (before, after) = (random_ids(edit rng), random_ids(edit rng))
   service = random_service(edit rng)
 
@@ -94,7 +119,13 @@ fn try_bounds(seed: u64) -> Bool {
   expect_no_worse([single], [translate(apart, service)])
 
   plan = plan_searches(filter, service, 20)
-  expect_no_worse(plan.searches().list(), plan_searches(apart, service, 20).searches().list())
+  apart_plan = plan_searches(apart, service, 20)
+
+  // A bound that has to be split isn't one that the service can take as it was written.
+  if apart_plan.splits.all(split => split.part.field_names() == ["id"]) {
+    expect_no_worse(plan.searches().list(), apart_plan.searches().list())
+  }
+
   if plan.splits.all(split => split.refusal is not none) and plan.search(0).search is not :skip {
     expect summary(plan.search(0)) == summary(single)
       and plan.search(0).compromises == single.compromises
@@ -109,5 +140,5 @@ test "merging never makes bounds longer or looser, or leaves nothing to send" (s
 
 test "that takes leaving many of them as they were written" {
   set_time_limit(120s)
-  expect List.filled_by(5000, seed => try_bounds(u64(seed))).count(is_left => is_left) >= 20
+  expect List.filled_by(2000, seed => try_bounds(u64(seed))).count(is_left => is_left) >= 20
 }

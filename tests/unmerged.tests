@@ -86,3 +86,19 @@ test "or where a plan can split it" {
   expect split(filter, service) == "NOT price>=2 | price <= 50"
   expect searches(filter, service) == ["price:0", "price:1"]
 }
+
+test "each field is decided by itself, and its bounds stand where its range would" {
+  filter =
+    Filter.all_of([id.above(1), price.above(1), author.equals("a"), price.above(5), id.below(9)])
+  service = shop(only_and, [below, at_most, above, at_least])
+  expect split(filter, service) == `id>1 AND id<9 AND price>5 AND author:"a"`
+  expect translate(filter, service).compromises.flat_map(each => each.obstacles)
+    == [:merged_bounds("price")]
+}
+
+test "bounds that only have room once another part is split aren't merged either" {
+  filter = Filter.all_of([id.one_of([100_000, 200_000]), price.above(1), price.below(9)])
+  service = shop(Syntax { ..only_and, max_length: 33 }, [equals, below, at_most, above, at_least])
+  expect searches(filter, service)
+    == ["id:100000 AND price>1 AND price<9", "id:200000 AND price>1 AND price<9"]
+}
