@@ -1,0 +1,89 @@
+// Reads plans in which a large part stays whole. Each search's leftover has a copy of that part, so
+// the reading is timed against making those copies, and the speed of the machine hardly matters.
+
+import searchfilter { Field, Filter, Joiner, Operator, Plan, Service, Syntax, plan_searches }
+
+const id = Field<Int>.new("id", :required)
+const author = Field<Text>.new("author", :required)
+
+const only_and = Syntax { max_length: 256, conjunction: Joiner { separator: " AND " } }
+const with_not = Syntax { ..only_and, negation: "NOT $term" }
+const equals = Operator(:equals, "$field:$value")
+const list = Operator { comparison: :one_of, pattern: "$field:($value)", list_separator: "," }
+const starts_with = Operator(:starts_with, "$field:$value*")
+
+data Failed { what: Text }
+
+fn numbers(count: Size) -> List<Int> { List.filled_by(count, at => 100_000 + at) }
+fn names(count: Size) -> List<Text> { numbers(count).map(number => "w{number}") }
+
+// Checks that every search's leftover is just the part that stays whole, and that it comes quickly.
+fn read_all(title: Str, plan: Plan, whole: Filter) {
+  var reading = 0s, copying = 0s
+  for at in 0..plan.size() {
+    start = Clock.monotonic()
+    search = plan.search(at)
+    middle = Clock.monotonic()
+    if search.leftover != Filter.all_of([copy whole]) {
+      fail Failed { what: "{title}: search {at} has the wrong leftover" }
+    }
+
+    reading += middle - start
+    copying += Clock.monotonic() - middle
+    if reading > copying * 10 + 3s {
+      fail Failed { what: "{title}: {at + 1} of {plan.size()} searches took {reading}" }
+    }
+  }
+
+  Console.print("{title}: {plan.size()} searches in {reading}")
+}
+
+// The ids fill each search but the last, which also has room for `ending`.
+fn check_ids(
+  title: Str,
+  syntax: Syntax,
+  operators: [Operator],
+  id_count: Size,
+  authors: Filter,
+  ending: Str,
+) {
+  var service = Service(syntax)
+  service.declare(id, operators)
+  service.declare(author, operators)
+
+  ids = numbers(id_count)
+  plan = plan_searches(Filter.all_of([id.one_of(ids), authors]), service, 10_000)
+  read_all(title, plan, authors)
+
+  var texts = ids.chunks(36).map(group => "id:({group.map(each => "{each}").join(",")})")
+  last = texts.size - 1
+  texts[last].add(ending)
+  for at in [0, last / 2, last] {
+    if plan.size() != texts.size or plan.search(at).search != :send(texts[at]) {
+      fail Failed { what: "{title}: search {at} of {texts.size} should be {texts[at]}" }
+    }
+  }
+}
+
+fn main() {
+  not_four = ` AND NOT author:("w100000","w100001","w100002","w100003")`
+  for count in [10_000, 100_000] {
+    excluded = author.one_of(names(count)).negated()
+    check_ids("none of {count}", with_not, [equals, list], 100_000, excluded, not_four)
+  }
+
+  var starred = only_and
+  starred.quoting.special = "*"
+  wanted = author.one_of(names(100_000))
+  check_ids(
+    "starts-with",
+    starred,
+    [equals, list, starts_with],
+    100_000,
+    wanted,
+    ` AND author:"w1"*`,
+  )
+
+  chosen = author.with_choices(names(2_000)).one_of(names(1_000)).negated()
+  check_ids("choices", with_not, [list], 3_000, chosen, not_four)
+}
