@@ -4,6 +4,7 @@
 import searchfilter { Field, Filter, Joiner, Operator, Plan, Service, Syntax, plan_searches }
 
 const id = Field<Int>.new("id", :required)
+const rank = Field<Int>.new("rank", :required)
 const author = Field<Text>.new("author", :required)
 
 const only_and = Syntax { max_length: 256, conjunction: Joiner { separator: " AND " } }
@@ -30,7 +31,7 @@ fn read_all(title: Str, plan: Plan, whole: Filter) {
 
     reading += middle - start
     copying += Clock.monotonic() - middle
-    if reading > copying * 10 + 3s {
+    if reading > copying * 10 + 1s {
       fail Failed { what: "{title}: {at + 1} of {plan.size()} searches took {reading}" }
     }
   }
@@ -65,7 +66,47 @@ fn check_ids(
   }
 }
 
+fn large_parts() -> List<(Text, Filter)> {
+  lists: List<(Text, Filter)> = [
+    ("texts", author.one_of(names(1_000))),
+    ("numbers", rank.one_of(numbers(1_000))),
+    ("text choices", author.with_choices(names(400)).one_of(names(200))),
+    ("number choices", rank.with_choices(numbers(200)).one_of(numbers(100))),
+  ]
+
+  pairs = numbers(200).map(each => Filter.all_of([rank.equals(each), author.equals("w{each}")]))
+  lists + lists.map(((title, part)) => ("none of the {title}", part.negated())) + [
+    ("an OR", Filter.any_of(names(500).map(each => author.equals(each)))),
+    ("an OR of ANDs", Filter.any_of(pairs)),
+  ]
+}
+
+// Each search has one id, which takes up this many of its bytes.
+fn check_each_part(syntax: Syntax, operators: [Operator], id_length: Size) {
+  var service = Service(syntax)
+  service.declare(id, [equals], name: "i".repeat(id_length - 7))
+  service.declare(author, operators)
+  service.declare(rank, operators)
+  for (title, whole) in large_parts() {
+    plan = plan_searches(Filter.all_of([id.one_of(numbers(3_000)), copy whole]), service, 3_000)
+    if plan.size() != 3_000 { fail Failed { what: "{title}: the ids should be split" } }
+    read_all(title, plan, whole)
+  }
+}
+
+fn check_each_service() {
+  with_or = Syntax { ..with_not, disjunction: Joiner { separator: " OR " } }
+  for syntax in [only_and, with_not, with_or, Syntax { ..with_or, nesting: :or_of_ands }] {
+    for id_length in [130, 238] {
+      check_each_part(syntax, [list], id_length)
+      check_each_part(syntax, [equals, starts_with], id_length)
+    }
+  }
+}
+
 fn main() {
+  check_each_service()
+
   not_four = ` AND NOT author:("w100000","w100001","w100002","w100003")`
   for count in [10_000, 100_000] {
     excluded = author.one_of(names(count)).negated()
