@@ -1,6 +1,7 @@
 // The query as it's put together. It starts by finding everything, and only takes an addition if
 // the service would take the result.
 
+import ./forms { two_levels }
 import ./query { Candidate, Query }
 import ./rewriting { Space }
 import ./service { Service }
@@ -8,7 +9,14 @@ import ./writing { fits, is_allowed, is_sendable, length_of, punctuation_length,
 
 // The query is the AND of the members. Their total length is kept, so that trying an addition
 // doesn't cost more as the query grows.
-internal type Draft { members: List<Query>, members_length: Int }
+internal type Draft {
+  members: List<Query>,
+  members_length: Int,
+  internal readonly times_multiplied: Int = 0,
+}
+
+// All about a draft that decides what can be added to it, short of multiplying it out.
+internal data Room { space: Space, side_count: i128, can_nest: Bool }
 
 internal fn Draft.new() -> Draft {
   claim every service: Service { result.is_valid(service) }
@@ -27,6 +35,25 @@ internal fn Draft.space(self, service: Service) -> Space {
   Space { length: syntax.max_length - used, is_shared: true }
 }
 
+internal fn Draft.room(self, service: Service) -> Room {
+  Room { space: @space(service), side_count: @side_count(), can_nest: @can_nest(service) }
+}
+
+fn Draft.side_count(self) -> i128 {
+  if @members is [only] { side_count(only) } else { 1 }
+}
+
+// A lone member is the outermost group, and an addition moves it down a level.
+fn Draft.can_nest(self, service: Service) -> Bool {
+  @members.size != 1 or is_allowed(service, @members[0], 2)
+}
+
+// The AND of the draft and an OR of ANDs, with an OR on top.
+internal fn Draft.multiplied_by(edit self, flat: Query, max_expansion: Size) -> Query? {
+  @times_multiplied += 1
+  two_levels(:group(:conjunction, [@query(), flat]), :disjunction, max_expansion)
+}
+
 // Guesses whether the draft could be multiplied out with this OR of ANDs. Finding out for sure
 // takes as long as writing the whole query, which is too slow to do for each of many parts.
 internal fn Draft.may_multiply(self, service: Service, flat: Query) -> Bool {
@@ -34,7 +61,7 @@ internal fn Draft.may_multiply(self, service: Service, flat: Query) -> Bool {
   if @is_empty() { return true }
   if syntax.deepest_level(:conjunction) < 2 { return false }
 
-  own_sides = if @members is [only] { side_count(only) } else { 1 }
+  own_sides = @side_count()
   new_sides = side_count(flat)
   if own_sides * new_sides > max(syntax.max_expansion, 1) { return false }
 
@@ -71,8 +98,7 @@ internal fn Draft.append(edit self, service: Service, query: Query) -> Bool {
     syntax.conjunction is not none
       and members_length + punctuation_length(syntax, :conjunction, count, false)
         <= syntax.max_length
-      // A lone member was the outermost group, and now moves down a level.
-      and (@members.size != 1 or is_allowed(service, @members[0], 2))
+      and @can_nest(service)
   }
 
   if not has_room { return false }

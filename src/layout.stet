@@ -2,9 +2,10 @@
 
 import ./branch { Branch, owner_count }
 import ./choice { Choice }
-import ./draft { Draft }
+import ./draft { Draft, Room }
+import ./ending { Ending }
 import ./filter { Filter }
-import ./placing { Part, add_whole, all_admit, all_match, any_matches, are_spelled_by, place_all }
+import ./placing { Part, add_whole, all_admit, all_match, any_matches, are_spelled_by }
 import ./query { Candidate, Query }
 import ./record { Record }
 import ./scorecard { Scorecard }
@@ -18,7 +19,9 @@ internal type Layout {
   internal readonly service: Service,
   parts: List<Part>,
   branches: List<Branch>,
+  endings: Map<Room, Ending> = Map(),
 }
+  claim every _, ending in @endings { ending.completes(@parts, @service) }
   claim are_spelled_by(@parts, @service)
   claim every branch in @branches {
     branch.is_valid(@service) and sends(branch, @parts, except: none)
@@ -42,7 +45,7 @@ internal fn Layout.size(self) -> Size { @branches.size }
 
 // Splits every search by the choice, or else none of them.
 internal fn Layout.split(edit self, choice: Frozen<Choice>, max_searches: Int) fails SplitRefusal {
-  require choice.whole == @parts[choice.position].filter
+  require choice.whole == @parts[choice.position].filter.value
   proved require are_spelled_by(choice.alternatives, @service)
   claim identical(@service, old @service) and @size() <= max(max_searches, (old self).size())
   claim every record: Record {
@@ -84,6 +87,7 @@ internal fn Layout.split(edit self, choice: Frozen<Choice>, max_searches: Int) f
 
   @parts[choice.position] = Part.blank()
   @branches = branches
+  @endings = Map()
 }
 
 fn draft_of(service: Service, parts: [Part], except: Size?) -> Draft? {
@@ -111,14 +115,48 @@ fn draft_of(service: Service, parts: [Part], except: Size?) -> Draft? {
 internal fn Layout.add_searches_to(self, edit scorecard: Scorecard) {
   if scorecard.is_empty() { return }
 
-  var rooms = Set<Int>()
+  var rooms = Set<Room>()
   for branch in @branches {
-    if not rooms.add(branch.draft.space(@service).length) { continue }
-    var parts = @parts + branch.picks.map(pick => pick.part)
-    _ = place_all(@service, branch.draft, edit parts)
-    scorecard.add_search(@service, parts)
+    if not rooms.add(branch.draft.room(@service)) { continue }
+    scorecard.add_search(@service, Ending(@service, branch.draft, @parts).parts)
     if not scorecard.waits_in(@parts) { return }
   }
+}
+
+// Works out each ending that several searches have. This only makes them quicker to read.
+internal fn Layout.share_endings(edit self) {
+  claim identical(self, Layout { ..old self, endings: @endings })
+
+  if @parts.all(part => part.is_placed) { return }
+
+  var counts = Map<Room, Int>(), endings = Map<Room, Ending>()
+  for branch in @branches {
+    invariant every _, ending in endings { ending.completes(@parts, @service) }
+
+    room = branch.draft.room(@service)
+    counts.increment(room)
+    if counts[room] != 2 { continue }
+    ending = Ending(@service, branch.draft, @parts)
+    if ending.can_be_shared { endings[room] = ending }
+  }
+
+  @endings = endings
+}
+
+// A search's draft and its parts other than the picks, with its ending if that's known.
+fn Layout.head_start(self, branch: Branch) -> (Draft, List<Part>) {
+  proved require branch.is_valid(@service) and sends(branch, @parts, except: none)
+  claim result.0.is_valid(@service) and are_spelled_by(result.1, @service)
+  claim result.1.size == @parts.size
+    and every at, part in result.1 { part.filter == @parts[at].filter }
+  claim sends(Branch { ..branch, draft: result.0 }, result.1, except: none)
+
+  var draft = branch.draft
+  if @endings.get(draft.room(@service)) is some(ending) and draft.append(@service, ending.added) {
+    return (draft, ending.parts)
+  }
+
+  (draft, @parts)
 }
 
 internal fn Layout.search(self, at: Size) -> Translation {
@@ -129,7 +167,8 @@ internal fn Layout.search(self, at: Size) -> Translation {
   }
 
   branch = @branches[at]
-  var parts = @parts + branch.picks.map(pick => pick.part)
+  (draft, others) = @head_start(branch)
+  var parts = others + branch.picks.map(pick => pick.part)
   spec all = parts
   prove every record: Record {
     if @admits(record) {
@@ -140,7 +179,7 @@ internal fn Layout.search(self, at: Size) -> Translation {
     }
   }
 
-  var translation = Translation.of_parts(@service, branch.draft, edit parts)
+  var translation = Translation.of_parts(@service, draft, edit parts)
   for done, pick in branch.picks {
     invariant every candidate: Candidate {
       if @admits(candidate.record) {

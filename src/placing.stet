@@ -16,7 +16,7 @@ import ./writing { is_sendable }
 
 // One of the filters that the whole filter ANDs together, and the query that stands for it.
 internal type Part {
-  internal readonly filter: Filter,
+  internal readonly filter: Frozen<Filter>,  // It may be large, and each search copies its parts.
   internal readonly query: Query,
   internal readonly is_exact: Bool,
   internal readonly is_placed: Bool = false,
@@ -26,7 +26,7 @@ internal type Part {
   claim @query.covers(@filter, is_negated: false, is_exact: @is_exact)
   claim @is_exact or @obstacles.size > 0
 
-type Round = as_written | reshaped | loosened
+internal type Round = as_written | reshaped | loosened
 
 internal fn Part.new(service: Service, take filter: Filter) -> Part {
   claim result.filter == old filter and not result.is_placed and result.query.is_spelled_by(service)
@@ -43,7 +43,7 @@ internal fn Part.within(service: Service, space: Space, take filter: Filter) -> 
 // A part for a piece of a rewrite, which may have no plain filter that would be sent the same way.
 internal fn Part.of_query(take query: Query) -> Part {
   obstacles = loose_operators(query)
-  Part { filter: query.to_filter(), query, is_exact: obstacles.is_empty(), obstacles }
+  Part { filter: Frozen.of(query.to_filter()), query, is_exact: obstacles.is_empty(), obstacles }
 }
 
 // The OR of the parts, with the query that each has now.
@@ -52,7 +52,7 @@ internal fn Part.any_of(parts: [Part]) -> Part {
   claim result.query.is_made_from(parts.map(part => part.query))
 
   Part {
-    filter: :any(parts.map(part => part.filter)),
+    filter: Frozen.of(Filter.any(parts.map(part => part.filter.value))),
     query: Query.join(:disjunction, parts.map(part => part.query)),
     is_exact: parts.all(part => part.is_exact),
     obstacles: parts.flat_map(part => part.obstacles),
@@ -62,7 +62,7 @@ internal fn Part.any_of(parts: [Part]) -> Part {
 // A part that asks for nothing.
 internal fn Part.blank() -> Part {
   Part {
-    filter: :all([]),
+    filter: Frozen.of(Filter.all([])),
     query: Query.everything(),
     is_exact: true,
     is_placed: true,
@@ -77,7 +77,12 @@ fn Part.of(take filter: Filter, take lowered: Lowered) -> Part {
   proved require lowered.is_exact or lowered.obstacles.size > 0
   claim result.filter == old filter and result.query == old lowered.query and not result.is_placed
 
-  Part { filter, query: lowered.query, is_exact: lowered.is_exact, obstacles: lowered.obstacles }
+  Part {
+    filter: Frozen.of(filter),
+    query: lowered.query,
+    is_exact: lowered.is_exact,
+    obstacles: lowered.obstacles,
+  }
 }
 
 internal fn Part.is_sent(self) -> Bool { @is_placed and not @query.is_everything() }
@@ -166,7 +171,7 @@ fn place_round(service: Service, edit draft: Draft, edit parts: List<Part>, roun
   }
 }
 
-fn Part.place(edit self, service: Service, edit draft: Draft, round: Round) {
+internal fn Part.place(edit self, service: Service, edit draft: Draft, round: Round) {
   proved require draft.is_valid(service) and not @is_placed and @query.is_spelled_by(service)
   claim (@is_placed or @query == old @query) and @query.is_spelled_by(service)
   claim draft.is_valid(service)
@@ -284,7 +289,7 @@ fn add_reshaped(
   // An OR on top has to take in all that's in the draft.
   flat = try two_levels(compact, :disjunction, max_expansion)
   if may_guess and not draft.may_multiply(service, flat) { return none }
-  whole = try two_levels(:group(:conjunction, [draft.query(), flat]), :disjunction, max_expansion)
+  whole = try draft.multiplied_by(flat, max_expansion)
   if draft.replace(service, whole) { flat } else { none }
 }
 

@@ -37,11 +37,16 @@ pub fn Plan.new(filter: Filter, service: Service, max_searches: SearchLimit) -> 
   }
 
   (first, scorecard) = attempt(filter, service, max_searches, unmerged: Set())
-  if scorecard.is_empty() { return first }
-
+  has_ranges = not scorecard.is_empty()
   unmerged = better_unmerged(scorecard, fields => attempt(filter, service, max_searches, fields).1)
-  plan = if unmerged.size == 0 { first } else { attempt(filter, service, max_searches, unmerged).0 }
-  if plan.content is :several(_) { return plan }
+  var plan = if unmerged.size == 0 {
+    first
+  } else {
+    attempt(filter, service, max_searches, unmerged).0
+  }
+
+  if edit plan.content is :several(layout) { layout.share_endings() }
+  if plan.content is :several(_) or not has_ranges { return plan }
 
   // A split may have swayed the choice of what to merge, and without one it's the single query's.
   Plan { splits: plan.splits, merges: [], content: :single(Translation.new(filter, service)) }

@@ -115,7 +115,7 @@ internal fn Translation.of_parts(
 
   query = place_all(service, draft, edit parts)
   compromises = parts.filter_map(part => part.compromise())
-  left = compromises.filter(each => each.needs_local_check()).map(each => each.part)
+  left = compromises.filter_map(each => if each.needs_local_check() { each.part } else { none })
   proof nothing_is_unchecked(parts, left)
   Translation { search: search_for(service, query), leftover: :all(left), compromises, query }
 }

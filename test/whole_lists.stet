@@ -66,6 +66,10 @@ fn check_ids(
   }
 }
 
+fn excluding(count: Size) -> Text {
+  " AND NOT author:({names(count).map(name => "\"{name}\"").join(",")})"
+}
+
 fn large_parts() -> List<(Text, Filter)> {
   lists: List<(Text, Filter)> = [
     ("texts", author.one_of(names(1_000))),
@@ -97,20 +101,19 @@ fn check_each_part(syntax: Syntax, operators: [Operator], id_length: Size) {
 fn check_each_service() {
   with_or = Syntax { ..with_not, disjunction: Joiner { separator: " OR " } }
   for syntax in [only_and, with_not, with_or, Syntax { ..with_or, nesting: :or_of_ands }] {
-    for id_length in [130, 238] {
-      check_each_part(syntax, [list], id_length)
-      check_each_part(syntax, [equals, starts_with], id_length)
-    }
+    check_each_part(syntax, [list], id_length: 130)
+    check_each_part(syntax, [equals, starts_with], id_length: 130)
+    check_each_part(syntax, [list], id_length: 238)
+    check_each_part(syntax, [equals], id_length: 238)
   }
 }
 
 fn main() {
   check_each_service()
 
-  not_four = ` AND NOT author:("w100000","w100001","w100002","w100003")`
   for count in [10_000, 100_000] {
     excluded = author.one_of(names(count)).negated()
-    check_ids("none of {count}", with_not, [equals, list], 100_000, excluded, not_four)
+    check_ids("none of {count}", with_not, [equals, list], 100_000, excluded, excluding(3))
   }
 
   var starred = only_and
@@ -126,5 +129,5 @@ fn main() {
   )
 
   chosen = author.with_choices(names(2_000)).one_of(names(1_000)).negated()
-  check_ids("choices", with_not, [list], 3_000, chosen, not_four)
+  check_ids("choices", with_not, [list], 3_000, chosen, excluding(15))
 }

@@ -15,7 +15,7 @@ import ./services { boolean, operator }
 import ./tracker { both, equals, id, list, nested, only_and, searches, status, tracker }
 
 // An AND in which most parts are ORs.
-fn random_choices(edit rng: Rng, columns: [Column]) -> Wish {
+pub fn random_choices(edit rng: Rng, columns: [Column]) -> Wish {
   :each_of(List.filled_by(rng.between(1, 3), _ => {
     if rng.chance(0.4) { return random_wish(edit rng, columns, rng.below(3)) }
     own = if rng.chance(0.5) { [pick(edit rng, columns)] } else { copy columns }

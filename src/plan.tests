@@ -1,0 +1,22 @@
+import random
+
+import /tests/model { random_columns }
+import /tests/random_plans { random_choices }
+import /tests/server { random_server }
+
+test "a search is the same whether or not it shares its ending" {
+  set_time_limit(120s)
+  var rng = random.new(7), split_count = 0
+  for _ in 0..2000 {
+    columns = random_columns(edit rng)
+    filter = Filter.all_of(List.filled_by(2, _ => random_choices(edit rng, columns).to_filter()))
+    service = random_server(edit rng, columns).description()
+    :several(layout) = attempt(filter, service, 20, unmerged: Set()).0.content else continue
+    var sharing = copy layout
+    sharing.share_endings()
+    for at in 0..layout.size() { expect sharing.search(at) == layout.search(at) }
+    split_count += 1
+  }
+
+  expect split_count >= 200
+}
