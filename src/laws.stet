@@ -6,8 +6,13 @@ import ./filter { Filter }
 import ./record { Record }
 
 // The filters that accept exactly the condition's records, with the plainest first. A range is only
-// spelled out if it has at most `max_expansion` values.
-internal fn equivalents(condition: Condition, max_expansion: Size) -> List<Filter> {
+// spelled out if it has at most `max_expansion` values, and no more than `max_choices` of a field's
+// choices are listed.
+internal fn equivalents(
+  condition: Condition,
+  max_expansion: Size,
+  max_choices: Int,
+) -> List<Filter> {
   claim every law in result { is_equivalent(law, condition) }
 
   field = condition.field
@@ -23,7 +28,7 @@ internal fn equivalents(condition: Condition, max_expansion: Size) -> List<Filte
   }
 
   if span_of(condition) is some(span) { laws.extend(span_laws(condition, span, max_expansion)) }
-  if field.domain is :choices(choices) { laws.extend(choice_laws(condition, choices)) }
+  if field.domain is :choices(choices) { laws.extend(choice_laws(condition, choices, max_choices)) }
   laws
 }
 
@@ -118,40 +123,49 @@ fn numbers_in(span: Span) -> List<Value> {
   numbers + [:number(span.high)]
 }
 
-fn choice_laws(condition: Condition, choices: [Value]) -> List<Filter> {
+fn choice_laws(condition: Condition, choices: [Value], max_choices: Int) -> List<Filter> {
   proved require condition.field.domain is :choices(own) and own == choices
   claim every law in result { is_equivalent(law, condition) }
 
-  (passing, failing) = split_by(condition.test, choices)
-  proof same_values(condition, :one_of(passing))
-
+  failing = choices_where(choices, max_choices, condition.test, passes: false)
   var laws = List<Filter>()
-  if failing.is_empty() { laws.push(condition.with_test(:exists)) }
-  laws.push(condition.with_test(:one_of(passing)))
-  if condition.field.presence is not :repeated {
-    proof opposite_values(condition, :one_of(failing))
-    laws.push(present_without(condition, condition.with_test(:one_of(failing))))
+  if failing is some([]) { laws.push(condition.with_test(:exists)) }
+  if choices_where(choices, max_choices, condition.test, passes: true) is some(passing) {
+    proof same_values(condition, :one_of(passing))
+    laws.push(condition.with_test(:one_of(passing)))
+  }
+
+  if failing is some(others) and condition.field.presence is not :repeated {
+    proof opposite_values(condition, :one_of(others))
+    laws.push(present_without(condition, condition.with_test(:one_of(others))))
   }
 
   laws
 }
 
-// The choices that pass the test, and those that fail it.
-fn split_by(test: Test, choices: [Value]) -> (List<Value>, List<Value>) {
-  claim every value: Value {
-    result.0.has(value) == (choices.has(value) and test.passes(value))
-      and result.1.has(value) == (choices.has(value) and not test.passes(value))
+// The choices that pass the test, or those that fail it, unless there are more than `most`.
+fn choices_where(choices: [Value], most: Int, test: Test, passes: Bool) -> List<Value>? {
+  claim if result is some(found) {
+    every value: Value {
+      found.has(value) == (choices.has(value) and test.passes(value) == passes)
+    }
   }
 
-  :one_of(values) = test
-    else return (
-      choices.filter(choice => test.passes(choice)),
-      choices.filter(choice => not test.passes(choice)),
-    )
-
   // A rewrite can list nearly all of the choices, which is too many to search for each of them.
-  listed = Set.of(values)
-  (choices.filter(choice => listed.has(choice)), choices.filter(choice => not listed.has(choice)))
+  listed: Set<Value>? = if test is :one_of(values) and values.size > 1 {
+    Set.of(values)
+  } else {
+    none
+  }
+
+  var found = List<Value>()
+  for choice in choices {
+    if (listed?.has(choice) else test.passes(choice)) != passes { continue }
+    if found.size >= most { return none }
+    found.push(choice)
+  }
+
+  found
 }
 
 // Accepts a record that has the field, and that `excluded` rejects. Negated, this says "missing or

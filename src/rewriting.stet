@@ -1,5 +1,6 @@
 // Searches for terms of the service's that mean what a condition means.
 
+import ./attribute { Attribute }
 import ./condition { Condition }
 import ./filter { Filter }
 import ./laws { equivalents }
@@ -47,7 +48,8 @@ fn rewrite_condition(goal: Goal, condition: Condition, is_negated: Bool, steps: 
   }
 
   if steps == 0 { return none }
-  for law in equivalents(condition, goal.service.syntax.max_expansion) {
+  max_choices = goal.most_values(condition.field.value)
+  for law in equivalents(condition, goal.service.syntax.max_expansion, max_choices) {
     if rewrite_filter(goal, law, is_negated, steps - 1) is some(query) and goal.accepts(query) {
       return query
     }
@@ -103,6 +105,16 @@ fn own_operator(goal: Goal, condition: Condition, is_negated: Bool) -> Query? {
 
   missing = try goal.spell(Condition { ..condition, test: :exists }, is_negated: true)
   :group(:disjunction, [:term(Frozen.of(term)), :term(Frozen.of(missing))])
+}
+
+// No list with more of the field's values than this can be sent, in any form.
+fn Goal.most_values(self, field: Attribute) -> Int {
+  // Bounds can single out a number or a date too.
+  can_name_one = @service.operators(field).any(operator => {
+    operator.comparison is :equals | :one_of or field.kind is :number | :date
+  })
+
+  if can_name_one { @space.length } else { 0 }
 }
 
 fn Goal.spell(self, condition: Condition, is_negated: Bool) -> Term? {
