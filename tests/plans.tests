@@ -1,4 +1,4 @@
-import searchfilter { Filter, Operator, Record, Service, Syntax, plan_searches, translate }
+import searchfilter { Field, Filter, Operator, Record, Service, Syntax, plan_searches, translate }
 
 import ./books { pages }
 import ./services { boolean, catalog, summary }
@@ -125,6 +125,42 @@ test "so does one that only fits by itself" {
   // One that's too long even by itself is cut to the room that there is.
   longer = both(id.equals(5), author.one_of(["ann", "bartholomew the second"]))
   expect texts(longer, service) == [`id:5 AND author:"ann"`, `id:5 AND author^"barthol"`]
+}
+
+test "that goes for a loose operator too" {
+  owner = Field<Text>.new("owner", :optional)
+  names: List<Text> = ["ann", "bartholomew", "cy", "maximilian"]
+  filter = both(status.equals("open"), owner.one_of(names))
+  max_length = each(30, 40)
+  var service = tracker(Syntax { ..only_and, max_length })
+  service.declare(owner, [equals.loose(), Operator(:exists, "$field:*")])
+  if max_length == 40 {
+    expect searches(filter, service)
+      == names.map(name => "status:\"open\" AND owner:\"{name}\" | {owner.equals(name)}")
+    return
+  }
+
+  expect_single(filter, service, "status:\"open\" AND owner:* | {owner.one_of(names)}")
+  expect reasons(filter, service)[0]
+    .ends_with("`owner = \"bartholomew\"` can't be sent beside the rest of its search.")
+}
+
+test "a part stays whole if nothing would be sent for one search's alternatives" {
+  archived = Field<Bool>.new("archived", :required)
+  var service = tracker(only_and)
+  service.declare(archived, [equals])
+  filter = Filter.any_of([author.equals("ann"), archived.equals(true), archived.equals(false)])
+  expect_single(filter, service, "FETCH ALL | {filter}")
+  expect_single(both(id.equals(5), filter), service, "id:5 | {filter}")
+  expect reasons(filter, service)[0]
+    .ends_with("nothing can be sent for `archived in [true, false]`.")
+
+  var record = issue(by: each("ann", "bob"))
+  record.add(archived, each(true, false))
+  expect keeps(filter, service, record) == [true]
+
+  // If that search is the only one, it fetches nothing twice.
+  expect searches(either(archived.equals(true), archived.equals(false)), service) == ["FETCH ALL"]
 }
 
 test "a negation that skips missing fields gets a search for those" {
