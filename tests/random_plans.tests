@@ -42,6 +42,7 @@ fn try_wish(edit rng: Rng, columns: [Column], wish: Wish) -> Plan {
   plan = plan_searches(filter, server.description(), limit)
   translations = plan.searches().list()
   expect 1 <= translations.size <= limit and translations.size == plan.size()
+  expect translations.size == 1 or translations.all(each => each.search is :send(_))
 
   for _ in 0..20 {
     row = random_row(edit rng, columns)
