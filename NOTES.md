@@ -30,6 +30,7 @@ search of a plan too.
 14. An accepted description never sends `$field`, `$value`, `$low`, `$high` or `$term` unfilled.
 15. Merging never makes bounds that the service can take exactly as written any longer or looser.
 16. Bounds stay as they are where one range would lose records.
+17. A plan of several searches never has one that fetches everything.
 
 ## Other rules
 - Each field declares its presence, since that decides which rewrites are right: "not before 2000" is
@@ -100,7 +101,8 @@ search of a plan too.
 - A split may need no more searches, as when a list only repeats one value. It isn't tried if one
   search for all of the alternatives would send what the single query does, and still need a check.
 - If an alternative fits in full in a query of its own but not beside the other parts, it isn't
-  loosened. Its part stays whole, and the plan names that alternative.
+  loosened. Its part stays whole, and the plan names that alternative. One that only needs a check
+  because its operators are loose counts as in full.
 - An alternative that can't be sent in full even by itself is cut to the room beside the rest of its
   search, and those that are cut to the same text share a search.
 - A part counts as cut or dropped for room if more room would have let more of it be sent, whatever

@@ -200,7 +200,7 @@ Each search is a `Translation`, like a single query. `plan.size()` counts them, 
 - **Each search takes as many of the next alternatives as it can hold** without loosening one to make it fit. One that the service can't take in full even by itself is loosened and checked.
 - **The other parts** get the room first, and every search sends for them what one query does. A part that one query cuts or drops for room gets what's left at the end instead, unless it's split too.
 - **Several choices** are tried in the filter's order, and an earlier one's alternatives change slowest. Each is split in all of the searches so far, or in none.
-- **`plan.splits`** has each choice that was tried, and what one query lacks for it. It has a `refusal` if the part stays whole: because the split would pass your limit, because nothing can be sent for an alternative, or because one can't be sent beside the rest of its search.
+- **`plan.splits`** has each choice that was tried, and what one query lacks for it. It has a `refusal` if the part stays whole: because the split would pass your limit, because nothing can be sent for an alternative or for those that would share one of several searches, or because an alternative can't be sent beside the rest of its search. So a plan of several searches never has one that fetches everything.
 - **Doubles.** A record is kept from the first search whose alternatives it passes, so later leftovers may reject the earlier alternatives. That check's reason is `:keeps_out_doubles`. Different values of a field that holds at most one need none.
 
 ### What large plans cost
@@ -242,6 +242,6 @@ The claims about which records are kept are about the tree of terms that the tex
 - That the explanations are right, that they and filters escape each text that they show, and that `field_names` lists all that a leftover needs.
 - That as much is sent as this page says, and how long that takes. Sending nothing would satisfy the claims about a translation, and the query isn't always the narrowest possible.
 - Which parts count as bounds, that they're merged just when this page says and never for a worse query, the form of their range and where it stands, and that order doesn't matter if they declare their field differently. Never merging would satisfy the claims about a translation.
-- Which parts a plan splits, the order of its searches, how full each is, what they send for the other parts, and what `splits` says. Never splitting would satisfy the claims about a plan. So would a check for doubles that isn't needed.
+- Which parts a plan splits, the order of its searches, how full each is, that none of several fetches everything, what they send for the other parts, and what `splits` says. Never splitting would satisfy the claims about a plan. So would a check for doubles that isn't needed.
 
 The tests send thousands of random filters and plans, with hostile values, to random services that parse the text and refuse anything undeclared. Those services have dates, flags, decimal places, wildcards, keywords, and every kind of quoting and escape.

@@ -58,6 +58,10 @@ internal fn Branch.split(self, service: Service, choice: Frozen<Choice>) -> List
     (count, part) = add_group(service, edit draft, alternatives[start..], last_count)
       else fail :crowded_out(alternatives[start].filter)
 
+    // Alternatives may cover all of a field's values between them, and then nothing is sent. Their
+    // search would fetch all that the others do.
+    if not part.is_sent() and count < alternatives.size { fail :unsendable(part.filter) }
+
     pick = Pick { choice, start, end: start + count, part }
     branches.push(Branch { draft, picks: @picks + [Frozen.of(pick)] })
     start += count

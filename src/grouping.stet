@@ -20,7 +20,9 @@ internal fn fitted(service: Service, draft: Draft, alternative: Part) -> Part? {
   if alternative.whole_beside(service, edit trial) is not none { return alternative }
 
   part = alternative.squeezed_into(service, edit trial)
-  if part.is_sent() and (part.is_exact or not alternative.is_exact) { part } else { none }
+  is_loosened =
+    (alternative.is_exact and not part.is_exact) or (alternative.is_in_full and not part.is_in_full)
+  if part.is_sent() and not is_loosened { part } else { none }
 }
 
 // Adds as many of the alternatives as the draft can hold, starting from the first. Returns how many

@@ -1,4 +1,4 @@
-// Finds something wider to send for a condition that has no exact rewrite.
+// Finds something wider to send for a condition that has no rewrite.
 
 import ./attribute { Value }
 import ./condition { Condition, Test }
@@ -11,7 +11,6 @@ import ./rewriting { Goal, rewrite }
 internal fn loosen(goal: Goal, condition: Condition, is_negated: Bool) -> Query? {
   claim if result is some(query) { can_send_for(query, goal, condition, is_negated) }
 
-  if rewrite(goal, condition, is_negated) is some(query) { return query }
   if is_negated { return exclude_some(goal, condition) }
 
   wider = match condition.test {

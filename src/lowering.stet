@@ -10,7 +10,12 @@ import ./query { Query, connective_of }
 import ./rewriting { Goal, Space, rewrite }
 import ./service { Service }
 
-internal data Lowered { query: Query, is_exact: Bool, obstacles: List<Obstacle> }
+internal data Lowered {
+  query: Query,
+  is_exact: Bool,
+  is_in_full: Bool,  // It's exact, or would be if its operators weren't loose.
+  obstacles: List<Obstacle>,
+}
 
 internal fn lower(service: Service, space: Space, filter: Filter, is_negated: Bool) -> Lowered {
   claim result.query.covers(filter, is_negated, result.is_exact)
@@ -21,7 +26,7 @@ internal fn lower(service: Service, space: Space, filter: Filter, is_negated: Bo
     :condition(condition) => lower_condition(service, space, condition, is_negated)
     :negation(inner) => lower(service, space, inner, not is_negated)
     :all(parts) | :any(parts) => {
-      var queries = List<Query>(), obstacles = List<Obstacle>(), is_exact = true
+      var queries = List<Query>(), obstacles = List<Obstacle>(), is_exact = true, is_in_full = true
       for at, part in parts {
         invariant queries.size == at and (is_exact or obstacles.size > 0)
         invariant every done in 0..at { queries[done].covers(parts[done], is_negated, is_exact) }
@@ -29,11 +34,13 @@ internal fn lower(service: Service, space: Space, filter: Filter, is_negated: Bo
 
         lowered = lower(service, space, part, is_negated)
         is_exact = is_exact and lowered.is_exact
+        is_in_full = is_in_full and lowered.is_in_full
         queries.push(lowered.query)
         obstacles.extend(lowered.obstacles)
       }
 
-      Lowered { query: Query.join(connective_of(filter, is_negated), queries), is_exact, obstacles }
+      query = Query.join(connective_of(filter, is_negated), queries)
+      Lowered { query, is_exact, is_in_full, obstacles }
     }
   }
 }
@@ -54,11 +61,13 @@ fn lower_condition(
       and query is :term(term)
       and term.condition == condition
       and term.is_negated == is_negated {
-    return Lowered { query, is_exact: true, obstacles: [] }
+    return Lowered { query, is_exact: true, is_in_full: true, obstacles: [] }
   }
 
   var obstacles: List<Obstacle> = [condition_obstacle(service, condition, is_negated)]
-  if exact is some(query) { return Lowered { query, is_exact: true, obstacles } }
+  if exact is some(query) {
+    return Lowered { query, is_exact: true, is_in_full: true, obstacles }
+  }
 
   unlimited = Goal {
     service,
@@ -71,6 +80,8 @@ fn lower_condition(
     obstacles.push(:too_long)
   }
 
-  query = loosen(loose, condition, is_negated) else Query.everything()
-  Lowered { obstacles: obstacles + loose_operators(query), query, is_exact: false }
+  in_full = rewrite(loose, condition, is_negated)
+  query = in_full else loosen(loose, condition, is_negated) else Query.everything()
+  obstacles.extend(loose_operators(query))
+  Lowered { query, is_exact: false, is_in_full: in_full is not none, obstacles }
 }

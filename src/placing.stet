@@ -19,6 +19,7 @@ internal type Part {
   internal readonly filter: Frozen<Filter>,  // It may be large, and each search copies its parts.
   internal readonly query: Query,
   internal readonly is_exact: Bool,
+  internal readonly is_in_full: Bool,  // It's exact, or would be if its operators weren't loose.
   internal readonly is_placed: Bool = false,
   internal readonly is_squeezed: Bool = false,  // Its first query couldn't go in, in any shape.
   obstacles: List<Obstacle>,
@@ -43,7 +44,13 @@ internal fn Part.within(service: Service, space: Space, take filter: Filter) -> 
 // A part for a piece of a rewrite, which may have no plain filter that would be sent the same way.
 internal fn Part.of_query(take query: Query) -> Part {
   obstacles = loose_operators(query)
-  Part { filter: Frozen.of(query.to_filter()), query, is_exact: obstacles.is_empty(), obstacles }
+  Part {
+    filter: Frozen.of(query.to_filter()),
+    query,
+    is_exact: obstacles.is_empty(),
+    is_in_full: true,
+    obstacles,
+  }
 }
 
 // The OR of the parts, with the query that each has now.
@@ -55,6 +62,7 @@ internal fn Part.any_of(parts: [Part]) -> Part {
     filter: Frozen.of(Filter.any(parts.map(part => part.filter.value))),
     query: Query.join(:disjunction, parts.map(part => part.query)),
     is_exact: parts.all(part => part.is_exact),
+    is_in_full: parts.all(part => part.is_in_full),
     obstacles: parts.flat_map(part => part.obstacles),
   }
 }
@@ -65,6 +73,7 @@ internal fn Part.blank() -> Part {
     filter: Frozen.of(Filter.all([])),
     query: Query.everything(),
     is_exact: true,
+    is_in_full: true,
     is_placed: true,
     obstacles: [],
   }
@@ -81,6 +90,7 @@ fn Part.of(take filter: Filter, take lowered: Lowered) -> Part {
     filter: Frozen.of(filter),
     query: lowered.query,
     is_exact: lowered.is_exact,
+    is_in_full: lowered.is_in_full,
     obstacles: lowered.obstacles,
   }
 }
@@ -207,6 +217,7 @@ internal fn Part.place(edit self, service: Service, edit draft: Draft, round: Ro
 
       @obstacles.extend(loose_operators(@query))
       @is_exact = is_whole and lowered.is_exact
+      @is_in_full = is_whole and lowered.is_in_full
       @is_squeezed = true
       @is_placed = true
     }

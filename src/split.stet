@@ -9,7 +9,7 @@ pub data Split {
   refusal: SplitRefusal?,  // Why the part stays whole all the same, or none if it's split.
 }
 
-// Each Filter is one of the part's alternatives.
+// Each Filter is one of the part's alternatives, or for `unsendable`, perhaps all of one search's.
 pub type SplitRefusal = over_limit(Int) | unsendable(Filter) | crowded_out(Filter)
 
 Split is Shown {
