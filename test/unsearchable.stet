@@ -1,0 +1,51 @@
+// Times plans for a long list of choices that no split can help with. They shouldn't take much
+// longer than the single query, whose answer they give.
+
+import searchfilter {
+  Field, Filter, Joiner, Record, Service, Syntax, Translation, plan_searches, translate,
+}
+
+const boolean = Syntax {
+  max_length: 2_000,
+  conjunction: Joiner { separator: " AND " },
+  disjunction: Joiner { separator: " OR " },
+  negation: "NOT $term",
+}
+
+data Failed { what: Text }
+
+fn numbers(count: Size) -> List<Int> { List.filled_by(count, at => 100_000 + at) }
+fn names(count: Size) -> List<Text> { numbers(count).map(number => "w{number}") }
+
+fn only_search(title: Str, filter: Filter, service: Service) -> Translation {
+  start = Clock.monotonic()
+  single = translate(filter, service)
+  middle = Clock.monotonic()
+  plan = plan_searches(filter, service, 10_000)
+  (translating, planning) = (middle - start, Clock.monotonic() - middle)
+
+  what = "{title}: {translating} for one query, and {planning} for a plan"
+  Console.print(what)
+  if planning > translating * 20 + 2s { fail Failed { what } }
+
+  search = plan.search(0)
+  if plan.size() != 1 or search.search != single.search or search.leftover != single.leftover {
+    fail Failed { what: "{title}: the plan should be the single query" }
+  }
+
+  search
+}
+
+fn check_undeclared() {
+  title = Field<Text>.new("title", :required).with_choices(names(10_000))
+  search = only_search("undeclared", title.one_of(names(5_000)), Service(boolean))
+  for (value, is_wanted) in [("w104999", true), ("w105000", false)] {
+    var record = Record.new()
+    record.add(title, value)
+    if search.search is not :fetch_all or search.leftover.accepts(record) != is_wanted {
+      fail Failed { what: "it should fetch everything, and judge {value} locally" }
+    }
+  }
+}
+
+fn main() { check_undeclared() }
