@@ -2,7 +2,8 @@
 // longer than the single query, whose answer they give.
 
 import searchfilter {
-  Field, Filter, Joiner, Record, Service, Syntax, Translation, plan_searches, translate,
+  Field, Filter, Joiner, Operator, Quoting, Record, Service, Syntax, Translation, plan_searches,
+  translate,
 }
 
 const boolean = Syntax {
@@ -48,4 +49,38 @@ fn check_undeclared() {
   }
 }
 
-fn main() { check_undeclared() }
+// Each way in which a service may be unable to search for the values, in each kind of part.
+fn check_each_reason() {
+  title = Field<Text>.new("title", :optional).with_choices(names(10_000))
+  code = Field<Int>.new("code", :required).with_choices(numbers(10_000))
+  id = Field<Int>.new("id", :required)
+  equals = Operator(:equals, "$field:$value")
+  services: List<(Text, Syntax, List<Operator>)> = [
+    ("no operators", boolean, []),
+    ("only exists", boolean, [Operator(:exists, "$field:*")]),
+    ("only not-equals", Syntax { ..boolean, negation: none }, [equals.negated()]),
+    ("no room", Syntax { ..boolean, max_length: 8 }, [equals]),
+    ("unwritable", boolean, [equals.quoted_by(Quoting { forbidden: "1" })]),
+  ]
+
+  titles = title.one_of(names(5_000))
+  filters: List<(Text, Filter)> = [
+    ("texts", titles),
+    ("numbers", code.one_of(numbers(5_000))),
+    ("in an OR", Filter.any_of([id.equals(1), titles])),
+    ("in an AND", Filter.all_of([id.equals(1), titles])),
+  ]
+
+  for (reason, syntax, operators) in services {
+    var service = Service(copy syntax)
+    service.declare(id, [equals])
+    service.declare(title, operators)
+    service.declare(code, operators)
+    for (shape, filter) in filters { _ = only_search("{reason}, {shape}", filter, service) }
+  }
+}
+
+fn main() {
+  check_each_reason()
+  check_undeclared()
+}
