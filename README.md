@@ -204,7 +204,7 @@ Each search is a `Translation`, like a single query. `plan.size()` counts them, 
 - **Doubles.** A record is kept from the first search whose alternatives it passes, so later leftovers may reject the earlier alternatives. That check's reason is `:keeps_out_doubles`. Different values of a field that holds at most one need none.
 
 ### What large plans cost
-A list of 100,000 ids becomes 2,778 searches in about a second and 100 MB (test/many_ids.stet). A plan takes a few times as long as `translate` on the same filter, or up to 10 s for a list that long, even if your limit then stops the split. These cost more, and slow/plans.stet times most of them:
+A list of 100,000 ids becomes 2,778 searches in about a second and 100 MB (test/many_ids.stet). A plan takes a few times as long as `translate` on the same filter, or up to 10 s for a list that long, even if your limit then stops the split. A list that the service can't search takes a moment, even among 10,000 choices (test/unsearchable.stet). These cost more, and slow/plans.stet and test/whole_lists.stet time most of them:
 - **Checks for doubles** on a repeated field, or among ANDs, list all the earlier alternatives, so together they grow as the square of the list. 10,000 labels in as many searches take about 4 s to read, and 100,000 in 4,000 searches about 25 s. With 2,000 declared choices, 2,000 labels take 11 s.
 - **A large part that stays whole** is in every leftover. With a list of 100,000 values, that's 2 ms for each search. If it was cut or dropped for room, it's also loosened once for each different amount of room that the searches leave. For that list it takes up to 0.5 s each time, so about 10 s in all if the values that are split have many lengths. It's loosened for every search only where it may be multiplied out with the rest, as with `:or_of_ands` and room to spare. Likewise, every search's explanations list all of the bounds that were merged.
 - **Many choices** are each tried in the searches so far, until they pass the limit. An AND of 1,000 ORs with a limit of 10,000 takes 5 to 25 s. Where each try multiplies out a long query, as with `:or_of_ands` and a limit of 100,000 bytes, 100 ORs and 100 searches take 30 s, and each further OR adds as much as the last.

@@ -151,11 +151,26 @@ fn member_sides(service: Service, member: Query) -> List<Part> {
   [Part.of_query(member)]
 }
 
+// A value that nothing can be sent for keeps the part whole, so those after it stay in one list.
 fn value_sides(service: Service, condition: Condition, values: [Value]) -> List<Part> {
   proved require condition.test is :one_of(own) and own == values
   claim are_sides_of(result, :condition(condition), false) and are_ready(result, service)
 
-  values.map(value => Part(service, condition.with_test(:equals(value))))
+  var found = List<Part>()
+  for at, value in values {
+    invariant found.size == at and are_ready(found, service)
+    invariant every done in 0..at {
+      found[done].filter.value == condition.with_test(:equals(values[done]))
+    }
+
+    if at > 0 and found[at - 1].query.is_everything() and condition.field.can_hold(values[at - 1]) {
+      return found + [Part(service, condition.with_test(:one_of(values[at..])))]
+    }
+
+    found.push(Part(service, condition.with_test(:equals(value))))
+  }
+
+  found
 }
 
 // Whether the filter, or its negation, needs a value that its field can't hold.

@@ -36,12 +36,15 @@ internal fn choices_in(service: Service, lowered: [Part], placed: [Part]) -> Lis
   var choices = List<Choice>()
   for position, part in placed {
     if part.is_exact { continue }
-    alternatives = alternatives_of(service, unlimited, part.filter) else continue
 
     // If the limits make no difference, it's loosened for another reason, such as a loose operator.
     best = Part(unlimited, part.filter).alone(unlimited).query
     sent_in_some_shape = if part.is_squeezed { part.query } else { lowered[position].query }
-    if sent_in_some_shape == best or has_all(service, part.query, alternatives) { continue }
+    if sent_in_some_shape == best { continue }
+
+    // This lowers each value of a list by itself, so it comes after the cheaper test.
+    alternatives = alternatives_of(service, unlimited, part.filter) else continue
+    if has_all(service, part.query, alternatives) { continue }
 
     obstacle = placing_obstacle(service, best, part.is_alone(sent_count))
     if obstacle is :no_conjunction { continue }
