@@ -83,7 +83,7 @@ fn each_text(goal: Goal, condition: Condition, values: [Value]) -> Query? {
   proved require condition.test is :one_of(own) and own == values
   claim if result is some(query) { can_send_for(query, goal, condition, false) }
 
-  var queries = List<Query>()
+  var queries = List<Query>(), sent_count = 0
   for at, value in values {
     invariant queries.size == at
     invariant every done in 0..at {
@@ -92,7 +92,10 @@ fn each_text(goal: Goal, condition: Condition, values: [Value]) -> Query? {
     }
 
     single = Condition { field: condition.field, test: :equals(value) }
-    queries.push(try (rewrite(goal, single, is_negated: false) else longest_piece(goal, single)))
+    query = try (rewrite(goal, single, is_negated: false) else longest_piece(goal, single))
+    if not query.is_nothing() { sent_count += 1 }
+    if sent_count > goal.space.length { return none }  // A long list isn't worth finishing.
+    queries.push(query)
   }
 
   Query.join(:disjunction, queries)
