@@ -119,13 +119,13 @@ A bound is `below`, `at_most`, `above`, `at_least` or `between`, or the negation
 | `id > 1 and id > 5` | `id > 5`, since a range with one end is just the strictest bound |
 | `id > 4 and id < 5` | Nothing, so the answer is not to search |
 
-The range is treated as if you had written it where the field's first bound stands, both in a single query and in a plan. Merging by itself leaves nothing to check. Each merge has a compromise, before the others, whose part is the AND of the bounds and is rewritten as the range. Its reason is `:merged_bounds`, or `:matches_nothing` if the range is empty. 20,000 bounds take a few milliseconds (test/many_bounds.stet).
+The range is treated as if you had written it where the field's first bound stands, both in a single query and in a plan. Merging by itself leaves nothing to check. Each merge has a compromise, before the others, whose part is the AND of the bounds and is rewritten as the range. Its reason is `:merged_bounds`, or `:matches_nothing` if the range is empty. 20,000 bounds take a few milliseconds (test/many_bounds.stet), or about a second if nothing can be sent for their range, since each is then tried by itself.
 
 **Bounds aren't merged if their range would give a worse query or plan:**
 - If the service can take all of them exactly, and has room, what's sent for them is exact and no longer. So `id>1 AND id<9` doesn't become `id>=2 AND id<=8` or a list, and isn't split.
 - If it can only take some, and has room for those, something is still sent for the field.
 
-They then stand together where the first did, and each is a part of its own, with no compromise for merging. To find that out, a filter may be translated or planned both ways, which usually takes two or three times as long.
+They then stand together where the first did, and each is a part of its own, with no compromise for merging. To find that out, a filter may be translated or planned both ways, which takes a few times as long.
 
 **A field's bounds also stay as they are, and where they are, if a range would accept other records:**
 - **On an optional field,** that's when they're all negated and have both ends. A record that lacks the field is "not below 3 and not above 5", but isn't "from 3 to 5".
@@ -204,9 +204,10 @@ Each search is a `Translation`, like a single query. `plan.size()` counts them, 
 - **Doubles.** A record is kept from the first search whose alternatives it passes, so later leftovers may reject the earlier alternatives. That check's reason is `:keeps_out_doubles`. Different values of a field that holds at most one need none.
 
 ### What large plans cost
-A list of 100,000 ids becomes 2,778 searches in about a second and 100 MB (test/many_ids.stet). A plan takes a few times as long as `translate` on the same filter, or up to 10 s for a list that long, even if your limit then stops the split. A list that the service can't search takes a moment, even among 10,000 choices (test/unsearchable.stet). These cost more, and slow/plans.stet and test/whole_lists.stet time most of them:
+A list of 100,000 ids becomes 2,778 searches in about a second and 100 MB (test/many_ids.stet). A plan takes a few times as long as `translate` on the same filter, or up to 10 s for a list that long, even if your limit then stops the split. A list that nothing can be sent for takes under a second, even among 10,000 choices (test/unsearchable.stet). These cost more, and slow/plans.stet and test/whole_lists.stet time most of them:
 - **Checks for doubles** on a repeated field, or among ANDs, list all the earlier alternatives, so together they grow as the square of the list. 10,000 labels in as many searches take about 4 s to read, and 100,000 in 4,000 searches about 25 s. With 2,000 declared choices, 2,000 labels take 11 s.
 - **A large part that stays whole** is in every leftover. With a list of 100,000 values, that's 2 ms for each search. If it was cut or dropped for room, it's also loosened once for each different amount of room that the searches leave. For that list it takes up to 0.5 s each time, so about 10 s in all if the values that are split have many lengths. It's loosened for every search only where it may be multiplied out with the rest, as with `:or_of_ands` and room to spare. Likewise, every search's explanations list all of the bounds that were merged.
+- **Values that are loosened one by one** each go through their field's declared choices. With only starts-with or exists, 5,000 of 10,000 take 10 to 15 s.
 - **Many choices** are each tried in the searches so far, until they pass the limit. An AND of 1,000 ORs with a limit of 10,000 takes 5 to 25 s. Where each try multiplies out a long query, as with `:or_of_ands` and a limit of 100,000 bytes, 100 ORs and 100 searches take 30 s, and each further OR adds as much as the last.
 
 A search's leftover and explanations are only built when you ask for it. So a loop over `plan.searches()` needs little memory, but `.list()` on a plan of the first two kinds can need many gigabytes.
