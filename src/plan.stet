@@ -115,11 +115,10 @@ fn split_all(
 
   if choices.is_empty() { return ([], none) }
 
-  var layout = Layout.new(service, uncut_parts(service, lowered, placed))
-    else return (
-      choices.map(choice => explain(choice, :crowded_out(choice.alternatives[0].filter))),
-      none,
-    )
+  var layout = Layout.new(service, uncut_parts(service, lowered, placed)) else {
+    refused = choices.map(choice => explain(choice, :crowded_out(choice.alternatives[0].filter)))
+    return (refused, none)
+  }
 
   var splits = List<Split>()
   for choice in take choices {

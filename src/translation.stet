@@ -63,7 +63,11 @@ pub fn Translation.new(filter: Filter, service: Service) -> Translation {
 
   (first, scorecard) = attempt(filter, service, unmerged: Set())
   unmerged = better_unmerged(scorecard, fields => attempt(filter, service, fields).1)
-  if unmerged.size == 0 { first } else { attempt(filter, service, unmerged).0 }
+  best = if unmerged.size == 0 { first } else { attempt(filter, service, unmerged).0 }
+
+  // Without this, the proof needs a long search.
+  prove best.is_explained()
+  best
 }
 
 // Translates the filter without merging the bounds on these fields.
