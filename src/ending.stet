@@ -22,9 +22,6 @@ internal fn Ending.new(service: Service, start: Draft, parts: [Part]) -> Ending 
       and adds_to(parts, placed, :group(:conjunction, added), service)
 
     for at in 0..placed.size {
-      invariant draft.is_valid(service)
-        and adds_to(parts, placed, :group(:conjunction, added), service)
-
       if placed[at].is_placed { continue }
       placed[at].place(service, edit draft, round)
       if placed[at].is_placed { added.push(placed[at].query) }

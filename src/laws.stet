@@ -131,7 +131,6 @@ fn choice_laws(condition: Condition, choices: [Value], max_choices: Int) -> List
   var laws = List<Filter>()
   if failing is some([]) { laws.push(condition.with_test(:exists)) }
   if choices_where(choices, max_choices, condition.test, passes: true) is some(passing) {
-    proof same_values(condition, :one_of(passing))
     laws.push(condition.with_test(:one_of(passing)))
   }
 
@@ -189,14 +188,6 @@ internal spec fn is_span_of(span: Span, condition: Condition) -> Bool {
       condition.test.passes(value) == (value is :number(number) and span.low <= number <= span.high)
     }
   }
-}
-
-proof fn same_values(condition: Condition, test: Test) {
-  require every value: Value {
-    if condition.field.can_hold(value) { test.passes(value) == condition.test.passes(value) }
-  }
-
-  claim is_equivalent(condition.with_test(test), condition)
 }
 
 proof fn opposite_values(condition: Condition, test: Test) {

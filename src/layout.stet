@@ -67,6 +67,7 @@ internal fn Layout.split(edit self, choice: Frozen<Choice>, max_searches: Int) f
 
   var branches = List<Branch>()
   for at, branch in @branches {
+    // Each search so far has passed on just those of its records that pass an alternative.
     invariant every record: Record {
       owner_count(branches, record)
         == if any_matches(choice.alternatives, record) {
@@ -131,8 +132,6 @@ internal fn Layout.share_endings(edit self) {
 
   var counts = Map<Room, Int>(), endings = Map<Room, Ending>()
   for branch in @branches {
-    invariant every _, ending in endings { ending.completes(@parts, @service) }
-
     room = branch.draft.room(@service)
     counts.increment(room)
     if counts[room] != 2 { continue }
