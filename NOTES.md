@@ -90,6 +90,7 @@ search of a plan too.
 - Whether bounds have room is judged where the field's first bound stands, after the earlier parts.
 - All of a plan's searches merge the same fields. If it splits anything, those may differ from the
   single query's, as when a range can only be sent by splitting it.
+- A part stays whole if its split only has room by crowding out a range whose bounds would be sent.
 
 ### Plans
 - A limit below 1 is a caller's mistake, and panics.

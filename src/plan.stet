@@ -8,7 +8,7 @@ import ./filter { Filter }
 import ./layout { Layout }
 import ./placing { Part, all_admit, all_match, are_spelled_by }
 import ./query { Candidate }
-import ./ranges { FieldKey, merge_bounds }
+import ./ranges { FieldKey, bounded_field, merge_bounds }
 import ./record { Record }
 import ./room { uncut_parts }
 import ./scorecard { Scorecard, better_unmerged }
@@ -49,7 +49,12 @@ pub fn Plan.new(filter: Filter, service: Service, max_searches: SearchLimit) -> 
   if plan.content is :several(_) or not has_ranges { return plan }
 
   // A split may have swayed the choice of what to merge, and without one it's the single query's.
-  Plan { splits: plan.splits, merges: [], content: :single(Translation.new(filter, service)) }
+  single = Translation.new(filter, service)
+  splits = plan.splits.filter(split => {
+    bounded_field(split.part) is none or single.compromises.any(each => each.part == split.part)
+  })
+
+  Plan { splits, merges: [], content: :single(single) }
 }
 
 // Makes a plan without merging the bounds on these fields.

@@ -3,7 +3,8 @@
 import random
 
 import searchfilter {
-  Compromise, Field, Filter, Presence, Service, Syntax, Translation, plan_searches, translate,
+  Compromise, Field, Filter, Presence, Search, Service, Syntax, Translation, plan_searches,
+  translate,
 }
 
 import ./model { Cell, Check, Column, Wish, pick, random_bound, random_columns, random_wish }
@@ -94,6 +95,23 @@ fn expect_alike(merged: Translation, written: Translation, merge: Compromise) {
 }
 
 test "a range is translated and planned as if it were written for the first bound" (seed: u64) {
+  compare_with_written(seed)
+}
+
+test "the same text may be exact for the bounds, and not for their range" {
+  compare_with_written(197_568_513_936)
+}
+
+test "a split gives way if it would leave no room for the bounds" {
+  compare_with_written(9_785_769_565_700_155_223)
+}
+
+// What's sent, and whether the bounds still have to be checked.
+fn outline(translation: Translation) -> (Search, Bool) {
+  (translation.search, translation.leftover.field_names().has("n"))
+}
+
+fn compare_with_written(seed: u64) {
   var rng = random.new(seed)
   column = Column { ..counts(pick(edit rng, Presence.all)), is_pooled: rng.chance(0.4) }
   bounds = List.filled_by(2, _ => random_bound(edit rng, column))
@@ -115,18 +133,24 @@ test "a range is translated and planned as if it were written for the first boun
   if single.compromises.has(merge) {
     expect_alike(single, written_single, merge)
   } else {
-    // They're only left unmerged to send something else.
-    expect single.search != written_single.search
+    // They're only left unmerged to send something else, or to save a check.
+    expect outline(single) != outline(written_single)
   }
 
   (plan, written_plan) = (plan_searches(filter, service, 10), plan_searches(written, service, 10))
   if not plan.search(0).compromises.has(merge) {
-    expect plan.searches().map(each => each.search)
-      != written_plan.searches().map(each => each.search)
+    expect plan.searches().map(each => outline(each))
+      != written_plan.searches().map(each => outline(each))
     return
   }
 
-  expect plan.size() == written_plan.size() and plan.splits == written_plan.splits
+  if plan.splits != written_plan.splits {
+    expect written_plan.searches().any(each => each.leftover.field_names().has("n"))
+    expect plan.size() == 1 and plan.search(0).search == single.search
+    return
+  }
+
+  expect plan.size() == written_plan.size()
   for at in 0..plan.size() {
     expect_alike(plan.search(at), written_plan.search(at), merge)
   }

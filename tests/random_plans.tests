@@ -3,8 +3,8 @@
 import random { Rng }
 
 import searchfilter {
-  Comparison, Filter, Outcome, Plan, Quoting, Search, Service, Syntax, Translation, plan_searches,
-  translate,
+  Comparison, Compromise, Filter, Outcome, Plan, Quoting, Search, Service, Syntax, Translation,
+  plan_searches, translate,
 }
 
 import ./model {
@@ -67,15 +67,30 @@ fn try_wish(edit rng: Rng, columns: [Column], wish: Wish) -> Plan {
   plan
 }
 
+fn merges_only_in(one: Translation, other: Translation) -> List<Compromise> {
+  one.compromises.filter(
+    each => each.obstacles is [:merged_bounds(_)] and not other.compromises.has(each)
+  )
+}
+
 // How a plan has to stand to the single query.
 fn compare(plan: Plan, single: Translation, limit: Int) {
-  checked = single.compromises.filter(each => each.needs_local_check()).map(each => each.part)
+  first = plan.search(0)
+  var checked = single.compromises.filter(each => each.needs_local_check()).map(each => each.part)
+
+  // If only one of them merges some bounds, those and their range stand for each other.
+  for merge in merges_only_in(first, single) + merges_only_in(single, first) {
+    (:all(bounds), :rewritten(range)) = (merge.part, merge.outcome) else panic("that's a merge")
+    if checked.has(range) or bounds.any(bound => checked.has(bound)) {
+      checked.extend(bounds + [range])
+    }
+  }
+
   for split in plan.splits {
     expect checked.has(split.part) and split.obstacle is :no_disjunction | :too_deep | :too_long
     if split.refusal is some(:over_limit(given)) { expect given == limit }
   }
 
-  first = plan.search(0)
   if plan.splits.all(split => split.refusal is not none) and first.search is not :skip {
     expect plan.size() == 1 and first.search == single.search
     expect first.leftover == single.leftover and first.compromises == single.compromises
@@ -96,7 +111,10 @@ test "many random filters are split, and some of them twice" {
   expect counts.count(count => count >= 1) >= 300 and counts.count(count => count >= 2) >= 10
 }
 
-test "a plan for merged bounds keeps each record once too" (seed: u64) {
+test "a plan for merged bounds keeps each record once too" (seed: u64) { try_bounds(seed) }
+test "even if it splits a range that the single query doesn't use" { try_bounds(1289) }
+
+fn try_bounds(seed: u64) {
   var rng = random.new(seed)
   columns = random_columns(edit rng)
   wish = random_bounds(edit rng, columns)
