@@ -13,6 +13,8 @@ const boolean = Syntax {
   negation: "NOT $term",
 }
 
+const equals = Operator(:equals, "$field:$value")
+
 data Failed { what: Text }
 
 fn numbers(count: Size) -> List<Int> { List.filled_by(count, at => 100_000 + at) }
@@ -49,38 +51,34 @@ fn check_undeclared() {
   }
 }
 
-// Each way in which a service may be unable to search for the values, in each kind of part.
-fn check_each_reason() {
-  title = Field<Text>.new("title", :optional).with_choices(names(10_000))
-  code = Field<Int>.new("code", :required).with_choices(numbers(10_000))
+// Tries each kind of part that has half of a field's choices.
+fn check_parts(reason: Str, syntax: Syntax, operators: [Operator], choice_count: Size = 10_000) {
+  title = Field<Text>.new("title", :optional).with_choices(names(choice_count))
+  code = Field<Int>.new("code", :required).with_choices(numbers(choice_count))
   id = Field<Int>.new("id", :required)
-  equals = Operator(:equals, "$field:$value")
-  services: List<(Text, Syntax, List<Operator>)> = [
-    ("no operators", boolean, []),
-    ("only exists", boolean, [Operator(:exists, "$field:*")]),
-    ("only not-equals", Syntax { ..boolean, negation: none }, [equals.negated()]),
-    ("no room", Syntax { ..boolean, max_length: 8 }, [equals]),
-    ("unwritable", boolean, [equals.quoted_by(Quoting { forbidden: "1" })]),
-  ]
+  var service = Service(syntax)
+  service.declare(id, [equals])
+  service.declare(title, operators)
+  service.declare(code, operators)
 
-  titles = title.one_of(names(5_000))
+  titles = title.one_of(names(choice_count / 2))
   filters: List<(Text, Filter)> = [
     ("texts", titles),
-    ("numbers", code.one_of(numbers(5_000))),
+    ("numbers", code.one_of(numbers(choice_count / 2))),
     ("in an OR", Filter.any_of([id.equals(1), titles])),
     ("in an AND", Filter.all_of([id.equals(1), titles])),
   ]
 
-  for (reason, syntax, operators) in services {
-    var service = Service(copy syntax)
-    service.declare(id, [equals])
-    service.declare(title, operators)
-    service.declare(code, operators)
-    for (shape, filter) in filters { _ = only_search("{reason}, {shape}", filter, service) }
-  }
+  for (shape, filter) in filters { _ = only_search("{reason}, {shape}", filter, service) }
 }
 
 fn main() {
-  check_each_reason()
+  check_parts("no operators", boolean, [])
+  check_parts("only not-equals", Syntax { ..boolean, negation: none }, [equals.negated()])
+  check_parts("no room", Syntax { ..boolean, max_length: 8 }, [equals])
+  check_parts("unwritable", boolean, [equals.quoted_by(Quoting { forbidden: "1" })])
+
+  // Here even the single query loosens each value, so it would take seconds with more.
+  check_parts("only exists", boolean, [Operator(:exists, "$field:*")], choice_count: 3_000)
   check_undeclared()
 }
