@@ -1,6 +1,6 @@
-import /tests/books { pages, stars, year }
-import /tests/services { boolean, catalog }
-import /tests/tracker { author, both, either, id, list, only_and, status, title, tracker }
+import /tests/books { pages, stars, title, year }
+import /tests/services { boolean, both, catalog, either }
+import /tests/tracker { author, id, list, only_and, status, tracker }
 
 import ./syntax { Syntax }
 
@@ -42,7 +42,7 @@ test "a condition that's rewritten as a list or an OR has those alternatives" {
   expect listed(either(id.between(1, 2), id.equals(7))) == "id = 1; id = 2; id = 7"
   expect listed(id.between(1, 1000)) is none
 
-  short = tracker(Syntax { ..only_and, max_length: 7 }, for_id: [list])
+  short = tracker(Syntax { ..only_and, max_length: 7 }, for_numbers: [list])
   expect listed_for(short, id.between(1, 3)) == "id = 1; id = 2; id = 3"
 
   ends = catalog(only_and, [:below, :above])

@@ -1,8 +1,6 @@
-import ./field { Field }
+import /tests/books { edition, pages, year }
 
-const year = Field<Int>.new("year", :required)
-const pages = Field<Int>.new("pages", :optional)
-const edition = Field<Int>.new("edition", :repeated)
+import ./field { Field }
 
 // What the parts are merged into, which has to be the same in reverse.
 fn merged(parts: [Filter]) -> Text {

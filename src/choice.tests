@@ -1,6 +1,6 @@
-import /tests/tracker {
-  at_least, author, both, either, equals, flat, id, nested, only_and, status, title, tracker,
-}
+import /tests/books { title }
+import /tests/services { both, either }
+import /tests/tracker { at_least, author, equals, flat, id, nested, only_and, status, tracker }
 
 import ./draft { Draft }
 import ./placing { place_all }
@@ -25,8 +25,8 @@ test "a choice is worth splitting for lack of an OR, of nesting or of room" {
 }
 
 test "one that's loosened for another reason isn't" {
-  expect lacks(id.one_of([1, 2]), tracker(nested, for_id: [equals.loose()])) == []
-  expect lacks(id.one_of([1, 2]), tracker(only_and, for_id: [at_least])) == []
+  expect lacks(id.one_of([1, 2]), tracker(nested, for_numbers: [equals.loose()])) == []
+  expect lacks(id.one_of([1, 2]), tracker(only_and, for_numbers: [at_least])) == []
 
   by_ann = both(author.equals("ann"), both(status.equals("open"), title.contains("x")))
   expect lacks(either(by_ann, id.equals(1)), tracker(Syntax { ..nested, nesting: :and_of_ors }))

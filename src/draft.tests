@@ -1,4 +1,4 @@
-import ./letters { both, either, infix, letter, letter_service }
+import ./letters { and_of, infix, letter, letter_service, or_of }
 import ./syntax { Syntax }
 import ./writing { write }
 
@@ -6,15 +6,15 @@ test "an addition that's too long is refused, and a shorter one still goes in" {
   service = letter_service(Syntax { ..infix, max_length: 9 })
   var draft = Draft.new()
   expect draft.append(service, letter("a"))
-  expect not draft.append(service, either([letter("b"), letter("c")]))
-  expect draft.append(service, both([letter("d"), letter("e")]))
+  expect not draft.append(service, or_of([letter("b"), letter("c")]))
+  expect draft.append(service, and_of([letter("d"), letter("e")]))
   expect not draft.append(service, letter("f"))
   expect write(service.syntax, draft.query(), false) == "a & d & e"
 }
 
 test "without nesting, an OR can only be the whole query" {
   service = letter_service(Syntax { ..infix, nesting: :levels(1) })
-  choice = either([letter("a"), letter("b")])
+  choice = or_of([letter("a"), letter("b")])
   var draft = Draft.new()
   expect not draft.append(service, choice)
   expect draft.replace(service, choice)

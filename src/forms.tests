@@ -1,9 +1,9 @@
-import ./letters { both, either, infix, letter }
+import ./letters { and_of, infix, letter, or_of }
 import ./writing { write }
 
 // An OR of ANDs, such as "ab cd".
 fn sum(words: Str) -> Query {
-  either(words.words().map(word => both(word.char_list().map(name => letter("{name}")))))
+  or_of(words.words().map(word => and_of(word.char_list().map(name => letter("{name}")))))
 }
 
 fn shown(query: Query?) -> Text? { write(infix, try query, false) }
@@ -14,7 +14,7 @@ expect shown(factored(sum("ab cd ab"))) == "(a & b) | (c & d)"
 expect shown(two_levels(sum("ab c"), :conjunction, 9)) == "(c | a) & (c | b)"
 expect shown(two_levels(sum("ab c"), :disjunction, 9)) == "(a & b) | c"
 
-expect shown(two_levels(both([sum("a b"), sum("a c")]), :disjunction, 9))
+expect shown(two_levels(and_of([sum("a b"), sum("a c")]), :disjunction, 9))
   == "a | (a & c) | (b & a) | (b & c)"
 
 test "multiplying out stops at the limit" {

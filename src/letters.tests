@@ -26,5 +26,5 @@ pub fn letter(name: Str) -> Query {
   :term(Frozen.of(letter_service(infix).spell(condition, false, false) else panic("it's declared")))
 }
 
-pub fn both(take parts: List<Query>) -> Query { Query.join(:conjunction, parts) }
-pub fn either(take parts: List<Query>) -> Query { Query.join(:disjunction, parts) }
+pub fn and_of(take parts: List<Query>) -> Query { Query.join(:conjunction, parts) }
+pub fn or_of(take parts: List<Query>) -> Query { Query.join(:disjunction, parts) }

@@ -1,11 +1,11 @@
-import ./letters { both, either, infix, letter, letter_service }
+import ./letters { and_of, infix, letter, letter_service, or_of }
 
 test "groups are flattened, and only nested ones are bracketed" {
-  query = both([letter("a"), both([letter("b"), either([letter("c"), either([letter("d")])])])])
+  query = and_of([letter("a"), and_of([letter("b"), or_of([letter("c"), or_of([letter("d")])])])])
   expect write(infix, query, false) == "a & b & (c | d)"
-  expect both([letter("a"), either([])]).is_nothing()
-  expect either([letter("a"), both([])]).is_everything()
-  expect both([letter("a"), both([])]) == letter("a")
+  expect and_of([letter("a"), or_of([])]).is_nothing()
+  expect or_of([letter("a"), and_of([])]).is_everything()
+  expect and_of([letter("a"), and_of([])]) == letter("a")
 }
 
 test "prefix notation brackets the outermost group too" {
@@ -15,13 +15,13 @@ test "prefix notation brackets the outermost group too" {
     disjunction: Joiner { open: "(|", separator: "", is_always_bracketed: true },
   }
 
-  expect write(prefix, both([letter("a"), either([letter("b"), letter("c")])]), false)
+  expect write(prefix, and_of([letter("a"), or_of([letter("b"), letter("c")])]), false)
     == "(&a(|bc))"
 }
 
 test "a query fits if its nesting is allowed, up to the last byte" {
-  and_of_or = both([letter("a"), either([letter("b"), letter("c")])])
-  or_of_and = either([letter("a"), both([letter("b"), letter("c")])])
+  and_of_or = and_of([letter("a"), or_of([letter("b"), letter("c")])])
+  or_of_and = or_of([letter("a"), and_of([letter("b"), letter("c")])])
   (syntax, expected) = each(
     (Syntax { ..infix, max_length: 11, nesting: :levels(2) }, (true, true)),
     (Syntax { ..infix, max_length: 10 }, (false, false)),

@@ -1,11 +1,11 @@
-// The fields and records that the tests share.
+// A catalog's fields, with every type and presence, and a record that has some of them.
 
 import time
 
 import searchfilter { Field, Record }
 
 pub const title = Field<Text>.new("title", :required)
-pub const author = Field<Text>.new("author", :optional)
+pub const editor = Field<Text>.new("editor", :optional)
 pub const tag = Field<Text>.new("tag", :repeated)
 pub const format = Field<Text>.new("format", :required).with_choices(["paper", "audio", "ebook"])
 pub const year = Field<Int>.new("year", :required)

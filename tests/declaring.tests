@@ -6,6 +6,8 @@ import /src/field { Scalar }
 
 import ./services { boolean }
 
+pub const sql = Quoting { open: "'", close: "'", escape: :doubled }
+
 pub fn service_of<T: Scalar>(
   field: Field<T>,
   operators: [Operator],

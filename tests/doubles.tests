@@ -3,8 +3,8 @@
 import searchfilter { Filter }
 
 import ./books { edition, pages, year }
-import ./services { catalog }
-import ./tracker { author, either, id, label, only_and, searches, tracker }
+import ./services { catalog, either, searches }
+import ./tracker { author, id, label, only_and, tracker }
 
 test "only the earlier alternatives that a record could also pass are checked" {
   filter = Filter.any_of([author.equals("a"), id.one_of([1, 2]), author.equals("b")])

@@ -1,7 +1,7 @@
 import searchfilter { Filter }
 
 import ./books {
-  added, author, date, dune, edition, format, in_stock, pages, stars, tag, title, year,
+  added, date, dune, edition, editor, format, in_stock, pages, stars, tag, title, year,
 }
 
 test "numbers and dates are compared by order, and the ends of a range are in it" {
@@ -26,7 +26,7 @@ test "text is compared exactly" {
 }
 
 test "a record that lacks a field fails its tests, and passes their negations" {
-  test = each(pages.exists(), pages.below(100), pages.at_least(100), author.starts_with(""))
+  test = each(pages.exists(), pages.below(100), pages.at_least(100), editor.starts_with(""))
   expect not test.accepts(dune())
   expect test.negated().accepts(dune())
 }

@@ -2,16 +2,16 @@
 
 import searchfilter { Filter, Operator, Syntax }
 
-import ./books { date }
+import ./books { date, title }
+import ./services { both, either, reasons, searches, texts }
 import ./tracker {
-  author, both, created, either, equals, flat, id, list, nested, only_and, reasons, searches,
-  status, texts, title, tracker,
+  author, created, equals, flat, id, list, nested, only_and, starts_with, status, tracker,
 }
 
 test "each search takes as many values of a list as it has room for" {
   ids = id.one_of([10, 200, 3000, 40000, 5, 60, 700, 8])
   filter = both(status.equals("open"), ids)
-  service = tracker(Syntax { ..only_and, max_length: 34 }, for_id: [equals, list])
+  service = tracker(Syntax { ..only_and, max_length: 34 }, for_numbers: [equals, list])
   expect searches(filter, service, limit: each(10, 3)) == [
     `status:"open" AND id:(10,200,3000)`,
     `status:"open" AND id:(40000,5,60)`,
@@ -41,18 +41,20 @@ test "a search is multiplied out if that lets it hold more" {
 
 test "values that are next to each other share a list" {
   filter = Filter.any_of([id.equals(1), id.one_of([2, 3]), author.equals("a"), id.equals(4)])
-  expect texts(filter, tracker(only_and, for_id: [equals, list]))
+  expect texts(filter, tracker(only_and, for_numbers: [equals, list]))
     == ["id:(1,2,3)", `author:"a"`, "id:4"]
-  expect texts(filter, tracker(Syntax { ..flat, max_length: 24 }, for_id: [equals, list]))
+  expect texts(filter, tracker(Syntax { ..flat, max_length: 24 }, for_numbers: [equals, list]))
     == [`id:(1,2,3) OR author:"a"`, "id:4"]
 }
 
 test "exact values aren't put in a loose list, but loose ones are" {
   ids = id.one_of([1, 2, 3])
-  expect texts(ids, tracker(only_and, for_id: [equals, list.loose()])) == ["id:1", "id:2", "id:3"]
+  expect texts(ids, tracker(only_and, for_numbers: [equals, list.loose()]))
+    == ["id:1", "id:2", "id:3"]
 
   short = Syntax { ..only_and, max_length: 8 }
-  expect texts(ids, tracker(short, for_id: [equals.loose(), list.loose()])) == ["id:(1,2)", "id:3"]
+  expect texts(ids, tracker(short, for_numbers: [equals.loose(), list.loose()]))
+    == ["id:(1,2)", "id:3"]
 }
 
 test "an alternative that's loosened anyway can share a search" {
@@ -70,13 +72,13 @@ test "it isn't a split if one search would send just what the single query does"
   inner = both(author.equals("ann"), id.one_of([1, 2]))
   expect reasons(either(inner, author.equals("bob")), tracker(flat)) == []
 
-  loose = tracker(only_and, for_id: [equals.loose(), list.loose()])
+  loose = tracker(only_and, for_numbers: [equals.loose(), list.loose()])
   expect reasons(either(id.equals(1), id.equals(2)), loose) == []
 }
 
 test "alternatives that are cut to the same text share a search" {
   names = author.one_of(["bartholomew the second", "bartholomew the third", "ann"])
-  operators = [equals, Operator(:starts_with, "$field^$value")]
+  operators = [equals, starts_with]
   service = tracker(Syntax { ..only_and, max_length: 25 }, for_author: operators)
   expect texts(both(id.equals(5), names), service)
     == [`id:5 AND author^"barthol"`, `id:5 AND author:"ann"`]

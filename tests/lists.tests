@@ -1,12 +1,12 @@
 // Lists whose values have nothing between them.
 
-import searchfilter { Field, Operator, Quoting }
+import searchfilter { Operator, Quoting }
 
 import ./books { title }
 import ./declaring { refusal, service_of }
 import ./services { split }
+import ./tracker { id }
 
-const id = Field<Int>.new("id", :required)
 const brackets = Quoting { open: "[", close: "]" }
 const unseparated = Operator { comparison: :one_of, pattern: "$field:($value)", list_separator: "" }
 

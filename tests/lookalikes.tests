@@ -5,7 +5,7 @@ import unicode
 
 import searchfilter { Filter, Joiner, Operator, Quoting, Service, Syntax, translate }
 
-import ./books { author, title }
+import ./books { editor, title }
 import ./services { boolean, catalog_with }
 
 fn exact_text(filter: Filter, service: Service) -> Text? {
@@ -19,7 +19,7 @@ test "a text that asks whether a field exists never stands for a value" (value: 
   syntax = Syntax { ..boolean, negation, quoting }
   equals = Operator(:equals, "$field=$value")
   differs = Operator(:equals, negation.replace("$term", equals.pattern)).negated()
-  filters: List<Filter> = [author.equals(value), author.equals(value).negated()]
+  filters: List<Filter> = [editor.equals(value), editor.equals(value).negated()]
 
   // If either filter's text tests for the field, then so does the other's, which is its opposite.
   text = exact_text(filters[each(0, 1)], catalog_with(syntax, [equals])) else return
@@ -46,7 +46,7 @@ fn service_with_sign(sign: Str, place: Place, safe: Str) -> Service {
   })
 
   service.declare(title, [Operator(:equals, "$value").quoted_by(Quoting.bare(:unavailable, safe))])
-  service.declare(author, [
+  service.declare(editor, [
     Operator {
       comparison: :one_of,
       pattern: "$value{signs[:pattern]}",
@@ -89,9 +89,9 @@ test "a list that's split at its separators and trimmed gives back its values" (
   service = catalog_with(Syntax { max_length: 1_000_000, quoting }, [list])
   value = pieces.map(piece => piece.text()).join("")
   values: List<Text> = [value, "a{value}", "{value}a", "a"].filter(own => {
-    exact_text(author.one_of([own]), service) is not none
+    exact_text(editor.one_of([own]), service) is not none
   })
 
-  text = exact_text(author.one_of(values + ["a"]), service) else panic("each of them can be sent")
+  text = exact_text(editor.one_of(values + ["a"]), service) else panic("each of them can be sent")
   expect text.split_text(list_separator).map(part => "{part.trim()}") == values + ["a"]
 }

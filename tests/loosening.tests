@@ -1,7 +1,7 @@
 import searchfilter { Filter, Quoting, Service, Syntax, translate }
 
-import ./books { author, edition, format, tag, title, year }
-import ./services { boolean, catalog, catalog_with, explain, operator, split }
+import ./books { edition, editor, format, tag, title, year }
+import ./services { boolean, catalog, catalog_with, explain, operator, positive, split }
 
 // The query for a filter that's left over whole.
 fn loosened(filter: Filter, service: Service) -> Text {
@@ -10,7 +10,6 @@ fn loosened(filter: Filter, service: Service) -> Text {
   if translation.search is :send(text) { text } else { "" }
 }
 
-const positive = Syntax { ..boolean, negation: none }
 const no_escapes = Syntax { ..boolean, quoting: Quoting { escape: :unavailable } }
 
 test "each end of a range is sent if it can be" {
@@ -55,7 +54,7 @@ test "as many values are excluded as can be written and have room" {
 }
 
 test "the last resort is that the field exists" {
-  expect loosened(author.contains("x"), catalog(boolean, [:exists])) == "author?"
+  expect loosened(editor.contains("x"), catalog(boolean, [:exists])) == "editor?"
 }
 
 test "a list that's too long is cut to the room that the other parts leave" {

@@ -1,10 +1,7 @@
 import searchfilter { Filter, Joiner, Syntax }
 
 import ./books { pages, stars, year }
-import ./services { boolean, catalog, catalog_with, explain, operator, split }
-
-fn both(take first: Filter, take second: Filter) -> Filter { Filter.all_of([first, second]) }
-fn either(take first: Filter, take second: Filter) -> Filter { Filter.any_of([first, second]) }
+import ./services { boolean, both, catalog, catalog_with, either, explain, operator, split }
 
 test "an OR of ANDs is multiplied out for a service that takes an AND of ORs" {
   filter = either(both(year.equals(1), pages.equals(2)), stars.equals(3))

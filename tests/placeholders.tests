@@ -4,8 +4,8 @@ import searchfilter { Filter, Joiner, Operator, Quoting, Service, Syntax, transl
 
 import ./books { date, in_stock }
 import ./declaring { refusal, service_of }
-import ./services { split }
-import ./tracker { author, created, either, equals, id, list, only_and }
+import ./services { either, split }
+import ./tracker { author, created, equals, id, list, only_and }
 
 fn syntax_refusal(syntax: Syntax) -> Text? {
   _ = Service(syntax) catch error { return "{error}" }

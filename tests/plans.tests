@@ -1,11 +1,8 @@
 import searchfilter { Field, Filter, Operator, Record, Service, Syntax, plan_searches, translate }
 
-import ./books { pages }
-import ./services { boolean, catalog, summary }
-import ./tracker {
-  author, both, either, equals, flat, id, label, nested, only_and, reasons, searches, status, texts,
-  title, tracker,
-}
+import ./books { pages, title }
+import ./services { boolean, both, catalog, either, reasons, searches, summary, texts }
+import ./tracker { author, equals, flat, id, label, nested, only_and, starts_with, status, tracker }
 
 fn open_by_two() -> Filter {
   both(status.equals("open"), author.one_of(["bob", "ann", "bob"]))
@@ -116,7 +113,7 @@ test "an alternative with nothing to send stops a split" {
 test "so does one that only fits by itself" {
   authors = author.one_of(["ann", "bartholomew"])
   filter = both(id.equals(5), authors)
-  operators = [equals, Operator(:starts_with, "$field^$value")]
+  operators = [equals, starts_with]
   service = tracker(Syntax { ..only_and, max_length: 25 }, for_author: operators)
   expect_single(filter, service, "id:5 | {authors}")
   expect plan_searches(filter, service, 10).splits[0].refusal
@@ -170,7 +167,7 @@ test "a negation that skips missing fields gets a search for those" {
 }
 
 test "a rewrite with a loose operator is split too" {
-  service = tracker(only_and, for_id: [equals.loose()])
+  service = tracker(only_and, for_numbers: [equals.loose()])
   expect texts(id.between(1, 2), service) == ["id:1", "id:2"]
   expect keeps(id.between(4, 5), service, issue()) == [false, true]
 }

@@ -1,15 +1,11 @@
 // Patterns that have quotation marks of their own.
 
-import time
-
-import searchfilter { Field, Operator, Quoting }
+import searchfilter { Operator, Quoting }
 
 import ./books { date, title, year }
-import ./declaring { refusal, service_of }
+import ./declaring { refusal, service_of, sql }
 import ./services { split }
-
-const created = Field<time.Date>.new("created", :required)
-const sql = Quoting { open: "'", close: "'", escape: :doubled }
+import ./tracker { created }
 
 test "a value that has quotes can't stand in a pattern's quotation" {
   (operator, quoting) = each(

@@ -11,8 +11,8 @@ import ./model {
   Column, Row, Wish, pick, random_bounds, random_columns, random_row, random_wish, to_record,
 }
 import ./server { Server, random_server }
-import ./services { boolean, operator }
-import ./tracker { both, equals, id, list, nested, only_and, searches, status, tracker }
+import ./services { boolean, both, operator, searches }
+import ./tracker { equals, id, list, nested, only_and, status, tracker }
 
 // An AND in which most parts are ORs.
 pub fn random_choices(edit rng: Rng, columns: [Column]) -> Wish {
@@ -194,7 +194,7 @@ test "ids are shared out as if they were added one at a time" (seed: u64, has_li
   }
 
   service = if has_list {
-    tracker(Syntax { ..only_and, max_length }, for_id: [equals, list])
+    tracker(Syntax { ..only_and, max_length }, for_numbers: [equals, list])
   } else {
     tracker(Syntax { ..nested, max_length })
   }

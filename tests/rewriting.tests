@@ -1,9 +1,7 @@
 import searchfilter { Operator, Syntax }
 
 import ./books { added, date, edition, format, in_stock, pages, stars, tag, title, year }
-import ./services { boolean, catalog, catalog_with, explain, operator, split }
-
-const positive = Syntax { ..boolean, negation: none }
+import ./services { boolean, catalog, catalog_with, explain, operator, positive, split }
 
 test "one inequality stands in for another" {
   expect split(year.below(2000), catalog(boolean, [:at_most])) == "year<=1999"

@@ -2,17 +2,16 @@
 
 import random { Rng }
 
-import searchfilter { Field, Operator, Quoting, Service, translate }
+import searchfilter { Operator, Quoting, Service, translate }
 
-import ./books { author, tag, title }
-import ./declaring { refusal, service_of }
+import ./books { editor, tag, title }
+import ./declaring { refusal, service_of, sql }
 import ./model { pick }
 import ./quotes { random_quoting }
 import ./services { split }
+import ./tracker { equals, id }
 
-const id = Field<Int>.new("id", :required)
 const bare = Quoting.bare(:prefixed('\\'))
-const equals = Operator(:equals, "$field:$value")
 const starred = Operator(:starts_with, "$field:$value").quoted_by(Quoting { close: `*"` })
 
 test "a wildcard that one operator writes has to be special to the other" {
@@ -27,7 +26,6 @@ test "a wildcard that one operator writes has to be special to the other" {
 }
 
 test "but not if the operators differ in some other way" {
-  sql = Quoting { open: "'", close: "'", escape: :doubled }
   like = Operator(:starts_with, "$field LIKE $value").quoted_by(Quoting { ..sql, close: "%'" })
   service = service_of(title, [Operator(:equals, "$field = $value"), like], sql)
   expect split(title.equals("50%"), service) == "title = '50%'"
@@ -94,8 +92,8 @@ fn try_pair(edit rng: Rng) -> Bool {
   together = service_of(tag, [Operator(:exists, pick<Text>(edit rng, ["ne", "all"]))], quoting)
   var apart = copy together
   apart.declare(title, [plain], name: "t")
-  apart.declare(author, [rival], name: "t")
-  meant = translate(author.contains("z"), apart).search
+  apart.declare(editor, [rival], name: "t")
+  meant = translate(editor.contains("z"), apart).search
   lookalike = translate(title.equals("{before}z{after}"), apart).search
   expect meant is :send(_)
   is_misread = before + after != "" and lookalike == meant
@@ -126,8 +124,8 @@ test "many random pairs are refused, and many aren't" {
 }
 
 test "a refusal reserves none of its operators' words" {
-  var service = service_of(author, [equals], bare)
+  var service = service_of(editor, [equals], bare)
   rival = Operator(:starts_with, "$field:pre$value")
   expect service.declare(title, [equals, rival]) fails _
-  expect split(author.equals("pre"), service) == "author:pre"
+  expect split(editor.equals("pre"), service) == "editor:pre"
 }

@@ -1,10 +1,10 @@
-// Services for the tests to translate for.
+// Services for the tests to translate for, and short ways to write a filter and to show an answer.
 
 import searchfilter {
-  Comparison, Filter, Joiner, Operator, Service, Syntax, Translation, translate,
+  Comparison, Filter, Joiner, Operator, Service, Syntax, Translation, plan_searches, translate,
 }
 
-import ./books { added, author, edition, format, in_stock, pages, stars, tag, title, year }
+import ./books { added, edition, editor, format, in_stock, pages, stars, tag, title, year }
 
 // AND, OR and NOT, nested freely.
 pub const boolean = Syntax {
@@ -13,6 +13,8 @@ pub const boolean = Syntax {
   disjunction: Joiner { separator: " OR " },
   negation: "NOT $term",
 }
+
+pub const positive = Syntax { ..boolean, negation: none }
 
 pub fn operator(comparison: Comparison) -> Operator {
   Operator(comparison, match comparison {
@@ -33,7 +35,7 @@ pub fn operator(comparison: Comparison) -> Operator {
 // A service that has the same operators for each of the books' fields.
 pub fn catalog_with(syntax: Syntax, operators: [Operator]) -> Service {
   var service = Service(syntax)
-  for field in [title, author, tag, format] { service.declare(field, operators) }
+  for field in [title, editor, tag, format] { service.declare(field, operators) }
   for field in [year, pages, edition, stars] { service.declare(field, operators) }
   service.declare(added, operators)
   service.declare(in_stock, operators)
@@ -43,6 +45,9 @@ pub fn catalog_with(syntax: Syntax, operators: [Operator]) -> Service {
 pub fn catalog(syntax: Syntax, comparisons: [Comparison]) -> Service {
   catalog_with(syntax, comparisons.map(operator))
 }
+
+pub fn both(take first: Filter, take second: Filter) -> Filter { Filter.all_of([first, second]) }
+pub fn either(take first: Filter, take second: Filter) -> Filter { Filter.any_of([first, second]) }
 
 // The query and the leftover on one line, such as `year=1 | title exists`.
 pub fn split(filter: Filter, service: Service) -> Text { summary(translate(filter, service)) }
@@ -59,4 +64,19 @@ pub fn summary(translation: Translation) -> Text {
 
 pub fn explain(filter: Filter, service: Service) -> Text {
   translate(filter, service).compromises.map(compromise => "{compromise}").join("\n")
+}
+
+// Each search's query and leftover, such as `id:1 | title exists`.
+pub fn searches(filter: Filter, service: Service, limit: Int = 10) -> List<Text> {
+  plan_searches(filter, service, limit).searches().map(search => summary(search))
+}
+
+// Just the queries.
+pub fn texts(filter: Filter, service: Service, limit: Int = 10) -> List<Text> {
+  searches(filter, service, limit).map(line => "{line.cut_text(" | ").0}")
+}
+
+// What the plan says of its splits.
+pub fn reasons(filter: Filter, service: Service, limit: Int = 10) -> List<Text> {
+  plan_searches(filter, service, limit).splits.map(split => "{split}")
 }

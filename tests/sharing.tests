@@ -2,13 +2,12 @@
 
 import searchfilter { Filter, Operator, Syntax, plan_searches, translate }
 
+import ./books { title }
+import ./services { both, either, reasons, searches, texts }
 import ./tracker {
-  at_least, author, both, either, equals, id, label, list, nested, only_and, reasons, searches,
-  status, texts, title, tracker,
+  at_least, at_most, author, equals, id, label, list, nested, only_and, starts_with, status,
+  tracker,
 }
-
-const at_most = Operator(:at_most, "$field<=$value")
-const starts_with = Operator(:starts_with, "$field^$value")
 
 test "an earlier part's alternatives change slowest" {
   filter = both(author.one_of(["a", "b"]), id.one_of([1, 2]))
@@ -26,13 +25,16 @@ test "a later part is split in every search or in none" {
 
 test "each search so far is split only as far as it has to be" {
   filter = both(author.one_of(["a", "bbb"]), id.one_of([1, 2, 3, 1, 1, 1, 1, 1, 1, 1, 1, 1]))
-  expect texts(filter, tracker(Syntax { ..only_and, max_length: 25 }, for_id: [list]), limit: 3)
-    == [`author:"a" AND id:(1,2,3)`, `author:"bbb" AND id:(1,2)`, `author:"bbb" AND id:(3)`]
+  expect texts(
+    filter,
+    tracker(Syntax { ..only_and, max_length: 25 }, for_numbers: [list]),
+    limit: 3,
+  ) == [`author:"a" AND id:(1,2,3)`, `author:"bbb" AND id:(1,2)`, `author:"bbb" AND id:(3)`]
 }
 
 test "a part keeps the range that it's loosened to, until it's split itself" {
   filter = both(author.one_of(["a", "b"]), id.one_of([1, 9]))
-  service = tracker(only_and, for_id: [equals, at_least, at_most])
+  service = tracker(only_and, for_numbers: [equals, at_least, at_most])
   expect texts(filter, service, limit: 3)
     == [`id>=1 AND id<=9 AND author:"a"`, `id>=1 AND id<=9 AND author:"b"`]
   expect texts(filter, service, limit: 4)[3] == `author:"b" AND id:9`
@@ -48,7 +50,7 @@ test "a part that's cut for room gets what's left at the end" {
 
 test "so does one that's dropped for room" {
   filter = Filter.all_of([id.one_of([1, 100_000]), status.equals("open"), label.equals("a")])
-  service = tracker(Syntax { ..only_and, max_length: 39 }, for_id: [equals, at_least, at_most])
+  service = tracker(Syntax { ..only_and, max_length: 39 }, for_numbers: [equals, at_least, at_most])
   expect translate(filter, service).search == :send(`id>=1 AND id<=100000 AND status:"open"`)
   expect texts(filter, service)
     == [`status:"open" AND id:1 AND label:"a"`, `status:"open" AND id:100000`]

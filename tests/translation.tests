@@ -1,6 +1,6 @@
 import searchfilter { Field, Filter, Operator, Syntax }
 
-import ./books { author, pages, tag, title, year }
+import ./books { editor, pages, tag, title, year }
 import ./services { boolean, catalog, catalog_with, explain, operator, split }
 
 const rumor = Field<Text>.new("rumor", :optional)
@@ -44,10 +44,10 @@ test "a loose operator's results are checked again, and it's never negated" {
 test "a negation that skips missing fields is only used alone on a required one" {
   service = catalog(Syntax { ..boolean, negation_skips_missing: true }, [:equals])
   expect split(title.equals("a").negated(), service) == `NOT title="a"`
-  expect split(author.equals("a").negated(), service) == `FETCH ALL | not (author = "a")`
+  expect split(editor.equals("a").negated(), service) == `FETCH ALL | not (editor = "a")`
 
   with_exists = catalog(Syntax { ..boolean, negation_skips_missing: true }, [:equals, :exists])
-  expect split(author.equals("a").negated(), with_exists) == `NOT author="a" OR NOT author?`
+  expect split(editor.equals("a").negated(), with_exists) == `NOT editor="a" OR NOT editor?`
 }
 
 test "earlier parts get the room first" {

@@ -1,29 +1,26 @@
 // Filters on a field whose name the service knows, but as another type.
 
 import random
-import time
 
-import searchfilter { Comparison, Field, Filter, Operator, Service, Syntax }
+import searchfilter { Comparison, Field, Operator, Service, Syntax }
 
 import ./books { added, title, year }
 import ./model { Column, Holding, pick, random_columns, random_wish }
-import ./services { boolean, catalog, explain, operator, split }
+import ./services { boolean, both, catalog, either, explain, operator, split }
+import ./tracker { created }
 
 test "a field of the wrong type isn't searched, and the explanation gives both types" {
   var service = Service(boolean)
   service.declare(title, [Operator(:equals, "$field:$value")])
-  service.declare(Field<time.Date>.new("created", :required), [
-    Operator(:at_least, "$field>=$value"),
-    Operator(:exists, "$field:*"),
-  ])
+  service.declare(created, [Operator(:at_least, "$field>=$value"), Operator(:exists, "$field:*")])
 
   recent = Field<Int>.new("created", :required).at_least(1_700_000_000)
-  both = Filter.all_of([title.equals("a"), recent])
-  expect split(both, service) == `title:"a" | created >= 1700000000`
-  expect explain(both, service)
+  filter = both(title.equals("a"), recent)
+  expect split(filter, service) == `title:"a" | created >= 1700000000`
+  expect explain(filter, service)
     == "`created >= 1700000000` is only checked locally: "
       + "created is a date to the service and a number in the filter."
-  expect split(Filter.any_of([title.equals("a"), recent]), service)
+  expect split(either(title.equals("a"), recent), service)
     == `FETCH ALL | title = "a" or created >= 1700000000`
 }
 

@@ -1,30 +1,17 @@
 // Bounds that stay as they were written, since their range would give a worse query.
 
-import searchfilter { Field, Filter, Operator, Record, Service, Syntax, plan_searches, translate }
+import searchfilter { Filter, Record, Syntax, plan_searches, translate }
 
 import ./books { date }
-import ./services { explain, split }
+import ./services { both, explain, searches, split }
 import ./tracker {
-  at_least, author, both, created, equals, flat, id, list, nested, only_and, searches,
-}
-
-const price = Field<Int>.new("price", :optional)
-const below = Operator(:below, "$field<$value")
-const at_most = Operator(:at_most, "$field<=$value")
-const above = Operator(:above, "$field>$value")
-const with_not = Syntax { ..only_and, negation: "NOT $term" }
-
-fn shop(syntax: Syntax, operators: [Operator]) -> Service {
-  var service = Service(syntax)
-  service.declare(id, operators)
-  service.declare(price, operators)
-  service.declare(created, operators)
-  service.declare(author, [equals, list])
-  service
+  above, at_least, at_most, author, below, created, equals, flat, id, list, nested, only_and, price,
+  tracker, with_not,
 }
 
 test "two bounds aren't spelled out as a longer list, in a query or in a plan" {
-  service = shop(Syntax { ..only_and, max_length: 256 }, [equals, at_least, below, list])
+  operators = [equals, at_least, below, list]
+  service = tracker(Syntax { ..only_and, max_length: 256 }, operators, for_created: operators)
   days = both(created.at_least(date("2024-02-01")), created.below(date("2024-02-23")))
   written = "created>=2024-02-01 AND created<2024-02-23"
   expect split(both(days, author.equals("ann")), service) == "{written} AND author:\"ann\""
@@ -38,21 +25,22 @@ test "two bounds aren't spelled out as a longer list, in a query or in a plan" {
 }
 
 test "nor are they sent with longer operators" {
-  service = shop(Syntax { ..only_and, max_length: 28 }, [equals, below, at_most, above, at_least])
+  service =
+    tracker(Syntax { ..only_and, max_length: 28 }, [equals, below, at_most, above, at_least])
   expect split(Filter.all_of([id.above(1), id.below(9), author.equals("a")]), service)
     == `id>1 AND id<9 AND author:"a"`
 }
 
 test "bounds that are exact as they were written keep both ends" {
   filter = both(price.at_least(10), price.at_least(1000).negated())
-  service = shop(with_not, [at_least])
+  service = tracker(with_not, [at_least])
   expect split(filter, service) == "price>=10 AND NOT price>=1000"
   expect searches(filter, service) == [split(filter, service)] and explain(filter, service) == ""
 }
 
 test "a bound that can be sent is, if nothing could be for the range" {
   filter = both(price.at_most(50), price.at_least(20).negated())
-  service = shop(with_not, [at_least])
+  service = tracker(with_not, [at_least])
   expect split(filter, service) == "NOT price>=20 | price <= 50"
   expect searches(filter, service) == [split(filter, service)]
   expect explain(filter, service)
@@ -67,7 +55,7 @@ test "a bound that can be sent is, if nothing could be for the range" {
 test "a range that's a short OR is only sent where that needn't be dropped or multiplied out" {
   prices = both(price.at_least(2), price.at_least(4).negated())
   syntax = each(flat, Syntax { ..nested, nesting: :or_of_ands })
-  service = shop(Syntax { ..syntax, negation: "-$term" }, [equals, at_least])
+  service = tracker(Syntax { ..syntax, negation: "-$term" }, [equals, at_least])
   expect split(prices, service) == "price:2 OR price:3"
   expect searches(both(prices, author.equals("a")), service)
     == [`price>=2 AND -price>=4 AND author:"a"`]
@@ -75,14 +63,14 @@ test "a range that's a short OR is only sent where that needn't be dropped or mu
 
 test "a range is still used where it does better with the room that's left" {
   filter = Filter.all_of([author.equals("a"), id.above(1), id.below(4)])
-  service = shop(Syntax { ..only_and, max_length: 24 }, [list, below, at_most, above, at_least])
+  service = tracker(Syntax { ..only_and, max_length: 24 }, [list, below, at_most, above, at_least])
   expect split(filter, service) == `author:"a" AND id:(2,3)`
 }
 
 test "or where a plan can split it" {
   cheap = price.with_range(0, 99)
   filter = both(cheap.at_most(50), cheap.at_least(2).negated())
-  service = shop(with_not, [equals, at_least])
+  service = tracker(with_not, [equals, at_least])
   expect split(filter, service) == "NOT price>=2 | price <= 50"
   expect searches(filter, service) == ["price:0", "price:1"]
 }
@@ -90,7 +78,7 @@ test "or where a plan can split it" {
 test "each field is decided by itself, and its bounds stand where its range would" {
   filter =
     Filter.all_of([id.above(1), price.above(1), author.equals("a"), price.above(5), id.below(9)])
-  service = shop(only_and, [below, at_most, above, at_least])
+  service = tracker(only_and, [below, at_most, above, at_least])
   expect split(filter, service) == `id>1 AND id<9 AND price>5 AND author:"a"`
   expect translate(filter, service).compromises.flat_map(each => each.obstacles)
     == [:merged_bounds("price")]
@@ -98,7 +86,8 @@ test "each field is decided by itself, and its bounds stand where its range woul
 
 test "bounds that only have room once another part is split aren't merged either" {
   filter = Filter.all_of([id.one_of([100_000, 200_000]), price.above(1), price.below(9)])
-  service = shop(Syntax { ..only_and, max_length: 33 }, [equals, below, at_most, above, at_least])
+  service =
+    tracker(Syntax { ..only_and, max_length: 33 }, [equals, below, at_most, above, at_least])
   expect searches(filter, service)
     == ["id:100000 AND price>1 AND price<9", "id:200000 AND price>1 AND price<9"]
 }

@@ -2,7 +2,7 @@
 
 import searchfilter { Filter, Joiner, Operator, Quoting, Service, Syntax }
 
-import ./books { author, pages, tag, title, year }
+import ./books { editor, pages, tag, title, year }
 import ./services { boolean, catalog_with, explain, operator, split }
 
 const bare = Syntax { ..boolean, quoting: Quoting.bare(:prefixed('\\')) }
@@ -14,24 +14,24 @@ fn is_sent(filter: Filter, service: Service) -> Bool {
 test "a bare value isn't the word that separates a list" {
   list = Operator { comparison: :one_of, pattern: "$field:($value)", list_separator: " OR " }
   service = catalog_with(Syntax { ..bare, disjunction: none }, [list])
-  states = author.one_of(["WA", "OR", "CA"])
+  states = editor.one_of(["WA", "OR", "CA"])
   expect split(states, service) == "FETCH ALL | {states}"
   expect explain(states, service).contains("can't express the value")
-  expect split(states.negated(), service) == "NOT author:(WA OR CA) | {states.negated()}"
-  expect split(author.one_of(["WA", "ORE"]), service) == "author:(WA OR ORE)"
+  expect split(states.negated(), service) == "NOT editor:(WA OR CA) | {states.negated()}"
+  expect split(editor.one_of(["WA", "ORE"]), service) == "editor:(WA OR ORE)"
 }
 
 test "a bare value isn't a word of another operator" {
   operators = [Operator(:equals, "$field is $value"), Operator(:exists, "$field is not null")]
   service = catalog_with(Syntax { ..bare, negation: none }, operators)
-  null = author.equals(each("null", "NULL", "not"))
-  expect split(null, service) == "author is not null | {null}"
-  expect split(author.equals("nullable"), service) == "author is nullable"
-  expect split(author.equals("not null"), service) == `author is not\ null`
+  null = editor.equals(each("null", "NULL", "not"))
+  expect split(null, service) == "editor is not null | {null}"
+  expect split(editor.equals("nullable"), service) == "editor is nullable"
+  expect split(editor.equals("not null"), service) == `editor is not\ null`
 
   // The service never sees a placeholder, and takes a quoted word as a value.
-  expect split(author.one_of(["value", "field"]), service) == "author is value OR author is field"
-  expect split(author.equals("null"), catalog_with(boolean, operators)) == `author is "null"`
+  expect split(editor.one_of(["value", "field"]), service) == "editor is value OR editor is field"
+  expect split(editor.equals("null"), catalog_with(boolean, operators)) == `editor is "null"`
 }
 
 test "a word is reserved whichever field it's declared for, and whenever" {
@@ -86,16 +86,16 @@ test "a separator that isn't punctuation is kept out of a bare value too" {
 
 test "a value doesn't turn its term into a test of whether a field exists" {
   blank = catalog_with(boolean, [operator(:equals), Operator(:exists, `$field=""`).negated()])
-  expect not is_sent(author.equals(""), blank) and not is_sent(author.equals("").negated(), blank)
-  expect split(author.exists().negated(), blank) == `author=""`
+  expect not is_sent(editor.equals(""), blank) and not is_sent(editor.equals("").negated(), blank)
+  expect split(editor.exists().negated(), blank) == `editor=""`
 
   zero = catalog_with(boolean, [operator(:equals), Operator(:exists, "$field=0").negated()])
   expect not is_sent(pages.equals(0), zero) and is_sent(pages.equals(10), zero)
 
   var service = Service(bare)
   service.declare(title, [Operator(:equals, "$value")])
-  service.declare(author, [Operator(:exists, "$field")], name: "Writer")
-  expect not is_sent(title.equals("writer"), service) and is_sent(title.equals("author"), service)
+  service.declare(editor, [Operator(:exists, "$field")], name: "Writer")
+  expect not is_sent(title.equals("writer"), service) and is_sent(title.equals("editor"), service)
 }
 
 test "a negative number isn't sent where it would be read as a negation" {
@@ -110,10 +110,10 @@ test "a negative number isn't sent where it would be read as a negation" {
 test "a negation doesn't turn a value into a test of whether a field exists" {
   operators = [operator(:equals), Operator(:exists, `NOT($field="")`)]
   service = catalog_with(Syntax { ..boolean, negation: "NOT($term)" }, operators)
-  not_blank = author.equals("").negated()
+  not_blank = editor.equals("").negated()
   expect not is_sent(not_blank, service)
-  expect split(author.equals(""), service) == `NOT(author="") | author = ""`
-  expect split(author.equals("a").negated(), service) == `NOT(author="a")`
+  expect split(editor.equals(""), service) == `NOT(editor="") | editor = ""`
+  expect split(editor.equals("a").negated(), service) == `NOT(editor="a")`
 }
 
 test "nor is a negative number sent after a bracket or an OR, where a term could start" {
@@ -149,7 +149,7 @@ test "a bare value doesn't open another operator's quotes" {
   syntax = Syntax { ..boolean, quoting: Quoting.bare(:unavailable, safe: "'") }
   service = catalog_with(syntax, [operator(:equals), quoted])
   expect not is_sent(title.equals("'Tis").negated(), service)
-  expect split(author.equals("O'Hara"), service) == "author=O'Hara"
+  expect split(editor.equals("O'Hara"), service) == "editor=O'Hara"
 }
 
 test "a safe character at the edge of a bare value doesn't run into what's beside it" {

@@ -4,10 +4,9 @@ import random { Rng }
 
 import searchfilter { Comparison, Filter, Nesting, Operator, Syntax, plan_searches, translate }
 
-import ./books { author, format, in_stock, pages, stars, title, year }
+import ./books { editor, format, in_stock, pages, stars, title, year }
 import ./model { pick }
-import ./services { boolean, catalog_with, operator }
-import ./tracker { both }
+import ./services { boolean, both, catalog_with, operator }
 
 fn random_syntax(edit rng: Rng) -> Syntax {
   Syntax {
@@ -25,8 +24,8 @@ fn random_operators(edit rng: Rng) -> List<Operator> {
 // Some of its alternatives are long, and some have all of their field's values between them.
 fn random_choice(edit rng: Rng) -> Filter {
   Filter.any_of(List.filled_by(rng.between(2, 4), _ => pick(edit rng, [
-    author.equals("a".repeat(rng.between(1, 20))),
-    author.starts_with("b".repeat(rng.between(1, 20))),
+    editor.equals("a".repeat(rng.between(1, 20))),
+    editor.starts_with("b".repeat(rng.between(1, 20))),
     pages.equals(10.pow(rng.below(9))),
     both(pages.equals(1), title.equals("c".repeat(rng.between(1, 9)))),
     in_stock.equals(rng.chance(0.5)),
