@@ -49,7 +49,7 @@ test "a condition that's rewritten as a list or an OR has those alternatives" {
   expect listed_for(ends, year.between(3, 5).negated()) == "year < 3; year > 5"
 }
 
-test "one that can be sent without an OR stays as it is" {
+test "an alternative that can be sent without an OR stays as it is" {
   service = catalog(Syntax { ..boolean, disjunction: none }, [:equals])
   expect listed_for(service, either(stars.equals(1).negated(), pages.between(1, 2)))
     == "not (stars = 1); pages = 1; pages = 2"

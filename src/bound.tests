@@ -29,7 +29,7 @@ test "a range goes from the highest lower end to the lowest upper end" {
   expect merged([year.above(4), year.below(5)]) == "nothing"
 }
 
-test "with one end it's the strictest bound, and the plainest of those" {
+test "a range with one end is the strictest bound, and the plainest of those" {
   expect merged([year.above(1), year.above(5)]) == "year > 5"
   expect merged([year.below(9), year.above(5).negated()]) == "not (year > 5)"
 

@@ -24,7 +24,7 @@ test "a choice is worth splitting for lack of an OR, of nesting or of room" {
   expect lacks(filter, tracker(nested)) == []
 }
 
-test "one that's loosened for another reason isn't" {
+test "a choice that's loosened for a missing operator or AND, or a loose one, isn't split" {
   expect lacks(id.one_of([1, 2]), tracker(nested, for_numbers: [equals.loose()])) == []
   expect lacks(id.one_of([1, 2]), tracker(only_and, for_numbers: [at_least])) == []
 

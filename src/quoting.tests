@@ -21,7 +21,7 @@ test "a wildcard in the closing quote isn't doubled" {
   expect like.write(each("5%", "a_b"), plain) is none
 }
 
-test "nor is one after it, or a quote that's already several" {
+test "a wildcard after the closing quote isn't doubled, nor is a quote of several marks" {
   prefix_search = Quoting { close: `"*`, escape: :doubled }
   expect prefix_search.write(each("a*", `a"`), plain) is none
   expect Quoting { open: "'''", close: "'''", escape: :doubled }.write("''", plain) is none

@@ -29,7 +29,7 @@ test "a pattern is filled in once, whatever the value looks like" {
   expect spelled(service, Field<Text>.new("other", :required).equals("a")) is none
 }
 
-test "lists, ranges and decimals" {
+test "lists and ranges are written with the field's decimal places" {
   service = shop([Operator(:one_of, "$field in ($value)"), Operator(:between, "$low..$high")])
   expect spelled(service, price.one_of([999, -5, 0])) == "price in (9.99, -0.05, 0.00)"
   expect spelled(service, price.between(Int.min_value(), 100)) == "-92233720368547758.08..1.00"

@@ -22,7 +22,7 @@ test "each search takes as many values of a list as it has room for" {
   expect reasons(filter, service) == ["`{ids}` is split: the query would be too long."]
 }
 
-test "or as many sides of an OR, beside what's sent for a loosened part" {
+test "a search takes as many sides of an OR as fit beside what's sent for a loosened part" {
   in_2020 = created.between(date("2020-01-01"), date("2020-12-31"))
   filter = both(in_2020, author.one_of(["ann", "bob", "cy", "dee", "eve"]))
   expect searches(filter, tracker(Syntax { ..nested, max_length: 54 }))
@@ -68,7 +68,7 @@ test "a list that only repeats a value needs one search" {
   expect searches(author.one_of(["bob", "bob"]), tracker(only_and), limit: 1) == [`author:"bob"`]
 }
 
-test "it isn't a split if one search would send just what the single query does" {
+test "no split is tried if one search would send just what the single query does" {
   inner = both(author.equals("ann"), id.one_of([1, 2]))
   expect reasons(either(inner, author.equals("bob")), tracker(flat)) == []
 

@@ -4,7 +4,7 @@ import searchfilter { Operator, Quoting }
 
 import ./books { title }
 import ./declaring { refusal, service_of }
-import ./services { split }
+import ./services { translated }
 import ./tracker { id }
 
 const brackets = Quoting { open: "[", close: "]" }
@@ -17,9 +17,9 @@ test "a list with no separator is refused" {
   expect refusal(title, [unseparated], Quoting { escape: :doubled }) == message
 }
 
-test "unless its quotes differ" {
+test "a list with no separator is accepted if its opening and closing quotes differ" {
   service = service_of(title, [Operator { ..unseparated, pattern: "$field:$value" }], brackets)
-  expect split(title.one_of(["a", "b"]), service) == "title:[a][b]"
+  expect translated(title.one_of(["a", "b"]), service) == "title:[a][b]"
 }
 
 test "a list is accepted just when something shows where each of its values ends" (drawn: Text) {

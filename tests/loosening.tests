@@ -1,7 +1,7 @@
 import searchfilter { Filter, Quoting, Service, Syntax, translate }
 
 import ./books { edition, editor, format, tag, title, year }
-import ./services { boolean, catalog, catalog_with, explain, operator, positive, split }
+import ./services { boolean, catalog, catalog_with, explain, operator, positive, translated }
 
 // The query for a filter that's left over whole.
 fn loosened(filter: Filter, service: Service) -> Text {
@@ -60,14 +60,15 @@ test "the last resort is that the field exists" {
 test "a list that's too long is cut to the room that the other parts leave" {
   filter = Filter.all_of([year.one_of([1, 2, 3, 4, 5]).negated(), title.equals("a")])
   service = catalog(Syntax { ..boolean, max_length: 40 }, [:equals])
-  expect split(filter, service).starts_with(`title="a" AND NOT year=1 AND NOT year=2 | not (year`)
+  expect translated(filter, service)
+    .starts_with(`title="a" AND NOT year=1 AND NOT year=2 | not (year`)
   expect explain(filter, service).ends_with("no one_of for year; the query would be too long.")
 }
 
 test "a rewrite that needs an OR gives way to one that can stand in a flat AND" {
   filter = Filter.all_of([year.one_of([1, 5]), title.equals("a")])
   service = catalog(Syntax { ..positive, nesting: :levels(1) }, [:equals, :at_least, :at_most])
-  expect split(filter, service) == `title="a" AND year>=1 AND year<=5 | year in [1, 5]`
+  expect translated(filter, service) == `title="a" AND year>=1 AND year<=5 | year in [1, 5]`
 }
 
 test "a rewrite that would be exact but for a loose operator says so" {

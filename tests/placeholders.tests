@@ -4,7 +4,7 @@ import searchfilter { Filter, Joiner, Operator, Quoting, Service, Syntax, transl
 
 import ./books { date, in_stock }
 import ./declaring { refusal, service_of }
-import ./services { either, split }
+import ./services { either, translated }
 import ./tracker { author, created, equals, id, list, only_and }
 
 fn syntax_refusal(syntax: Syntax) -> Text? {
@@ -21,20 +21,20 @@ test "a placeholder is refused where it isn't filled in" {
     == "the pattern `$term:$value` can't have $term"
 }
 
-test "so is one in the plural" {
+test "a placeholder in the plural is refused" {
   expect refusal(id, [Operator(:equals, "$fields($value)")])
     == "the pattern `$fields($value)` has $fields, but the placeholder is $field"
   expect refusal(id, [Operator(:one_of, "$field IN ($values)")])
     == "the pattern `$field IN ($values)` has $values, but the placeholder is $value"
 }
 
-test "so is an empty pattern" {
+test "an empty pattern is refused" {
   expect refusal(id, [Operator(:exists, "")]) == "the exists pattern is empty"
   expect syntax_refusal(Syntax { ..only_and, negation: "" }) == "the negation pattern is empty"
   expect syntax_refusal(Syntax { ..only_and, date_pattern: "" }) == "the date pattern is empty"
 }
 
-test "any other $ is the service's own, and a placeholder may run into a word" {
+test "a $ that starts no placeholder is sent, and a placeholder may run into a word" {
   (pattern, sent) = each(
     (`{"$field":{"$eq":$value}}`, `{"id":{"$eq":1}}`),
     ("$field_eq=$value", "id_eq=1"),
@@ -44,15 +44,15 @@ test "any other $ is the service's own, and a placeholder may run into a word" {
     ("$feild:$value", "$feild:1"),
   )
 
-  expect split(id.equals(1), service_of(id, [Operator(:equals, pattern)])) == sent
+  expect translated(id.equals(1), service_of(id, [Operator(:equals, pattern)])) == sent
 }
 
-test "that goes for lists and dates too" {
+test "a placeholder may run into a word in a list's pattern or the date pattern" {
   var service = Service(Syntax { ..only_and, date_pattern: "$year-$month-$dayT00:00:00Z" })
   service.declare(id, [Operator { ..list, pattern: "$fieldIN$value" }])
   service.declare(created, [equals])
-  expect split(id.one_of([1, 2]), service) == "idIN1,2"
-  expect split(created.equals(date("2024-01-02")), service) == "created:2024-01-02T00:00:00Z"
+  expect translated(id.one_of([1, 2]), service) == "idIN1,2"
+  expect translated(created.equals(date("2024-01-02")), service) == "created:2024-01-02T00:00:00Z"
 }
 
 // Each text of a description, as it is when it's right.

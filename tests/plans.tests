@@ -110,7 +110,7 @@ test "an alternative with nothing to send stops a split" {
     .ends_with("nothing can be sent for `author = \"bartholomew\"`.")
 }
 
-test "so does one that only fits by itself" {
+test "an alternative that only fits by itself stops a split" {
   authors = author.one_of(["ann", "bartholomew"])
   filter = both(id.equals(5), authors)
   operators = [equals, starts_with]
@@ -124,7 +124,7 @@ test "so does one that only fits by itself" {
   expect texts(longer, service) == [`id:5 AND author:"ann"`, `id:5 AND author^"barthol"`]
 }
 
-test "that goes for a loose operator too" {
+test "an alternative that only fits by itself stops a split, even if its operator is loose" {
   owner = Field<Text>.new("owner", :optional)
   names: List<Text> = ["ann", "bartholomew", "cy", "maximilian"]
   filter = both(status.equals("open"), owner.one_of(names))
@@ -166,7 +166,7 @@ test "a negation that skips missing fields gets a search for those" {
     == ["NOT pages=1", "NOT pages?"]
 }
 
-test "a rewrite with a loose operator is split too" {
+test "a rewrite with a loose operator is split" {
   service = tracker(only_and, for_numbers: [equals.loose()])
   expect texts(id.between(1, 2), service) == ["id:1", "id:2"]
   expect keeps(id.between(4, 5), service, issue()) == [false, true]

@@ -4,7 +4,7 @@ import searchfilter { Operator, Quoting }
 
 import ./books { date, title, year }
 import ./declaring { refusal, service_of, sql }
-import ./services { split }
+import ./services { translated }
 import ./tracker { created }
 
 test "a value that has quotes can't stand in a pattern's quotation" {
@@ -22,25 +22,25 @@ test "a value that has quotes can't stand in a pattern's quotation" {
   expect refusal(created, [range.quoted_by(Quoting {})]) is not none
 }
 
-test "nor can a bare one that may have the quotation's mark" {
+test "a bare value can't stand in a pattern's quotation if that mark is safe" {
   quoting = Quoting.bare(:prefixed('\\'), safe: "'")
   expect refusal(title, [Operator(:equals, "$field='$value'")], quoting)
     == "the pattern `$field='$value'` has a value between ' marks, so take ' out of its quoting's `safe`"
 }
 
-test "other quotations are accepted" {
+test "a quotation that no value can end is accepted" {
   json = service_of(title, [Operator(:equals, `{"term":{"$field":$value}}`)])
-  expect split(title.equals("a"), json) == `{"term":{"title":"a"}}`
+  expect translated(title.equals("a"), json) == `{"term":{"title":"a"}}`
 
   possessive = service_of(title, [Operator(:equals, `"book's $field":$value`)])
-  expect split(title.equals("a"), possessive) == `"book's title":"a"`
+  expect translated(title.equals("a"), possessive) == `"book's title":"a"`
 
   since = service_of(created, [Operator(:at_least, "$field>='$value'")])
-  expect split(created.at_least(date("2020-01-01")), since) == "created>='2020-01-01'"
+  expect translated(created.at_least(date("2020-01-01")), since) == "created>='2020-01-01'"
 
   bare = Quoting.bare(:prefixed('\\'))
   prefix = service_of(title, [Operator(:starts_with, `$field:"$value*"`)], bare)
-  expect split(title.starts_with(`a b"`), prefix) == `title:"a\ b\"*"`
+  expect translated(title.starts_with(`a b"`), prefix) == `title:"a\ b\"*"`
 }
 
 table Mark | sign: Str | other_sign: Str {

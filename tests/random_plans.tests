@@ -111,8 +111,11 @@ test "many random filters are split, and some of them twice" {
   expect counts.count(count => count >= 1) >= 300 and counts.count(count => count >= 2) >= 10
 }
 
-test "a plan for merged bounds keeps each record once too" (seed: u64) { try_bounds(seed) }
-test "even if it splits a range that the single query doesn't use" { try_bounds(1289) }
+test "a plan for merged bounds keeps each record once" (seed: u64) { try_bounds(seed) }
+
+test "a plan keeps each record once if it splits a range that the single query doesn't use" {
+  try_bounds(1289)
+}
 
 fn try_bounds(seed: u64) {
   var rng = random.new(seed)

@@ -138,7 +138,7 @@ test "merging never makes bounds longer or looser, or leaves nothing to send" (s
   _ = try_bounds(seed)
 }
 
-test "that takes leaving many of them as they were written" {
+test "many random bounds are left as they were written" {
   set_time_limit(120s)
   expect List.filled_by(2000, seed => try_bounds(u64(seed))).count(is_left => is_left) >= 20
 }

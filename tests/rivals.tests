@@ -8,7 +8,7 @@ import ./books { editor, tag, title }
 import ./declaring { refusal, service_of, sql }
 import ./model { pick }
 import ./quotes { random_quoting }
-import ./services { split }
+import ./services { translated }
 import ./tracker { equals, id }
 
 const bare = Quoting.bare(:prefixed('\\'))
@@ -21,14 +21,14 @@ test "a wildcard that one operator writes has to be special to the other" {
       + "pattern `$field:$value`, so list that in the first one's `special`, or change its quotes"
 
   service = service_of(title, operators, Quoting { special: "*" })
-  expect split(title.equals("a*"), service) == `title:"a\*"`
-  expect split(title.starts_with("a"), service) == `title:"a*"`
+  expect translated(title.equals("a*"), service) == `title:"a\*"`
+  expect translated(title.starts_with("a"), service) == `title:"a*"`
 }
 
-test "but not if the operators differ in some other way" {
+test "a wildcard needn't be special if the operators differ in some other way" {
   like = Operator(:starts_with, "$field LIKE $value").quoted_by(Quoting { ..sql, close: "%'" })
   service = service_of(title, [Operator(:equals, "$field = $value"), like], sql)
-  expect split(title.equals("50%"), service) == "title = '50%'"
+  expect translated(title.equals("50%"), service) == "title = '50%'"
 }
 
 test "a bare text can't run into another operator's word" {
@@ -36,8 +36,8 @@ test "a bare text can't run into another operator's word" {
   expect refusal(title, operators, bare) is some(message)
     and message.contains("`$field=$value`")
     and message.contains("`$field=ne$value`")
-  expect split(title.equals("nest"), service_of(title, operators)) == `title="nest"`
-  expect split(id.equals(5).negated(), service_of(id, operators, bare)) == "id=ne5"
+  expect translated(title.equals("nest"), service_of(title, operators)) == `title="nest"`
+  expect translated(id.equals(5).negated(), service_of(id, operators, bare)) == "id=ne5"
 }
 
 test "a whole word is no danger, since a value that has it is never sent" {
@@ -47,7 +47,7 @@ test "a whole word is no danger, since a value that has it is never sent" {
   ]
 
   service = service_of(title, operators, Quoting { ..bare, safe: " " })
-  expect split(title.equals("a").negated(), service) == "title is not a"
+  expect translated(title.equals("a").negated(), service) == "title is not a"
 }
 
 test "operators that write the same, or that no one value turns into each other, are accepted" {
@@ -63,7 +63,7 @@ test "operators that write the same, or that no one value turns into each other,
   expect refusal(title, operators, each(Quoting {}, bare)) is none
 }
 
-test "forbidding the wildcard is enough, but forbidding something else isn't" {
+test "forbidding a rival operator's wildcard is enough, but forbidding something else isn't" {
   expect refusal(title, [equals, starred], Quoting { forbidden: "*" }) is none
   expect refusal(title, [equals, starred], Quoting { forbidden: "a\u{ffff}" }) is not none
 }
@@ -127,5 +127,5 @@ test "a refusal reserves none of its operators' words" {
   var service = service_of(editor, [equals], bare)
   rival = Operator(:starts_with, "$field:pre$value")
   expect service.declare(title, [equals, rival]) fails _
-  expect split(editor.equals("pre"), service) == "editor:pre"
+  expect translated(editor.equals("pre"), service) == "editor:pre"
 }

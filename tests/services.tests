@@ -49,8 +49,8 @@ pub fn catalog(syntax: Syntax, comparisons: [Comparison]) -> Service {
 pub fn both(take first: Filter, take second: Filter) -> Filter { Filter.all_of([first, second]) }
 pub fn either(take first: Filter, take second: Filter) -> Filter { Filter.any_of([first, second]) }
 
-// The query and the leftover on one line, such as `year=1 | title exists`.
-pub fn split(filter: Filter, service: Service) -> Text { summary(translate(filter, service)) }
+// The single query and its leftover on one line, such as `year=1 | title exists`.
+pub fn translated(filter: Filter, service: Service) -> Text { summary(translate(filter, service)) }
 
 pub fn summary(translation: Translation) -> Text {
   query: Text = match translation.search {

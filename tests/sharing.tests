@@ -48,7 +48,7 @@ test "a part that's cut for room gets what's left at the end" {
   expect texts(filter, service) == [`id:1 AND author^"barthol"`, `id:1000 AND author^"bart"`]
 }
 
-test "so does one that's dropped for room" {
+test "a part that's dropped for room gets what's left at the end" {
   filter = Filter.all_of([id.one_of([1, 100_000]), status.equals("open"), label.equals("a")])
   service = tracker(Syntax { ..only_and, max_length: 39 }, for_numbers: [equals, at_least, at_most])
   expect translate(filter, service).search == :send(`id>=1 AND id<=100000 AND status:"open"`)
@@ -56,7 +56,7 @@ test "so does one that's dropped for room" {
     == [`status:"open" AND id:1 AND label:"a"`, `status:"open" AND id:100000`]
 }
 
-test "so does one that only has room for some of its clauses" {
+test "a part that only has room for some of its clauses gets what's left at the end" {
   pairs = either(both(id.equals(1), label.equals("a")), both(id.equals(2), label.equals("b")))
   filter = both(author.one_of(["a", "b", "c", "d", "e"]), pairs)
   service = tracker(Syntax { ..nested, nesting: :and_of_ors, max_length: 45 })
@@ -64,7 +64,7 @@ test "so does one that only has room for some of its clauses" {
     == [`author:"a" OR author:"b" OR author:"c"`, `(author:"d" OR author:"e") AND (id:1 OR id:2)`]
 }
 
-test "a part that was only reshaped for room keeps it" {
+test "a part that was only reshaped to fit keeps its room" {
   shared = both(status.equals("open"), title.contains("x"))
   pairs = either(both(shared, id.equals(1)), both(shared, id.equals(2)))
   filter = both(pairs, author.one_of(["a", "b", "c", "d"]))

@@ -4,7 +4,7 @@ import searchfilter { Filter, Service }
 
 import ./books { title }
 import ./quotes { eat }
-import ./services { boolean, catalog, explain, split }
+import ./services { boolean, catalog, explain, translated }
 
 test "quotes, backslashes and control characters are escaped where a text is shown" {
   (text, shown) = each(
@@ -15,12 +15,12 @@ test "quotes, backslashes and control characters are escaped where a text is sho
     ("'`\u{a0}\u{2028}😀", "title = \"'`\u{a0}\u{2028}😀\""),
   )
 
-  expect split(title.equals(text), Service(boolean)) == "FETCH ALL | {shown}"
+  expect translated(title.equals(text), Service(boolean)) == "FETCH ALL | {shown}"
   expect explain(title.equals(text), Service(boolean))
     == "`{shown}` is only checked locally: the service can't search title."
 }
 
-test "that goes for what's sent in a part's place, and for a value that can't be written" {
+test "an explanation escapes what's sent in a part's place, and a value that can't be written" {
   expect explain(title.starts_with("\"a\nb"), catalog(boolean, [:starts_with]))
     == "`title starts with \"\\\"a\\nb\"` is loosened to `title starts with \"\\\"a\"`, "
       + "and checked locally: "

@@ -6,7 +6,7 @@ import searchfilter { Comparison, Field, Operator, Service, Syntax }
 
 import ./books { added, title, year }
 import ./model { Column, Holding, pick, random_columns, random_wish }
-import ./services { boolean, both, catalog, either, explain, operator, split }
+import ./services { boolean, both, catalog, either, explain, operator, translated }
 import ./tracker { created }
 
 test "a field of the wrong type isn't searched, and the explanation gives both types" {
@@ -16,11 +16,11 @@ test "a field of the wrong type isn't searched, and the explanation gives both t
 
   recent = Field<Int>.new("created", :required).at_least(1_700_000_000)
   filter = both(title.equals("a"), recent)
-  expect split(filter, service) == `title:"a" | created >= 1700000000`
+  expect translated(filter, service) == `title:"a" | created >= 1700000000`
   expect explain(filter, service)
     == "`created >= 1700000000` is only checked locally: "
       + "created is a date to the service and a number in the filter."
-  expect split(either(title.equals("a"), recent), service)
+  expect translated(either(title.equals("a"), recent), service)
     == `FETCH ALL | title = "a" or created >= 1700000000`
 }
 
@@ -35,7 +35,7 @@ test "a field of another type is treated like one that was never declared" (seed
   }
 
   filter = random_wish(edit rng, columns, rng.below(4)).to_filter()
-  expect split(filter, mistaken) == split(filter, lacking)
+  expect translated(filter, mistaken) == translated(filter, lacking)
 }
 
 test "the service isn't even asked whether a field of another type exists" {
@@ -47,14 +47,14 @@ test "the service isn't even asked whether a field of another type exists" {
 
   filter = Field<Bool>.new(name, :optional).exists()
   service = catalog(boolean, Comparison.all)
-  expect split(filter, service) == "FETCH ALL | {name} exists"
+  expect translated(filter, service) == "FETCH ALL | {name} exists"
   expect explain(filter, each(service, catalog(boolean, [])))
     .ends_with(": {name} is a {declared} to the service and a flag in the filter.")
 }
 
 test "presence, choices and ranges come from the filter's field" {
   service = catalog(Syntax { ..boolean, negation: none }, [:equals, :between, :exists])
-  expect split(Field<Text>.new("title", :optional).exists(), service) == "title?"
-  expect split(title.with_choices(["a", "b"]).equals("a").negated(), service) == `title="b"`
-  expect split(year.with_range(1, 9).at_least(5), service) == "year:5..9"
+  expect translated(Field<Text>.new("title", :optional).exists(), service) == "title?"
+  expect translated(title.with_choices(["a", "b"]).equals("a").negated(), service) == `title="b"`
+  expect translated(year.with_range(1, 9).at_least(5), service) == "year:5..9"
 }
