@@ -1,7 +1,6 @@
 import random
 
-import /tests/model { random_columns }
-import /tests/random_plans { random_choices }
+import /tests/model { random_choices, random_columns }
 import /tests/server { random_server }
 
 test "a search is the same whether or not it shares its ending" {

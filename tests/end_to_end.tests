@@ -2,14 +2,10 @@
 
 import random { Rng }
 
-import searchfilter {
-  Comparison, Filter, Nesting, Quoting, Service, Syntax, Translation, translate,
-}
+import searchfilter { Comparison, Nesting, Quoting, Service, Syntax, Translation, translate }
 
-import ./model {
-  Column, Wish, hostile_wish, pick, random_bounds, random_columns, random_row, random_wish,
-  to_record,
-}
+import ./model { Column, Wish, hostile_wish, pick, random_bounds, random_columns, random_wish }
+import ./searching { expect_right_rows }
 import ./server { random_server }
 import ./services { boolean, operator }
 
@@ -17,44 +13,13 @@ fn try_translation(seed: u64) -> Translation {
   var rng = random.new(seed)
   columns = random_columns(edit rng)
   wish = random_wish(edit rng, columns, rng.below(5))
-  try_wish(edit rng, columns, wish)
+  checked_translation(edit rng, columns, wish)
 }
 
-fn try_wish(edit rng: Rng, columns: [Column], wish: Wish) -> Translation {
+fn checked_translation(edit rng: Rng, columns: [Column], wish: Wish) -> Translation {
   server = random_server(edit rng, columns)
-  filter = wish.to_filter()
-  translation = translate(filter, server.description())
-  request = if translation.search is :send(text) { some(server.parse(text)) } else { none }
-  needed_fields = translation.leftover.field_names()
-
-  for _ in 0..20 {
-    row = random_row(edit rng, columns)
-    record = to_record(row, columns)
-    is_found = if request is some(parsed) {
-      server.finds(parsed, row, edit rng)
-    } else {
-      translation.search is :fetch_all
-    }
-
-    expect filter.applies_to(record) and filter.accepts(record) == wish.is_met_by(row)
-    expect is_found or not wish.is_met_by(row)
-    expect (is_found and translation.leftover.accepts(record)) == wish.is_met_by(row)
-
-    // A caller only fetches the fields that the leftover names.
-    fetched = to_record(row, columns.filter(column => needed_fields.has(column.name)))
-    expect translation.leftover.accepts(fetched) == translation.leftover.accepts(record)
-
-    // The explanations are true too.
-    for compromise in translation.compromises {
-      is_wanted = compromise.part.accepts(record)
-      if compromise.outcome is :rewritten(sent) { expect sent.accepts(record) == is_wanted }
-      if compromise.outcome is :loosened(sent) { expect sent.accepts(record) or not is_wanted }
-    }
-  }
-
-  checked = translation.compromises.filter(compromise => compromise.needs_local_check())
-  expect translation.leftover == Filter.all_of(checked.map(compromise => compromise.part))
-  expect translation.compromises.all(compromise => not compromise.obstacles.is_empty())
+  translation = translate(wish.to_filter(), server.description())
+  expect_right_rows(edit rng, server, columns, wish, [translation])
   translation
 }
 
@@ -78,7 +43,7 @@ test "merged bounds give exactly the filter's records, whatever the field's pres
   for _ in 0..3000 {
     columns = random_columns(edit rng)
     wish = random_bounds(edit rng, columns)
-    merge_count += try_wish(edit rng, columns, wish).compromises
+    merge_count += checked_translation(edit rng, columns, wish).compromises
       .count(each => each.obstacles is [:merged_bounds(_)])
   }
 
@@ -92,7 +57,7 @@ test "a value that's mostly syntax is read as itself, or isn't sent" {
   columns = [Column { name: "f0", holds: :words, presence: :optional, is_pooled: false }]
   for _ in 0..10_000 {
     wish = hostile_wish(edit rng, columns[0])
-    if try_wish(edit rng, columns, wish).is_exact() { exact_count += 1 }
+    if checked_translation(edit rng, columns, wish).is_exact() { exact_count += 1 }
   }
 
   expect exact_count >= 3_000

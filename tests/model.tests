@@ -154,6 +154,15 @@ pub fn random_bounds(edit rng: Rng, columns: [Column]) -> Wish {
   }))
 }
 
+// An AND in which most parts are ORs.
+pub fn random_choices(edit rng: Rng, columns: [Column]) -> Wish {
+  :each_of(List.filled_by(rng.between(1, 3), _ => {
+    if rng.chance(0.4) { return random_wish(edit rng, columns, rng.below(3)) }
+    own = if rng.chance(0.5) { [pick(edit rng, columns)] } else { copy columns }
+    Wish.some_of(List.filled_by(rng.between(2, 5), _ => random_wish(edit rng, own, rng.below(2))))
+  }))
+}
+
 pub fn Wish.is_met_by(self, row: Row) -> Bool {
   match self {
     :check(check) => check.is_met_by(row)

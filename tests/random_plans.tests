@@ -3,39 +3,24 @@
 import random { Rng }
 
 import searchfilter {
-  Comparison, Compromise, Filter, Outcome, Plan, Quoting, Search, Service, Syntax, Translation,
+  Comparison, Compromise, Filter, Outcome, Plan, Quoting, Service, Syntax, Translation,
   plan_searches, translate,
 }
 
-import ./model {
-  Column, Row, Wish, pick, random_bounds, random_columns, random_row, random_wish, to_record,
-}
-import ./server { Server, random_server }
+import ./model { Column, Wish, pick, random_bounds, random_choices, random_columns, random_wish }
+import ./searching { expect_right_rows }
+import ./server { random_server }
 import ./services { boolean, both, operator, searches }
 import ./tracker { equals, id, list, nested, only_and, status, tracker }
-
-// An AND in which most parts are ORs.
-pub fn random_choices(edit rng: Rng, columns: [Column]) -> Wish {
-  :each_of(List.filled_by(rng.between(1, 3), _ => {
-    if rng.chance(0.4) { return random_wish(edit rng, columns, rng.below(3)) }
-    own = if rng.chance(0.5) { [pick(edit rng, columns)] } else { copy columns }
-    Wish.some_of(List.filled_by(rng.between(2, 5), _ => random_wish(edit rng, own, rng.below(2))))
-  }))
-}
-
-fn finds(server: Server, search: Search, row: Row, edit rng: Rng) -> Bool {
-  :send(text) = search else return search is :fetch_all
-  server.finds(server.parse(text), row, edit rng)
-}
 
 fn try_plan(seed: u64) -> Plan {
   var rng = random.new(seed)
   columns = random_columns(edit rng)
   wish = random_choices(edit rng, columns)
-  try_wish(edit rng, columns, wish)
+  checked_plan(edit rng, columns, wish)
 }
 
-fn try_wish(edit rng: Rng, columns: [Column], wish: Wish) -> Plan {
+fn checked_plan(edit rng: Rng, columns: [Column], wish: Wish) -> Plan {
   server = random_server(edit rng, columns)
   limit = pick(edit rng, [1, 2, 3, 5, 10, 40])
   filter = wish.to_filter()
@@ -43,26 +28,7 @@ fn try_wish(edit rng: Rng, columns: [Column], wish: Wish) -> Plan {
   translations = plan.searches().list()
   expect 1 <= translations.size <= limit and translations.size == plan.size()
   expect translations.size == 1 or translations.all(each => each.search is :send(_))
-
-  for _ in 0..20 {
-    row = random_row(edit rng, columns)
-    record = to_record(row, columns)
-    var times_kept = 0
-    for search in translations {
-      if finds(server, search.search, row, edit rng) and search.leftover.accepts(record) {
-        times_kept += 1
-      }
-    }
-
-    expect times_kept == if wish.is_met_by(row) { 1 } else { 0 }
-  }
-
-  for search in translations {
-    checked = search.compromises.filter(compromise => compromise.needs_local_check())
-    expect search.leftover == Filter.all_of(checked.map(compromise => compromise.part))
-    expect search.compromises.all(compromise => not compromise.obstacles.is_empty())
-  }
-
+  expect_right_rows(edit rng, server, columns, wish, translations)
   compare(plan, translate(filter, server.description()), limit)
   plan
 }
@@ -121,7 +87,7 @@ fn try_bounds(seed: u64) {
   var rng = random.new(seed)
   columns = random_columns(edit rng)
   wish = random_bounds(edit rng, columns)
-  _ = try_wish(edit rng, columns, wish)
+  _ = checked_plan(edit rng, columns, wish)
 }
 
 fn outcome_for(part: Filter, translation: Translation) -> Outcome? {
