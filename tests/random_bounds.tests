@@ -3,7 +3,7 @@
 import random
 
 import searchfilter {
-  Compromise, Field, Filter, Presence, Search, Service, Syntax, Translation, plan_searches,
+  Compromise, Field, Filter, Presence, Service, Split, Syntax, Translation, plan_searches,
   translate,
 }
 
@@ -89,34 +89,16 @@ test "the order of the bounds doesn't change their range" (seed: u64) {
   expect range_of(shuffled) == range_of(bounds)
 }
 
-fn expect_alike(merged: Translation, written: Translation, merge: Compromise) {
-  expect merged.search == written.search and merged.leftover == written.leftover
-  expect merged.compromises == [merge] + written.compromises
-}
+// A random filter with two bounds on `n`, and the same filter with their range in the first's
+// place.
+data Twins { bounds: Filter, range: Filter, merge: Compromise, service: Service }
 
-test "a range is translated and planned as if it were written for the first bound" (seed: u64) {
-  compare_with_written(seed)
-}
-
-test "the same text may be exact for the bounds, and not for their range" {
-  compare_with_written(197_568_513_936)
-}
-
-test "a split gives way if it would leave no room for the bounds" {
-  compare_with_written(9_785_769_565_700_155_223)
-}
-
-// What's sent, and whether the bounds still have to be checked.
-fn outline(translation: Translation) -> (Search, Bool) {
-  (translation.search, translation.leftover.field_names().has("n"))
-}
-
-fn compare_with_written(seed: u64) {
+// Returns none if the bounds have no range. If that's empty, they need no search.
+fn random_twins(seed: u64) -> Twins? {
   var rng = random.new(seed)
   column = Column { ..counts(pick(edit rng, Presence.all)), is_pooled: rng.chance(0.4) }
   bounds = List.filled_by(2, _ => random_bound(edit rng, column))
-  range = range_of(bounds) else return
-  merge = merge_of(bounds) else return
+  range = try range_of(bounds)
 
   others = random_columns(edit rng).filter(each => each.holds is :words)
   before = random_wish(edit rng, others, 1).to_filter()
@@ -125,33 +107,89 @@ fn compare_with_written(seed: u64) {
   service = random_server(edit rng, others + [column]).description()
   if range is :any([]) {
     expect translate(filter, service).search is :skip
-    return
+    return none
   }
 
-  written = Filter.all_of([before, range, between])
-  (single, written_single) = (translate(filter, service), translate(written, service))
-  if single.compromises.has(merge) {
-    expect_alike(single, written_single, merge)
+  Twins {
+    bounds: filter,
+    range: Filter.all_of([before, range, between]),
+    merge: try merge_of(bounds),
+    service,
+  }
+}
+
+// A single query is an answer with one search and no splits.
+data Answer { searches: List<Translation>, splits: List<Split> = [] }
+
+type Request = query | plan
+
+fn Twins.answer(self, request: Request, filter: Filter) -> Answer {
+  if request is :query { return Answer { searches: [translate(filter, @service)] } }
+  plan = plan_searches(filter, @service, 10)
+  Answer { searches: plan.searches().list(), splits: plan.splits }
+}
+
+// How the answer for the bounds stands to the one for their range.
+type Treatment = merged | unmerged | split_given_up
+
+// Finds out how the bounds were treated, and checks the rule for that treatment.
+fn Twins.compare(self, request: Request) -> Treatment {
+  (bounds, range) = (@answer(request, @bounds), @answer(request, @range))
+  treatment: Treatment = if not bounds.searches[0].compromises.has(@merge) {
+    :unmerged
+  } else if bounds.splits != range.splits {
+    :split_given_up
   } else {
-    // They're only left unmerged to send something else, or to save a check.
-    expect outline(single) != outline(written_single)
+    :merged
   }
 
-  (plan, written_plan) = (plan_searches(filter, service, 10), plan_searches(written, service, 10))
-  if not plan.search(0).compromises.has(merge) {
-    expect plan.searches().map(each => outline(each))
-      != written_plan.searches().map(each => outline(each))
-    return
+  match treatment {
+    :merged => expect_alike(bounds, range, @merge)
+    :unmerged => expect_some_difference(bounds, range)
+    :split_given_up => expect_single_instead(bounds, range, translate(@bounds, @service))
   }
 
-  if plan.splits != written_plan.splits {
-    expect written_plan.searches().any(each => each.leftover.field_names().has("n"))
-    expect plan.size() == 1 and plan.search(0).search == single.search
-    return
-  }
+  treatment
+}
 
-  expect plan.size() == written_plan.size()
-  for at in 0..plan.size() {
-    expect_alike(plan.search(at), written_plan.search(at), merge)
+// Merged bounds get the searches of their range, with one more explanation.
+fn expect_alike(bounds: Answer, range: Answer, merge: Compromise) {
+  expect bounds.searches.size == range.searches.size
+  for at, merged in bounds.searches {
+    written = range.searches[at]
+    expect merged.search == written.search and merged.leftover == written.leftover
+    expect merged.compromises == [merge] + written.compromises
   }
+}
+
+// Bounds are only left unmerged to send something else, or to save a check.
+fn expect_some_difference(bounds: Answer, range: Answer) {
+  expect bounds.searches.map(each => (each.search, checks_bounds(each)))
+    != range.searches.map(each => (each.search, checks_bounds(each)))
+}
+
+// A split only gives way to the single query, and only if it would leave the range to be checked.
+fn expect_single_instead(bounds: Answer, range: Answer, single: Translation) {
+  expect range.searches.any(checks_bounds)
+  expect bounds.searches.map(each => each.search) == [single.search]
+}
+
+fn checks_bounds(translation: Translation) -> Bool { translation.leftover.field_names().has("n") }
+
+// How the single query and the plan treat the bounds.
+fn treatments(seed: u64) -> (Treatment, Treatment)? {
+  twins = try random_twins(seed)
+  (twins.compare(:query), twins.compare(:plan))
+}
+
+test "a range is translated and planned as if it were written for the first bound" (seed: u64) {
+  _ = treatments(seed)
+}
+
+test "the same text may be exact for the bounds, and not for their range" {
+  expect treatments(197_568_513_936) == (:unmerged, :unmerged)
+}
+
+test "a split gives way if it would leave no room for the bounds" {
+  expect treatments(9_785_769_565_700_155_223) == (:merged, :split_given_up)
 }
