@@ -1,41 +1,22 @@
 // Translates very large filters for each kind of service, and fails if one takes far too long.
 
 import searchfilter {
-  Comparison, Field, Filter, Joiner, Nesting, Operator, Record, Service, Syntax, translate,
+  Comparison, Field, Filter, Nesting, Operator, Record, Service, Syntax, translate,
 }
 
-const id = Field<Int>.new("id", :required)
+import /test/common/inputs { alternating, boolean, id, pairs }
+import /test/common/timing { Failed }
+
 const rank = Field<Int>.new("rank", :optional)
 const name = Field<Text>.new("name", :required)
 
-data Failed { what: Text }
-
 fn service_with(nesting: Nesting, max_length: Size, comparisons: [Comparison]) -> Service {
-  var service = Service(Syntax {
-    max_length,
-    nesting,
-    conjunction: Joiner { separator: " AND " },
-    disjunction: Joiner { separator: " OR " },
-    negation: "NOT $term",
-  })
-
+  var service = Service(Syntax { ..boolean, max_length, nesting })
   operators = comparisons.map(comparison => Operator(comparison, "$field {comparison.name} $value"))
   service.declare(id, operators)
   service.declare(rank, operators)
   service.declare(name, operators)
   service
-}
-
-fn pair(number: Int) -> List<Filter> { [id.equals(number), rank.equals(number)] }
-
-fn alternating(depth: Int) -> Filter {
-  var filter = id.equals(0)
-  for level in 1..depth {
-    parts: List<Filter> = [id.equals(level), filter]
-    filter = if level % 2 == 0 { Filter.all_of(parts) } else { Filter.any_of(parts) }
-  }
-
-  filter
 }
 
 fn large_filters() -> List<(Text, Filter)> {
@@ -49,8 +30,8 @@ fn large_filters() -> List<(Text, Filter)> {
     ("1,000 of 2,000 choices", code.one_of(ids[..1_000])),
     ("a name of a megabyte", name.equals("é".repeat(500_000))),
     ("an AND of 20,000", Filter.all_of(List.filled_by(20_000, n => id.equals(n).negated()))),
-    ("an OR of 10,000 ANDs", Filter.any_of(List.filled_by(10_000, n => Filter.all_of(pair(n))))),
-    ("an AND of 10,000 ORs", Filter.all_of(List.filled_by(10_000, n => Filter.any_of(pair(n))))),
+    ("an OR of 10,000 ANDs", Filter.any_of(pairs(rank, 10_000).map(pair => Filter.all_of(pair)))),
+    ("an AND of 10,000 ORs", Filter.all_of(pairs(rank, 10_000).map(pair => Filter.any_of(pair)))),
     ("500 levels", alternating(500)),
     ("1,000 levels", alternating(1_000)),
   ]

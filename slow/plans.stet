@@ -1,43 +1,28 @@
 // Makes very large plans and reads each search, and fails if one takes far too long.
 
-import searchfilter { Field, Filter, Joiner, Operator, Service, Syntax, plan_searches }
+import searchfilter { Field, Filter, Operator, Service, Syntax, plan_searches }
 
-const id = Field<Int>.new("id", :required)
+import /test/common/inputs {
+  alternating, equals, id, list, names, nested, numbers, only_and, pairs,
+}
+import /test/common/timing { Failed }
+
 const rank = Field<Int>.new("rank", :required)
 const name = Field<Text>.new("name", :required)
 const label = Field<Text>.new("label", :repeated)
 
-const only_and = Syntax { max_length: 256, conjunction: Joiner { separator: " AND " } }
-const nested = Syntax { ..only_and, disjunction: Joiner { separator: " OR " } }
-const equals = Operator(:equals, "$field:$value")
-const list = Operator { comparison: :one_of, pattern: "$field:($value)", list_separator: "," }
-
 data Case { title: Text, filter: Filter, syntax: Syntax, operator: Operator }
-data Failed { what: Text }
 
 fn Case.new(title: Str, take filter: Filter, syntax: Syntax, operator: Operator) -> Case {
   Case { title, filter, syntax, operator }
 }
 
-fn pair(number: Int) -> List<Filter> { [id.equals(number), rank.equals(number)] }
-
-fn alternating(depth: Int) -> Filter {
-  var filter = id.equals(0)
-  for level in 1..depth {
-    parts: List<Filter> = [id.equals(level), filter]
-    filter = if level % 2 == 0 { Filter.all_of(parts) } else { Filter.any_of(parts) }
-  }
-
-  filter
-}
-
 fn cases() -> List<Case> {
-  numbers = List.filled_by(100_000, at => 100_000 + at)
-  words = numbers.map(number => "w{number}")
-  ids = id.one_of(numbers)
+  words = names(100_000)
+  ids = id.one_of(numbers(100_000))
   coded = label.with_choices(words[..2_000])
-  ands = Filter.any_of(List.filled_by(10_000, n => Filter.all_of(pair(n))))
-  ors = Filter.all_of(List.filled_by(1_000, n => Filter.any_of(pair(n))))
+  ands = Filter.any_of(pairs(rank, 10_000).map(pair => Filter.all_of(pair)))
+  ors = Filter.all_of(pairs(rank, 1_000).map(pair => Filter.any_of(pair)))
   [
     Case("100,000 ids in lists", ids, only_and, list),
     Case("100,000 ids in ORs", ids, nested, equals),
@@ -49,7 +34,7 @@ fn cases() -> List<Case> {
     Case("2,000 labels that are choices", coded.one_of(words[..2_000]), only_and, equals),
     Case(
       "100,000 ids and 100,000 ranks",
-      Filter.all_of([ids, rank.one_of(numbers)]),
+      Filter.all_of([ids, rank.one_of(numbers(100_000))]),
       only_and,
       list,
     ),

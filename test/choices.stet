@@ -1,11 +1,10 @@
 // Times filters on a field that has many choices, such as a list of airports. The times are
 // compared with each other, so the speed of the machine doesn't matter.
 
-import searchfilter {
-  Comparison, DescriptionError, Field, Filter, Joiner, Operator, Service, Syntax, translate,
-}
+import searchfilter { Comparison, Field, Filter, Joiner, Operator, Service, Syntax, translate }
 
-data Failed { what: Text }
+import ./common/inputs { equals, nested }
+import ./common/timing { check_growth }
 
 type Shape = list | ors | prefix
 
@@ -44,13 +43,8 @@ fn time_to_translate(shape: Shape, comparison: Comparison, choice_count: Size) -
 fn time_to_reshape(choice_count: Size) -> Duration {
   codes = List.filled_by(choice_count, number => "C{number.zero_pad(4)}")
   code = Field<Text>.new("code", :required).with_choices(codes)
-  var service = Service(Syntax {
-    max_length: 20 * choice_count,
-    conjunction: Joiner { separator: " AND " },
-    disjunction: Joiner { separator: " OR " },
-  })
-
-  service.declare(code, [Operator(:equals, "$field:$value")])
+  var service = Service(Syntax { ..nested, max_length: 20 * choice_count })
+  service.declare(code, [equals])
   filter = Filter.all_of(codes[..2].map(each => code.equals(each).negated()))
   start = Clock.monotonic()
   _ = translate(filter, service)
@@ -58,21 +52,15 @@ fn time_to_reshape(choice_count: Size) -> Duration {
 }
 
 // Sixteen times the choices may take sixteen times as long, but not the square of that.
-fn check_growth(title: Str, time_for: fn(Size) -> Duration fails DescriptionError) {
-  few = time_for(250)
-  var many = time_for(4_000)
-  if many > few * 64 { many = min(many, time_for(4_000)) }  // The machine may have been busy.
-  what = "{title}: {few} for 250 choices, and {many} for 4,000"
-  Console.print(what)
-  if many > few * 64 { fail Failed { what } }
-}
-
 fn main() {
   for shape in Shape.all {
     for comparison in [Comparison.equals, Comparison.one_of, Comparison.ends_with] {
-      check_growth("{shape} by {comparison}", count => time_to_translate(shape, comparison, count))
+      title = "choices, {shape} by {comparison}"
+      _ = check_growth(title, 250, 4_000, factor: 64, count => {
+        time_to_translate(shape, comparison, count)
+      })
     }
   }
 
-  check_growth("reshaping", count => time_to_reshape(count))
+  _ = check_growth("choices, reshaping", 250, 4_000, factor: 64, count => time_to_reshape(count))
 }

@@ -1,30 +1,13 @@
 // Times a filter on each side of the depth at which it can no longer be multiplied out. The times
 // are compared with each other, so the speed of the machine doesn't matter.
 
-import searchfilter { Field, Filter, Joiner, Operator, Service, Syntax, translate }
+import searchfilter { Operator, Service, Syntax, translate }
 
-const id = Field<Int>.new("id", :required)
-
-data Failed { what: Text }
-
-fn alternating(depth: Int) -> Filter {
-  var filter = id.equals(0)
-  for level in 1..depth {
-    parts: List<Filter> = [id.equals(level), filter]
-    filter = if level % 2 == 0 { Filter.all_of(parts) } else { Filter.any_of(parts) }
-  }
-
-  filter
-}
+import ./common/inputs { alternating, id, nested }
+import ./common/timing { Failed }
 
 fn time_to_translate(depth: Int) -> Duration {
-  var service = Service(Syntax {
-    max_length: 2_000,
-    nesting: :levels(2),
-    conjunction: Joiner { separator: " AND " },
-    disjunction: Joiner { separator: " OR " },
-  })
-
+  var service = Service(Syntax { ..nested, max_length: 2_000, nesting: :levels(2) })
   service.declare(id, [Operator(:equals, "$field=$value")])
   filter = alternating(depth)
   start = Clock.monotonic()

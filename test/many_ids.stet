@@ -1,29 +1,30 @@
 // Splits a list of 100,000 ids, and times that against a shorter list, so the speed of the machine
 // doesn't matter.
 
-import searchfilter { Field, Joiner, Operator, Service, Syntax, plan_searches }
+import searchfilter { Service, plan_searches }
 
-const id = Field<Int>.new("id", :required)
+import ./common/inputs { id, id_list, list, numbers, only_and }
+import ./common/timing { Failed, check_growth }
 
-data Failed { what: Text }
+const ids_per_search = 36
 
-fn time_to_plan(id_count: Size, search_count: Size) -> Duration {
-  var service = Service(Syntax { max_length: 256, conjunction: Joiner { separator: " AND " } })
-  service.declare(id, [
-    Operator { comparison: :one_of, pattern: "$field:($value)", list_separator: "," },
-  ])
+fn time_to_plan(id_count: Size) -> Duration {
+  var service = Service(only_and)
+  service.declare(id, [list])
 
-  ids = List.filled_by(id_count, at => 100_000 + at)
+  ids = numbers(id_count)
   start = Clock.monotonic()
   searches = plan_searches(id.one_of(ids), service, 10_000).searches().list()
   elapsed = Clock.monotonic() - start
-  Console.print("{id_count} ids: {searches.size} searches in {elapsed}")
 
-  if searches.size != search_count { fail Failed { what: "there should be {search_count}" } }
+  texts = ids.chunks(ids_per_search).map(group => id_list(group))
+  if searches.size != texts.size {
+    fail Failed { what: "there should be {texts.size} searches" }
+  }
+
   for at, search in searches {
-    own = ids[at * 36..].first_items(36).map(each => "{each}").join(",")
-    if search.search != :send("id:({own})") or not search.is_exact() {
-      fail Failed { what: "search {at} should be for just {own}" }
+    if search.search != :send(texts[at]) or not search.is_exact() {
+      fail Failed { what: "search {at} should be just {texts[at]}" }
     }
   }
 
@@ -32,10 +33,5 @@ fn time_to_plan(id_count: Size, search_count: Size) -> Duration {
 
 // Ten times the ids may take ten times as long, but not the square of that.
 fn main() {
-  few = time_to_plan(10_000, 278)
-  var many = time_to_plan(100_000, 2_778)
-  if many > few * 30 { many = min(many, time_to_plan(100_000, 2_778)) }  // It may have been busy.
-  if many > few * 30 {
-    fail Failed { what: "100,000 ids took {many}, and 10,000 took {few}" }
-  }
+  _ = check_growth("ids", 10_000, 100_000, factor: 30, count => time_to_plan(count))
 }

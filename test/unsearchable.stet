@@ -2,23 +2,13 @@
 // longer than the single query, whose answer they give.
 
 import searchfilter {
-  Field, Filter, Joiner, Operator, Quoting, Record, Service, Syntax, Translation, plan_searches,
-  translate,
+  Field, Filter, Operator, Quoting, Record, Service, Syntax, Translation, plan_searches, translate,
 }
 
-const boolean = Syntax {
-  max_length: 2_000,
-  conjunction: Joiner { separator: " AND " },
-  disjunction: Joiner { separator: " OR " },
-  negation: "NOT $term",
-}
+import ./common/inputs { boolean, equals, id, names, numbers }
+import ./common/timing { Failed }
 
-const equals = Operator(:equals, "$field:$value")
-
-data Failed { what: Text }
-
-fn numbers(count: Size) -> List<Int> { List.filled_by(count, at => 100_000 + at) }
-fn names(count: Size) -> List<Text> { numbers(count).map(number => "w{number}") }
+const roomy = Syntax { ..boolean, max_length: 2_000 }
 
 fn only_search(title: Str, filter: Filter, service: Service) -> Translation {
   start = Clock.monotonic()
@@ -41,7 +31,7 @@ fn only_search(title: Str, filter: Filter, service: Service) -> Translation {
 
 fn check_undeclared() {
   title = Field<Text>.new("title", :required).with_choices(names(10_000))
-  search = only_search("undeclared", title.one_of(names(5_000)), Service(boolean))
+  search = only_search("undeclared", title.one_of(names(5_000)), Service(roomy))
   for (value, is_wanted) in [("w104999", true), ("w105000", false)] {
     var record = Record.new()
     record.add(title, value)
@@ -55,7 +45,6 @@ fn check_undeclared() {
 fn check_parts(reason: Str, syntax: Syntax, operators: [Operator], choice_count: Size = 10_000) {
   title = Field<Text>.new("title", :optional).with_choices(names(choice_count))
   code = Field<Int>.new("code", :required).with_choices(numbers(choice_count))
-  id = Field<Int>.new("id", :required)
   var service = Service(syntax)
   service.declare(id, [equals])
   service.declare(title, operators)
@@ -73,12 +62,12 @@ fn check_parts(reason: Str, syntax: Syntax, operators: [Operator], choice_count:
 }
 
 fn main() {
-  check_parts("no operators", boolean, [])
-  check_parts("only not-equals", Syntax { ..boolean, negation: none }, [equals.negated()])
-  check_parts("no room", Syntax { ..boolean, max_length: 8 }, [equals])
-  check_parts("unwritable", boolean, [equals.quoted_by(Quoting { forbidden: "1" })])
+  check_parts("no operators", roomy, [])
+  check_parts("only not-equals", Syntax { ..roomy, negation: none }, [equals.negated()])
+  check_parts("no room", Syntax { ..roomy, max_length: 8 }, [equals])
+  check_parts("unwritable", roomy, [equals.quoted_by(Quoting { forbidden: "1" })])
 
   // Here even the single query loosens each value, so it would take seconds with more.
-  check_parts("only exists", boolean, [Operator(:exists, "$field:*")], choice_count: 3_000)
+  check_parts("only exists", roomy, [Operator(:exists, "$field:*")], choice_count: 3_000)
   check_undeclared()
 }

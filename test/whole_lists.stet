@@ -1,22 +1,16 @@
 // Reads plans in which a large part stays whole. Each search's leftover has a copy of that part, so
 // the reading is timed against making those copies, and the speed of the machine hardly matters.
 
-import searchfilter { Field, Filter, Joiner, Operator, Plan, Service, Syntax, plan_searches }
+import searchfilter { Field, Filter, Operator, Plan, Service, Syntax, plan_searches }
 
-const id = Field<Int>.new("id", :required)
+import ./common/inputs { boolean, equals, id, id_list, list, names, numbers, only_and }
+import ./common/timing { Failed }
+
 const rank = Field<Int>.new("rank", :required)
 const author = Field<Text>.new("author", :required)
 
-const only_and = Syntax { max_length: 256, conjunction: Joiner { separator: " AND " } }
 const with_not = Syntax { ..only_and, negation: "NOT $term" }
-const equals = Operator(:equals, "$field:$value")
-const list = Operator { comparison: :one_of, pattern: "$field:($value)", list_separator: "," }
 const starts_with = Operator(:starts_with, "$field:$value*")
-
-data Failed { what: Text }
-
-fn numbers(count: Size) -> List<Int> { List.filled_by(count, at => 100_000 + at) }
-fn names(count: Size) -> List<Text> { numbers(count).map(number => "w{number}") }
 
 // Checks that every search's leftover is just the part that stays whole, and that it comes quickly.
 fn read_all(title: Str, plan: Plan, whole: Filter) {
@@ -56,7 +50,7 @@ fn check_ids(
   plan = plan_searches(Filter.all_of([id.one_of(ids), authors]), service, 10_000)
   read_all(title, plan, authors)
 
-  var texts = ids.chunks(36).map(group => "id:({group.map(each => "{each}").join(",")})")
+  var texts = ids.chunks(36).map(group => id_list(group))
   last = texts.size - 1
   texts[last].add(ending)
   for at in [0, last / 2, last] {
@@ -99,8 +93,7 @@ fn check_each_part(syntax: Syntax, operators: [Operator], id_length: Size) {
 }
 
 fn check_each_service() {
-  with_or = Syntax { ..with_not, disjunction: Joiner { separator: " OR " } }
-  for syntax in [only_and, with_not, with_or, Syntax { ..with_or, nesting: :or_of_ands }] {
+  for syntax in [only_and, with_not, boolean, Syntax { ..boolean, nesting: :or_of_ands }] {
     check_each_part(syntax, [list], id_length: 130)
     check_each_part(syntax, [equals, starts_with], id_length: 130)
     check_each_part(syntax, [list], id_length: 238)
