@@ -3,8 +3,8 @@
 import ./choice { Choice }
 import ./draft { Draft }
 import ./filter { Filter }
+import ./gathering { with_lists }
 import ./grouping { add_group, fitted }
-import ./merging { with_lists }
 import ./overlap { are_apart }
 import ./placing { Part, add_whole, any_matches, are_spelled_by, is_any_of }
 import ./query { Candidate }

@@ -24,7 +24,7 @@ internal type Choice {
   claim are_runs(@run_starts, @alternatives.map(each => each.filter))
 
 // `lowered` has the filter's parts before they went into the single query, and `placed` after.
-internal fn choices_in(service: Service, lowered: [Part], placed: [Part]) -> List<Choice> {
+internal fn parts_to_split(service: Service, lowered: [Part], placed: [Part]) -> List<Choice> {
   claim every choice in result {
     are_spelled_by(choice.alternatives, service)
       and choice.position < placed.size

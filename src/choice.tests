@@ -11,7 +11,7 @@ fn lacks(filter: Filter, service: Service) -> List<Obstacle> {
   lowered = filter.parts(is_negated: false).map(part => Part(service, part))
   var placed = copy lowered
   _ = place_all(service, Draft.new(), edit placed)
-  choices_in(service, lowered, placed).map(choice => choice.obstacle)
+  parts_to_split(service, lowered, placed).map(choice => choice.obstacle)
 }
 
 test "a choice is worth splitting for lack of an OR, of nesting or of room" {

@@ -15,8 +15,8 @@ internal type Draft {
   internal readonly times_multiplied: Int = 0,
 }
 
-// All about a draft that decides what can be added to it, short of multiplying it out.
-internal data Room { space: Space, side_count: i128, can_nest: Bool }
+// A draft without its terms. This decides what can be added to it, short of multiplying it out.
+internal data Outline { space: Space, side_count: i128, can_nest: Bool }
 
 internal fn Draft.new() -> Draft {
   claim every service: Service { result.is_valid(service) }
@@ -35,8 +35,8 @@ internal fn Draft.space(self, service: Service) -> Space {
   Space { length: syntax.max_length - used, is_shared: true }
 }
 
-internal fn Draft.room(self, service: Service) -> Room {
-  Room { space: @space(service), side_count: @side_count(), can_nest: @can_nest(service) }
+internal fn Draft.outline(self, service: Service) -> Outline {
+  Outline { space: @space(service), side_count: @side_count(), can_nest: @can_nest(service) }
 }
 
 fn Draft.side_count(self) -> i128 {

@@ -1,5 +1,5 @@
 // What a plan's search sends for the parts that get the room that's left at the end. That's slow to
-// work out for a large part, so searches that have the same room share it.
+// work out for a large part, so searches whose drafts have the same outline share it.
 
 import ./draft { Draft }
 import ./placing { Part, Round, are_spelled_by }
@@ -9,7 +9,7 @@ import ./service { Service }
 internal data Ending {
   parts: List<Part>,    // All of the parts, as they end up.
   added: Query,         // What they add to the draft's AND.
-  can_be_shared: Bool,  // Whether another draft with the same room would end the same way.
+  can_be_shared: Bool,  // Whether another draft with this outline would end the same way.
 }
 
 internal fn Ending.new(service: Service, start: Draft, parts: [Part]) -> Ending {

@@ -101,6 +101,15 @@ pub spec fn Filter.admits(self, record: Record) -> Bool {
   }
 }
 
+// The two accept the same records, of those that the original applies to.
+internal spec fn can_replace(new: Filter, original: Filter) -> Bool {
+  every record: Record {
+    if original.admits(record) {
+      new.admits(record) and new.matches(record) == original.matches(record)
+    }
+  }
+}
+
 internal spec fn Filter.node_count(self) -> Int {
   claim result >= 1
 

@@ -1,7 +1,7 @@
 // Puts several alternatives into one search, as lists and an OR, without loosening any of them.
 
 import ./draft { Draft }
-import ./merging { with_lists }
+import ./gathering { with_lists }
 import ./placing { Part, all_admit, any_matches, are_spelled_by, is_any_of }
 import ./query { Candidate }
 import ./record { Record }
@@ -105,7 +105,7 @@ internal fn together(service: Service, space: Space, alternatives: [Part]) -> Pa
     }
 
     run = alternatives[start..end]
-    if as_list(service, space, run) is some(list) {
+    if sent_as_list(service, space, run) is some(list) {
       members.push(list)
     } else {
       members.extend(run)
@@ -127,7 +127,7 @@ fn can_share_list(first: Part, second: Part) -> Bool {
 }
 
 // A loose list is only used for values that would have to be checked anyway.
-fn as_list(service: Service, space: Space, run: [Part]) -> Part? {
+fn sent_as_list(service: Service, space: Space, run: [Part]) -> Part? {
   claim if result is some(list) {
     is_any_of(list.filter, run) and list.query.is_spelled_by(service)
   }

@@ -127,10 +127,10 @@ fn choice_laws(condition: Condition, choices: [Value], max_choices: Int) -> List
   proved require condition.field.domain is :choices(own) and own == choices
   claim every law in result { is_equivalent(law, condition) }
 
-  failing = choices_where(choices, max_choices, condition.test, passes: false)
+  failing = values_where(choices, max_choices, condition.test, passes: false)
   var laws = List<Filter>()
   if failing is some([]) { laws.push(condition.with_test(:exists)) }
-  if choices_where(choices, max_choices, condition.test, passes: true) is some(passing) {
+  if values_where(choices, max_choices, condition.test, passes: true) is some(passing) {
     laws.push(condition.with_test(:one_of(passing)))
   }
 
@@ -142,8 +142,8 @@ fn choice_laws(condition: Condition, choices: [Value], max_choices: Int) -> List
   laws
 }
 
-// The choices that pass the test, or those that fail it, unless there are more than `most`.
-fn choices_where(choices: [Value], most: Int, test: Test, passes: Bool) -> List<Value>? {
+// The declared values that pass the test, or those that fail it, unless there are more than `most`.
+fn values_where(choices: [Value], most: Int, test: Test, passes: Bool) -> List<Value>? {
   claim if result is some(found) {
     every value: Value {
       found.has(value) == (choices.has(value) and test.passes(value) == passes)

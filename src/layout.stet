@@ -2,7 +2,7 @@
 
 import ./branch { Branch, owner_count }
 import ./choice { Choice }
-import ./draft { Draft, Room }
+import ./draft { Draft, Outline }
 import ./ending { Ending }
 import ./filter { Filter }
 import ./placing { Part, add_whole, all_admit, all_match, any_matches, are_spelled_by }
@@ -19,7 +19,7 @@ internal type Layout {
   internal readonly service: Service,
   parts: List<Part>,
   branches: List<Branch>,
-  endings: Map<Room, Ending> = Map(),
+  endings: Map<Outline, Ending> = Map(),
 }
   claim every _, ending in @endings { ending.completes(@parts, @service) }
   claim are_spelled_by(@parts, @service)
@@ -112,13 +112,13 @@ fn draft_of(service: Service, parts: [Part], except: Size?) -> Draft? {
   if add_whole(service, edit draft, queries) { draft } else { none }
 }
 
-// Searches with the same room do alike for the parts that aren't split, so one stands for them all.
+// Searches with one outline do alike for the parts that aren't split, so one stands for them all.
 internal fn Layout.add_searches_to(self, edit scorecard: Scorecard) {
   if scorecard.is_empty() { return }
 
-  var rooms = Set<Room>()
+  var outlines = Set<Outline>()
   for branch in @branches {
-    if not rooms.add(branch.draft.room(@service)) { continue }
+    if not outlines.add(branch.draft.outline(@service)) { continue }
     scorecard.add_search(@service, Ending(@service, branch.draft, @parts).parts)
     if not scorecard.waits_in(@parts) { return }
   }
@@ -130,13 +130,13 @@ internal fn Layout.share_endings(edit self) {
 
   if @parts.all(part => part.is_placed) { return }
 
-  var counts = Map<Room, Int>(), endings = Map<Room, Ending>()
+  var counts = Map<Outline, Int>(), endings = Map<Outline, Ending>()
   for branch in @branches {
-    room = branch.draft.room(@service)
-    counts.increment(room)
-    if counts[room] != 2 { continue }
+    outline = branch.draft.outline(@service)
+    counts.increment(outline)
+    if counts[outline] != 2 { continue }
     ending = Ending(@service, branch.draft, @parts)
-    if ending.can_be_shared { endings[room] = ending }
+    if ending.can_be_shared { endings[outline] = ending }
   }
 
   @endings = endings
@@ -151,7 +151,8 @@ fn Layout.head_start(self, branch: Branch) -> (Draft, List<Part>) {
   claim sends(Branch { ..branch, draft: result.0 }, result.1, except: none)
 
   var draft = branch.draft
-  if @endings.get(draft.room(@service)) is some(ending) and draft.append(@service, ending.added) {
+  if @endings.get(draft.outline(@service)) is some(ending)
+      and draft.append(@service, ending.added) {
     return (draft, ending.parts)
   }
 

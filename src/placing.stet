@@ -6,8 +6,8 @@ import ./diagnosis { loose_operators, placing_obstacle }
 import ./draft { Draft }
 import ./filter { Filter }
 import ./forms { factored, implied_clauses, two_levels }
+import ./gathering { with_lists }
 import ./lowering { Lowered, lower }
-import ./merging { with_lists }
 import ./query { Candidate, Query }
 import ./record { Record }
 import ./rewriting { Space }

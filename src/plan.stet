@@ -1,8 +1,9 @@
 // Translates a filter into several searches, where one query would have to loosen it. The
 // guarantees about a plan are the claims of `all_searches`.
 
-import ./choice { Choice, choices_in }
+import ./choice { Choice, parts_to_split }
 import ./compromise { Compromise }
+import ./cutting { uncut_parts }
 import ./draft { Draft }
 import ./filter { Filter }
 import ./layout { Layout }
@@ -10,7 +11,6 @@ import ./placing { Part, all_admit, all_match, are_spelled_by }
 import ./query { Candidate }
 import ./ranges { FieldKey, bounded_field, merge_bounds }
 import ./record { Record }
-import ./room { uncut_parts }
 import ./scorecard { Scorecard, better_unmerged }
 import ./service { Service }
 import ./split { Split, SplitRefusal }
@@ -83,7 +83,7 @@ fn attempt(
 
   var placed = copy lowered
   single = Translation.of_parts(service, Draft.new(), edit placed)
-  choices = choices_in(service, lowered, placed)
+  choices = parts_to_split(service, lowered, placed)
   if choices.first_where(choice => choice.alternatives.is_empty()) is some(choice) {
     return (Plan.of_nothing(choice.whole, merges), Scorecard.empty())
   }

@@ -3,8 +3,7 @@
 import ./attribute { Kind }
 import ./bound { Bound, range_of, stands_for }
 import ./compromise { Compromise }
-import ./filter { Filter }
-import ./merging { can_replace }
+import ./filter { Filter, can_replace }
 import ./record { Record }
 
 internal data Merged {

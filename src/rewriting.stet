@@ -48,7 +48,7 @@ fn rewrite_condition(goal: Goal, condition: Condition, is_negated: Bool, steps: 
   }
 
   if steps == 0 { return none }
-  max_choices = goal.most_values(condition.field.value)
+  max_choices = goal.max_list_size(condition.field.value)
   for law in equivalents(condition, goal.service.syntax.max_expansion, max_choices) {
     if rewrite_filter(goal, law, is_negated, steps - 1) is some(query) and goal.accepts(query) {
       return query
@@ -107,8 +107,9 @@ fn own_operator(goal: Goal, condition: Condition, is_negated: Bool) -> Query? {
   :group(:disjunction, [:term(Frozen.of(term)), :term(Frozen.of(missing))])
 }
 
-// No list with more of the field's values than this can be sent, in any form.
-fn Goal.most_values(self, field: Attribute) -> Int {
+// No list with more of the field's values than this can be sent, in any form. Each value that's
+// written takes at least one unit of the length, so the length that's free also limits their count.
+fn Goal.max_list_size(self, field: Attribute) -> Int {
   // Bounds can single out a number or a date too.
   can_name_one = @service.operators(field).any(operator => {
     operator.comparison is :equals | :one_of or field.kind is :number | :date

@@ -4,8 +4,8 @@
 import ./diagnosis { placing_obstacle }
 import ./filter { Filter }
 import ./forms { factored, implied_clauses, term_texts }
+import ./gathering { with_lists }
 import ./lowering { lower }
-import ./merging { with_lists }
 import ./placing { Part }
 import ./query { Query }
 import ./rewriting { Space }

@@ -3,7 +3,7 @@
 
 import ./attribute { Value }
 import ./condition { Condition }
-import ./filter { Filter }
+import ./filter { Filter, can_replace }
 import ./record { Record }
 
 internal fn with_lists(filter: Filter) -> Filter {
@@ -13,23 +13,23 @@ internal fn with_lists(filter: Filter) -> Filter {
     :condition(_) => filter
     :negation(inner) => :negation(with_lists(inner))
     :all(parts) | :any(parts) => {
-      if filter is :any(_) and as_list(parts) is some(list) { return list }
+      if filter is :any(_) and gathered(parts) is some(list) { return list }
 
-      var merged = List<Filter>()
+      var new_parts = List<Filter>()
       for at, part in parts {
-        invariant merged.size == at
-          and every done in 0..at { can_replace(merged[done], parts[done]) }
+        invariant new_parts.size == at
+          and every done in 0..at { can_replace(new_parts[done], parts[done]) }
 
-        merged.push(with_lists(part))
+        new_parts.push(with_lists(part))
       }
 
-      if filter is :all(_) { :all(merged) } else { :any(merged) }
+      if filter is :all(_) { :all(new_parts) } else { :any(new_parts) }
     }
   }
 }
 
 // Returns none unless every side of the OR lists values of the same field.
-fn as_list(sides: [Filter]) -> Filter? {
+fn gathered(sides: [Filter]) -> Filter? {
   claim if result is some(list) { can_replace(list, :any(sides)) }
 
   [:condition(first), _, ..] = sides else return none
@@ -54,13 +54,5 @@ fn listed_values(condition: Condition) -> List<Value>? {
     :equals(value) => [value]
     :one_of(values) => values
     else => none
-  }
-}
-
-internal spec fn can_replace(new: Filter, original: Filter) -> Bool {
-  every record: Record {
-    if original.admits(record) {
-      new.admits(record) and new.matches(record) == original.matches(record)
-    }
   }
 }
