@@ -6,6 +6,7 @@ pub module
 import ./src/attribute
 import ./src/compromise
 import ./src/condition
+import ./src/description_error
 import ./src/field
 import ./src/filter
 import ./src/operator
@@ -35,7 +36,7 @@ pub type Value = attribute.Value
 pub type Quoting = quoting.Quoting
 pub type Escape = quoting.Escape
 pub type Service = service.Service
-pub type DescriptionError = service.DescriptionError
+pub type DescriptionError = description_error.DescriptionError
 pub type DecimalPlaces = service.DecimalPlaces
 pub type Operator = operator.Operator
 pub type Comparison = operator.Comparison

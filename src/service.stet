@@ -2,18 +2,18 @@
 
 import ./attribute { Attribute, Kind, Value, date_of }
 import ./condition { Condition }
+import ./description_error { DescriptionError }
 import ./field { Field, Scalar }
 import ./limits { has_clear_groups }
-import ./mistakes { check_column }
+import ./mistakes { check_column, check_syntax }
 import ./operator { Operator, comparison_of, fill }
-import ./placeholders { check_operator_placeholders, check_syntax_placeholders }
 import ./spelling { is_date, is_decimal, is_filled_in, is_plain_form, is_use_of, is_written_as }
-import ./syntax { Connective, Joiner, Syntax }
+import ./syntax { Joiner, Syntax }
 import ./vocabulary { Vocabulary }
 
 pub type Service {
   internal readonly syntax: Syntax,
-  vocabulary: Vocabulary,
+  internal readonly vocabulary: Vocabulary,
   columns: Map<Text, Column>,
 }
 
@@ -25,51 +25,6 @@ internal data Column {
   kind: Kind,
   operators: List<Operator>,
   decimal_places: DecimalPlaces,
-}
-
-pub type DescriptionError =
-  | missing_placeholder(Text, Text)     // A pattern, and what it lacks.
-  | unexpected_placeholder(Text, Text)  // A pattern or other text, and what isn't filled in there.
-  | plural_placeholder(Text, Text)      // A pattern, and the placeholder that has an s after it.
-  | empty_pattern(Text)                 // What it's for: a comparison's name, "negation" or "date".
-  | ambiguous_groups
-  | declared_twice(Text)
-  | quoted_twice(Text)       // A pattern that has quotes around a value that has its own.
-  | safe_quote(Text, Char)   // A pattern, and its mark around a value that may have that mark.
-  | missing_separator(Text)  // A list's pattern.
-  // An operator, another that it could be read as, and the characters that would do that.
-  | reads_as_other(Operator, Operator, Text)
-
-DescriptionError is Shown {
-  fn text(self) -> Text {
-    match self {
-      :missing_placeholder(pattern, name) => "the pattern `{pattern}` needs {name}"
-      :unexpected_placeholder(pattern, name) => "the pattern `{pattern}` can't have {name}"
-      :plural_placeholder(pattern, name) => {
-        "the pattern `{pattern}` has {name}s, but the placeholder is {name}"
-      }
-      :empty_pattern(purpose) => "the {purpose} pattern is empty"
-      :ambiguous_groups => "with this nesting, AND and OR both need brackets around their groups"
-      :declared_twice(name) => "the field {name} is already declared"
-      :quoted_twice(pattern) => {
-        "the pattern `{pattern}` quotes a value that its quoting quotes too, "
-          + "so take the quotes out of one of them"
-      }
-      :safe_quote(pattern, mark) => {
-        "the pattern `{pattern}` has a value between {mark} marks, "
-          + "so take {mark} out of its quoting's `safe`"
-      }
-      :missing_separator(pattern) => {
-        "the pattern `{pattern}` runs its values together, "
-          + "so give it a `list_separator`, or opening and closing quotes that differ"
-      }
-      :reads_as_other(plain, other, extra) => {
-        "a value with `{extra}` can make the {plain.comparison.name} pattern `{plain.pattern}` "
-          + "read as the {other.comparison.name} pattern `{other.pattern}`, "
-          + "so list that in the first one's `special`, or change its quotes"
-      }
-    }
-  }
 }
 
 // One condition or its negation, as the service spells it.
@@ -86,17 +41,7 @@ pub fn Service.new(take syntax: Syntax) -> Service fails DescriptionError {
   claim if succeeds { result.syntax == old syntax and result.columns.size == 0 }
   claim if succeeds { has_clear_groups(result.syntax) }
 
-  check_syntax_placeholders(syntax)
-
-  // If the groups alternate freely, precedence can't tell the service where each one is.
-  if Connective.all.all(connective => syntax.deepest_level(connective) >= 2) {
-    for connective in Connective.all {
-      if syntax.joiner(connective) is some(joiner) and not joiner.has_brackets() {
-        fail :ambiguous_groups
-      }
-    }
-  }
-
+  check_syntax(syntax)
   Service { vocabulary: syntax.vocabulary(), syntax, columns: Map() }
 }
 
@@ -126,9 +71,6 @@ pub fn Service.declare<T: Scalar>(
   }
 
   field_name = field.attribute.name
-  if @columns.has(field_name) { fail :declared_twice(field_name) }
-  for operator in operators { check_operator_placeholders(operator) }
-
   column = Column {
     name: name else field_name,
     kind: field.attribute.kind,
@@ -136,7 +78,7 @@ pub fn Service.declare<T: Scalar>(
     decimal_places,
   }
 
-  check_column(@syntax, @vocabulary, column)
+  check_column(self, field_name, column)
 
   // A service's words are reserved in every field, and not just the one that they're declared for.
   @vocabulary.learn_operators(operators, column.name)
