@@ -6,6 +6,7 @@ import ./condition { Condition }
 import ./operator { comparison_of }
 import ./query { Query }
 import ./service { Service }
+import ./spelling { spell }
 import ./syntax { Connective }
 import ./writing { fits, is_allowed }
 
@@ -23,12 +24,12 @@ internal fn condition_obstacle(
   comparison = comparison_of(condition.test)
   operators = service.operators(condition.field.value)
   if operators.is_empty() { return :unsearchable(name) }
-  if service.spell(condition, is_negated, is_loose: false) is some(term) {
+  if spell(service, condition, is_negated, is_loose: false) is some(term) {
     is_incomplete = term.skips_missing and condition.field.presence is not :required
     return if is_incomplete { :negation_skips_missing(name) } else { :too_long }
   }
 
-  if service.spell(condition, is_negated, is_loose: true) is not none {
+  if spell(service, condition, is_negated, is_loose: true) is not none {
     return :loose_operator(name, comparison)
   }
 

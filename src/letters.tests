@@ -4,6 +4,7 @@ import ./field { Field }
 import ./operator { Operator }
 import ./query { Query }
 import ./service { Service }
+import ./spelling { spell }
 import ./syntax { Joiner, Syntax }
 
 pub const infix = Syntax {
@@ -23,7 +24,9 @@ pub fn letter_service(syntax: Syntax) -> Service {
 
 pub fn letter(name: Str) -> Query {
   :condition(condition) = Field<Text>.new(name, :optional).exists() else panic("that's a condition")
-  :term(Frozen.of(letter_service(infix).spell(condition, false, false) else panic("it's declared")))
+  :term(
+    Frozen.of(spell(letter_service(infix), condition, false, false) else panic("it's declared"))
+  )
 }
 
 pub fn and_of(take parts: List<Query>) -> Query { Query.join(:conjunction, parts) }

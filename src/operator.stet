@@ -2,7 +2,7 @@
 
 import ./condition { Test }
 import ./quoting { Quoting }
-import ./spelling { filled }
+import ./spelling_spec { filled }
 
 pub type Comparison =
   | exists

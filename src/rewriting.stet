@@ -6,6 +6,7 @@ import ./filter { Filter }
 import ./laws { equivalents }
 import ./query { Query, connective_of }
 import ./service { Service, Term }
+import ./spelling { spell }
 import ./writing { is_allowed, length_of }
 
 // The longest chain of laws that's tried. Three take "not below 3" to "at least 3", to "one of 3, 4
@@ -119,8 +120,8 @@ fn Goal.max_list_size(self, field: Attribute) -> Int {
 }
 
 fn Goal.spell(self, condition: Condition, is_negated: Bool) -> Term? {
-  @service.spell(condition, is_negated, is_loose: false) else {
-    if @may_be_loose { @service.spell(condition, is_negated, is_loose: true) } else { none }
+  spell(@service, condition, is_negated, is_loose: false) else {
+    if @may_be_loose { spell(@service, condition, is_negated, is_loose: true) } else { none }
   }
 }
 

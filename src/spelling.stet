@@ -1,139 +1,165 @@
-// What a description says that a term's text should be. Like reading.stet, this is only for claims,
-// and mustn't share any code with what it judges.
+// Writes a condition as one of the service's terms, with its texts, numbers, dates and flags.
+// spelling_spec.stet says what the result has to be.
 
-import time
-
-import ./attribute { Kind, Value }
-import ./condition { Condition, Test }
-import ./operator { Operator }
-import ./reading { reads_back }
-import ./service { Column, Term }
+import ./attribute { Kind, Value, date_of }
+import ./condition { Condition }
+import ./operator { Operator, comparison_of, fill }
+import ./service { Column, DecimalPlaces, Service, Term }
+import ./spelling_spec { is_date, is_decimal, is_filled_in, is_plain_form, is_written_as }
 import ./syntax { Syntax }
 
-// The term's text is this operator's, inside the syntax's negation if it needs that, and the term
-// claims no more than the operator does.
-internal spec fn is_use_of(syntax: Syntax, column: Column, operator: Operator, term: Term) -> Bool {
-  test = term.condition.test
-  term.is_loose == operator.is_loose
-    and term.skips_missing
-      == (term.is_negated and syntax.negation_skips_missing and test is not :exists)
-    and if operator.is_negated == term.is_negated {
-      is_filled_in(syntax, column, operator, term.condition, term.text)
-    } else {
-      term.is_negated
-        and not operator.is_loose
-        and syntax.negation is some(negation)
-        and any inner: Text {
-          is_filled_in(syntax, column, operator, term.condition, inner)
-            and term.text == filled(negation, [("$term", inner)])
-        }
-    }
-}
-
-// The operator is one for the condition's test, and the text is its pattern with the field's name
-// and each of the condition's values in their places.
-internal spec fn is_filled_in(
-  syntax: Syntax,
-  column: Column,
-  operator: Operator,
+// Spells a condition or its negation with one operator, if there is one that can take its values.
+internal fn spell(
+  service: Service,
   condition: Condition,
-  text: [u8],
-) -> Bool {
-  values = operands(operator, condition.test) else return false
-  any written: List<Text> {
-    written.size == values.size
-      and (every at in 0..values.size {
-        is_written_as(syntax, column, operator, condition.field.kind, values[at], written[at])
-      })
-      and text == filled(operator.pattern, holes_for(column, operator, written))
-  }
-}
-
-// The test's values, or none if the operator is for some other test.
-spec fn operands(operator: Operator, test: Test) -> List<Value>? {
-  match (operator.comparison, test) {
-    (:exists, :exists) => []
-    (:equals, :equals(value)) => [value]
-    (:one_of, :one_of(values)) => values
-    (:below, :below(limit)) | (:at_most, :at_most(limit)) => [:number(limit)]
-    (:above, :above(limit)) | (:at_least, :at_least(limit)) => [:number(limit)]
-    (:between, :between(low, high)) => [:number(low), :number(high)]
-    (:starts_with, :starts_with(part)) | (:ends_with, :ends_with(part)) => [:text(part)]
-    (:contains, :contains(part)) => [:text(part)]
-    else => none
-  }
-}
-
-spec fn holes_for(column: Column, operator: Operator, written: [Text]) -> List<([u8], [u8])> {
-  if operator.comparison is :between and written is [low, high] {
-    return [("$field", column.name), ("$low", low), ("$high", high)]
+  is_negated: Bool,
+  is_loose: Bool,
+) -> Term? {
+  claim if result is some(term) {
+    service.declares(term)
+      and service.spells(term)
+      and term.condition == condition
+      and term.is_negated == is_negated
+      and term.is_loose == is_loose
+      and term.skips_missing
+        == (is_negated and service.syntax.negation_skips_missing and condition.test is not :exists)
   }
 
-  [("$field", column.name), ("$value", written.join(operator.list_separator))]
+  column = try service.column(condition.field.value)
+  skips_missing =
+    is_negated and service.syntax.negation_skips_missing and condition.test is not :exists
+
+  // An operator of its own, such as !=, is preferred to negating another.
+  for needs_negation in [false, true] {
+    for operator in column.operators {
+      if (operator.is_negated != is_negated) != needs_negation { continue }
+      if operator.is_loose != is_loose or not service.can_use(operator, condition, is_negated) {
+        continue
+      }
+
+      var text = fill_in(service, column, operator, condition) else continue
+      if needs_negation { text = fill(try service.syntax.negation, [("$term", text)]) }
+      return Term { text, condition, is_negated, skips_missing, is_loose }
+    }
+  }
+
+  none
 }
 
-internal spec fn is_written_as(
-  syntax: Syntax,
+fn fill_in(service: Service, column: Column, operator: Operator, condition: Condition) -> Text? {
+  proved require operator.comparison == comparison_of(condition.test)
+  claim if result is some(text) {
+    is_filled_in(service.syntax, column, operator, condition, text)
+  }
+
+  values: List<Value> = match condition.test {
+    :exists => []
+    :equals(value) => [value]
+    // Services disagree on what these mean, or reject them.
+    :one_of([]) | :starts_with("") | :ends_with("") | :contains("") => return none
+    :between(low, high) if low > high => return none
+    :one_of(listed) => listed
+    :below(limit) | :at_most(limit) | :above(limit) | :at_least(limit) => [:number(limit)]
+    :between(low, high) => [:number(low), :number(high)]
+    :starts_with(part) | :ends_with(part) | :contains(part) => [:text(part)]
+  }
+
+  var written = List<Text>()
+  for at, value in values {
+    invariant written.size == at and every done in 0..at {
+      is_written_as(
+        service.syntax,
+        column,
+        operator,
+        condition.field.kind,
+        values[done],
+        written[done],
+      )
+    }
+
+    written.push(try write_value(service, column, operator, condition.field.kind, value))
+  }
+
+  var holes: List<(Text, Text)> = [("$field", column.name)]
+  if condition.test is :between(_, _) {
+    holes.extend([("$low", written[0]), ("$high", written[1])])
+  } else {
+    holes.push(("$value", written.join(operator.list_separator)))
+  }
+
+  text = fill(operator.pattern, holes)
+  if not values.is_empty() and service.vocabulary.has_fixed_term(text) { return none }
+  if misreads_minus(service, column, operator, written) { return none }
+  text
+}
+
+// Whether one of the written values starts with a minus, in a place where that could be syntax.
+fn misreads_minus(service: Service, column: Column, operator: Operator, written: [Text]) -> Bool {
+  for at, text in written {
+    if text.starts_with("-")
+        and operator.pieces_before(at, column.name)
+          .any(piece => service.vocabulary.reads_minus_after(piece)) {
+      return true
+    }
+  }
+
+  false
+}
+
+fn write_value(
+  service: Service,
   column: Column,
   operator: Operator,
   kind: Kind,
   value: Value,
-  text: Str,
-) -> Bool {
+) -> Text? {
+  claim if result is some(text) {
+    is_written_as(service.syntax, column, operator, kind, value, text)
+  }
+
   match value {
-    :text(own) => reads_back(operator.quoting else syntax.quoting, text, own)
+    :text(text) => (operator.quoting else service.syntax.quoting).write(text, service.vocabulary)
     :number(number) => {
-      quoting = operator.quoting else return is_plain_form(syntax, column, kind, number, text)
-      any plain: Text {
-        is_plain_form(syntax, column, kind, number, plain) and reads_back(quoting, text, plain)
+      plain = try plain_form(service.syntax, column, kind, number)
+      if operator.quoting is some(quoting) {
+        quoting.write(plain, service.vocabulary)
+      } else {
+        plain
       }
     }
   }
 }
 
-internal spec fn is_plain_form(
-  syntax: Syntax,
-  column: Column,
-  kind: Kind,
-  number: Int,
-  text: [u8],
-) -> Bool {
+fn plain_form(syntax: Syntax, column: Column, kind: Kind, number: Int) -> Text? {
+  claim if result is some(text) { is_plain_form(syntax, column, kind, number, text) }
+
   match kind {
-    :flag => text == if number == 0 { syntax.false_text } else { syntax.true_text }
-    :date => is_date(text, number, syntax.date_pattern)
-    :number | :text => is_decimal(text, number, column.decimal_places)
+    :flag => if number != 0 { syntax.true_text } else { syntax.false_text }
+    :date => write_date(number, syntax.date_pattern)
+    :number | :text => write_number(number, column.decimal_places)
   }
 }
 
-internal spec fn is_date(text: [u8], day_number: Int, pattern: [u8]) -> Bool {
-  any date: time.Date {
-    date.day_number() == day_number
-      and text == filled(pattern, [
-        ("$year", zero_padded(date.year, 4)),
-        ("$month", zero_padded(date.month, 2)),
-        ("$day", zero_padded(date.day, 2)),
-      ])
-  }
+// A rewrite can step past the first or last date, and then this returns none.
+fn write_date(day_number: Int, pattern: Str) -> Text? {
+  claim if result is some(text) { is_date(text, day_number, pattern) }
+
+  date = try date_of(day_number)
+  fill(pattern, [
+    ("$year", Int(date.year).zero_pad(4)),
+    ("$month", Int(date.month).zero_pad(2)),
+    ("$day", Int(date.day).zero_pad(2)),
+  ])
 }
 
-// The text has a point with a digit before it and `places` after it, and without that point it's
-// the number.
-internal spec fn is_decimal(text: [u8], number: Int, places: Int) -> Bool {
-  if places <= 0 { return text == signed_decimal(number) }
-  point = text.size - places - 1
-  point >= (if number < 0 { 2 } else { 1 })
-    and text[point] == '.'
-    and parsed_int(text[..point] + text[point + 1..]) == some(number)
-}
+fn write_number(number: Int, places: DecimalPlaces) -> Text {
+  claim is_decimal(result, number, places)
 
-// The pattern with each placeholder replaced by its text. That text isn't looked at again.
-internal spec fn filled(pattern: [u8], holes: [([u8], [u8])]) -> List<u8> {
-  decreases pattern.size
+  if places == 0 { return "{number}" }
+  width = places + if number < 0 { 2 } else { 1 }
+  digits = number.zero_pad(width)
 
-  if pattern.size == 0 { return [] }
-  if holes.find_where(hole => hole.0.size > 0 and hole.0.is_prefix_of(pattern)) is some(at) {
-    return holes[at].1 + filled(pattern[holes[at].0.size..], holes)
-  }
-
-  [pattern[0]] + filled(pattern[1..], holes)
+  // The digits read back as the number, so all that's left is to place the point.
+  proof int_reads_back(number, width)
+  "{digits[..digits.size - places]}.{digits[digits.size - places..]}"
 }

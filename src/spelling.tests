@@ -1,21 +1,23 @@
 import time
 
+import /tests/tracker { price }
+
+import ./field { Field }
 import ./filter { Filter }
 import ./quoting { Quoting }
 import ./syntax { Joiner }
 
 const name = Field<Text>.new("name", :required)
-const price = Field<Int>.new("price", :optional)
 
 fn spelled(service: Service, filter: Filter, is_loose: Bool = false) -> Text? {
   match filter {
-    :condition(condition) => service.spell(condition, false, is_loose)?.text
-    :negation(:condition(condition)) => service.spell(condition, true, is_loose)?.text
+    :condition(condition) => spell(service, condition, false, is_loose)?.text
+    :negation(:condition(condition)) => spell(service, condition, true, is_loose)?.text
     else => panic("a test spells one condition")
   }
 }
 
-fn shop(operators: [Operator]) -> Service {
+fn service_with(operators: [Operator]) -> Service {
   var service = Service(Syntax { max_length: 99, negation: "NOT $term" })
   service.declare(name, operators, name: "cn")
   service.declare(price, operators, decimal_places: 2)
@@ -23,14 +25,15 @@ fn shop(operators: [Operator]) -> Service {
 }
 
 test "a pattern is filled in once, whatever the value looks like" {
-  service = shop([Operator(:equals, `{$field: {$eq: $value}}`)])
+  service = service_with([Operator(:equals, `{$field: {$eq: $value}}`)])
   expect spelled(service, name.equals("$field $value")) == `{cn: {$eq: "$field $value"}}`
   expect spelled(service, name.starts_with("a")) is none
   expect spelled(service, Field<Text>.new("other", :required).equals("a")) is none
 }
 
 test "lists and ranges are written with the field's decimal places" {
-  service = shop([Operator(:one_of, "$field in ($value)"), Operator(:between, "$low..$high")])
+  service =
+    service_with([Operator(:one_of, "$field in ($value)"), Operator(:between, "$low..$high")])
   expect spelled(service, price.one_of([999, -5, 0])) == "price in (9.99, -0.05, 0.00)"
   expect spelled(service, price.between(Int.min_value(), 100)) == "-92233720368547758.08..1.00"
   expect spelled(service, each(price.one_of([]), price.between(2, 1))) is none
@@ -49,7 +52,7 @@ test "dates and flags are written as the syntax says" {
 }
 
 test "a negated operator is preferred, and a loose one is never negated" {
-  service = shop([
+  service = service_with([
     Operator(:equals, "$field=$value"),
     Operator(:equals, "$field!=$value").negated(),
     Operator(:starts_with, "$field^$value"),
@@ -74,34 +77,4 @@ test "a bare value can't be one of the syntax's own words" {
   service.declare(name, [Operator(:equals, "$value")])
   expect spelled(service, name.equals(each("OR", "not", "a b"))) is none
   expect spelled(service, name.equals("Ore")) == "Ore"
-}
-
-test "a description that would give wrong queries is refused" {
-  expect shop([Operator(:equals, "$field=$vlaue")]) fails :missing_placeholder(_, "$value")
-  expect shop([Operator(:between, "$low..")]) fails :missing_placeholder(_, "$high")
-  expect shop([Operator(:exists, "$field=$value")]) fails :unexpected_placeholder(_, "$value")
-  expect Service(Syntax { max_length: 9, negation: "-" }) fails :missing_placeholder("-", "$term")
-  expect Service(Syntax { max_length: 9, date_pattern: "$year" }) fails :missing_placeholder(_, _)
-
-  var service = shop([])
-  expect service.declare(name, []) fails :declared_twice("name")
-
-  bracketless = Syntax {
-    max_length: 9,
-    conjunction: Joiner { separator: " ", open: "", close: "" },
-    disjunction: Joiner { separator: " OR " },
-  }
-
-  expect Service(bracketless) fails :ambiguous_groups
-  _ = Service(Syntax { ..bracketless, nesting: each(:or_of_ands, :and_of_ors, :levels(1)) })
-}
-
-test "a group that may be anywhere needs its opening bracket too" {
-  syntax = Syntax {
-    max_length: 9,
-    conjunction: Joiner { separator: " ", open: "" },
-    disjunction: Joiner { separator: " OR " },
-  }
-
-  expect Service(syntax) fails :ambiguous_groups
 }
