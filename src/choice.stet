@@ -35,7 +35,7 @@ internal fn parts_to_split(service: Service, lowered: [Part], placed: [Part]) ->
   sent_count = placed.count(part => part.is_sent())
   var choices = List<Choice>()
   for position, part in placed {
-    if part.is_exact { continue }
+    if part.is_exact() { continue }
 
     // If the limits make no difference, it's loosened for another reason, such as a loose operator.
     best = Part(unlimited, part.filter).alone(unlimited).query
@@ -70,5 +70,5 @@ fn has_all(service: Service, query: Query, alternatives: [Part]) -> Bool {
   sent = query.members(:disjunction)
   group = together(service, Draft.new().space(service), alternatives)
   wanted = group.query.members(:disjunction)
-  not group.is_exact and Set.of(sent.map(term_texts)) == Set.of(wanted.map(term_texts))
+  not group.is_exact() and Set.of(sent.map(term_texts)) == Set.of(wanted.map(term_texts))
 }

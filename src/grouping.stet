@@ -20,9 +20,7 @@ internal fn fitted(service: Service, draft: Draft, alternative: Part) -> Part? {
   if alternative.whole_beside(service, edit trial) is not none { return alternative }
 
   part = alternative.squeezed_into(service, edit trial)
-  is_loosened =
-    (alternative.is_exact and not part.is_exact) or (alternative.is_in_full and not part.is_in_full)
-  if part.is_sent() and not is_loosened { part } else { none }
+  if part.is_sent() and not part.fidelity.is_below(alternative.fidelity) { part } else { none }
 }
 
 // Adds as many of the alternatives as the draft can hold, starting from the first. Returns how many
@@ -118,7 +116,7 @@ internal fn together(service: Service, space: Space, alternatives: [Part]) -> Pa
 }
 
 fn can_share_list(first: Part, second: Part) -> Bool {
-  first.is_exact == second.is_exact
+  first.is_exact() == second.is_exact()
     and first.filter is :condition(one)
     and second.filter is :condition(other)
     and one.test is :equals(_)
@@ -133,7 +131,7 @@ fn sent_as_list(service: Service, space: Space, run: [Part]) -> Part? {
   }
 
   :condition(list) = with_lists(:any(run.map(each => each.filter))) else return none
-  goal = Goal { service, space, may_be_loose: not run[0].is_exact }
+  goal = Goal { service, space, may_be_loose: not run[0].is_exact() }
   if rewrite(goal, list, is_negated: false) is none { return none }
   Part.within(service, space, :condition(list))
 }

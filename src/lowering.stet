@@ -10,37 +10,42 @@ import ./query { Query, connective_of }
 import ./rewriting { Goal, Space, rewrite }
 import ./service { Service }
 
-internal data Lowered {
-  query: Query,
-  is_exact: Bool,
-  is_in_full: Bool,  // It's exact, or would be if its operators weren't loose.
-  obstacles: List<Obstacle>,
-}
+// How closely a query follows its filter, from worst to best.
+internal type Fidelity =
+  | loosened  // It leaves some of the filter out.
+  | in_full   // It would be exact if its operators weren't loose.
+  | exact
+
+internal fn Fidelity.is_below(self, other: Fidelity) -> Bool { Int(self) < Int(other) }
+
+internal data Lowered { query: Query, fidelity: Fidelity, obstacles: List<Obstacle> }
 
 internal fn lower(service: Service, space: Space, filter: Filter, is_negated: Bool) -> Lowered {
-  claim result.query.covers(filter, is_negated, result.is_exact)
+  claim result.query.covers(filter, is_negated, is_exact: result.fidelity is :exact)
   claim result.query.is_spelled_by(service)
-  claim result.is_exact or result.obstacles.size > 0
+  claim result.fidelity is :exact or result.obstacles.size > 0
 
   match filter {
     :condition(condition) => lower_condition(service, space, condition, is_negated)
     :negation(inner) => lower(service, space, inner, not is_negated)
     :all(parts) | :any(parts) => {
-      var queries = List<Query>(), obstacles = List<Obstacle>(), is_exact = true, is_in_full = true
+      var queries = List<Query>(), obstacles = List<Obstacle>(), fidelity = Fidelity.exact
       for at, part in parts {
-        invariant queries.size == at and (is_exact or obstacles.size > 0)
-        invariant every done in 0..at { queries[done].covers(parts[done], is_negated, is_exact) }
+        invariant queries.size == at and (fidelity is :exact or obstacles.size > 0)
+        invariant every done in 0..at {
+          queries[done].covers(parts[done], is_negated, fidelity is :exact)
+        }
+
         invariant every query in queries { query.is_spelled_by(service) }
 
         lowered = lower(service, space, part, is_negated)
-        is_exact = is_exact and lowered.is_exact
-        is_in_full = is_in_full and lowered.is_in_full
+        if lowered.fidelity.is_below(fidelity) { fidelity = lowered.fidelity }
         queries.push(lowered.query)
         obstacles.extend(lowered.obstacles)
       }
 
       query = Query.join(connective_of(filter, is_negated), queries)
-      Lowered { query, is_exact, is_in_full, obstacles }
+      Lowered { query, fidelity, obstacles }
     }
   }
 }
@@ -51,9 +56,9 @@ fn lower_condition(
   condition: Condition,
   is_negated: Bool,
 ) -> Lowered {
-  claim result.query.covers(:condition(condition), is_negated, result.is_exact)
+  claim result.query.covers(:condition(condition), is_negated, is_exact: result.fidelity is :exact)
   claim result.query.is_spelled_by(service)
-  claim result.is_exact or result.obstacles.size > 0
+  claim result.fidelity is :exact or result.obstacles.size > 0
 
   goal = Goal { service, space, may_be_loose: false }
   exact = rewrite(goal, condition, is_negated)
@@ -61,13 +66,11 @@ fn lower_condition(
       and query is :term(term)
       and term.condition == condition
       and term.is_negated == is_negated {
-    return Lowered { query, is_exact: true, is_in_full: true, obstacles: [] }
+    return Lowered { query, fidelity: :exact, obstacles: [] }
   }
 
   var obstacles: List<Obstacle> = [condition_obstacle(service, condition, is_negated)]
-  if exact is some(query) {
-    return Lowered { query, is_exact: true, is_in_full: true, obstacles }
-  }
+  if exact is some(query) { return Lowered { query, fidelity: :exact, obstacles } }
 
   unlimited = Goal {
     service,
@@ -83,5 +86,5 @@ fn lower_condition(
   in_full = rewrite(loose, condition, is_negated)
   query = in_full else loosen(loose, condition, is_negated) else Query.everything()
   obstacles.extend(loose_operators(query))
-  Lowered { query, is_exact: false, is_in_full: in_full is not none, obstacles }
+  Lowered { query, fidelity: if in_full is none { :loosened } else { :in_full }, obstacles }
 }

@@ -7,7 +7,7 @@ import ./draft { Draft }
 import ./filter { Filter }
 import ./forms { factored, implied_clauses, two_levels }
 import ./gathering { with_lists }
-import ./lowering { Lowered, lower }
+import ./lowering { Fidelity, Lowered, lower }
 import ./query { Candidate, Query }
 import ./record { Record }
 import ./rewriting { Space }
@@ -18,14 +18,13 @@ import ./writing { is_sendable }
 internal type Part {
   internal readonly filter: Frozen<Filter>,  // It may be large, and each search copies its parts.
   internal readonly query: Query,
-  internal readonly is_exact: Bool,
-  internal readonly is_in_full: Bool,  // It's exact, or would be if its operators weren't loose.
+  internal readonly fidelity: Fidelity,
   internal readonly is_placed: Bool = false,
   internal readonly is_squeezed: Bool = false,  // Its first query couldn't go in, in any shape.
   obstacles: List<Obstacle>,
 }
-  claim @query.covers(@filter, is_negated: false, is_exact: @is_exact)
-  claim @is_exact or @obstacles.size > 0
+  claim @query.covers(@filter, is_negated: false, is_exact: @fidelity is :exact)
+  claim @fidelity is :exact or @obstacles.size > 0
 
 internal type Round = as_written | reshaped | loosened
 
@@ -38,7 +37,8 @@ internal fn Part.new(service: Service, take filter: Filter) -> Part {
 internal fn Part.within(service: Service, space: Space, take filter: Filter) -> Part {
   claim result.filter == old filter and not result.is_placed and result.query.is_spelled_by(service)
 
-  Part.of(filter, lower(service, space, filter, is_negated: false))
+  Lowered { query, fidelity, obstacles } = lower(service, space, filter, is_negated: false)
+  Part { filter: Frozen.of(filter), query, fidelity, obstacles }
 }
 
 // A part for a piece of a rewrite, which may have no plain filter that would be sent the same way.
@@ -47,8 +47,7 @@ internal fn Part.of_query(take query: Query) -> Part {
   Part {
     filter: Frozen.of(query.to_filter()),
     query,
-    is_exact: obstacles.is_empty(),
-    is_in_full: true,
+    fidelity: if obstacles.is_empty() { :exact } else { :in_full },
     obstacles,
   }
 }
@@ -61,8 +60,7 @@ internal fn Part.any_of(parts: [Part]) -> Part {
   Part {
     filter: Frozen.of(Filter.any(parts.map(part => part.filter.value))),
     query: Query.join(:disjunction, parts.map(part => part.query)),
-    is_exact: parts.all(part => part.is_exact),
-    is_in_full: parts.all(part => part.is_in_full),
+    fidelity: parts.min_by(part => Int(part.fidelity))?.fidelity else :exact,
     obstacles: parts.flat_map(part => part.obstacles),
   }
 }
@@ -72,8 +70,7 @@ internal fn Part.blank() -> Part {
   Part {
     filter: Frozen.of(Filter.all([])),
     query: Query.everything(),
-    is_exact: true,
-    is_in_full: true,
+    fidelity: :exact,
     is_placed: true,
     obstacles: [],
   }
@@ -81,20 +78,7 @@ internal fn Part.blank() -> Part {
 
 internal fn Part.is_blank(self) -> Bool { @filter is :all([]) }
 
-fn Part.of(take filter: Filter, take lowered: Lowered) -> Part {
-  proved require lowered.query.covers(filter, is_negated: false, is_exact: lowered.is_exact)
-  proved require lowered.is_exact or lowered.obstacles.size > 0
-  claim result.filter == old filter and result.query == old lowered.query and not result.is_placed
-
-  Part {
-    filter: Frozen.of(filter),
-    query: lowered.query,
-    is_exact: lowered.is_exact,
-    is_in_full: lowered.is_in_full,
-    obstacles: lowered.obstacles,
-  }
-}
-
+internal fn Part.is_exact(self) -> Bool { @fidelity is :exact }
 internal fn Part.is_sent(self) -> Bool { @is_placed and not @query.is_everything() }
 
 // Whether nothing is sent for any other part, given how many parts something is sent for.
@@ -216,8 +200,7 @@ internal fn Part.place(edit self, service: Service, edit draft: Draft, round: Ro
       }
 
       @obstacles.extend(loose_operators(@query))
-      @is_exact = is_whole and lowered.is_exact
-      @is_in_full = is_whole and lowered.is_in_full
+      @fidelity = if is_whole { lowered.fidelity } else { :loosened }
       @is_squeezed = true
       @is_placed = true
     }
@@ -335,17 +318,17 @@ fn add_loosened(service: Service, edit draft: Draft, query: Query) -> Query {
 
 // Returns none if the part is sent just as it was written.
 internal fn Part.compromise(self) -> Compromise? {
-  claim @is_exact or result is not none
+  claim @is_exact() or result is not none
   claim if result is some(compromise) {
     compromise.part == @filter
       and compromise.obstacles.size > 0
-      and compromise.needs_local_check() == not @is_exact
+      and compromise.needs_local_check() == not @is_exact()
   }
 
   if @obstacles.is_empty() { return none }
   Compromise {
     part: @filter,
-    outcome: if @is_exact {
+    outcome: if @is_exact() {
       :rewritten(@query.to_filter())
     } else if @query.is_everything() {
       :dropped

@@ -47,7 +47,7 @@ fn exact_query(service: Service, bounds: [Filter]) -> Query? {
   var draft = Draft.new()
   for bound in bounds {
     part = Part(service, bound)
-    if not part.is_exact or not draft.append(service, part.query) { return none }
+    if not part.is_exact() or not draft.append(service, part.query) { return none }
   }
 
   draft.query()
@@ -72,7 +72,7 @@ fn Entry.grade(self, service: Service, placed: [Part], total: Int) -> Grade {
 
   sent = Query.join(:conjunction, @positions.map(at => placed[at].query))
   if @written is some(written) and is_longer(service, sent, written, total) { return :longer }
-  if @positions.all(at => placed[at].is_exact) { return :exact }
+  if @positions.all(at => placed[at].is_exact()) { return :exact }
   if sent.is_everything() { :unsent } else { :partial }
 }
 

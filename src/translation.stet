@@ -212,7 +212,7 @@ spec fn is_search_for(search: Search, service: Service, query: Query) -> Bool {
 
 // The leftover makes up for each part whose query is too wide, and asks for nothing else.
 proof fn nothing_is_unchecked(parts: [Part], left: [Filter]) {
-  require every part in parts { part.is_exact or left.has(part.filter) }
+  require every part in parts { part.is_exact() or left.has(part.filter) }
   require every each in left {
     any part in parts { each == part.filter }
   }
