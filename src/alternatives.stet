@@ -222,7 +222,7 @@ fn without_repeats(all_sides: [Part]) -> List<Part> {
 
 // The parts can be placed in a query for this service.
 spec fn are_ready(parts: [Part], service: Service) -> Bool {
-  every part in parts { not part.is_placed and part.query.is_spelled_by(service) }
+  every part in parts { not part.is_placed() and part.query.is_spelled_by(service) }
 }
 
 spec fn spells_alike(other: Service, service: Service) -> Bool {

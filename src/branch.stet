@@ -17,7 +17,7 @@ internal data Branch { draft: Draft, picks: List<Frozen<Pick>> }
 
 // A search's share of a choice. `part` is the OR of the alternatives from `start` up to `end`.
 internal type Pick { choice: Frozen<Choice>, start: Size, end: Size, internal readonly part: Part }
-  claim @start < @end <= @choice.alternatives.size and @part.is_placed
+  claim @start < @end <= @choice.alternatives.size and @part.is_placed()
   claim is_any_of(@part.filter, @choice.alternatives[@start..@end])
 
 // Shares all of the choice's alternatives out among copies of this search.

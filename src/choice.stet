@@ -39,7 +39,7 @@ internal fn parts_to_split(service: Service, lowered: [Part], placed: [Part]) ->
 
     // If the limits make no difference, it's loosened for another reason, such as a loose operator.
     best = Part(unlimited, part.filter).alone(unlimited).query
-    sent_in_some_shape = if part.is_squeezed { part.query } else { lowered[position].query }
+    sent_in_some_shape = if part.stage is :squeezed { part.query } else { lowered[position].query }
     if sent_in_some_shape == best { continue }
 
     // This lowers each value of a list by itself, so it comes after the cheaper test.

@@ -31,7 +31,7 @@ internal fn uncut_parts(service: Service, lowered: [Part], placed: [Part]) -> Li
 
 fn is_cut_for_room(service: Service, lowered: Part, placed: Part, is_alone: Bool) -> Bool {
   if placed.is_exact() { return false }
-  if not placed.is_squeezed {
+  if placed.stage is not :squeezed {
     return with_room(service, placed.filter, is_shared: false) != lowered.query
   }
 

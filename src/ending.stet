@@ -22,9 +22,9 @@ internal fn Ending.new(service: Service, start: Draft, parts: [Part]) -> Ending 
       and adds_to(parts, placed, :group(:conjunction, added), service)
 
     for at in 0..placed.size {
-      if placed[at].is_placed { continue }
+      if placed[at].is_placed() { continue }
       placed[at].place(service, edit draft, round)
-      if placed[at].is_placed { added.push(placed[at].query) }
+      if placed[at].is_placed() { added.push(placed[at].query) }
     }
   }
 
@@ -46,8 +46,8 @@ spec fn adds_to(before: [Part], after: [Part], added: Query, service: Service) -
     and are_spelled_by(after, service)
     and added.is_spelled_by(service)
     and every candidate: Candidate {
-      (every part in after { not part.is_placed or part.query.finds(candidate) })
+      (every part in after { not part.is_placed() or part.query.finds(candidate) })
         == (added.finds(candidate)
-          and every part in before { not part.is_placed or part.query.finds(candidate) })
+          and every part in before { not part.is_placed() or part.query.finds(candidate) })
     }
 }

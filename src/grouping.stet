@@ -38,7 +38,7 @@ internal fn add_group(
   claim if result is some((count, group)) {
     1 <= count <= alternatives.size
       and is_any_of(group.filter, alternatives[..count])
-      and group.is_placed
+      and group.is_placed()
       and group.query.is_spelled_by(service)
       and every candidate: Candidate {
         draft.finds(candidate) == ((old draft).finds(candidate) and group.query.finds(candidate))

@@ -14,7 +14,7 @@ import ./split { SplitRefusal }
 import ./translation { Translation }
 
 // Every search sends the parts that are placed, and the rest get the room that's left at the end. A
-// part that's been split is blank, so that the others keep their positions.
+// part that's been split stays in the list, so that the others keep their positions.
 internal type Layout {
   internal readonly service: Service,
   parts: List<Part>,
@@ -86,7 +86,7 @@ internal fn Layout.split(edit self, choice: Frozen<Choice>, max_searches: Int) f
     if branches.size + @branches.size - (at + 1) > max_searches { fail :over_limit(max_searches) }
   }
 
-  @parts[choice.position] = Part.blank()
+  @parts[choice.position] = Part.after_split()
   @branches = branches
   @endings = Map()
 }
@@ -106,7 +106,7 @@ fn draft_of(service: Service, parts: [Part], except: Size?) -> Draft? {
         == placed_find(parts[..position], except, candidate)
     }
 
-    if part.is_placed and position != except { queries.push(part.query) }
+    if part.is_placed() and position != except { queries.push(part.query) }
   }
 
   if add_whole(service, edit draft, queries) { draft } else { none }
@@ -128,7 +128,7 @@ internal fn Layout.add_searches_to(self, edit scorecard: Scorecard) {
 internal fn Layout.share_endings(edit self) {
   claim identical(self, Layout { ..old self, endings: @endings })
 
-  if @parts.all(part => part.is_placed) { return }
+  if @parts.all(part => part.is_placed()) { return }
 
   var counts = Map<Outline, Int>(), endings = Map<Outline, Ending>()
   for branch in @branches {
@@ -218,7 +218,7 @@ spec fn sends(branch: Branch, parts: [Part], except: Size?) -> Bool {
 
 spec fn placed_find(parts: [Part], except: Size?, candidate: Candidate) -> Bool {
   every position, part in parts {
-    position == except or not part.is_placed or part.query.finds(candidate)
+    position == except or not part.is_placed() or part.query.finds(candidate)
   }
 }
 

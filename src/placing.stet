@@ -19,23 +19,32 @@ internal type Part {
   internal readonly filter: Frozen<Filter>,  // It may be large, and each search copies its parts.
   internal readonly query: Query,
   internal readonly fidelity: Fidelity,
-  internal readonly is_placed: Bool = false,
-  internal readonly is_squeezed: Bool = false,  // Its first query couldn't go in, in any shape.
+  internal readonly stage: Stage = :waiting,
   obstacles: List<Obstacle>,
 }
   claim @query.covers(@filter, is_negated: false, is_exact: @fidelity is :exact)
   claim @fidelity is :exact or @obstacles.size > 0
 
+internal type Stage =
+  | waiting   // It isn't in the query yet.
+  | placed    // All of its query went in, in some shape.
+  | squeezed  // Its first query couldn't go in, so it has whatever of another could.
+  | split     // A plan has shared it out, so each search has a pick in its place.
+
 internal type Round = as_written | reshaped | loosened
 
 internal fn Part.new(service: Service, take filter: Filter) -> Part {
-  claim result.filter == old filter and not result.is_placed and result.query.is_spelled_by(service)
+  claim result.filter == old filter
+    and not result.is_placed()
+    and result.query.is_spelled_by(service)
 
   Part.within(service, Draft.new().space(service), filter)
 }
 
 internal fn Part.within(service: Service, space: Space, take filter: Filter) -> Part {
-  claim result.filter == old filter and not result.is_placed and result.query.is_spelled_by(service)
+  claim result.filter == old filter
+    and not result.is_placed()
+    and result.query.is_spelled_by(service)
 
   Lowered { query, fidelity, obstacles } = lower(service, space, filter, is_negated: false)
   Part { filter: Frozen.of(filter), query, fidelity, obstacles }
@@ -65,21 +74,20 @@ internal fn Part.any_of(parts: [Part]) -> Part {
   }
 }
 
-// A part that asks for nothing.
-internal fn Part.blank() -> Part {
+// What's left where a part has been split. Its picks do its job, so it asks for nothing.
+internal fn Part.after_split() -> Part {
   Part {
     filter: Frozen.of(Filter.all([])),
     query: Query.everything(),
     fidelity: :exact,
-    is_placed: true,
+    stage: :split,
     obstacles: [],
   }
 }
 
-internal fn Part.is_blank(self) -> Bool { @filter is :all([]) }
-
 internal fn Part.is_exact(self) -> Bool { @fidelity is :exact }
-internal fn Part.is_sent(self) -> Bool { @is_placed and not @query.is_everything() }
+internal fn Part.is_placed(self) -> Bool { @stage is not :waiting }
+internal fn Part.is_sent(self) -> Bool { @is_placed() and not @query.is_everything() }
 
 // Whether nothing is sent for any other part, given how many parts something is sent for.
 internal fn Part.is_alone(self, sent_count: Int) -> Bool {
@@ -88,7 +96,7 @@ internal fn Part.is_alone(self, sent_count: Int) -> Bool {
 
 // The part with as much of its query as the service would take if there were no other.
 internal fn Part.alone(self, service: Service) -> Part {
-  proved require not @is_placed and @query.is_spelled_by(service)
+  proved require not @is_placed() and @query.is_spelled_by(service)
   claim result.filter == @filter and result.query.is_spelled_by(service)
 
   var parts: List<Part> = [self]
@@ -101,7 +109,7 @@ internal fn Part.squeezed_into(self, service: Service, edit draft: Draft) -> Par
   proved require draft.is_valid(service) and @query.is_spelled_by(service)
   claim result.filter == @filter and result.query.is_spelled_by(service)
 
-  var part = Part { ..self, is_placed: false }
+  var part = Part { ..self, stage: :waiting }
   part.place(service, edit draft, :loosened)
   part
 }
@@ -111,7 +119,7 @@ internal fn Part.whole_beside(self, service: Service, edit draft: Draft) -> Part
   proved require draft.is_valid(service) and @query.is_spelled_by(service)
   claim draft.is_valid(service)
   claim if result is some(part) {
-    part.filter == @filter and part.is_placed and part.query.is_spelled_by(service)
+    part.filter == @filter and part.is_placed() and part.query.is_spelled_by(service)
   }
 
   claim every candidate: Candidate {
@@ -120,14 +128,14 @@ internal fn Part.whole_beside(self, service: Service, edit draft: Draft) -> Part
         and (result is not some(part) or part.query.finds(candidate)))
   }
 
-  if add_as_it_is(service, edit draft, @query) { return Part { ..self, is_placed: true } }
+  if add_as_it_is(service, edit draft, @query) { return Part { ..self, stage: :placed } }
 
   obstacle = placing_obstacle(service, @query, is_alone: draft.is_empty())
 
   // Multiplying out only helps with nesting, and only if an AND can go inside an OR.
   may_guess = obstacle is not :too_deep or service.syntax.deepest_level(:conjunction) < 2
   query = try add_reshaped(service, edit draft, @query, may_guess)
-  Part { ..self, query, is_placed: true, obstacles: @obstacles + [obstacle] }
+  Part { ..self, query, stage: :placed, obstacles: @obstacles + [obstacle] }
 }
 
 // Adds the parts that aren't in the draft yet. Returns the whole query, and leaves each part with
@@ -157,35 +165,37 @@ fn place_round(service: Service, edit draft: Draft, edit parts: List<Part>, roun
   claim parts.size == (old parts).size
   claim every at, part in parts { part.filter == (old parts)[at].filter }
   claim if round is :loosened {
-    every part in parts { part.is_placed }
+    every part in parts { part.is_placed() }
   }
 
   for at in 0..parts.size {
-    if not parts[at].is_placed { parts[at].place(service, edit draft, round) }
+    if not parts[at].is_placed() { parts[at].place(service, edit draft, round) }
   }
 }
 
 internal fn Part.place(edit self, service: Service, edit draft: Draft, round: Round) {
-  proved require draft.is_valid(service) and not @is_placed and @query.is_spelled_by(service)
-  claim (@is_placed or @query == old @query) and @query.is_spelled_by(service)
+  proved require draft.is_valid(service) and not @is_placed() and @query.is_spelled_by(service)
+  claim (@is_placed() or @query == old @query) and @query.is_spelled_by(service)
   claim draft.is_valid(service)
     and @filter == old @filter
-    and (@is_placed or round is not :loosened)
+    and (@is_placed() or round is not :loosened)
   claim every candidate: Candidate {
     draft.finds(candidate)
-      == ((old draft).finds(candidate) and (not @is_placed or @query.finds(candidate)))
+      == ((old draft).finds(candidate) and (not @is_placed() or @query.finds(candidate)))
   }
 
   match round {
     // A part that was cut down to the length limit would leave no room for the others, so it waits.
-    :as_written => @is_placed = not @obstacles.has(:too_long) and draft.append(service, @query)
+    :as_written => {
+      if not @obstacles.has(:too_long) and draft.append(service, @query) { @stage = :placed }
+    }
     :reshaped => {
-      @is_placed = add_as_it_is(service, edit draft, @query)
-      if @is_placed { return }
+      if not add_as_it_is(service, edit draft, @query) {
+        @obstacles.push(placing_obstacle(service, @query, is_alone: draft.is_empty()))
+        @query = add_reshaped(service, edit draft, @query) else return
+      }
 
-      @obstacles.push(placing_obstacle(service, @query, is_alone: draft.is_empty()))
-      @query = add_reshaped(service, edit draft, @query) else return
-      @is_placed = true
+      @stage = :placed
     }
     :loosened => {
       @obstacles.push(placing_obstacle(service, @query, is_alone: draft.is_empty()))
@@ -201,8 +211,7 @@ internal fn Part.place(edit self, service: Service, edit draft: Draft, round: Ro
 
       @obstacles.extend(loose_operators(@query))
       @fidelity = if is_whole { lowered.fidelity } else { :loosened }
-      @is_squeezed = true
-      @is_placed = true
+      @stage = :squeezed
     }
   }
 }
@@ -343,7 +352,7 @@ internal fn Part.compromise(self) -> Compromise? {
 internal spec fn holds_placed(draft: Draft, parts: [Part]) -> Bool {
   every candidate: Candidate {
     draft.finds(candidate)
-      == every part in parts { not part.is_placed or part.query.finds(candidate) }
+      == every part in parts { not part.is_placed() or part.query.finds(candidate) }
   }
 }
 

@@ -55,7 +55,7 @@ fn exact_query(service: Service, bounds: [Filter]) -> Query? {
 
 // Whether any of the graded parts is still waiting for room.
 internal fn Scorecard.waits_in(self, parts: [Part]) -> Bool {
-  @fields.any((_, entry) => entry.positions.any(at => not parts[at].is_placed))
+  @fields.any((_, entry) => entry.positions.any(at => not parts[at].is_placed()))
 }
 
 // Grades one search, given all of the filter's parts as they're placed in it.
@@ -67,8 +67,8 @@ internal fn Scorecard.add_search(edit self, service: Service, placed: [Part]) {
 }
 
 fn Entry.grade(self, service: Service, placed: [Part], total: Int) -> Grade {
-  // It's been split, which is worse than one exact search.
-  if @positions.any(at => placed[at].is_blank()) { return :partial }
+  // Several searches are worse than one that's exact.
+  if @positions.any(at => placed[at].stage is :split) { return :partial }
 
   sent = Query.join(:conjunction, @positions.map(at => placed[at].query))
   if @written is some(written) and is_longer(service, sent, written, total) { return :longer }
