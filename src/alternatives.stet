@@ -4,11 +4,13 @@ import ./attribute { Value }
 import ./condition { Condition }
 import ./draft { Draft }
 import ./filter { Filter }
-import ./placing { Part, all_admit, any_matches, are_sides_of, are_spelled_by }
+import ./part { Part, all_admit, are_spelled_by }
+import ./placing { placed_alone }
 import ./query { Candidate, Query, connective_of }
 import ./record { Record }
 import ./rewriting { Goal, rewrite }
 import ./service { Service, Term }
+import ./sides { any_matches, are_sides_of }
 
 // The alternatives that are worth a search, in the filter's order, or none if the filter isn't a
 // choice. Each has as much of its query as the service would take by itself.
@@ -35,7 +37,7 @@ internal fn alternatives_of(service: Service, unlimited: Service, filter: Filter
     }
   }
 
-  without_repeats(possible).map(side => side.alone(service))
+  without_repeats(possible).map(side => placed_alone(service, side))
 }
 
 // Splits the filter, or its negation, into sides of which any one has to hold.

@@ -1,15 +1,17 @@
 // One search of a plan as it's put together, and how a choice splits it into several.
 
+import ./adding { add_whole }
 import ./choice { Choice }
 import ./draft { Draft }
 import ./filter { Filter }
 import ./gathering { with_lists }
 import ./grouping { add_group, fitted }
 import ./overlap { are_apart }
-import ./placing { Part, add_whole, any_matches, are_spelled_by, is_any_of }
+import ./part { Part, are_spelled_by }
 import ./query { Candidate }
 import ./record { Record }
 import ./service { Service }
+import ./sides { any_matches, is_any_of }
 import ./split { SplitRefusal }
 
 // The draft has the parts that every search sends, and a pick from each choice that's been split.

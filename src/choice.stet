@@ -8,9 +8,11 @@ import ./filter { Filter }
 import ./forms { term_texts }
 import ./grouping { together }
 import ./overlap { are_runs, run_starts }
-import ./placing { Part, are_sides_of, are_spelled_by }
+import ./part { Part, are_spelled_by }
+import ./placing { placed_alone }
 import ./query { Query }
 import ./service { Service }
+import ./sides { are_sides_of }
 
 // A part that one query loosens or drops, and that several might not.
 internal type Choice {
@@ -38,7 +40,7 @@ internal fn parts_to_split(service: Service, lowered: [Part], placed: [Part]) ->
     if part.is_exact() { continue }
 
     // If the limits make no difference, it's loosened for another reason, such as a loose operator.
-    best = Part(unlimited, part.filter).alone(unlimited).query
+    best = placed_alone(unlimited, Part(unlimited, part.filter)).query
     sent_in_some_shape = if part.stage is :squeezed { part.query } else { lowered[position].query }
     if sent_in_some_shape == best { continue }
 

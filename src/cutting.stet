@@ -6,7 +6,7 @@ import ./filter { Filter }
 import ./forms { factored, implied_clauses, term_texts }
 import ./gathering { with_lists }
 import ./lowering { lower }
-import ./placing { Part }
+import ./part { Part }
 import ./query { Query }
 import ./rewriting { Space }
 import ./service { Service }

@@ -2,7 +2,8 @@
 // work out for a large part, so searches whose drafts have the same outline share it.
 
 import ./draft { Draft }
-import ./placing { Part, Round, are_spelled_by }
+import ./part { Part, are_spelled_by }
+import ./placing { Round, place }
 import ./query { Candidate, Query }
 import ./service { Service }
 
@@ -23,7 +24,7 @@ internal fn Ending.new(service: Service, start: Draft, parts: [Part]) -> Ending 
 
     for at in 0..placed.size {
       if placed[at].is_placed() { continue }
-      placed[at].place(service, edit draft, round)
+      place(service, edit draft, edit placed[at], round)
       if placed[at].is_placed() { added.push(placed[at].query) }
     }
   }

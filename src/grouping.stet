@@ -2,11 +2,13 @@
 
 import ./draft { Draft }
 import ./gathering { with_lists }
-import ./placing { Part, all_admit, any_matches, are_spelled_by, is_any_of }
+import ./part { Part, all_admit, are_spelled_by }
+import ./placing { place_whole, squeeze_in }
 import ./query { Candidate }
 import ./record { Record }
 import ./rewriting { Goal, Space, rewrite }
 import ./service { Service }
+import ./sides { any_matches, is_any_of }
 
 // The alternative as it would be sent if it had the draft's room to itself, or none if it can't be.
 // What the service could take in full isn't loosened to make it fit.
@@ -17,9 +19,10 @@ internal fn fitted(service: Service, draft: Draft, alternative: Part) -> Part? {
   }
 
   var trial = copy draft
-  if alternative.whole_beside(service, edit trial) is not none { return alternative }
+  if place_whole(service, edit trial, alternative) is not none { return alternative }
 
-  part = alternative.squeezed_into(service, edit trial)
+  var part = copy alternative
+  squeeze_in(service, edit trial, edit part)
   if part.is_sent() and not part.fidelity.is_below(alternative.fidelity) { part } else { none }
 }
 
@@ -47,7 +50,7 @@ internal fn add_group(
 
   count = largest_group(service, draft, alternatives, guess)
   group = together(service, draft.space(service), alternatives[..count])
-  (count, try group.whole_beside(service, edit draft))
+  (count, try place_whole(service, edit draft, group))
 }
 
 // Searches outward from the guess, in steps that double and then halve. So the work depends on the
@@ -78,7 +81,7 @@ fn holds(service: Service, draft: Draft, alternatives: [Part]) -> Bool {
   proved require draft.is_valid(service) and are_spelled_by(alternatives, service)
 
   var trial = copy draft
-  together(service, draft.space(service), alternatives).whole_beside(service, edit trial)
+  place_whole(service, edit trial, together(service, draft.space(service), alternatives))
     is not none
 }
 

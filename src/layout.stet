@@ -1,15 +1,17 @@
 // The searches of a plan, which start as one and are split by one choice after another.
 
+import ./adding { add_whole }
 import ./branch { Branch, owner_count }
 import ./choice { Choice }
 import ./draft { Draft, Outline }
 import ./ending { Ending }
 import ./filter { Filter }
-import ./placing { Part, add_whole, all_admit, all_match, any_matches, are_spelled_by }
+import ./part { Part, all_admit, all_match, are_spelled_by }
 import ./query { Candidate, Query }
 import ./record { Record }
 import ./scorecard { Scorecard }
 import ./service { Service }
+import ./sides { any_matches }
 import ./split { SplitRefusal }
 import ./translation { Translation }
 

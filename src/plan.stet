@@ -7,7 +7,7 @@ import ./cutting { uncut_parts }
 import ./draft { Draft }
 import ./filter { Filter }
 import ./layout { Layout }
-import ./placing { Part, all_admit, all_match, are_spelled_by }
+import ./part { Part, all_admit, all_match, are_spelled_by }
 import ./query { Candidate }
 import ./ranges { FieldKey, bounded_field, merge_bounds }
 import ./record { Record }

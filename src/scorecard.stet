@@ -3,7 +3,7 @@
 
 import ./draft { Draft }
 import ./filter { Filter }
-import ./placing { Part }
+import ./part { Part }
 import ./query { Query }
 import ./ranges { FieldKey, Merged, bounded_field }
 import ./service { Service }

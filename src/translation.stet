@@ -4,7 +4,8 @@ import ./compromise { Compromise }
 import ./draft { Draft }
 import ./filter { Filter }
 import ./limits { is_nested_as_declared, lengths_are_standard, nesting_is_kept, standard_length }
-import ./placing { Part, all_admit, all_match, are_spelled_by, holds_placed, place_all }
+import ./part { Part, all_admit, all_match, are_spelled_by }
+import ./placing { holds_placed, place_all }
 import ./query { Candidate, Query }
 import ./ranges { FieldKey, merge_bounds }
 import ./record { Record }
