@@ -12,7 +12,9 @@ import ./writing { fits, is_allowed, is_sendable, length_of, punctuation_length,
 internal type Draft {
   members: List<Query>,
   members_length: Int,
-  internal readonly times_multiplied: Int = 0,
+  // Multiplying out is the one step whose result depends on the members, and not on the outline
+  // alone. Each try is counted, even if it fails, to tell whether a draft's work can be reused.
+  multiplying_tries: Int = 0,
 }
 
 // A draft without its terms. This decides what can be added to it, short of multiplying it out.
@@ -39,6 +41,11 @@ internal fn Draft.outline(self, service: Service) -> Outline {
   Outline { space: @space(service), side_count: @side_count(), can_nest: @can_nest(service) }
 }
 
+// Whether any draft with the outline of `start` would have taken what this one has since then.
+internal fn Draft.follows_from_outline_of(self, start: Draft) -> Bool {
+  @multiplying_tries == start.multiplying_tries
+}
+
 fn Draft.side_count(self) -> i128 {
   if @members is [only] { side_count(only) } else { 1 }
 }
@@ -50,7 +57,7 @@ fn Draft.can_nest(self, service: Service) -> Bool {
 
 // The AND of the draft and an OR of ANDs, with an OR on top.
 internal fn Draft.multiplied_by(edit self, flat: Query, max_expansion: Size) -> Query? {
-  @times_multiplied += 1
+  @multiplying_tries += 1
   two_levels(:group(:conjunction, [@query(), flat]), :disjunction, max_expansion)
 }
 

@@ -3,7 +3,7 @@
 
 import ./draft { Draft }
 import ./part { Part, are_spelled_by }
-import ./placing { Round, place }
+import ./placing { place_waiting }
 import ./query { Candidate, Query }
 import ./service { Service }
 
@@ -17,22 +17,12 @@ internal fn Ending.new(service: Service, start: Draft, parts: [Part]) -> Ending 
   proved require start.is_valid(service) and are_spelled_by(parts, service)
   claim result.completes(parts, service)
 
-  var draft = copy start, placed = copy parts, added = List<Query>()
-  for round in Round.all {
-    invariant draft.is_valid(service)
-      and adds_to(parts, placed, :group(:conjunction, added), service)
-
-    for at in 0..placed.size {
-      if placed[at].is_placed() { continue }
-      place(service, edit draft, edit placed[at], round)
-      if placed[at].is_placed() { added.push(placed[at].query) }
-    }
-  }
-
+  var draft = copy start, placed = copy parts
+  added = place_waiting(service, edit draft, edit placed).map(at => placed[at].query)
   Ending {
     parts: placed,
     added: Query.join(:conjunction, added),
-    can_be_shared: draft.times_multiplied == start.times_multiplied,
+    can_be_shared: draft.follows_from_outline_of(start),
   }
 }
 

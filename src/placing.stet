@@ -11,7 +11,7 @@ import ./query { Candidate, Query }
 import ./service { Service }
 import ./writing { is_sendable }
 
-internal type Round = as_written | reshaped | loosened
+type Round = as_written | reshaped | loosened
 
 // Adds the parts that aren't in the draft yet. Returns the whole query, and leaves each part with
 // as much of its own as went in.
@@ -26,29 +26,37 @@ internal fn place_all(service: Service, take draft: Draft, edit parts: List<Part
     result.finds(candidate) == every part in parts { part.query.finds(candidate) }
   }
 
-  place_round(service, edit draft, edit parts, :as_written)
-  place_round(service, edit draft, edit parts, :reshaped)
-  place_round(service, edit draft, edit parts, :loosened)
+  _ = place_waiting(service, edit draft, edit parts)
   draft.query()
 }
 
-fn place_round(service: Service, edit draft: Draft, edit parts: List<Part>, round: Round) {
-  proved require draft.is_valid(service) and holds_placed(draft, parts)
-  proved require are_spelled_by(parts, service)
-  claim draft.is_valid(service) and holds_placed(draft, parts)
-  claim are_spelled_by(parts, service)
-  claim parts.size == (old parts).size
-  claim every at, part in parts { part.filter == (old parts)[at].filter }
-  claim if round is :loosened {
-    every part in parts { part.is_placed() }
+// Runs the rounds. Returns the positions of the parts that were waiting, in the order they went in.
+internal fn place_waiting(
+  service: Service,
+  edit draft: Draft,
+  edit parts: List<Part>,
+) -> List<Size> {
+  proved require draft.is_valid(service) and are_spelled_by(parts, service)
+  claim draft.is_valid(service) and are_spelled_by(parts, service)
+  claim are_just_placed(result, old parts, parts) and every part in parts { part.is_placed() }
+  claim every candidate: Candidate {
+    draft.finds(candidate)
+      == ((old draft).finds(candidate) and every at in result { parts[at].query.finds(candidate) })
   }
 
-  for at in 0..parts.size {
-    if not parts[at].is_placed() { place(service, edit draft, edit parts[at], round) }
+  var order = List<Size>()
+  for round in Round.all {
+    for at in 0..parts.size {
+      if parts[at].is_placed() { continue }
+      place(service, edit draft, edit parts[at], round)
+      if parts[at].is_placed() { order.push(at) }
+    }
   }
+
+  order
 }
 
-internal fn place(service: Service, edit draft: Draft, edit part: Part, round: Round) {
+fn place(service: Service, edit draft: Draft, edit part: Part, round: Round) {
   proved require draft.is_valid(service)
     and not part.is_placed()
     and part.query.is_spelled_by(service)
@@ -143,4 +151,18 @@ internal spec fn holds_placed(draft: Draft, parts: [Part]) -> Bool {
     draft.finds(candidate)
       == every part in parts { not part.is_placed() or part.query.finds(candidate) }
   }
+}
+
+// The parts at these positions have gone in, and the others are sent just as they were.
+internal spec fn are_just_placed(positions: [Size], before: [Part], after: [Part]) -> Bool {
+  after.size == before.size
+    and (every at in positions { at < after.size })
+    and every at, part in after {
+      part.filter == before[at].filter
+        and if positions.has(at) {
+          part.is_placed() and not before[at].is_placed()
+        } else {
+          part.is_placed() == before[at].is_placed() and part.query == before[at].query
+        }
+    }
 }
