@@ -37,27 +37,27 @@ internal fn merge_bounds(filter: Filter, unmerged: Set<FieldKey>) -> Merged fail
   }
 
   parts = filter.parts(is_negated: false)
-  var ranges = Map<FieldKey, Filter>(), merges = List<Compromise>()
+  var replacements = Map<FieldKey, Filter>(), merges = List<Compromise>()
   var mergeable = Map<FieldKey, List<Filter>>()
   for key, bounds in bounds_by_field(parts) {
-    // Each range so far accepts the same records as its field's bounds.
-    invariant are_ranges_of(ranges, parts)
-    invariant if has_only_lone_bounds(parts) { ranges.size == 0 and merges.size == 0 }
+    // Each replacement so far accepts the same records as its field's bounds.
+    invariant replace_bounds_of(replacements, parts)
+    invariant if has_only_lone_bounds(parts) { replacements.size == 0 and merges.size == 0 }
 
     if bounds.size < 2 { continue }
     range = range_of(bounds) else continue
-    proof range_is_of_parts(range, bounds, key, parts)
+    proof replaces_those_parts(range, bounds, key, parts)
     written = bounds.map(bound => bound.to_filter())
     if range is :any([]) { fail EmptyRange { bounds: :all(written) } }
 
     mergeable[key] = written
     if unmerged.has(key) {
-      proof range_is_of_parts(:all(written), bounds, key, parts)
-      ranges[key] = :all(written)
+      proof replaces_those_parts(:all(written), bounds, key, parts)
+      replacements[key] = :all(written)
       continue
     }
 
-    ranges[key] = range
+    replacements[key] = range
     merges.push(Compromise {
       part: :all(written),
       outcome: :rewritten(range),
@@ -65,7 +65,7 @@ internal fn merge_bounds(filter: Filter, unmerged: Set<FieldKey>) -> Merged fail
     })
   }
 
-  Merged { parts: with_ranges(parts, ranges), merges, bounds: mergeable }
+  Merged { parts: with_replacements(parts, replacements), merges, bounds: mergeable }
 }
 
 fn bounds_by_field(parts: [Filter]) -> Map<FieldKey, List<Bound>> {
@@ -86,18 +86,22 @@ fn bounds_by_field(parts: [Filter]) -> Map<FieldKey, List<Bound>> {
   found
 }
 
-// Puts each range in the place of its field's first bound, and leaves out that field's others.
-fn with_ranges(take parts: List<Filter>, ranges: Map<FieldKey, Filter>) -> List<Filter> {
-  proved require are_ranges_of(ranges, parts)
+// A field's replacement is its range, or the AND of its bounds if they're left unmerged. This puts
+// each in the place of its field's first bound, and leaves out that field's others.
+fn with_replacements(
+  take parts: List<Filter>,
+  replacements: Map<FieldKey, Filter>,
+) -> List<Filter> {
+  proved require replace_bounds_of(replacements, parts)
   claim can_replace(:all(result), :all(old parts))
-  claim if ranges.size == 0 { result == old parts }
+  claim if replacements.size == 0 { result == old parts }
 
   var kept = List<Filter>(), seen = Set<FieldKey>()
   for at, part in take parts {
     invariant every key: FieldKey {
       if seen.has(key) {
-        ranges.get(key) is some(range) and every record: Record {
-          not Filter.all(kept).matches(record) or range.matches(record)
+        replacements.get(key) is some(replacement) and every record: Record {
+          not Filter.all(kept).matches(record) or replacement.matches(record)
         }
       }
     }
@@ -111,8 +115,8 @@ fn with_ranges(take parts: List<Filter>, ranges: Map<FieldKey, Filter>) -> List<
       }
     }
 
-    if Bound.of(part) is some(bound) and ranges.get(key_of(bound)) is some(range) {
-      if seen.add(key_of(bound)) { kept.append(range.parts(is_negated: false)) }
+    if Bound.of(part) is some(bound) and replacements.get(key_of(bound)) is some(replacement) {
+      if seen.add(key_of(bound)) { kept.append(replacement.parts(is_negated: false)) }
     } else {
       kept.push(part)
     }
@@ -133,20 +137,20 @@ spec fn bound_count(key: FieldKey, parts: [Filter]) -> Int {
   parts.count(part => is_bound_on(part, key))
 }
 
-// The range accepts just the records that pass the parts that are bounds on this field.
-spec fn is_range_of(range: Filter, key: FieldKey, parts: [Filter]) -> Bool {
+// The filter accepts just the records that pass the parts that are bounds on this field.
+spec fn replaces_bounds_on(filter: Filter, key: FieldKey, parts: [Filter]) -> Bool {
   every record: Record {
     if Filter.all(parts).admits(record) {
-      range.admits(record)
-        and range.matches(record)
+      filter.admits(record)
+        and filter.matches(record)
           == every part in parts { not is_bound_on(part, key) or part.matches(record) }
     }
   }
 }
 
-spec fn are_ranges_of(ranges: Map<FieldKey, Filter>, parts: [Filter]) -> Bool {
+spec fn replace_bounds_of(replacements: Map<FieldKey, Filter>, parts: [Filter]) -> Bool {
   every key: FieldKey {
-    if ranges.get(key) is some(range) { is_range_of(range, key, parts) }
+    if replacements.get(key) is some(filter) { replaces_bounds_on(filter, key, parts) }
   }
 }
 
@@ -159,7 +163,7 @@ spec fn are_bounds_on(key: FieldKey, bounds: [Bound], parts: [Filter]) -> Bool {
     }
 }
 
-proof fn range_is_of_parts(range: Filter, bounds: [Bound], key: FieldKey, parts: [Filter]) {
-  require stands_for(range, bounds) and are_bounds_on(key, bounds, parts)
-  claim is_range_of(range, key, parts)
+proof fn replaces_those_parts(filter: Filter, bounds: [Bound], key: FieldKey, parts: [Filter]) {
+  require stands_for(filter, bounds) and are_bounds_on(key, bounds, parts)
+  claim replaces_bounds_on(filter, key, parts)
 }
