@@ -116,7 +116,7 @@ fn draft_of(service: Service, parts: [Part], except: Size?) -> Draft? {
 
 // Searches with one outline do alike for the parts that aren't split, so one stands for them all.
 internal fn Layout.add_searches_to(self, edit scorecard: Scorecard) {
-  if scorecard.is_empty() { return }
+  if not scorecard.has_ranges() { return }
 
   var outlines = Set<Outline>()
   for branch in @branches {

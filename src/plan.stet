@@ -1,19 +1,16 @@
 // Translates a filter into several searches, where one query would have to loosen it. The
 // guarantees about a plan are the claims of `all_searches`.
 
-import ./choice { Choice, parts_to_split }
+import ./attempt { Attempt, best_answer, best_translation }
 import ./compromise { Compromise }
-import ./cutting { uncut_parts }
-import ./draft { Draft }
 import ./filter { Filter }
 import ./layout { Layout }
-import ./part { Part, all_admit, all_match, are_spelled_by }
 import ./query { Candidate }
-import ./ranges { FieldKey, bounded_field, merge_bounds }
+import ./ranges { bounded_field }
 import ./record { Record }
-import ./scorecard { Scorecard, better_unmerged }
 import ./service { Service }
-import ./split { Split, SplitRefusal }
+import ./split { Split }
+import ./splitting { try_splits }
 import ./translation { Translation }
 
 pub type SearchLimit = Int where it >= 1
@@ -21,12 +18,12 @@ pub type SearchLimit = Int where it >= 1
 pub type Plan {
   // The parts that were split, or would have been but for a refusal, in the filter's order.
   pub readonly splits: List<Split>,
-  merges: List<Compromise>,  // Every search has these explanations.
   content: Content,
 }
 
 // Each search may check nearly all of the filter, so a layout only makes one when it's asked to.
-type Content = single(Translation) | several(Layout)
+// The explanations beside it are for the merged bounds, and every search has them.
+type Content = single(Translation) | several(Layout, List<Compromise>)
 
 pub fn Plan.new(filter: Filter, service: Service, max_searches: SearchLimit) -> Plan {
   claim result.size() <= max_searches and result.is_for(service)
@@ -36,122 +33,49 @@ pub fn Plan.new(filter: Filter, service: Service, max_searches: SearchLimit) -> 
     }
   }
 
-  (first, scorecard) = attempt(filter, service, max_searches, unmerged: Set())
-  has_ranges = not scorecard.is_empty()
-  unmerged = better_unmerged(scorecard, fields => attempt(filter, service, max_searches, fields).1)
-  var plan = if unmerged.size == 0 {
-    first
-  } else {
-    attempt(filter, service, max_searches, unmerged).0
+  first = Attempt(filter, service, unmerged: Set())
+  start = try_splits(service, first, max_searches)
+  if start.answer.outcome is :impossible(part) {
+    return Plan.unsplit(Translation.of_nothing(part).with_merges(first.merges), refused: [])
   }
 
-  if edit plan.content is :several(layout) { layout.share_endings() }
-  if plan.content is :several(_) or not has_ranges { return plan }
-
-  // A split may have swayed the choice of what to merge, and without one it's the single query's.
-  single = Translation.new(filter, service)
-  splits = plan.splits.filter(split => {
-    bounded_field(split.part) is none or single.compromises.any(each => each.part == split.part)
+  var best = best_answer(start, unmerged => {
+    try_splits(service, Attempt(filter, service, unmerged), max_searches)
   })
 
-  Plan { splits, merges: [], content: :single(single) }
-}
-
-// Makes a plan without merging the bounds on these fields.
-fn attempt(
-  filter: Filter,
-  service: Service,
-  max_searches: SearchLimit,
-  unmerged: Set<FieldKey>,
-) -> (Plan, Scorecard) {
-  claim result.0.size() <= max_searches and result.0.is_for(service)
-  claim every record: Record {
-    if filter.admits(record) {
-      result.0.admits(record) and result.0.keeps_once(record, filter.matches(record))
-    }
-  }
-
-  merged = merge_bounds(filter, unmerged) catch empty {
-    return (Plan.of_nothing(empty.bounds, merges: []), Scorecard.empty())
-  }
-
-  merges = merged.merges
-  lowered = merged.parts.map(part => Part(service, part))
-  if lowered.first_where(part => part.query.is_nothing()) is some(part) {
-    return (Plan.of_nothing(part.filter, merges), Scorecard.empty())
-  }
-
-  var placed = copy lowered
-  single = Translation.of_parts(service, Draft.new(), edit placed)
-  choices = parts_to_split(service, lowered, placed)
-  if choices.first_where(choice => choice.alternatives.is_empty()) is some(choice) {
-    return (Plan.of_nothing(choice.whole, merges), Scorecard.empty())
-  }
-
-  var scorecard = Scorecard(service, merged)
-  (splits, several) = split_all(service, lowered, placed, choices, max_searches)
-  if take several is some(layout) {
-    prove every record: Record {
-      if filter.admits(record) { layout.keeps_once(record, filter.matches(record)) }
-    } by {
-      layout.count_is_of_searches(record)
-    }
-
-    layout.add_searches_to(edit scorecard)
-    return (Plan { splits, merges, content: :several(layout) }, scorecard)
-  }
-
-  scorecard.add_search(service, placed)
-  (Plan { splits, merges, content: :single(single) }, scorecard)
-}
-
-// Tries each choice in turn. There's only a layout if one of them is split.
-fn split_all(
-  service: Service,
-  lowered: [Part],
-  placed: [Part],
-  take choices: List<Choice>,
-  max_searches: SearchLimit,
-) -> (List<Split>, Layout?) {
-  proved require are_spelled_by(lowered, service) and are_spelled_by(placed, service)
-  proved require lowered.size == placed.size
-    and every at, part in placed { part.filter == lowered[at].filter }
-  proved require every choice in choices { are_spelled_by(choice.alternatives, service) }
-
-  if choices.is_empty() { return ([], none) }
-
-  var layout = Layout.new(service, uncut_parts(service, lowered, placed)) else {
-    refused = choices.map(choice => explain(choice, :crowded_out(choice.alternatives[0].filter)))
-    return (refused, none)
-  }
-
-  var splits = List<Split>()
-  for choice in take choices {
-    invariant every record: Record {
-      if all_admit(placed, record) {
-        layout.admits(record) and layout.times_kept(record) == Int(all_match(placed, record))
+  prove best.outcome.is_right_for(filter, service, max_searches)
+  if edit best.outcome is :several(layout, _) { layout.share_endings() }
+  match take best.outcome {
+    :several(layout, merges) => {
+      prove every record: Record {
+        if filter.admits(record) { layout.keeps_once(record, filter.matches(record)) }
+      } by {
+        layout.count_is_of_searches(record)
       }
-    }
 
-    var split = explain(choice, refusal: none)
-    layout.split(Frozen.of(choice), max_searches) catch refusal { split.refusal = refusal }
-    splits.push(split)
+      Plan { splits: best.splits, content: :several(layout, merges) }
+    }
+    :whole | :impossible(_) => Plan.unsplit(best_translation(filter, service, first), best.splits)
+  }
+}
+
+// The splits may have been tried with other bounds merged than the single query has. So a bound or
+// a range is only named if it's among the parts that this query explains.
+fn Plan.unsplit(take single: Translation, take refused: List<Split>) -> Plan {
+  claim result.content is :single(only) and identical(only, old single)
+
+  var explained = Set<Filter>()
+  for each in single.compromises {
+    if bounded_field(each.part) is not none { explained.add(each.part) }
   }
 
-  (splits, if splits.any(split => split.refusal is none) { layout } else { none })
-}
-
-fn explain(choice: Choice, take refusal: SplitRefusal?) -> Split {
-  Split { part: choice.whole, obstacle: choice.obstacle, refusal }
-}
-
-fn Plan.of_nothing(part: Filter, take merges: List<Compromise>) -> Plan {
-  Plan { splits: [], merges, content: :single(Translation.of_nothing(part)) }
+  refused.retain(split => bounded_field(split.part) is none or explained.has(split.part))
+  Plan { splits: refused, content: :single(single) }
 }
 
 // How many searches there are. "Fetch everything" and "don't search" each count as one.
 pub fn Plan.size(self) -> Size {
-  if @content is :several(layout) { layout.size() } else { 1 }
+  if @content is :several(layout, _) { layout.size() } else { 1 }
 }
 
 // Works out one search, with its own text, leftover and explanations. The first is at 0.
@@ -165,12 +89,10 @@ pub fn Plan.search(self, at: Size) -> Translation {
     if @admits(candidate.record) { result.keeps(candidate) == @keeps(at, candidate) }
   }
 
-  translation = match @content {
+  match @content {
     :single(only) => only
-    :several(layout) => layout.search(at)
+    :several(layout, merges) => layout.search(at).with_merges(merges)
   }
-
-  translation.with_merges(@merges)
 }
 
 // The searches in order, for a `for` loop. Each is only worked out when the loop gets to it.
@@ -236,18 +158,18 @@ pub fn all_searches(
 spec fn Plan.is_for(self, service: Service) -> Bool {
   match @content {
     :single(translation) => translation.keeps_to(service) and translation.is_explained()
-    :several(layout) => identical(layout.service, service)
+    :several(layout, _) => identical(layout.service, service)
   }
 }
 
 spec fn Plan.admits(self, record: Record) -> Bool {
-  @content is not :several(layout) or layout.admits(record)
+  @content is not :several(layout, _) or layout.admits(record)
 }
 
 spec fn Plan.keeps(self, at: Int, candidate: Candidate) -> Bool {
   match @content {
     :single(translation) => translation.keeps(candidate)
-    :several(layout) => layout.keeps(at, candidate.record)
+    :several(layout, _) => layout.keeps(at, candidate.record)
   }
 }
 
@@ -257,6 +179,6 @@ spec fn Plan.keeps_once(self, record: Record, is_wanted: Bool) -> Bool {
     :single(translation) => every candidate: Candidate {
       not identical(candidate.record, record) or translation.keeps(candidate) == is_wanted
     }
-    :several(layout) => layout.keeps_once(record, is_wanted)
+    :several(layout, _) => layout.keeps_once(record, is_wanted)
   }
 }

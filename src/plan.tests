@@ -10,7 +10,8 @@ test "a search is the same whether or not it shares its ending" {
     columns = random_columns(edit rng)
     filter = Filter.all_of(List.filled_by(2, _ => random_choices(edit rng, columns).to_filter()))
     service = random_server(edit rng, columns).description()
-    :several(layout) = attempt(filter, service, 20, unmerged: Set()).0.content else continue
+    splitting = try_splits(service, Attempt(filter, service, unmerged: Set()), 20).answer
+    :several(layout, _) = splitting.outcome else continue
     var sharing = copy layout
     sharing.share_endings()
     for at in 0..layout.size() { expect sharing.search(at) == layout.search(at) }

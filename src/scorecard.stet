@@ -1,11 +1,10 @@
-// Decides which fields' bounds do better as they were written than as a range. That depends on the
-// room that the other parts leave, so it's found by trying both. Either way keeps the same records.
+// Grades what's sent for each field's bounds, to decide which do better unmerged.
 
 import ./draft { Draft }
 import ./filter { Filter }
 import ./part { Part }
 import ./query { Query }
-import ./ranges { FieldKey, Merged, bounded_field }
+import ./ranges { FieldKey, bounded_field }
 import ./service { Service }
 import ./syntax { Syntax }
 import ./writing { is_allowed, length_of, punctuation_length }
@@ -23,25 +22,29 @@ data Entry {
 // What one search sends for a field, from worst to best. `longer` is longer than its `written`.
 type Grade = longer | unsent | partial | exact
 
-internal fn Scorecard.empty() -> Scorecard { Scorecard { fields: Map() } }
-internal fn Scorecard.is_empty(self) -> Bool { @fields.size == 0 }
-
-internal fn Scorecard.new(service: Service, merged: Merged) -> Scorecard {
+// `mergeable` has the bounds on each field that has a range, and `parts` has all of the filter's.
+internal fn Scorecard.new(
+  service: Service,
+  mergeable: Map<FieldKey, List<Filter>>,
+  parts: [Part],
+) -> Scorecard {
   var fields = Map<FieldKey, Entry>()
-  for key, bounds in merged.bounds {
+  for key, bounds in mergeable {
     fields[key] = Entry {
       written: exact_query(service, bounds),
       is_sendable: bounds.any(bound => not Part(service, bound).query.is_everything()),
     }
   }
 
-  for position, part in merged.parts {
-    key = bounded_field(part) else continue
+  for position, part in parts {
+    key = bounded_field(part.filter) else continue
     if edit fields.get(key) is some(entry) { entry.positions.push(position) }
   }
 
   Scorecard { fields }
 }
+
+internal fn Scorecard.has_ranges(self) -> Bool { @fields.size > 0 }
 
 fn exact_query(service: Service, bounds: [Filter]) -> Query? {
   var draft = Draft.new()
@@ -60,7 +63,7 @@ internal fn Scorecard.waits_in(self, parts: [Part]) -> Bool {
 
 // Grades one search, given all of the filter's parts as they're placed in it.
 internal fn Scorecard.add_search(edit self, service: Service, placed: [Part]) {
-  if @is_empty() { return }
+  if not @has_ranges() { return }
 
   total = placed.sum(part => room_taken(service.syntax, part.query))
   for _, edit entry in @fields { entry.grades.push(entry.grade(service, placed, total)) }
@@ -101,27 +104,30 @@ fn room_taken(syntax: Syntax, query: Query) -> Int {
 }
 
 // The fields to leave unmerged. `first` is for an answer with all of them merged, and `score`
-// works out another in which the given ones aren't.
+// works out another in which the given ones aren't. An answer not to search has no scorecard.
 internal fn better_unmerged(
-  take first: Scorecard,
-  score: fn(Set<FieldKey>) -> Scorecard,
+  take first: Scorecard?,
+  score: fn(Set<FieldKey>) -> Scorecard?,
 ) -> Set<FieldKey> {
-  var unmerged = Set<FieldKey>(), current = first
+  var unmerged = Set<FieldKey>()
+  var current = take first else return unmerged
   loop {
     doubtful = current.fields.keys()
       .filter(key => not unmerged.has(key) and current.fields[key].may_improve())
     if doubtful.is_empty() { return unmerged }
 
     // They're tried together, since an answer for each would be slow if there are many.
-    trial = score(unmerged.union(Set.of(doubtful)))
-    better = doubtful.filter(
-      key => trial.fields.get(key) is some(entry) and entry.beats(current.fields[key])
-    )
+    trial = score(Set.of(doubtful).union(unmerged)) else return unmerged
+    better = doubtful.filter(key => trial.fields[key].beats(current.fields[key]))
     if better.is_empty() { return unmerged }
 
     // That changes the room for the other fields, so they're looked at again.
     unmerged.extend(better)
-    current = if better.size == doubtful.size { trial } else { score(unmerged) }
+    current = if better.size == doubtful.size {
+      trial
+    } else {
+      score(unmerged) else return unmerged
+    }
   }
 }
 

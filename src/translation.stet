@@ -1,5 +1,6 @@
 // Splits a filter into a query and a leftover. The package's guarantees are the claims here.
 
+import ./attempt { Attempt, best_translation }
 import ./compromise { Compromise }
 import ./draft { Draft }
 import ./filter { Filter }
@@ -7,9 +8,7 @@ import ./limits { is_nested_as_declared, lengths_are_standard, nesting_is_kept, 
 import ./part { Part, all_admit, all_match, are_spelled_by }
 import ./placing { holds_placed, place_all }
 import ./query { Candidate, Query }
-import ./ranges { FieldKey, merge_bounds }
 import ./record { Record }
-import ./scorecard { Scorecard, better_unmerged }
 import ./service { Service }
 import ./writing { is_declared, is_sendable, write, written_text }
 
@@ -62,38 +61,7 @@ pub fn Translation.new(filter: Filter, service: Service) -> Translation {
     }
   }
 
-  (first, scorecard) = attempt(filter, service, unmerged: Set())
-  unmerged = better_unmerged(scorecard, fields => attempt(filter, service, fields).1)
-  best = if unmerged.size == 0 { first } else { attempt(filter, service, unmerged).0 }
-
-  // Without this, the proof needs a long search.
-  prove best.is_explained()
-  best
-}
-
-// Translates the filter without merging the bounds on these fields.
-fn attempt(filter: Filter, service: Service, unmerged: Set<FieldKey>) -> (Translation, Scorecard) {
-  claim result.0.keeps_to(service) and result.0.is_explained()
-  claim every candidate: Candidate {
-    if filter.admits(candidate.record) {
-      result.0.keeps(candidate) == filter.matches(candidate.record)
-    }
-  }
-
-  merged = merge_bounds(filter, unmerged) catch empty {
-    return (Translation.of_nothing(empty.bounds), Scorecard.empty())
-  }
-
-  var parts = merged.parts.map(part => Part(service, part))
-  translation = Translation.of_parts(service, Draft.new(), edit parts)
-  var scorecard = if translation.search is :skip {
-    Scorecard.empty()
-  } else {
-    Scorecard(service, merged)
-  }
-
-  scorecard.add_search(service, parts)
-  (translation.with_merges(merged.merges), scorecard)
+  best_translation(filter, service, first: Attempt(filter, service, unmerged: Set()))
 }
 
 // Translates the AND of the parts, and places those that aren't in the draft yet.
@@ -181,6 +149,15 @@ fn search_for(service: Service, query: Query) -> Search {
 // The service returns the record, and the leftover accepts it.
 internal spec fn Translation.keeps(self, candidate: Candidate) -> Bool {
   @query.finds(candidate) and @leftover.matches(candidate.record)
+}
+
+// The translation keeps just the filter's records, keeps to the service and explains its leftover.
+internal spec fn Translation.is_right_for(self, filter: Filter, service: Service) -> Bool {
+  opaque
+
+  @keeps_to(service) and @is_explained() and every candidate: Candidate {
+    if filter.admits(candidate.record) { @keeps(candidate) == filter.matches(candidate.record) }
+  }
 }
 
 // These two say of any translation what `new` claims of its text and its explanations.
