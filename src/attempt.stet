@@ -31,6 +31,7 @@ internal fn Attempt.new(filter: Filter, service: Service, unmerged: Set<FieldKey
 
   Merged { parts, merges, bounds } = take merged
   var lowered = List<Part>()
+  lowered.reserve(parts.size)
   for part in take parts { lowered.push(Part(service, part)) }
 
   var placed = copy lowered

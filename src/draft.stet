@@ -58,7 +58,7 @@ fn Draft.can_nest(self, service: Service) -> Bool {
 // The AND of the draft and an OR of ANDs, with an OR on top.
 internal fn Draft.multiplied_by(edit self, flat: Query, max_expansion: Size) -> Query? {
   @multiplying_tries += 1
-  two_levels(:group(:conjunction, [@query(), flat]), :disjunction, max_expansion)
+  two_levels(:group(:conjunction, [(copy self).query(), flat]), :disjunction, max_expansion)
 }
 
 // Guesses whether the draft could be multiplied out with this OR of ANDs. Finding out for sure
@@ -128,11 +128,11 @@ internal fn Draft.replace(edit self, service: Service, whole: Query) -> Bool {
   true
 }
 
-internal fn Draft.query(self) -> Query {
-  claim every candidate: Candidate { result.finds(candidate) == @finds(candidate) }
-  claim result.is_made_from(@members)
+internal fn Draft.query(take self) -> Query {
+  claim every candidate: Candidate { result.finds(candidate) == (old self).finds(candidate) }
+  claim result.is_made_from(old @members)
 
-  if @members is [only] { only } else { :group(:conjunction, @members) }
+  if @members.size == 1 { @members.remove(0) } else { :group(:conjunction, @members) }
 }
 
 internal spec fn Draft.finds(self, candidate: Candidate) -> Bool {

@@ -111,7 +111,7 @@ internal fn placed_alone(service: Service, take part: Part) -> Part {
 
   var parts: List<Part> = [part]
   _ = place_all(service, Draft.new(), edit parts)
-  parts[0]
+  parts.remove(0)
 }
 
 // Adds all of the part's query to this draft, in any shape, or else returns none.

@@ -64,14 +64,16 @@ pub fn Plan.new(filter: Filter, service: Service, max_searches: SearchLimit) -> 
 fn Plan.unsplit(take single: Translation, take refused: List<Split>) -> Plan {
   claim result.content is :single(only) and identical(only, old single)
 
-  var explained = Set<Filter>()
-  for each in single.compromises {
-    if bounded_field(each.part) is not none { explained.add(each.part) }
+  if refused.any(split => is_bound(split.part)) {
+    explained =
+      Set.of(single.compromises.filter(each => is_bound(each.part)).map(each => each.part))
+    refused.retain(split => not is_bound(split.part) or explained.has(split.part))
   }
 
-  refused.retain(split => bounded_field(split.part) is none or explained.has(split.part))
   Plan { splits: refused, content: :single(single) }
 }
+
+fn is_bound(part: Filter) -> Bool { bounded_field(part) is not none }
 
 // How many searches there are. "Fetch everything" and "don't search" each count as one.
 pub fn Plan.size(self) -> Size {
