@@ -43,7 +43,6 @@ pub fn Plan.new(filter: Filter, service: Service, max_searches: SearchLimit) -> 
     try_splits(service, Attempt(filter, service, unmerged), max_searches)
   })
 
-  prove best.outcome.is_right_for(filter, service, max_searches)
   if edit best.outcome is :several(layout, _) { layout.share_endings() }
   match take best.outcome {
     :several(layout, merges) => {

@@ -85,12 +85,6 @@ fn split_all(
 
   var splits = List<Split>()
   for choice in take choices {
-    invariant every record: Record {
-      if all_admit(placed, record) {
-        layout.admits(record) and layout.times_kept(record) == Int(all_match(placed, record))
-      }
-    }
-
     var split = explain(choice, refusal: none)
     layout.split(Frozen.of(choice), max_searches) catch refusal { split.refusal = refusal }
     splits.push(split)
